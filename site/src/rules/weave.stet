@@ -1,0 +1,121 @@
+// Works back from a finished towel to the threads on the loom, and forward again to its weight.
+// It's all in whole numbers, so that a claim about rounding means what it says.
+import ./allowances { Allowances, whole }
+import ./towel { Towel, Yarn }
+
+must not panic
+
+// Terry is woven in threes: each third pick pushes up a row of loops.
+pub const picks_per_loop = 3
+
+// A meter of Ne 1 yarn weighs this many micrograms, since 840 yards of it weigh a pound.
+const micrograms_per_meter = 590_541
+
+pub type Threads = Int where 0 <= it <= 60_000
+
+// One towel's threads.
+pub data Weave { ground_ends: Threads, pile_ends: Threads, loop_rows: Threads, flat_picks: Threads }
+
+pub fn Weave.picks(self) -> Int { @loop_rows * picks_per_loop + @flat_picks }
+
+// The washed piece before its hems are turned, in millimeters.
+pub fn cut_width(towel: Towel) -> Int { towel.width.units + 2 * towel.side_hem.units }
+pub fn cut_length(towel: Towel) -> Int { towel.length.units + 2 * towel.end_hem.units }
+
+// The part of the finished length that has loops, in millimeters.
+pub fn terry_length(towel: Towel) -> Int { max(0, towel.length.units - 2 * towel.border.units) }
+
+// Whether this many ends are still that wide after drawing in and washing.
+spec fn ends_cover(ends: Int, millimeters: Int, towel: Towel, mill: Allowances) -> Bool {
+  ends * 10 * (1000 - mill.draw_in.units) * (1000 - towel.width_shrinkage.units)
+    >= millimeters * towel.ends * 1_000_000
+}
+
+// Whether this many picks are still that long after washing.
+spec fn picks_cover(picks: Int, millimeters: Int, towel: Towel) -> Bool {
+  picks * 10 * (1000 - towel.length_shrinkage.units) >= millimeters * towel.picks * 1000
+}
+
+fn ends_for(millimeters: Int, towel: Towel, mill: Allowances) -> Threads {
+  require 0 <= millimeters <= 3600
+
+  kept = (whole - mill.draw_in.units) * (whole - towel.width_shrinkage.units)
+  (millimeters * towel.ends * whole * whole).ceil_div(10 * kept)
+}
+
+fn picks_for(millimeters: Int, towel: Towel) -> Threads {
+  require 0 <= millimeters <= 3600
+
+  (millimeters * towel.picks * whole).ceil_div(10 * (whole - towel.length_shrinkage.units))
+}
+
+// Every count is rounded up to a whole thread.
+pub fn weave(towel: Towel, mill: Allowances) -> Weave {
+  // After every shrinkage and both hems, the buyer's towel is never undersize.
+  spec full_width = towel.width.units + 2 * towel.side_hem.units
+  spec full_length = towel.length.units + 2 * towel.end_hem.units
+  claim ends_cover(result.ground_ends, full_width, towel, mill)
+  claim picks_cover(result.picks(), full_length, towel)
+
+  // Nor is it oversize by a whole end, or by more than a row of loops and a pick.
+  claim not ends_cover(result.ground_ends - 1, full_width, towel, mill)
+  claim not picks_cover(result.picks() - 4, full_length, towel)
+
+  terry = terry_length(towel)
+  Weave {
+    ground_ends: ends_for(cut_width(towel), towel, mill),
+    pile_ends: ends_for(towel.width.units, towel, mill),
+    loop_rows: picks_for(terry, towel).ceil_div(picks_per_loop),
+    flat_picks: picks_for(cut_length(towel) - terry, towel),
+  }
+}
+
+// The room that one towel takes in the reed, in whole millimeters.
+pub fn reed_width(towel: Towel, mill: Allowances) -> Int {
+  claim result * towel.ends >= weave(towel, mill).ground_ends * 10
+  claim 100 <= result <= 120_000
+
+  (ends_for(cut_width(towel), towel, mill) * 10).ceil_div(towel.ends)
+}
+
+// The next three are in micrometers. Greige is the cloth as it leaves the loom.
+pub fn Weave.greige_length(self, towel: Towel) -> Int { @picks() * 10_000 / towel.picks }
+
+pub fn Weave.ground_thread(self, towel: Towel, mill: Allowances) -> Int {
+  @greige_length(towel) * (whole + mill.take_up.units) / whole
+}
+
+// A pile thread runs the length of the towel, and up and down each loop.
+pub fn Weave.pile_thread(self, towel: Towel) -> Int {
+  @greige_length(towel) + @loop_rows * 2 * towel.loop_height.units * 10
+}
+
+// The length of pile yarn in each length of terry, in hundredths. Many looms are set by this.
+pub fn pile_ratio(towel: Towel) -> Int {
+  100 + (2 * towel.loop_height.units * towel.picks + 15) / (10 * picks_per_loop)
+}
+
+pub fn milligrams_of(yarn: Yarn, millimeters: Int) -> Int {
+  require 0 <= millimeters <= 1_000_000_000_000
+
+  millimeters * micrograms_per_meter * yarn.plies / (yarn.count * 1_000_000)
+}
+
+// What one towel weighs at each stage, in milligrams.
+pub data Masses { pile: Int, ground: Int, weft: Int, greige: Int, washed: Int, finished: Int }
+
+pub fn masses(towel: Towel, mill: Allowances) -> Masses {
+  // No stage adds weight.
+  claim 0 <= result.finished <= result.washed <= result.greige
+  claim result.greige == result.pile + result.ground + result.weft
+
+  threads = weave(towel, mill)
+  pile = milligrams_of(towel.pile, threads.pile_ends * threads.pile_thread(towel) / 1000)
+  ground =
+    milligrams_of(towel.ground, threads.ground_ends * threads.ground_thread(towel, mill) / 1000)
+  weft = milligrams_of(towel.weft, threads.picks() * threads.ground_ends * 10 / towel.ends)
+  greige = pile + ground + weft
+  washed = greige * (whole - towel.washing_loss.units) / whole
+  finished = washed * (whole - towel.hemming_loss.units) / whole
+  Masses { pile, ground, weft, greige, washed, finished }
+}
