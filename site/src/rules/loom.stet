@@ -1,0 +1,142 @@
+// A loom's limits, and how towels are laid across it.
+import fields
+import json { Json }
+import ./allowances { Allowances }
+import ./towel { Count, Density, LoopHeight, Measure, Strip, Towel, Yarn }
+import ./weave { reed_width, terry_length }
+
+must not panic
+
+pub type Name = Text where not it.is_blank() and it.size <= 120, "must have a short name"
+pub type Reed = Decimal(1) where 30 <= it <= 600, "must be from 30 to 600 cm"
+
+// Widths are in centimeters. A selvage runs down each edge of the cloth, and there's an empty lane
+// between one towel and the next, to slit along.
+pub data Loom {
+  key id: Int,
+  name: Name,
+  reed: Reed,
+  selvage: Strip = 2,
+  lane: Strip = 1,
+  lowest_loop: LoopHeight = 3,
+  highest_loop: LoopHeight = 7,
+  fewest_picks: Density = 12,
+  most_picks: Density = 22,
+  fewest_ends: Density = 10,
+  most_ends: Density = 15,
+  coarsest: Count = 6,
+  finest: Count = 24,
+}
+  where lowest_loop <= highest_loop, "The lowest loop can't be above the highest.",
+    fewest_picks <= most_picks, "The fewest picks can't be more than the most.",
+    fewest_ends <= most_ends, "The fewest ends can't be more than the most.",
+    coarsest <= finest, "The coarsest count can't be above the finest."
+
+pub Loom is Json
+pub Loom is fields.Fields
+
+// The measures that a loom has limits for. They're the planner's to choose, unlike the buyer's size
+// or the wash's shrinkage.
+pub const settings: List<Measure> = [:loop_height, :picks, :ends, :pile, :ground, :weft]
+
+// The least and the most that the loom allows of one measure, in that measure's steps.
+pub fn Loom.limits(self, measure: Measure, towel: Towel) -> (Int, Int) {
+  match measure {
+    :loop_height => (@lowest_loop.units, @highest_loop.units)
+    :picks => (@fewest_picks, @most_picks)
+    :ends => (@fewest_ends, @most_ends)
+    :pile => @counts_for(towel.pile)
+    :ground => @counts_for(towel.ground)
+    :weft => @counts_for(towel.weft)
+    else => (measure.low, measure.high)
+  }
+}
+
+// The limit is on a yarn's thickness, and 20/2 is as thick as 10/1.
+fn Loom.counts_for(self, yarn: Yarn) -> (Int, Int) {
+  (@coarsest * yarn.plies, @finest * yarn.plies)
+}
+
+// Widths are in millimeters.
+pub type Layout {
+  pub readonly across: Int,
+  pub readonly towel_width: Int,
+  pub readonly lane: Int,
+  pub readonly selvage: Int,
+  pub readonly reed: Int,
+}
+  claim 1 <= @across <= 60 and 100 <= @towel_width <= @reed <= 6000
+  claim 0 <= @lane <= 300 and 0 <= @selvage <= 300
+  // The layout never exceeds the loom's width.
+  claim @across * @towel_width + (@across - 1) * @lane + 2 * @selvage <= @reed
+
+// The width from the outside of one selvage to the outside of the other.
+pub fn Layout.used(self) -> Int {
+  claim @across * @towel_width <= result <= @reed
+
+  @across * (@towel_width + @lane) - @lane + 2 * @selvage
+}
+
+// Where a towel begins, from the reed's left end. The cloth is in the middle of the reed.
+pub fn Layout.left_of(self, index: Int) -> Int {
+  require 0 <= index < @across
+  claim @selvage <= result and result + @towel_width + @selvage <= @reed
+
+  (@reed - @used()) / 2 + @selvage + index * (@towel_width + @lane)
+}
+
+spec fn Loom.has_room_for(self, across: Int, width: Int) -> Bool {
+  across * width + (across - 1) * @lane.units + 2 * @selvage.units <= @reed.units
+}
+
+// Lays as many towels across the loom as will fit, or returns none if not even one does.
+pub fn Loom.lay_out(self, towel: Towel, mill: Allowances) -> Layout? {
+  spec needed = reed_width(towel, mill)
+  claim (result is none) == not @has_room_for(1, needed)
+  claim if result is some(layout) {
+    layout.reed == @reed.units
+      and layout.towel_width == needed
+      and layout.lane == @lane.units
+      and layout.selvage == @selvage.units
+      and @has_room_for(layout.across, needed)
+      and not @has_room_for(layout.across + 1, needed)
+  }
+
+  (reed, lane, selvage) = (@reed.units, @lane.units, @selvage.units)
+  towel_width = reed_width(towel, mill)
+  across = (reed - 2 * selvage + lane) / (towel_width + lane)
+  if across < 1 { return none }
+  Layout { across, towel_width, lane, selvage, reed }
+}
+
+// Why a towel can't be woven, whatever it would weigh.
+pub type Fault = outside(Measure) | no_terry | too_wide
+
+// The machine limits, spelled out apart from the code that tests them.
+pub spec fn Loom.can_weave(self, towel: Towel, mill: Allowances) -> Bool {
+  @lowest_loop <= towel.loop_height <= @highest_loop
+    and @fewest_picks <= towel.picks <= @most_picks
+    and @fewest_ends <= towel.ends <= @most_ends
+    and @coarsest * towel.pile.plies <= towel.pile.count <= @finest * towel.pile.plies
+    and @coarsest * towel.ground.plies <= towel.ground.count <= @finest * towel.ground.plies
+    and @coarsest * towel.weft.plies <= towel.weft.count <= @finest * towel.weft.plies
+    and 2 * towel.border.units < towel.length.units
+    and @has_room_for(1, reed_width(towel, mill))
+}
+
+pub fn Loom.allows(self, measure: Measure, towel: Towel) -> Bool {
+  (least, most) = @limits(measure, towel)
+  least <= towel.get(measure) <= most
+}
+
+pub fn Loom.fault(self, towel: Towel, mill: Allowances) -> Fault? {
+  claim (result is none) == @can_weave(towel, mill)
+
+  if settings.first_where(measure => not @allows(measure, towel)) is some(measure) {
+    return :outside(measure)
+  }
+
+  if terry_length(towel) == 0 { return :no_terry }
+  if @lay_out(towel, mill) is none { return :too_wide }
+  none
+}
