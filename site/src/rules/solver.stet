@@ -1,0 +1,132 @@
+// Finds the value for the open cell that comes nearest to the buyer's weight.
+//
+// Whole threads make the weight go up in uneven steps, and in gsm it doesn't even always go up. So
+// there's no formula to invert, and the solver weighs every value that the loom allows.
+import json { Json }
+import ./allowances { Allowances, whole }
+import ./loom { Fault, Loom }
+import ./towel { Measure, Towel, differ_only_in }
+import ./weight { Weight, fine_weight, parts, shown_weight }
+
+must not panic
+
+// The cell that's left for the solver. With none open, the row is only checked against its target.
+pub type Open = nothing | weight | measure(Measure)
+pub Open is Json
+
+pub data Job { towel: Towel, target: Weight, open: Open, loom: Loom, mill: Allowances }
+
+// How a target is missed. It may be beyond all that the loom can do, or else no choice is within
+// the tolerance of it.
+pub type Miss = too_heavy | too_light | off_target
+
+pub type Outcome = made(Towel) | missed(miss: Miss, nearest: Towel) | blocked(Fault)
+
+// Whether a towel is one that the solver may choose: the loom can weave it, and only the open cell
+// differs from what was typed.
+pub spec fn Job.permits(self, towel: Towel) -> Bool {
+  @loom.can_weave(towel, @mill) and match @open {
+    :measure(measure) => differ_only_in(towel, @towel, measure)
+    else => towel == @towel
+  }
+}
+
+pub fn Job.weight_of(self, towel: Towel) -> Int { shown_weight(towel, @target.unit, @mill) }
+
+fn Job.distance(self, towel: Towel) -> Int {
+  (fine_weight(towel, @target.unit, @mill) - @target.steps * parts).abs()
+}
+
+spec fn Job.is_within_tolerance(self, towel: Towel) -> Bool {
+  (@weight_of(towel) - @target.steps).abs() * 1000 <= @target.steps * @mill.tolerance.units
+}
+
+// Every towel that the solver may choose, in the order of the open cell's value.
+pub fn Job.choices(self) -> List<Towel> {
+  claim every towel in result { @permits(towel) }
+  claim every towel: Towel {
+    if @permits(towel) { result.has(towel) }
+  }
+
+  :measure(measure) = @open else {
+    return if @loom.fault(@towel, @mill) is none { [@towel] } else { [] }
+  }
+
+  (least, most) = @loom.limits(measure, @towel)
+  var found = List<Towel>()
+  for steps in max(least, measure.low)..=min(most, measure.high) {
+    invariant every other: Towel {
+      if @permits(other) and other.get(measure) < steps { found.has(other) }
+    }
+
+    towel = @towel.having(measure, steps)
+    prove every other: Towel {
+      if @permits(other) and other.get(measure) == steps { other == towel }
+    }
+
+    if @loom.fault(towel, @mill) is none { found.push(towel) }
+  }
+
+  found
+}
+
+pub fn Job.solve(self) -> Outcome {
+  // Only the open cell changes, and the answer is within the machine limits.
+  claim if result is :made(towel) | :missed(_, towel) { @permits(towel) }
+
+  // Nothing that the loom can weave comes nearer to the target.
+  claim if result is :made(towel) | :missed(_, towel) {
+    @open is :weight or every other: Towel {
+      if @permits(other) { @distance(towel) <= @distance(other) }
+    }
+  }
+
+  // The buyer is never promised a weight that the towel misses by more than the tolerance.
+  claim if result is :made(towel) { @open is :weight or @is_within_tolerance(towel) }
+
+  // A target is refused for the reason that's given.
+  claim (result is :blocked(_)) == (every towel: Towel { not @permits(towel) })
+  claim if result is :missed(:off_target, towel) { not @is_within_tolerance(towel) }
+  claim if @open is :measure(_) and result is not :blocked(_) {
+    (result is :missed(:too_heavy, _)) == (every towel: Towel {
+      if @permits(towel) { @weight_of(towel) < @target.steps }
+    })
+      and (result is :missed(:too_light, _)) == (every towel: Towel {
+        if @permits(towel) { @weight_of(towel) > @target.steps }
+      })
+  }
+
+  choices = @choices()
+  nearest = choices.min_by(towel => @distance(towel)) else return :blocked(@fault())
+  if @open is :weight { return :made(nearest) }
+
+  // The tolerance is for whole threads. It doesn't excuse a target that's past a machine limit.
+  if @open is :measure(_) {
+    if choices.all(towel => @weight_of(towel) < @target.steps) {
+      return :missed(:too_heavy, nearest)
+    }
+
+    if choices.all(towel => @weight_of(towel) > @target.steps) {
+      return :missed(:too_light, nearest)
+    }
+  }
+
+  error = (@weight_of(nearest) - @target.steps).abs()
+  if error * whole > @target.steps * @mill.tolerance.units { return :missed(:off_target, nearest) }
+  :made(nearest)
+}
+
+// The open cell is given its easiest value first, so that the fault is one of the typed cells'.
+fn Job.fault(self) -> Fault {
+  proved require every towel: Towel { not @permits(towel) }
+
+  var easiest = @towel
+  if @open is :measure(measure) {
+    (least, most) = @loom.limits(measure, @towel)
+    steps = if measure == :length { most } else { least }
+    easiest = @towel.having(measure, steps.clamp(measure.low, measure.high))
+  }
+
+  prove not @permits(easiest)
+  @loom.fault(easiest, @mill) else panic("the loom can weave none of the choices")
+}

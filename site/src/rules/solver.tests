@@ -1,0 +1,64 @@
+import ./towel { Yarn, bath_towel }
+import ./weight { Steps, Unit }
+
+fn job(open: Open, steps: Steps, unit: Unit = :gsm) -> Job {
+  loom = Loom { id: 1, name: "Test", reed: 260 }
+  Job { towel: bath_towel, target: Weight { steps, unit }, open, loom, mill: Allowances {} }
+}
+
+// By hand, the bath towel weighs 502.8 g with 5 mm loops, and each millimeter more adds 54.3 g.
+test "the loop height reaches the weight, in whichever unit it's asked" {
+  expected = Outcome.made(Towel { ..bath_towel, loop_height: 4.76 })
+  expect job(:measure(:loop_height), 500).solve() == expected
+  expect job(:measure(:loop_height), 4900, unit: :grams).solve() == expected
+  expect job(:measure(:loop_height), 1296, unit: :pounds).solve() == expected
+}
+
+// Loops of 3 to 7 mm give 402 to 624 gsm.
+test "a target past a limit is refused with the nearest, however close it is" {
+  highest = Towel { ..bath_towel, loop_height: 7 }
+  lowest = Towel { ..bath_towel, loop_height: 3 }
+  expect job(:measure(:loop_height), 624).solve() == :made(highest)
+  expect job(:measure(:loop_height), 625).solve() == :missed(:too_heavy, highest)
+  expect job(:measure(:loop_height), 402).solve() == :made(lowest)
+  expect job(:measure(:loop_height), 401).solve() == :missed(:too_light, lowest)
+}
+
+// 18 picks give 513 gsm, and 19 give 534.
+test "whole picks come as near as they can, and the tolerance judges that" {
+  nearest = Towel { ..bath_towel, picks: 19 }
+  loose = job(:measure(:picks), 525)
+  expect loose.solve() == :made(nearest)
+  expect Job { ..loose, mill: Allowances { tolerance: 1 } }.solve() == :missed(:off_target, nearest)
+}
+
+test "a thinner yarn makes a lighter towel" {
+  expect job(:measure(:pile), 447).solve()
+    == :made(Towel { ..bath_towel, pile: Yarn { count: 20 } })
+}
+
+test "an open width stops where the reed does" {
+  :missed(:too_heavy, nearest) = job(:measure(:width), 30_000, unit: :grams).solve()
+    else panic("no towel on this loom weighs 3 kg")
+
+  // 256 cm of reed comes to 223.7 cm after drawing in and washing, and the hems take 3.
+  expect nearest.width == 220.7
+}
+
+test "with the weight open any target will do, and with nothing open the row is checked" {
+  expect job(:weight, 9000).solve() == :made(bath_towel)
+  expect job(:nothing, 500).solve() == :made(bath_towel)
+  expect job(:nothing, 490).solve() == :missed(:off_target, bath_towel)
+}
+
+test "the open cell's old value is never blamed" {
+  towel = Towel { ..bath_towel, loop_height: 14, picks: 30 }
+  expect Job { ..job(:measure(:loop_height), 500), towel }.solve() == :blocked(:outside(:picks))
+}
+
+test "a towel's own weight leads back to it" (measure: Measure, unit: Unit) {
+  steps = shown_weight(bath_towel, unit, Allowances {})
+  asked = job(:measure(measure), Steps.of(steps) else panic("it's an ordinary weight"), unit: unit)
+  :made(found) = asked.solve() else panic("the towel itself is an answer")
+  expect asked.weight_of(found) == steps
+}

@@ -1,0 +1,42 @@
+// A finished weight, in any of the three ways that buyers ask for one.
+import json { Json }
+import ./allowances { Allowances }
+import ./towel { Towel }
+import ./weave { masses }
+
+must not panic
+
+pub table Unit | label: Str | places: Int {
+  gsm          | "gsm"      | 0
+  grams        | "g"        | 1
+  pounds       | "lb/doz"   | 2
+}
+
+pub Unit is Json
+
+// A weight counts in steps of its unit's last decimal place, so 13.25 lb/doz is 1325.
+pub type Steps = Int where 1 <= it <= 999_999
+pub data Weight { steps: Steps, unit: Unit }
+pub Weight is Json
+
+// The solver tells weights apart more finely than they're shown, in this many parts to a step.
+pub const parts = 1000
+
+const milligrams_per_pound = 453_592
+
+// The finished towel's weight, in parts of a step. Gsm is over the whole hemmed towel.
+pub fn fine_weight(towel: Towel, unit: Unit, mill: Allowances) -> Int {
+  claim 0 <= result <= 100_000_000_000_000
+
+  milligrams = masses(towel, mill).finished
+  match unit {
+    :gsm => milligrams * 1000 * parts / (towel.width.units * towel.length.units)
+    :grams => milligrams * parts / 100
+    :pounds => milligrams * 12 * 100 * parts / milligrams_per_pound
+  }
+}
+
+// The weight as it's shown, to the nearest step.
+pub fn shown_weight(towel: Towel, unit: Unit, mill: Allowances) -> Int {
+  (fine_weight(towel, unit, mill) + parts / 2) / parts
+}
