@@ -1,0 +1,65 @@
+// The cells of a style's row, and what can be entered in each.
+import json { Json }
+import ./loom { Name }
+import ./solver { Open }
+import ./towel { Measure, Role, Towel, Yarn }
+import ./weight { Weight }
+
+must not panic
+
+pub type Cell = name | weight | quantity | loom | measure(Measure)
+pub Cell is Json
+
+pub type Quantity = Int where 0 <= it <= 10_000_000
+
+// A measure's value, unless that's a yarn.
+pub data Number { measure: Measure, steps: Int }
+  where measure.low <= steps <= measure.high and measure is not :pile | :ground | :weft
+
+// A value for one cell. A loom is known by its id.
+pub type Entry =
+  | name(Name)
+  | weight(Weight)
+  | quantity(Quantity)
+  | loom(Int)
+  | yarn(Role, Yarn)
+  | number(Number)
+
+pub fn Entry.cell(self) -> Cell {
+  match self {
+    :name(_) => :name
+    :weight(_) => :weight
+    :quantity(_) => :quantity
+    :loom(_) => :loom
+    :yarn(role, _) => :measure(role.measure)
+    :number(number) => :measure(number.measure)
+  }
+}
+
+pub fn entry_in(towel: Towel, measure: Measure) -> Entry {
+  claim result.cell() == :measure(measure)
+
+  match measure {
+    :pile => :yarn(:pile, towel.pile)
+    :ground => :yarn(:ground, towel.ground)
+    :weft => :yarn(:weft, towel.weft)
+    else => :number(Number { measure, steps: towel.get(measure) })
+  }
+}
+
+// Only the weight and what it depends on can be solved for.
+pub fn Cell.as_open(self) -> Open? {
+  match self {
+    :weight => Open.weight
+    :measure(measure) => Open.measure(measure)
+    else => none
+  }
+}
+
+pub fn cell_of(open: Open) -> Cell? {
+  match open {
+    :nothing => none
+    :weight => Cell.weight
+    :measure(measure) => Cell.measure(measure)
+  }
+}

@@ -1,0 +1,123 @@
+// One row of the worksheet. Only this file can change a style, so its locks hold everywhere.
+import json { Json }
+import ./cell { Cell, Entry, Quantity, cell_of, entry_in }
+import ./loom { Name }
+import ./solver { Open }
+import ./towel { Towel, bath_towel }
+import ./weight { Weight }
+
+must not panic
+
+// The open cell's value here is just the last that it had. The solver ignores it.
+pub type Style {
+  pub readonly id: Int,
+  pub readonly name: Name,
+  pub readonly target: Weight,
+  pub readonly quantity: Quantity,
+  pub readonly loom: Int,
+  pub readonly towel: Towel,
+  pub readonly open: Open,
+  pub readonly locked: List<Cell> = [],
+}
+  // The solver is never let loose on a locked cell.
+  claim every cell in @locked { cell_of(@open) != cell }
+
+pub Style is Json
+
+pub type Change = enter(Entry) | open(Cell)
+pub type Refusal = locked(Cell) | cannot_open(Cell) | two_open | no_such_loom
+
+pub fn Style.new(id: Int, take name: Name, loom: Int) -> Style {
+  target = Weight { steps: 500, unit: :gsm }
+  Style { id, name, target, quantity: 1000, loom, towel: bath_towel, open: :measure(:loop_height) }
+}
+
+pub fn Style.duplicate(self, id: Int) -> Style {
+  Style { ..self, id, name: Name.of("{@name} copy") else @name }
+}
+
+pub fn Style.entry(self, cell: Cell) -> Entry {
+  match cell {
+    :name => :name(@name)
+    :weight => :weight(@target)
+    :quantity => :quantity(@quantity)
+    :loom => :loom(@loom)
+    :measure(measure) => entry_in(@towel, measure)
+  }
+}
+
+pub fn Style.is_open(self, cell: Cell) -> Bool { cell_of(@open) == cell }
+pub fn Style.is_locked(self, cell: Cell) -> Bool { @locked.has(cell) }
+
+// Whether every cell that was locked still is, and still has the same value.
+pub spec fn keeps_locks(before: Style, after: Style) -> Bool {
+  after.id == before.id
+    and after.locked == before.locked
+    and every cell in before.locked { after.entry(cell) == before.entry(cell) }
+}
+
+// Entering a value in the open cell closes it.
+pub fn Style.enter(edit self, entry: Entry) {
+  claim fails == (old self).is_locked(entry.cell())
+  claim if fails { identical(self, old self) } else { @entry(entry.cell()) == entry }
+  claim every cell: Cell {
+    cell == entry.cell() or @entry(cell) == (old self).entry(cell)
+  }
+
+  claim keeps_locks(old self, self)
+
+  if @is_locked(entry.cell()) { fail Refusal.locked(entry.cell()) }
+  match entry {
+    :name(name) => @name = name
+    :weight(weight) => @target = weight
+    :quantity(quantity) => @quantity = quantity
+    :loom(id) => @loom = id
+    :yarn(:pile, yarn) => @towel.pile = yarn
+    :yarn(:ground, yarn) => @towel.ground = yarn
+    :yarn(:weft, yarn) => @towel.weft = yarn
+    :number(number) => @towel = @towel.having(number.measure, number.steps)
+  }
+
+  if @is_open(entry.cell()) { @open = :nothing }
+}
+
+pub fn Style.leave_open(edit self, cell: Cell) {
+  claim succeeds == (not (old self).is_locked(cell) and cell.as_open() is not none)
+  claim if succeeds { @is_open(cell) }
+  claim identical(self, Style { ..old self, open: @open })
+
+  if @is_locked(cell) { fail Refusal.locked(cell) }
+  @open = cell.as_open() else fail Refusal.cannot_open(cell)
+}
+
+// The open cell has no value of its own to keep, so it stays unlocked.
+pub fn Style.set_locked(edit self, cell: Cell, is_locked: Bool) {
+  claim @is_locked(cell) == (is_locked and not @is_open(cell))
+  claim every other: Cell {
+    other == cell or @is_locked(other) == (old self).is_locked(other)
+  }
+
+  claim identical(self, Style { ..old self, locked: @locked })
+
+  var locked = @locked.filter(other => other != cell)
+  if is_locked and not @is_open(cell) { locked.push(cell) }
+  @locked = locked
+}
+
+// Returns the style after all the changes, or fails if any one is refused.
+pub fn Style.changed(self, changes: [Change]) -> Style {
+  claim if succeeds { keeps_locks(self, result) }
+
+  if changes.count(change => change is :open(_)) > 1 { fail Refusal.two_open }
+  var style = self
+  for change in changes {
+    invariant keeps_locks(self, style)
+
+    match change {
+      :enter(entry) => style.enter(entry)
+      :open(cell) => style.leave_open(cell)
+    }
+  }
+
+  style
+}
