@@ -1,0 +1,58 @@
+// A style together with what the solver made of it on one loom.
+import ./allowances { Allowances }
+import ./cell { Cell, Entry, entry_in }
+import ./loom { Layout, Loom }
+import ./solver { Job, Outcome }
+import ./style { Style }
+import ./towel { Towel }
+import ./weight { Steps, Weight }
+
+must not panic
+
+pub type Plan { pub readonly style: Style, pub readonly job: Job, pub readonly outcome: Outcome }
+  claim @job.towel == @style.towel and @job.open == @style.open and @job.target == @style.target
+  claim if @outcome is :made(towel) | :missed(_, towel) { @job.permits(towel) }
+
+pub fn Plan.new(take style: Style, take loom: Loom, mill: Allowances) -> Plan {
+  job = Job { towel: style.towel, target: style.target, open: style.open, loom, mill }
+  Plan { style, outcome: job.solve(), job }
+}
+
+// The towel that will be woven, which is none if the style is refused.
+pub fn Plan.made(self) -> Towel? {
+  if @outcome is :made(towel) { towel } else { none }
+}
+
+// The towel that will be woven, or else the nearest to the target.
+pub fn Plan.nearest(self) -> Towel? {
+  // What goes to the loom has every locked value just as it was typed.
+  claim if result is some(towel) {
+    every cell in @style.locked {
+      if cell is :measure(measure) { entry_in(towel, measure) == @style.entry(cell) }
+    }
+  }
+
+  if @outcome is :made(towel) | :missed(_, towel) { towel } else { none }
+}
+
+pub fn Plan.nearest_weight(self) -> Weight? {
+  steps = @job.weight_of(try @nearest())
+  Weight { steps: try Steps.of(steps), unit: @style.target.unit }
+}
+
+pub fn Plan.layout(self) -> Layout? {
+  claim (result is none) == (@made() is none)
+  claim if result is some(layout) { layout.used() <= @job.loom.reed.units }
+
+  @job.loom.lay_out(try @made(), @job.mill)
+}
+
+// What a cell shows: the solver's answer if it's open, and otherwise what was typed.
+pub fn Plan.shown(self, cell: Cell) -> Entry? {
+  claim if not @style.is_open(cell) or @style.is_locked(cell) { result == @style.entry(cell) }
+  claim if result is some(entry) { entry.cell() == cell }
+
+  if not @style.is_open(cell) { return @style.entry(cell) }
+  if cell is :measure(measure) { return entry_in(try @nearest(), measure) }
+  Entry.weight(try @nearest_weight())
+}

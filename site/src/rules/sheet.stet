@@ -1,0 +1,114 @@
+// The whole worksheet: its styles, the mill's looms and the allowances.
+import json { Json }
+import ./allowances { Allowances }
+import ./cell { Cell, cell_of }
+import ./loom { Loom, Name }
+import ./plan { Plan }
+import ./style { Change, Refusal, Style, keeps_locks }
+
+pub type Sheet {
+  pub readonly styles: List<Style>,
+  pub readonly looms: List<Loom>,
+  pub readonly mill: Allowances,
+  next_id: Int,
+}
+  claim @looms.size > 0
+  // allow(slow-guard): A mill has a few kinds of loom.
+  claim every style in @styles {
+    any loom in @looms { loom.id == style.loom }
+  }
+  // allow(slow-guard): The styles are typed by hand, so there are hundreds at most.
+  claim every i, style in @styles {
+    style.id < @next_id and every j in 0..i { @styles[j].id != style.id }
+  }
+  // allow(slow-guard): A mill has a few kinds of loom.
+  claim every i, loom in @looms {
+    loom.id < @next_id and every j in 0..i { @looms[j].id != loom.id }
+  }
+
+pub Sheet is Json
+
+pub fn Sheet.new(take loom: Loom) -> Sheet {
+  Sheet { styles: [], looms: [Loom { ..loom, id: 1 }], mill: Allowances {}, next_id: 2 }
+}
+
+pub fn Sheet.plan(self, style: Style) -> Plan {
+  loom = @looms.first_where(loom => loom.id == style.loom) else panic("each style has a loom")
+  Plan(style, loom, @mill)
+}
+
+pub fn Sheet.plans(self) -> List<Plan> { @styles.map(style => @plan(style)) }
+
+// Returns the new style's id.
+pub fn Sheet.add_style(edit self) -> Int {
+  name = Name.of("Style {@styles.size + 1}") else panic("that's a short name")
+  @styles.push(Style(@next_id, name, @looms[0].id))
+  @next_id += 1
+  @next_id - 1
+}
+
+// Puts a copy of a style below it, and returns the copy's id.
+pub fn Sheet.duplicate_style(edit self, id: Int) -> Int? {
+  at = try @styles.find_where(style => style.id == id)
+  @styles.insert(at + 1, @styles[at].duplicate(@next_id))
+  @next_id += 1
+  @next_id - 1
+}
+
+pub fn Sheet.remove_style(edit self, id: Int) {
+  at = @styles.find_where(style => style.id == id) else return
+  _ = @styles.remove(at)
+}
+
+// Makes all of the changes to a style, or none of them.
+pub fn Sheet.change_style(edit self, id: Int, changes: [Change]) {
+  claim if fails { identical(self, old self) }
+  claim @styles.size == (old @styles).size
+  claim every i, before in old @styles {
+    if before.id == id { keeps_locks(before, @styles[i]) } else { @styles[i] == before }
+  }
+
+  at = @styles.find_where(style => style.id == id) else return
+  var style = copy @styles[at]
+
+  // When another cell is opened, the one that was open keeps the number that it showed.
+  if changes.any(change => change is :open(_)) and cell_of(style.open) is some(cell) {
+    if @plan(style).shown(cell) is some(entry) { style.enter(entry) }
+  }
+
+  changed = style.changed(changes)
+  if not @looms.any(loom => loom.id == changed.loom) { fail Refusal.no_such_loom }
+  @styles[at] = changed
+}
+
+pub fn Sheet.set_locked(edit self, id: Int, cell: Cell, is_locked: Bool) {
+  at = @styles.find_where(style => style.id == id) else return
+  @styles[at].set_locked(cell, is_locked)
+}
+
+pub fn Sheet.set_allowances(edit self, mill: Allowances) { @mill = mill }
+
+// The new loom starts with the last one's limits.
+pub fn Sheet.add_loom(edit self) {
+  name = Name.of("Loom {@looms.size + 1}") else panic("that's a short name")
+  @looms.push(Loom { ..@looms[@looms.size - 1], id: @next_id, name })
+  @next_id += 1
+}
+
+pub fn Sheet.change_loom(edit self, take changed: Loom) {
+  at = @looms.find_where(loom => loom.id == changed.id) else return
+  @looms[at] = changed
+}
+
+// A loom stays while any style is on it, since moving the style could change a locked cell.
+pub fn Sheet.can_remove_loom(self, id: Int) -> Bool {
+  @looms.size > 1 and @styles.all(style => style.loom != id)
+}
+
+pub fn Sheet.remove_loom(edit self, id: Int) {
+  claim @styles == old @styles
+
+  if not @can_remove_loom(id) { return }
+  at = @looms.find_where(loom => loom.id == id) else return
+  _ = @looms.remove(at)
+}

@@ -1,0 +1,48 @@
+import ./cell { Entry, Number }
+
+fn with_one_style() -> (Sheet, Int) {
+  var sheet = Sheet(Loom { id: 1, name: "Test", reed: 260 })
+  id = sheet.add_style()
+  (sheet, id)
+}
+
+test "the cell that was open keeps its answer when another is opened" {
+  var (sheet, id) = with_one_style()
+  sheet.change_style(id, [:open(:measure(:picks))])
+  expect sheet.styles[0].towel.loop_height == 4.76
+  expect sheet.plans()[0].made()?.picks == 18
+}
+
+test "a value that's entered in the open cell wins over its answer" {
+  var (sheet, id) = with_one_style()
+  loop_height = Entry.number(Number { measure: :loop_height, steps: 500 })
+  sheet.change_style(id, [:enter(loop_height), :open(:weight)])
+  expect sheet.plans()[0].nearest_weight()?.steps == 513
+}
+
+test "a loom can't be removed from under a style, and nor can the last" {
+  var (sheet, id) = with_one_style()
+  sheet.add_loom()
+  sheet.remove_loom(1)
+  expect sheet.looms.size == 2
+  expect sheet.change_style(id, [:enter(:loom(99))]) fails Refusal.no_such_loom
+  sheet.remove_style(id)
+  sheet.remove_loom(1)
+  sheet.remove_loom(sheet.looms[0].id)
+  expect sheet.looms.map(loom => loom.name) == ["Loom 2"]
+}
+
+test "a saved sheet reads back, unless it's been made to break a rule" {
+  var (sheet, id) = with_one_style()
+  sheet.set_locked(id, :measure(:picks), true)
+  _ = sheet.duplicate_style(id)
+  saved = json.encode(sheet)
+  expect json.try_decode<Sheet>(saved) == sheet
+  for (good, bad) in [
+    (`"loom":1`, `"loom":7`),
+    (`"id":3`, `"id":2`),
+    (`:"picks"`, `:"loop_height"`),
+  ] {
+    expect saved.contains(good) and json.try_decode<Sheet>(saved.replace(good, bad)) is none
+  }
+}
