@@ -1,0 +1,131 @@
+// Reads what's typed in a cell, and writes it back.
+import unicode
+import ../rules/cell { Cell, Entry, Number, Quantity }
+import ../rules/loom { Name }
+import ../rules/style { Change }
+import ../rules/towel { Count, Measure, Plies, Role, Yarn }
+import ../rules/weight { Steps, Unit, Weight }
+import ./figures
+
+// `advice` is a sentence that says what the cell takes.
+pub data Unreadable { advice: Text }
+
+pub fn label(cell: Cell) -> Str {
+  match cell {
+    :name => "Style"
+    :weight => "Weight"
+    :quantity => "Pieces"
+    :loom => "Loom"
+    :measure(measure) => measure.label
+  }
+}
+
+pub fn write(entry: Entry) -> Text {
+  match entry {
+    :name(name) => name
+    :weight(weight) => figures.weight_text(weight)
+    :quantity(quantity) => quantity.with_commas()
+    :loom(id) => "{id}"
+    :yarn(_, yarn) => figures.yarn_text(yarn)
+    :number(number) => figures.number(number.measure, number.steps)
+  }
+}
+
+// A blank leaves the cell open. A weight that's typed without a unit is in `unit`.
+pub fn read(cell: Cell, typed: Str, unit: Unit) -> Change {
+  text = unicode.trim(typed)
+  if text.is_empty() { return :open(cell) }
+  :enter(read_entry(cell, text, unit) else fail Unreadable { advice: advice(cell) })
+}
+
+fn read_entry(cell: Cell, text: Str, unit: Unit) -> Entry? {
+  match cell {
+    :name => Entry.name(try Name.of(text))
+    :weight => Entry.weight(try read_weight(text, unit))
+    :quantity => Entry.quantity(try Quantity.of(try read_steps(text, 0)))
+    :loom => Entry.loom(try text.to_int())
+    :measure(measure) => match role_of(measure) {
+      some(role) => Entry.yarn(role, try read_yarn(text))
+      none => Entry.number(try read_number(measure, text))
+    }
+  }
+}
+
+fn role_of(measure: Measure) -> Role? { Role.all.first_where(role => role.measure == measure) }
+
+fn advice(cell: Cell) -> Text {
+  match cell {
+    :name => "A style needs a shorter name."
+    :weight => "Type a weight such as 500 gsm, 490.5 g or 12.75 lb/doz."
+    :quantity => "Pieces must be a whole number, up to 10,000,000."
+    :loom => "Choose one of the mill's looms."
+    :measure(measure) if role_of(measure) is not none =>
+      "Type a yarn such as 16/1 or 20/2, with a count of 4 to 100 and up to 4 plies."
+    :measure(measure) => {
+      (low, high) =
+        (figures.number(measure, measure.low), figures.number_with_unit(measure, measure.high))
+      if measure.places == 0 {
+        return "{measure.label} must be a whole number from {low} to {high}."
+      }
+
+      "{measure.label} must be from {low} to {high}, in steps of {figures.fixed(1, measure.places)}."
+    }
+  }
+}
+
+// Splits "27.5 In" into "27.5" and "in".
+fn split_unit(text: Str) -> (Str, Text) {
+  end = text.bytes.skip(0, numerals)
+  (text[..end], text[end..].trim().lower_ascii())
+}
+
+const numerals = ascii_set("0123456789.,")
+
+// Reads a number in steps of its last place. It's never rounded: 18.5 picks is none, and not 19.
+fn read_steps(text: Str, places: Int) -> Int? {
+  (before, after) = text.cut('.')
+  fraction = (after else "").pad_end(places, '0')
+  if not fraction.bytes[places..].all(digit => digit == '0') { return none }
+
+  // A comma only groups digits, as in 120,000 or 1,20,000. So 70,5 isn't taken for 705.
+  if before.cut_last(',').1 is some(group) and group.size != 3 { return none }
+  if text.is_empty() or text == "." { return none }
+  "{before.replace(",", "")}{fraction.first_bytes(places)}".parse_digits(10)
+}
+
+fn read_number(measure: Measure, text: Str) -> Number? {
+  (digits, unit) = split_unit(text)
+  steps = if measure.unit == "cm" and unit is "in" | "inch" | "inches" | "\"" {
+    // A thousandth of an inch is 0.0254 mm.
+    thousandths = try u32.of(try read_steps(digits, 3))
+    figures.rounded(Int(thousandths) * 254, 4)
+  } else if unit.is_empty() or unit == measure.unit {
+    try read_steps(digits, measure.places)
+  } else {
+    return none
+  }
+
+  if measure.low <= steps <= measure.high { Number { measure, steps } } else { none }
+}
+
+// A single yarn may also be written "16" or "16s".
+fn read_yarn(text: Str) -> Yarn? {
+  (count, plies) = text.cut('/')
+  Yarn {
+    count: try Count.of(try (count.strip_suffix("s") else count).trim().to_int()),
+    plies: try Plies.of(try (plies else "1").trim().to_int()),
+  }
+}
+
+fn read_weight(text: Str, usual: Unit) -> Weight? {
+  (digits, written) = split_unit(text)
+  unit: Unit = match written {
+    "" => usual
+    "gsm" | "g/m2" | "g/m²" => :gsm
+    "g" | "gm" | "grams" => :grams
+    "lb" | "lbs" | "lb/doz" | "lbs/doz" | "lb/dz" | "lbs/dz" => :pounds
+    else => return none
+  }
+
+  Weight { steps: try Steps.of(try read_steps(digits, unit.places)), unit }
+}

@@ -1,0 +1,48 @@
+import ../rules/cell { entry_in }
+import ../rules/towel { Towel }
+
+fn retyped(cell: Cell, typed: Str) -> Text? {
+  change = read(cell, typed, :gsm) catch _ { return none }
+  if change is :enter(entry) { write(entry) } else { "open" }
+}
+
+test "a size is in centimeters, unless it says inches" {
+  width = Cell.measure(:width)
+  expect retyped(width, " 70.50 cm") == "70.5"
+  expect retyped(width, "27 in") == "68.6" and retyped(width, "30\"") == "76.2"
+  expect retyped(width, " ") == "open"
+  for typed in ["70,5", "70.55", "9.9", "300.1", "-70", "70 mm", "7.0.0", "cm", "1e2", "七十"] {
+    expect retyped(width, typed) is none
+  }
+
+  expect retyped(width, "36312488334073.920 in") is none
+  expect retyped(:measure(:border), "cm") is none and retyped(:measure(:border), ".5") == "0.5"
+}
+
+test "a thread count is a whole number, and is never rounded to one" {
+  expect retyped(:measure(:picks), "18.0") == "18"
+  expect read(:measure(:picks), "18.5", :gsm) fails Unreadable {
+    advice: "Picks must be a whole number from 5 to 40 per cm.",
+  }
+}
+
+test "yarns, weights and pieces are read as a mill writes them" {
+  expect retyped(:measure(:pile), "16s") == "16/1" and retyped(:measure(:weft), "20 / 2") == "20/2"
+  expect retyped(:measure(:pile), "2/20") is none
+  expect retyped(:weight, "450") == "450 gsm" and retyped(:weight, "1,200G") == "1,200 g"
+  expect retyped(:weight, "10.5 lbs") == "10.50 lb/doz"
+  expect retyped(:weight, "0") is none and retyped(:weight, "2 kg") is none
+  expect retyped(:quantity, "1,20,000") == "120,000"
+}
+
+test "what a cell shows reads back as the same value" (
+  towel: Towel,
+  measure: Measure,
+  weight: Weight,
+) {
+  for entry in [entry_in(towel, measure), Entry.weight(weight)] {
+    expect read(entry.cell(), write(entry), :gsm) == :enter(entry)
+  }
+}
+
+test "no text makes the reader panic" (cell: Cell, typed: Text) { _ = retyped(cell, typed) }

@@ -1,0 +1,41 @@
+// Numbers as the page writes them.
+import ../rules/towel { Measure, Yarn }
+import ../rules/weight { Unit, Weight }
+
+// Writes a count of tenths, hundredths or the like, with all of its decimal places.
+pub fn fixed(steps: Int, places: Int) -> Text {
+  require steps >= 0
+
+  if places == 0 { return steps.with_commas() }
+  scale = 10.pow(places)
+  "{(steps / scale).with_commas()}.{(steps % scale).zero_pad(places)}"
+}
+
+// Drops that many of a number's last digits, and rounds to the nearest.
+pub fn rounded(number: Int, digits: Int) -> Int { (number + 10.pow(digits) / 2) / 10.pow(digits) }
+
+// Tenths are left off when there are none, since most sizes and losses are whole.
+pub fn tenths(steps: Int) -> Text {
+  if steps % 10 == 0 { fixed(steps / 10, 0) } else { fixed(steps, 1) }
+}
+
+pub fn number(measure: Measure, steps: Int) -> Text {
+  if measure.places == 1 { tenths(steps) } else { fixed(steps, measure.places) }
+}
+
+pub fn number_with_unit(measure: Measure, steps: Int) -> Text {
+  "{number(measure, steps)}{if measure.unit == "%" { "" } else { " " }}{measure.unit}"
+}
+
+pub fn yarn_text(yarn: Yarn) -> Text { "{yarn.count}/{yarn.plies}" }
+
+pub fn weight_text(weight: Weight) -> Text { weight_in(weight.unit, weight.steps) }
+
+pub fn weight_in(unit: Unit, steps: Int) -> Text {
+  "{if unit == :grams { tenths(steps) } else { fixed(steps, unit.places) }} {unit.label}"
+}
+
+expect [fixed(5, 2), fixed(123_456, 1), tenths(700), tenths(686)]
+  == ["0.05", "12,345.6", "70", "68.6"]
+
+expect [rounded(1249, 2), rounded(1250, 2)] == [12, 13]
