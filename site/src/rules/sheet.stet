@@ -23,10 +23,13 @@ pub type Sheet {
   }
   // allow(slow-guard): A mill has a few kinds of loom.
   claim every i, loom in @looms {
-    loom.id < @next_id and every j in 0..i { @looms[j].id != loom.id }
+    loom.id < @next_id
+      and every j in 0..i { @looms[j].id != loom.id and @looms[j].name != loom.name }
   }
 
 pub Sheet is Json
+
+pub data NameTaken { name: Text }
 
 pub fn Sheet.new(take loom: Loom) -> Sheet {
   Sheet { styles: [], looms: [Loom { ..loom, id: 1 }], mill: Allowances {}, next_id: 2 }
@@ -90,12 +93,19 @@ pub fn Sheet.set_allowances(edit self, mill: Allowances) { @mill = mill }
 
 // The new loom starts with the last one's limits.
 pub fn Sheet.add_loom(edit self) {
-  name = Name.of("Loom {@looms.size + 1}") else panic("that's a short name")
+  var number = @looms.size + 1
+  while @looms.any(loom => loom.name == "Loom {number}") { number += 1 }
+  name = Name.of("Loom {number}") else panic("that's a short name")
   @looms.push(Loom { ..@looms[@looms.size - 1], id: @next_id, name })
   @next_id += 1
 }
 
+// A style's loom is chosen by name, so no two may share one.
 pub fn Sheet.change_loom(edit self, take changed: Loom) {
+  if @looms.any(loom => loom.name == changed.name and loom.id != changed.id) {
+    fail NameTaken { name: changed.name }
+  }
+
   at = @looms.find_where(loom => loom.id == changed.id) else return
   @looms[at] = changed
 }

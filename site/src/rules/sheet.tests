@@ -46,3 +46,10 @@ test "a saved sheet reads back, unless it's been made to break a rule" {
     expect saved.contains(good) and json.try_decode<Sheet>(saved.replace(good, bad)) is none
   }
 }
+
+test "no two looms have the same name" {
+  var sheet = Sheet(Loom { id: 1, name: "Loom 2", reed: 260 })
+  sheet.add_loom()
+  expect sheet.looms.map(loom => loom.name) == ["Loom 2", "Loom 3"]
+  expect sheet.change_loom(Loom { ..sheet.looms[1], name: "Loom 2" }) fails NameTaken { .. }
+}

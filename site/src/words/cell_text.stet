@@ -1,7 +1,7 @@
 // Reads what's typed in a cell, and writes it back.
 import unicode
 import ../rules/cell { Cell, Entry, Number, Quantity }
-import ../rules/loom { Name }
+import ../rules/loom { Loom, Name }
 import ../rules/style { Change }
 import ../rules/towel { Count, Measure, Plies, Role, Yarn }
 import ../rules/weight { Steps, Unit, Weight }
@@ -20,30 +20,30 @@ pub fn label(cell: Cell) -> Str {
   }
 }
 
-pub fn write(entry: Entry) -> Text {
+pub fn write(entry: Entry, looms: [Loom]) -> Text {
   match entry {
     :name(name) => name
     :weight(weight) => figures.weight_text(weight)
     :quantity(quantity) => quantity.with_commas()
-    :loom(id) => "{id}"
+    :loom(id) => looms.first_where(loom => loom.id == id)?.name else ""
     :yarn(_, yarn) => figures.yarn_text(yarn)
     :number(number) => figures.number(number.measure, number.steps)
   }
 }
 
 // A blank leaves the cell open. A weight that's typed without a unit is in `unit`.
-pub fn read(cell: Cell, typed: Str, unit: Unit) -> Change {
+pub fn read(cell: Cell, typed: Str, unit: Unit, looms: [Loom]) -> Change {
   text = unicode.trim(typed)
   if text.is_empty() { return :open(cell) }
-  :enter(read_entry(cell, text, unit) else fail Unreadable { advice: advice(cell) })
+  :enter(read_entry(cell, text, unit, looms) else fail Unreadable { advice: advice(cell) })
 }
 
-fn read_entry(cell: Cell, text: Str, unit: Unit) -> Entry? {
+fn read_entry(cell: Cell, text: Str, unit: Unit, looms: [Loom]) -> Entry? {
   match cell {
     :name => Entry.name(try Name.of(text))
     :weight => Entry.weight(try read_weight(text, unit))
     :quantity => Entry.quantity(try Quantity.of(try read_steps(text, 0)))
-    :loom => Entry.loom(try text.to_int())
+    :loom => Entry.loom((try looms.first_where(loom => loom.name == text)).id)
     :measure(measure) => match role_of(measure) {
       some(role) => Entry.yarn(role, try read_yarn(text))
       none => Entry.number(try read_number(measure, text))

@@ -2,8 +2,8 @@ import ../rules/cell { entry_in }
 import ../rules/towel { Towel }
 
 fn retyped(cell: Cell, typed: Str) -> Text? {
-  change = read(cell, typed, :gsm) catch _ { return none }
-  if change is :enter(entry) { write(entry) } else { "open" }
+  change = read(cell, typed, :gsm, []) catch _ { return none }
+  if change is :enter(entry) { write(entry, []) } else { "open" }
 }
 
 test "a size is in centimeters, unless it says inches" {
@@ -21,7 +21,7 @@ test "a size is in centimeters, unless it says inches" {
 
 test "a thread count is a whole number, and is never rounded to one" {
   expect retyped(:measure(:picks), "18.0") == "18"
-  expect read(:measure(:picks), "18.5", :gsm) fails Unreadable {
+  expect read(:measure(:picks), "18.5", :gsm, []) fails Unreadable {
     advice: "Picks must be a whole number from 5 to 40 per cm.",
   }
 }
@@ -41,7 +41,7 @@ test "what a cell shows reads back as the same value" (
   weight: Weight,
 ) {
   for entry in [entry_in(towel, measure), Entry.weight(weight)] {
-    expect read(entry.cell(), write(entry), :gsm) == :enter(entry)
+    expect read(entry.cell(), write(entry, []), :gsm, []) == :enter(entry)
   }
 }
 

@@ -1,0 +1,48 @@
+// The grid of styles.
+import extra/data_table/grid
+import ../words/style_row { StyleRow, cell_for }
+import ../worksheet
+import ./style_columns { ColumnSet }
+import ./style_cursor
+
+pub view StyleGrid() {
+  <section class="styles" aria-label="Styles">
+    <div class="toolbar">
+      <div class="segmented end" role="group" aria-label="Columns">
+        for set in ColumnSet.all {
+          <button
+            aria-pressed={set == style_cursor.column_set}
+            on.click={style_cursor.show_columns(set)}
+          >
+            {set.label}
+          </button>
+        }
+      </div>
+    </div>
+    <grid.Grid
+      table={style_cursor.table}
+      cursor={style_cursor.cursor}
+      label="Styles"
+      empty="There are no styles yet. Press Add style to begin."
+      class="sheet pin-first"
+      cell={StyleCell}
+    />
+  </section>
+}
+
+view StyleCell(row: StyleRow, field: Text) {
+  plan = worksheet.plans.first_where(it => it.style.id == row.id) else return
+  text = style_cursor.table.cell_text(row, field)
+  cell = cell_for(field)
+  is_open = cell is some(it) and plan.style.is_open(it)
+
+  <span
+    class="cell field-{field}"
+    class.open={is_open}
+    class.worked-out={cell is none}
+    class.refused={plan.made() is none}
+  >
+    if is_open { <span class="sr-only">"Solved: "</span> }
+    if is_open and text.is_empty() { "?" } else { {text} }
+  </span>
+}
