@@ -42,6 +42,10 @@ html, body { background: var(--paper) }
 .masthead h1 { font-size: 1.35rem; font-weight: 600; letter-spacing: 0 }
 .masthead p { margin: 0; color: #c9d3ee }
 
+.masthead .actions { display: flex; gap: 2px; margin-inline-start: auto }
+.masthead .actions > button { color: #fff }
+.masthead .actions > button:hover { background: #ffffff22 }
+
 main { display: grid; grid-template-columns: minmax(0, 1fr); gap: 16px; max-width: 1680px; margin: 0 auto; padding: 20px 24px 48px }
 
 .toolbar { display: flex; flex-wrap: wrap; align-items: center; gap: 6px; margin-bottom: 8px }

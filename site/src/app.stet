@@ -1,15 +1,54 @@
+import icons { Icon }
+import widgets/shortcuts { Command }
 import widgets/toasts
 import ./views/style_grid { StyleGrid }
+import ./worksheet
+
+type Shortcut = undo | redo
+
+const commands = [
+  Command { id: Shortcut.undo, label: "Undo", keys: "mod+z" },
+  Command { id: Shortcut.redo, label: "Redo", keys: "mod+shift+z" },
+  Command { id: Shortcut.redo, label: "Redo", keys: "mod+y" },
+]
 
 view Page() {
-  <div class="page">
-    <header class="masthead">
-      <hgroup>
-        <h1>"Towel Construction Worksheet"</h1>
-        <p>"From the buyer's size and weight to loom settings and yarn."</p>
-      </hgroup>
-    </header>
-    <main><StyleGrid/></main>
+  var listener = shortcuts.Listener()
+
+  <div class="page" on.keydown={if @listener.press(event, commands) is some(id) { run(id) }}>
+    <Masthead/>
+    <main>
+      if worksheet.was_unreadable {
+        <p class="alert warning" role="alert">
+          "The worksheet that was saved in this browser couldn't be read, so this is the sample."
+        </p>
+      }
+      <StyleGrid/>
+    </main>
     <toasts.ToastList/>
   </div>
+}
+
+fn run(shortcut: Shortcut) {
+  match shortcut {
+    :undo => worksheet.undo()
+    :redo => worksheet.redo()
+  }
+}
+
+view Masthead() {
+  <header class="masthead">
+    <hgroup>
+      <h1>"Towel Construction Worksheet"</h1>
+      <p>"From the buyer's size and weight to loom settings and yarn."</p>
+    </hgroup>
+    <div class="actions">
+      <button class="ghost" disabled={not worksheet.can_undo} on.click={worksheet.undo()}>
+        <Icon name={icons.undo_2}/>"Undo"
+      </button>
+      <button class="ghost" disabled={not worksheet.can_redo} on.click={worksheet.redo()}>
+        <Icon name={icons.redo_2}/>"Redo"
+      </button>
+    </div>
+  </header>
 }

@@ -1,12 +1,39 @@
 // The page's state: the sheet, which is kept in the browser, and what's worked out from it.
 import storage
+import extra/undo { History }
 import ./rules/sheet { Sheet }
 import ./sample { sample_sheet }
 
-live saved = storage.slot("worksheet", sample_sheet())
+var history = History<Sheet>.new(max_steps: 200)
+
+// Undo would erase what another tab has done, so it doesn't reach back past that.
+live saved = storage.slot("worksheet", sample_sheet(), on.outside_change: @history.clear())
 
 pub live sheet = @saved.value
 pub live plans = @sheet.plans()
+pub live can_undo = @history.can_undo()
+pub live can_redo = @history.can_redo()
+pub live was_unreadable = @saved.is_unreadable
 
-// Every change to the sheet comes through here.
-pub fn save(changed: Sheet) { @saved.set(changed) }
+// A copy of the newest sheet, to change and then pass to `save`.
+pub fn draft() -> Sheet {
+  @saved.read_again()
+  @saved.value
+}
+
+// Every change to the sheet comes through here, as one step for Undo.
+pub fn save(changed: Sheet) {
+  if changed == @sheet { return }
+  @history.record(@sheet)
+  @saved.set(changed)
+}
+
+pub fn undo() {
+  var restored = draft()
+  if @history.undo(edit restored) { @saved.set(restored) }
+}
+
+pub fn redo() {
+  var restored = draft()
+  if @history.redo(edit restored) { @saved.set(restored) }
+}

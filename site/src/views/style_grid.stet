@@ -2,23 +2,12 @@
 import extra/data_table/grid
 import ../words/style_row { StyleRow, cell_for }
 import ../worksheet
-import ./style_columns { ColumnSet }
 import ./style_cursor
+import ./style_toolbar { StyleToolbar }
 
 pub view StyleGrid() {
   <section class="styles" aria-label="Styles">
-    <div class="toolbar">
-      <div class="segmented end" role="group" aria-label="Columns">
-        for set in ColumnSet.all {
-          <button
-            aria-pressed={set == style_cursor.column_set}
-            on.click={style_cursor.show_columns(set)}
-          >
-            {set.label}
-          </button>
-        }
-      </div>
-    </div>
+    <StyleToolbar/>
     <grid.Grid
       table={style_cursor.table}
       cursor={style_cursor.cursor}

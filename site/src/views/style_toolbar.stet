@@ -1,0 +1,30 @@
+// The buttons above the grid of styles.
+import icons { Icon }
+import ./style_columns { ColumnSet }
+import ./style_cursor
+
+pub view StyleToolbar() {
+  live has_no_row = style_cursor.plan is none
+
+  <div class="toolbar">
+    <button class="primary" on.click={style_cursor.add_style()}>
+      <Icon name={icons.plus}/>"Add style"
+    </button>
+    <button class="ghost" disabled={@has_no_row} on.click={style_cursor.duplicate_style()}>
+      <Icon name={icons.copy_plus}/>"Duplicate"
+    </button>
+    <button class="ghost" disabled={@has_no_row} on.click={style_cursor.remove_styles()}>
+      <Icon name={icons.trash}/>"Remove"
+    </button>
+    <div class="segmented end" role="group" aria-label="Columns">
+      for set in ColumnSet.all {
+        <button
+          aria-pressed={set == style_cursor.column_set}
+          on.click={style_cursor.show_columns(set)}
+        >
+          {set.label}
+        </button>
+      }
+    </div>
+  </div>
+}

@@ -1,0 +1,42 @@
+import test_tabs { css, open_tab, role }
+import ./helpers { column, enter, paste, shown }
+
+with test_tabs
+
+test "Undo takes back a whole paste, and Redo brings it back" {
+  tab = open_tab("/")
+  expect tab.is_disabled("Undo")
+  paste(tab, "Harbor bath", "ends", "13\t19\n14\t20")
+  tab.press("ctrl+z")
+  expect column(tab, "ends")[..2] == ["12", "12"] and tab.is_disabled("Undo")
+  tab.click("Redo")
+  expect column(tab, "ends")[..2] == ["13", "14"] and tab.is_disabled("Redo")
+}
+
+test "two tabs build on each other's changes, and neither can undo the other's" {
+  first = open_tab("/")
+  second = open_tab("/")
+  enter(first, "Harbor bath", "quantity", "100")
+  enter(second, "Harbor hand", "quantity", "200")
+  expect column(first, "quantity")[..2] == ["100", "200"]
+  expect first.is_disabled("Undo") and not second.is_disabled("Undo")
+}
+
+test "a change that another tab saved an instant ago isn't lost" {
+  tab = open_tab("/")
+  enter(tab, "Harbor bath", "quantity", "777")
+  text = tab.stored(:local, "worksheet") else panic("it was just saved")
+  tab.store(:local, "worksheet", text.replace(":777", ":888"), is_heard: false)
+  enter(tab, "Harbor hand", "quantity", "200")
+  expect column(tab, "quantity")[..2] == ["888", "200"]
+  tab.click("Undo")
+  expect column(tab, "quantity")[..2] == ["888", "18,000"] and tab.is_disabled("Undo")
+}
+
+test "a damaged save is reported, and the sample stands in" {
+  tab = open_tab("/")
+  tab.store(:local, "worksheet", "damaged")
+  tab.reload()
+  expect tab.has_text(css("main > .alert"), "couldn't be read")
+  expect shown(tab, "Harbor bath", "width") == "70"
+}
