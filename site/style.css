@@ -49,6 +49,7 @@ html, body { background: var(--paper) }
 main { display: grid; grid-template-columns: minmax(0, 1fr); gap: 16px; max-width: 1680px; margin: 0 auto; padding: 20px 24px 48px }
 
 .toolbar { display: flex; flex-wrap: wrap; align-items: center; gap: 6px; margin-bottom: 8px }
+.toolbar .divider { width: 1px; height: 20px; background: var(--border) }
 .toolbar .end { margin-inline-start: auto }
 
 /* The grids. */
@@ -65,6 +66,7 @@ main { display: grid; grid-template-columns: minmax(0, 1fr); gap: 16px; max-widt
 
 .sheet td:has(.open) { background: var(--solved) }
 .sheet td:has(.open.refused) { background: var(--refused) }
+.cell svg { width: 11px; height: 11px; margin-inline-end: 4px; color: var(--muted-foreground); vertical-align: -1px }
 .cell.open { color: var(--solved-text); font-weight: 700 }
 .cell.field-name { font-weight: 600 }
 .cell.field-verdict { color: var(--made-text) }

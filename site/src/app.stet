@@ -1,15 +1,17 @@
 import icons { Icon }
 import widgets/shortcuts { Command }
 import widgets/toasts
+import ./views/style_cursor
 import ./views/style_grid { StyleGrid }
 import ./worksheet
 
-type Shortcut = undo | redo
+type Shortcut = undo | redo | lock
 
 const commands = [
   Command { id: Shortcut.undo, label: "Undo", keys: "mod+z" },
   Command { id: Shortcut.redo, label: "Redo", keys: "mod+shift+z" },
   Command { id: Shortcut.redo, label: "Redo", keys: "mod+y" },
+  Command { id: Shortcut.lock, label: "Lock or unlock", keys: "f4" },
 ]
 
 view Page() {
@@ -33,6 +35,8 @@ fn run(shortcut: Shortcut) {
   match shortcut {
     :undo => worksheet.undo()
     :redo => worksheet.redo()
+    // A cell can't be locked from under what's being typed in it.
+    :lock => if style_cursor.cursor.editing is none { style_cursor.toggle_locks() }
   }
 }
 

@@ -38,5 +38,5 @@ test "a damaged save is reported, and the sample stands in" {
   tab.store(:local, "worksheet", "damaged")
   tab.reload()
   expect tab.has_text(css("main > .alert"), "couldn't be read")
-  expect shown(tab, "Harbor bath", "width") == "70"
+  expect shown(tab, "Harbor bath", "width") == "Locked: 70"
 }

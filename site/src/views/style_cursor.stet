@@ -3,6 +3,9 @@ import extra/data_table
 import extra/data_table/cells
 import extra/data_table/grid
 import widgets/toasts
+import ../rules/cell { Cell }
+import ../rules/style { Change, Style }
+import ../words/cell_text
 import ../words/edits
 import ../words/style_row { StyleRow, cell_for, row_for }
 import ../worksheet
@@ -15,8 +18,12 @@ live shown_columns = columns(@column_set, worksheet.sheet.looms)
 
 pub live table = data_table.table(@rows, row => "{row.id}", @shown_columns, is_paged: false)
 
-pub live cursor =
-  grid.cursor(@table, can_edit: (_, field) => cell_for(field) is not none, on.edit: enter(value))
+pub live cursor = grid.cursor(
+  @table,
+  can_edit: (row, field) => cell_for(field) is not none and not row.locked.has(field),
+  on.edit: enter(value),
+  on.open: explain_lock(),
+)
 
 // The plan for the row that the cursor is in.
 pub live plan = if @cursor.cell is some(at) { worksheet.plans.get(at.line) } else { none }
@@ -26,6 +33,28 @@ live selected = if @cursor.block is some(block) {
   worksheet.sheet.styles[block.top..=block.bottom].map(style => style.id)
 } else {
   []
+}
+
+// The cell that the cursor is in, unless that's one that is worked out.
+pub live cell = if @cursor.cell is some(at) { cell_in(at.column) } else { none }
+
+// Every selected cell that can have a lock, with its style.
+live lockable = if @cursor.block is some(block) { lockable_in(block) } else { [] }
+
+pub live can_lock = not @lockable.is_empty()
+pub live is_all_locked = @can_lock and @lockable.all(((style, cell)) => style.is_locked(cell))
+
+fn cell_in(column: Int) -> Cell? { cell_for((try @table.visible_columns.get(column)).field) }
+
+fn lockable_in(block: cells.Block) -> List<(Style, Cell)> {
+  var found = List<(Style, Cell)>()
+  for style in worksheet.sheet.styles[block.top..=block.bottom] {
+    for column in block.left..=block.right {
+      if cell_in(column) is some(it) and not style.is_open(it) { found.push((style, it)) }
+    }
+  }
+
+  found
 }
 
 pub fn show_columns(set: ColumnSet) { @column_set = set }
@@ -72,4 +101,37 @@ pub fn go_to_style(id: Int) {
   line = worksheet.sheet.styles.find_where(style => style.id == id) else return
   @cursor.go_to(cells.Cell { line, column: 0 })
   Window.focus(@cursor.id)
+}
+
+// Locks all of the selected cells, or unlocks them if they're all locked already.
+pub fn toggle_locks() {
+  (chosen, is_locking) = (@lockable, not @is_all_locked)
+  var sheet = worksheet.draft()
+  for (style, it) in chosen { sheet.set_locked(style.id, it, is_locking) }
+  worksheet.save(sheet)
+  Window.focus(@cursor.id)
+}
+
+fn explain_lock() {
+  if @plan is some(current) and @cell is some(it) and current.style.is_locked(it) {
+    toasts.show("{cell_text.label(it)} is locked. Unlock it to change it.")
+  }
+}
+
+pub live can_open = @plan is some(current)
+  and @cell is some(it)
+  and it.as_open() is not none
+  and not current.style.is_open(it)
+  and not current.style.is_locked(it)
+
+pub fn leave_open() {
+  (id, it) = (@plan?.style.id else return, @cell else return)
+  change_style(id, [:open(it)])
+  Window.focus(@cursor.id)
+}
+
+pub fn change_style(id: Int, changes: [Change]) {
+  var sheet = worksheet.draft()
+  sheet.change_style(id, changes) catch e { return toasts.show(edits.why(e), kind: :error) }
+  worksheet.save(sheet)
 }

@@ -1,4 +1,5 @@
 // The grid of styles.
+import icons { Icon }
 import extra/data_table/grid
 import ../words/style_row { StyleRow, cell_for }
 import ../worksheet
@@ -31,6 +32,9 @@ view StyleCell(row: StyleRow, field: Text) {
     class.worked-out={cell is none}
     class.refused={plan.made() is none}
   >
+    if row.locked.has(field) {
+      <Icon name={icons.lock}/><span class="sr-only">"Locked: "</span>
+    }
     if is_open { <span class="sr-only">"Solved: "</span> }
     if is_open and text.is_empty() { "?" } else { {text} }
   </span>

@@ -16,6 +16,22 @@ pub view StyleToolbar() {
     <button class="ghost" disabled={@has_no_row} on.click={style_cursor.remove_styles()}>
       <Icon name={icons.trash}/>"Remove"
     </button>
+    <span class="divider"></span>
+    <button class="ghost" disabled={not style_cursor.can_open} on.click={style_cursor.leave_open()}>
+      <Icon name={icons.crosshair}/>"Solve for this cell"
+    </button>
+    <button
+      class="ghost"
+      aria-keyshortcuts="F4"
+      disabled={not style_cursor.can_lock}
+      on.click={style_cursor.toggle_locks()}
+    >
+      if style_cursor.is_all_locked {
+        <Icon name={icons.lock_open}/>"Unlock"
+      } else {
+        <Icon name={icons.lock}/>"Lock"
+      }
+    </button>
     <div class="segmented end" role="group" aria-label="Columns">
       for set in ColumnSet.all {
         <button

@@ -1,5 +1,5 @@
 import test_tabs { css, open_tab }
-import ../helpers { cell, column, shown }
+import ../helpers { cell, column, enter, paste, shown }
 
 with test_tabs
 
@@ -30,4 +30,33 @@ test "an empty sheet says what to do" {
   expect tab.is_disabled("Remove") and tab.is_disabled("Duplicate")
   tab.click("Add style")
   expect column(tab, "name") == ["Style 1"]
+}
+
+test "a locked cell isn't changed by typing, clearing, pasting or solving" {
+  tab = open_tab("/")
+  tab.click(cell("Harbor bath", "picks"))
+  tab.click("Lock")
+  expect tab.is_disabled("Solve for this cell")
+  for key in ["9", "enter", "delete"] { tab.press(key) }
+  expect tab.has_text(css(".toasts"), "Picks is locked.")
+  paste(tab, "Harbor bath", "ends", "13\t20")
+  enter(tab, "Harbor bath", "weight", "900")
+  tab.reload()
+  expect shown(tab, "Harbor bath", "picks") == "Locked: 18"
+  tab.click(cell("Harbor bath", "picks"))
+  tab.press("f4")
+  tab.click("Solve for this cell")
+  expect shown(tab, "Harbor bath", "picks") == "Solved: 22"
+}
+
+test "a block is locked as one, all but its open cells" {
+  tab = open_tab("/")
+  tab.click(cell("Harbor face", "picks"))
+  tab.press("shift+down")
+  tab.press("shift+right")
+  tab.click("Lock")
+  expect column(tab, "picks")[1..5] == ["18", "Locked: 18", "Solved: 17", "16"]
+  expect column(tab, "loop_height")[2..5] == ["Solved: 3.73", "Locked: 4.50", "4.00"]
+  tab.click("Unlock")
+  expect column(tab, "loop_height")[3] == "4.50"
 }

@@ -24,7 +24,7 @@ pub fn enter_row(edit sheet: Sheet, row: StyleRow, changed: [Text]) {
   sheet.change_style(row.id, changes) catch e { fail Rejected { reason: "{name}: {why(e)}" } }
 }
 
-fn why(refusal: Refusal) -> Text {
+pub fn why(refusal: Refusal) -> Text {
   match refusal {
     :locked(cell) => "{label(cell)} is locked."
     :cannot_open(cell) => "{label(cell)} can't be left open."

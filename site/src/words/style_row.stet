@@ -30,6 +30,8 @@ pub data StyleRow {
   hemming_loss: Text,
   across: Text,
   verdict: Text,
+  // The names of the fields that are locked.
+  locked: List<Text>,
 }
 
 pub StyleRow is fields.Fields
@@ -58,11 +60,22 @@ pub fn row_for(plan: Plan) -> StyleRow {
     hemming_loss: shown(plan, :measure(:hemming_loss)),
     across: if plan.layout() is some(layout) { "{layout.across}" } else { "" },
     verdict: verdict.brief(plan),
+    locked: plan.style.locked.map(field_for),
   }
 }
 
 fn shown(plan: Plan, cell: Cell) -> Text {
   plan.shown(cell).map(entry => cell_text.write(entry, [plan.job.loom])) else ""
+}
+
+fn field_for(cell: Cell) -> Text {
+  match cell {
+    :name => "name"
+    :weight => "weight"
+    :quantity => "quantity"
+    :loom => "loom"
+    :measure(measure) => measure.name
+  }
 }
 
 // Returns none for a column that's worked out, and not typed.
