@@ -65,9 +65,19 @@ main { display: grid; grid-template-columns: minmax(0, 1fr); gap: 16px; max-widt
 .sheet th::first-line, .sheet th *::first-line { color: var(--foreground); font-size: .8125rem; font-weight: 600 }
 
 .sheet td:has(.open) { background: var(--solved) }
-.sheet td:has(.open.refused) { background: var(--refused) }
+.sheet td:has(.open.refused, .at-fault) { background: var(--refused) }
 .cell svg { width: 11px; height: 11px; margin-inline-end: 4px; color: var(--muted-foreground); vertical-align: -1px }
 .cell.open { color: var(--solved-text); font-weight: 700 }
 .cell.field-name { font-weight: 600 }
 .cell.field-verdict { color: var(--made-text) }
-.cell.refused:is(.open, .field-verdict) { color: var(--refused-text); font-weight: 600 }
+.cell.refused:is(.open, .at-fault, .field-verdict) { color: var(--refused-text) }
+
+.under-grid { display: flex; flex-wrap: wrap; justify-content: space-between; gap: 4px 24px; margin-top: 6px; color: var(--muted-foreground); font-size: .8125rem }
+.hint { margin: 0 }
+.hint strong { color: var(--foreground) }
+.legend { display: flex; flex-wrap: wrap; gap: 4px 16px; margin: 0; padding: 0; list-style: none }
+.legend li { display: flex; align-items: center; gap: 6px; margin: 0 }
+.legend svg { width: 12px; height: 12px }
+.swatch { width: 12px; height: 12px; border: 1px solid #0003; border-radius: 3px }
+.swatch.solved { background: var(--solved) }
+.swatch.refused { background: var(--refused) }

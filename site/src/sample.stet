@@ -37,7 +37,9 @@ fn build() -> Sheet {
 fn add_row(edit sheet: Sheet, row: Str) {
   id = sheet.add_style()
   for i, typed in row.split('|').list() {
-    sheet.change_style(id, [cell_text.read(cells[i], typed, :gsm, sheet.looms)])
+    change =
+      cell_text.read(cells[i], typed.trim(), :gsm, sheet.looms) else panic("the sample is valid")
+    sheet.change_style(id, [change])
   }
 
   // The buyer has fixed the size.

@@ -7,7 +7,7 @@ import ./weave { reed_width, terry_length }
 
 must not panic
 
-pub type Name = Text where not it.is_blank() and it.size <= 120, "must have a short name"
+pub type Name = Text where not it.is_blank() and it.size <= 120, "must be a short name"
 pub type Reed = Decimal(1) where 30 <= it <= 600, "must be from 30 to 600 cm"
 
 // Widths are in centimeters. A selvage runs down each edge of the cloth, and there's an empty lane

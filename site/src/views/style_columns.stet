@@ -11,10 +11,10 @@ pub table ColumnSet | label: Str {
 }
 
 pub fn columns(set: ColumnSet, looms: [Loom]) -> List<Column> {
-  var shown: List<Column> = [plain("name", "Style", 160), measured(:width), measured(:length)]
-  shown.push(figure("weight", "Weight\ngsm, g or lb/doz", 124))
+  var shown: List<Column> = [plain("name", "Style", 136), measured(:width), measured(:length)]
+  shown.push(figure("weight", "Weight\ngsm, g or lb/doz", 112))
   if set != :losses {
-    shown.push(figure("quantity", "Pieces", 84))
+    shown.push(figure("quantity", "Pieces", 76))
     for measure in [Measure.pile, :ground, :weft, :ends, :picks] { shown.push(measured(measure)) }
   }
 
@@ -25,10 +25,10 @@ pub fn columns(set: ColumnSet, looms: [Loom]) -> List<Column> {
   shown.push(measured(:loop_height))
   if set != :losses {
     options = looms.map(loom => FilterOption { value: loom.name, label: loom.name })
-    shown.push(Column { ..plain("loom", "Loom", 124), options })
+    shown.push(Column { ..plain("loom", "Loom", 100), options })
   }
 
-  shown + [figure("across", "Across\ntowels", 68), plain("verdict", "Result", 230)]
+  shown + [figure("across", "Across\ntowels", 62), plain("verdict", "Result", 204)]
 }
 
 // The rows stay in the planner's order, so that one doesn't jump away as she types in it.
@@ -48,10 +48,12 @@ fn measured(measure: Measure) -> Column {
 
 fn heading_of(measure: Measure) -> (Str, Width) {
   match measure {
-    :pile => ("Pile", 64)
-    :ground => ("Ground", 70)
-    :weft => ("Weft", 64)
-    :width | :length | :ends | :picks => (measure.label, 72)
+    :pile => ("Pile", 54)
+    :ground => ("Ground", 66)
+    :weft => ("Weft", 54)
+    :loop_height => ("Loop", 58)
+    :ends | :picks => (measure.label, 58)
+    :width | :length => (measure.label, 70)
     :length_shrinkage | :width_shrinkage => (measure.label, 132)
     else => (measure.label, 104)
   }

@@ -64,7 +64,7 @@ fn enter(typed: [grid.Edit<StyleRow>]) {
   var sheet = worksheet.draft()
   for row in typed {
     edits.enter_row(edit sheet, row.after, row.fields) catch e {
-      return toasts.show("{e.reason} Nothing was changed.", kind: :error)
+      return toasts.show("{edits.why(e)} Nothing was changed.", kind: :error)
     }
   }
 

@@ -1,6 +1,8 @@
 // The grid of styles.
 import icons { Icon }
 import extra/data_table/grid
+import ../words/cell_text
+import ../words/hints
 import ../words/style_row { StyleRow, cell_for }
 import ../worksheet
 import ./style_cursor
@@ -17,7 +19,23 @@ pub view StyleGrid() {
       class="sheet pin-first"
       cell={StyleCell}
     />
+    <Hint/>
   </section>
+}
+
+view Hint() {
+  <div class="under-grid">
+    <p class="hint">
+      if style_cursor.plan is some(plan) and style_cursor.cell is some(cell) {
+        <strong>"{cell_text.label(cell)}. "</strong>{hints.hint(plan, cell)}
+      }
+    </p>
+    <ul class="legend" aria-label="Key">
+      <li><span class="swatch solved"></span>"Open, and solved"</li>
+      <li><span class="swatch refused"></span>"Refused"</li>
+      <li><Icon name={icons.lock}/>"Locked"</li>
+    </ul>
+  </div>
 }
 
 view StyleCell(row: StyleRow, field: Text) {
@@ -29,13 +47,13 @@ view StyleCell(row: StyleRow, field: Text) {
   <span
     class="cell field-{field}"
     class.open={is_open}
-    class.worked-out={cell is none}
+    class.at-fault={plan.outcome is :blocked(:outside(measure)) and field == measure.name}
     class.refused={plan.made() is none}
   >
     if row.locked.has(field) {
       <Icon name={icons.lock}/><span class="sr-only">"Locked: "</span>
     }
     if is_open { <span class="sr-only">"Solved: "</span> }
-    if is_open and text.is_empty() { "?" } else { {text} }
+    {text}
   </span>
 }

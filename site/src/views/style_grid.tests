@@ -52,7 +52,7 @@ test "the losses have columns of their own, and a greater one needs higher loops
 test "a paste with one bad cell changes nothing, and says which" {
   tab = open_tab("/")
   paste(tab, "Harbor bath", "ends", "13\t19\n13\t19.5")
-  expect tab.has_text(css(".toast"), "Harbor hand: Picks must be a whole number")
+  expect tab.has_text(css(".styles"), "In Harbor hand, Picks per cm: must be a whole number")
   expect column(tab, "ends")[..2] == ["12", "12"]
   paste(tab, "Harbor bath", "ends", "13\t19\n14\t20")
   expect column(tab, "ends")[..2] == ["13", "14"] and column(tab, "picks")[..2] == ["19", "20"]
@@ -63,8 +63,36 @@ test "two cells of a row can't be cleared at once, and nor can its pieces" {
   tab.click(cell("Harbor bath", "ends"))
   tab.press("shift+right")
   tab.press("delete")
-  expect tab.has_text(css(".toasts"), "Only one cell in a row can be left open.")
+  expect tab.has_text(css(".styles"), "only one cell can be left open.")
   clear(tab, "Harbor bath", "quantity")
-  expect tab.has_text(css(".toasts"), "Pieces can't be left open.")
+  expect tab.has_text(css(".styles"), "Pieces: This can't be blank.")
   expect shown(tab, "Harbor bath", "loop_height") == "Solved: 4.76"
+}
+
+test "a mistake stays in its cell to be mended, and Escape leaves the cell as it was" {
+  tab = open_tab("/")
+  enter(tab, "Harbor bath", "picks", "18.5")
+  expect tab.has_text(css(".styles"), "must be a whole number from 5 to 40")
+  expect tab.value(css(".styles input")) == "18.5"
+  tab.press("escape")
+  expect shown(tab, "Harbor bath", "picks") == "18" and tab.is_disabled("Undo")
+}
+
+test "a typed setting past the loom's limit is marked, and the hint gives the limit" {
+  tab = open_tab("/")
+  enter(tab, "Harbor face", "picks", "21")
+  expect shown(tab, "Harbor face", "verdict") == "Refused: picks past limit"
+  expect shown(tab, "Harbor face", "loop_height") == "Solved: ?"
+  expect tab.texts(css(".at-fault")) == ["21"]
+  tab.click(cell("Harbor face", "picks"))
+  expect tab.has_text(css(".hint"), "Rapier 220 allows 12 to 20 per cm.")
+}
+
+test "typing in the open cell closes it, and the row is then checked against its target" {
+  tab = open_tab("/")
+  enter(tab, "Harbor bath", "loop_height", "5")
+  expect shown(tab, "Harbor bath", "verdict") == "Makes 513 gsm"
+  enter(tab, "Harbor bath", "loop_height", "6")
+  expect shown(tab, "Harbor bath", "verdict") == "Refused: nearest 568 gsm"
+  expect shown(tab, "Harbor bath", "weight") == "500 gsm"
 }

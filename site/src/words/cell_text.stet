@@ -7,8 +7,8 @@ import ../rules/towel { Count, Measure, Plies, Role, Yarn }
 import ../rules/weight { Steps, Unit, Weight }
 import ./figures
 
-// `advice` is a sentence that says what the cell takes.
-pub data Unreadable { advice: Text }
+// What an open cell shows while it has no answer.
+pub const unknown = "?"
 
 pub fn label(cell: Cell) -> Str {
   match cell {
@@ -32,18 +32,21 @@ pub fn write(entry: Entry, looms: [Loom]) -> Text {
 }
 
 // A blank leaves the cell open. A weight that's typed without a unit is in `unit`.
-pub fn read(cell: Cell, typed: Str, unit: Unit, looms: [Loom]) -> Change {
-  text = unicode.trim(typed)
-  if text.is_empty() { return :open(cell) }
-  :enter(read_entry(cell, text, unit, looms) else fail Unreadable { advice: advice(cell) })
+pub fn read(cell: Cell, typed: Str, unit: Unit, looms: [Loom]) -> Change? {
+  if cell.as_open() is not none and (typed.is_blank() or typed.trim() == unknown) {
+    return Change.open(cell)
+  }
+
+  Change.enter(try read_entry(cell, typed, unit, looms))
 }
 
-fn read_entry(cell: Cell, text: Str, unit: Unit, looms: [Loom]) -> Entry? {
+fn read_entry(cell: Cell, typed: Str, unit: Unit, looms: [Loom]) -> Entry? {
+  text = unicode.trim(typed)
   match cell {
-    :name => Entry.name(try Name.of(text))
+    :name => Entry.name(try Name.of(typed.trim()))
     :weight => Entry.weight(try read_weight(text, unit))
     :quantity => Entry.quantity(try Quantity.of(try read_steps(text, 0)))
-    :loom => Entry.loom((try looms.first_where(loom => loom.name == text)).id)
+    :loom => Entry.loom((try looms.first_where(loom => loom.name == typed)).id)
     :measure(measure) => match role_of(measure) {
       some(role) => Entry.yarn(role, try read_yarn(text))
       none => Entry.number(try read_number(measure, text))
@@ -52,26 +55,6 @@ fn read_entry(cell: Cell, text: Str, unit: Unit, looms: [Loom]) -> Entry? {
 }
 
 fn role_of(measure: Measure) -> Role? { Role.all.first_where(role => role.measure == measure) }
-
-fn advice(cell: Cell) -> Text {
-  match cell {
-    :name => "A style needs a shorter name."
-    :weight => "Type a weight such as 500 gsm, 490.5 g or 12.75 lb/doz."
-    :quantity => "Pieces must be a whole number, up to 10,000,000."
-    :loom => "Choose one of the mill's looms."
-    :measure(measure) if role_of(measure) is not none =>
-      "Type a yarn such as 16/1 or 20/2, with a count of 4 to 100 and up to 4 plies."
-    :measure(measure) => {
-      (low, high) =
-        (figures.number(measure, measure.low), figures.number_with_unit(measure, measure.high))
-      if measure.places == 0 {
-        return "{measure.label} must be a whole number from {low} to {high}."
-      }
-
-      "{measure.label} must be from {low} to {high}, in steps of {figures.fixed(1, measure.places)}."
-    }
-  }
-}
 
 // Splits "27.5 In" into "27.5" and "in".
 fn split_unit(text: Str) -> (Str, Text) {

@@ -2,7 +2,7 @@ import ../rules/cell { entry_in }
 import ../rules/towel { Towel }
 
 fn retyped(cell: Cell, typed: Str) -> Text? {
-  change = read(cell, typed, :gsm, []) catch _ { return none }
+  change = try read(cell, typed, :gsm, [])
   if change is :enter(entry) { write(entry, []) } else { "open" }
 }
 
@@ -21,9 +21,7 @@ test "a size is in centimeters, unless it says inches" {
 
 test "a thread count is a whole number, and is never rounded to one" {
   expect retyped(:measure(:picks), "18.0") == "18"
-  expect read(:measure(:picks), "18.5", :gsm, []) fails Unreadable {
-    advice: "Picks must be a whole number from 5 to 40 per cm.",
-  }
+  expect retyped(:measure(:picks), "18.5") is none
 }
 
 test "yarns, weights and pieces are read as a mill writes them" {

@@ -2,26 +2,22 @@
 import fields
 import ../rules/sheet { Sheet }
 import ../rules/style { Change, Refusal }
-import ./cell_text { Unreadable, label }
+import ./cell_text { label }
 import ./style_row { StyleRow, cell_for }
 
-// `reason` is a sentence for the planner.
-pub data Rejected { reason: Text }
-
-// Enters the fields of `row` that are named in `changed`.
+// Enters the fields of `row` that are named in `changed`. The row's type has checked their text,
+// but a loom may be one that the sheet doesn't have.
 pub fn enter_row(edit sheet: Sheet, row: StyleRow, changed: [Text]) {
-  style = sheet.styles.first_where(it => it.id == row.id) else return
-  (name, unit) = (style.name, style.target.unit)
   var changes = List<Change>()
   for typed in fields.values(row) {
     if changed.has(typed.name) and cell_for(typed.name) is some(cell) {
-      changes.push(cell_text.read(cell, typed.text, unit, sheet.looms) catch e {
-        fail Rejected { reason: "{name}: {e.advice}" }
-      })
+      change =
+        cell_text.read(cell, typed.text, row.unit, sheet.looms) else fail Refusal.no_such_loom
+      changes.push(change)
     }
   }
 
-  sheet.change_style(row.id, changes) catch e { fail Rejected { reason: "{name}: {why(e)}" } }
+  sheet.change_style(row.id, changes)
 }
 
 pub fn why(refusal: Refusal) -> Text {

@@ -1,45 +1,90 @@
-// A plan as one row of the grid. Every field is text, so that cell_text alone decides what may be
-// typed.
+// A plan as one row of the grid. The grid checks what's typed or pasted against this type, and
+// gives the planner these messages.
 import fields
 import ../rules/cell { Cell }
+import ../rules/loom { Name }
 import ../rules/plan { Plan }
 import ../rules/towel { Measure }
+import ../rules/weight { Unit }
 import ./cell_text
 import ./verdict
 
+type PiecesText = Text where reads(:quantity, it), "must be a whole number, up to 10,000,000"
+type SideText = Text where reads(:measure(:width), it), "must be from 10 to 300 cm, in steps of 0.1"
+type StripText = Text where reads(:measure(:border), it), "must be from 0 to 30 cm, in steps of 0.1"
+
+type LossText = Text
+  where reads(:measure(:washing_loss), it), "must be from 0 to 30%, in steps of 0.1"
+
+type DensityText = Text where reads(:measure(:ends), it), "must be a whole number from 5 to 40"
+
+type LoopText = Text
+  where reads(:measure(:loop_height), it), "must be from 1 to 15 mm, in steps of 0.01"
+
+type YarnText = Text
+  where reads(:measure(:pile), it),
+    "must be a count from 4 to 100 with up to 4 plies, such as 16/1 or 20/2"
+
+fn reads(cell: Cell, text: Str, unit: Unit = :gsm) -> Bool {
+  cell_text.read(cell, text, unit, []) is not none
+}
+
 pub data StyleRow {
   id: Int,
-  name: Text,
+  name: Name,
   weight: Text,
-  quantity: Text,
+  quantity: PiecesText,
   loom: Text,
-  width: Text,
-  length: Text,
-  pile: Text,
-  ground: Text,
-  weft: Text,
-  ends: Text,
-  picks: Text,
-  loop_height: Text,
-  border: Text,
-  end_hem: Text,
-  side_hem: Text,
-  length_shrinkage: Text,
-  width_shrinkage: Text,
-  washing_loss: Text,
-  hemming_loss: Text,
+  width: SideText,
+  length: SideText,
+  pile: YarnText,
+  ground: YarnText,
+  weft: YarnText,
+  ends: DensityText,
+  picks: DensityText,
+  loop_height: LoopText,
+  border: StripText,
+  end_hem: StripText,
+  side_hem: StripText,
+  length_shrinkage: LossText,
+  width_shrinkage: LossText,
+  washing_loss: LossText,
+  hemming_loss: LossText,
   across: Text,
   verdict: Text,
   // The names of the fields that are locked.
   locked: List<Text>,
+  // What the weight is in, if it's typed as a bare number.
+  unit: Unit,
 }
+  where reads(:weight, weight, unit: unit),
+    "Type a weight such as 500 gsm, 490.5 g or 12.75 lb/doz.",
+    not loom.is_blank(), "Choose one of the mill's looms.",
+    [
+      weight,
+      width,
+      length,
+      pile,
+      ground,
+      weft,
+      ends,
+      picks,
+      loop_height,
+      border,
+      end_hem,
+      side_hem,
+      length_shrinkage,
+      width_shrinkage,
+      washing_loss,
+      hemming_loss,
+    ].count(text => text.is_blank()) <= 1, "only one cell can be left open."
 
 pub StyleRow is fields.Fields
 
 pub fn row_for(plan: Plan) -> StyleRow {
   StyleRow {
     id: plan.style.id,
-    name: shown(plan, :name),
+    name: plan.style.name,
     weight: shown(plan, :weight),
     quantity: shown(plan, :quantity),
     loom: shown(plan, :loom),
@@ -61,11 +106,12 @@ pub fn row_for(plan: Plan) -> StyleRow {
     across: if plan.layout() is some(layout) { "{layout.across}" } else { "" },
     verdict: verdict.brief(plan),
     locked: plan.style.locked.map(field_for),
+    unit: plan.style.target.unit,
   }
 }
 
 fn shown(plan: Plan, cell: Cell) -> Text {
-  plan.shown(cell).map(entry => cell_text.write(entry, [plan.job.loom])) else ""
+  plan.shown(cell).map(entry => cell_text.write(entry, [plan.job.loom])) else cell_text.unknown
 }
 
 fn field_for(cell: Cell) -> Text {

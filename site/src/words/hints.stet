@@ -1,0 +1,40 @@
+// What each cell means, for the line under the grid.
+import ../rules/cell { Cell }
+import ../rules/loom { settings }
+import ../rules/plan { Plan }
+import ../rules/towel { Measure }
+import ./figures
+
+pub fn hint(plan: Plan, cell: Cell) -> Text {
+  match cell {
+    :name => "Type over any cell. Clear one to leave it open, and the page solves for it."
+    :weight => "The finished weight, as 500 gsm, 490 g a towel or 13 lb/doz."
+    :quantity => "How many finished towels the buyer wants."
+    :loom => "The loom that weaves this style. Its limits are under Looms and allowances."
+    :measure(measure) if settings.has(measure) =>
+      "{meaning(measure)} {plan.job.loom.name} allows {limits(plan, measure)}."
+    :measure(measure) => meaning(measure)
+  }
+}
+
+pub fn limits(plan: Plan, measure: Measure) -> Text {
+  (least, most) = plan.job.loom.limits(measure, plan.style.towel)
+  "{figures.number(measure, least)} to {figures.number_with_unit(measure, most)}"
+}
+
+table meaning(measure: Measure) -> Str {
+  :width or :length => "The finished size, after washing and hemming. For inches, type 27 in."
+  :pile             => "The yarn for the loops. A higher count is thinner, and 20/2 is two plies of Ne 20."
+  :ground           => "The lengthwise yarn that holds the loops. 20/2 is two plies of Ne 20."
+  :weft             => "The crosswise yarn. A higher count is thinner."
+  :ends             => "Ground threads in each centimeter of reed, with as many pile threads between them."
+  :picks            => "Crosswise threads in each centimeter of cloth off the loom."
+  :loop_height      => "How far each loop stands up from the cloth."
+  :border           => "The band with no loops at each end of the finished towel."
+  :end_hem          => "The flat cloth that's turned under at each end."
+  :side_hem         => "The flat cloth that's turned under at each side."
+  :length_shrinkage => "How much shorter the cloth comes out of washing and dyeing."
+  :width_shrinkage  => "How much narrower the cloth comes out of washing and dyeing."
+  :washing_loss     => "The weight that washes out, as sizing, wax and lint."
+  :hemming_loss     => "The weight that's trimmed off in cutting and hemming."
+}
