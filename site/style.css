@@ -12,6 +12,10 @@
   --solved-text: light-dark(#6b4700, #ffd978);
   --refused: light-dark(#fde4df, #4a1f1a);
   --refused-text: light-dark(#a3261a, #ffa99e);
+  --pile: light-dark(#3f63b5, #86a5ee);
+  --ground: light-dark(#b4552d, #e8926c);
+  --weft: light-dark(#c9a24a, #c9a24a);
+  --made: light-dark(#e3f1e4, #16301f);
   --made-text: light-dark(#1d6b3f, #7fd6a2);
 }
 
@@ -60,9 +64,9 @@ main { display: grid; grid-template-columns: minmax(0, 1fr); gap: 16px; max-widt
 .sheet :is(th, td):last-child { border-inline-end: 0 }
 
 /* A heading's second line is its unit. */
-.sheet th { height: auto; padding-block: 6px; background: var(--muted); font-size: .75rem; line-height: 1.3; vertical-align: top }
-.sheet th, .sheet th * { white-space: pre-line }
-.sheet th::first-line, .sheet th *::first-line { color: var(--foreground); font-size: .8125rem; font-weight: 600 }
+:is(.sheet, .report) th { height: auto; padding-block: 6px; background: var(--muted); font-size: .75rem; line-height: 1.3; vertical-align: top }
+:is(.sheet, .report) :is(th, th *) { white-space: pre-line }
+:is(.sheet, .report) :is(th, th *)::first-line { color: var(--foreground); font-size: .8125rem; font-weight: 600 }
 
 .sheet td:has(.open) { background: var(--solved) }
 .sheet td:has(.open.refused, .at-fault) { background: var(--refused) }
@@ -81,3 +85,42 @@ main { display: grid; grid-template-columns: minmax(0, 1fr); gap: 16px; max-widt
 .swatch { width: 12px; height: 12px; border: 1px solid #0003; border-radius: 3px }
 .swatch.solved { background: var(--solved) }
 .swatch.refused { background: var(--refused) }
+
+/* The reports. */
+
+.reports [role=tabpanel] { padding-top: 12px }
+.report { margin: 0; padding: 0 }
+.report :is(th, td) { padding-inline: 8px }
+
+.panels { display: grid; grid-template-columns: repeat(12, minmax(0, 1fr)); gap: 12px }
+.panel { grid-column: span 12; min-width: 0; padding: 14px 16px; border: 1px solid var(--border); border-radius: var(--radius); background: var(--background) }
+.panel h3 { margin: 0 0 10px; font-size: 1.05rem }
+.panel h4 { margin: 12px 0 4px; padding-top: 10px; border-top: 1px solid var(--border); font: 600 .8125rem var(--font-sans) }
+
+.figures { display: grid; grid-template-columns: repeat(3, minmax(0, 1fr)); gap: 8px; margin: 0 }
+.figures dt { color: var(--muted-foreground); font-size: .75rem; font-weight: 400 }
+.figures dd { margin: 0; font-variant-numeric: tabular-nums }
+.figures.large dd { font-size: 1.35rem; font-weight: 600 }
+
+.loom-card { display: grid; grid-template-columns: minmax(0, 1fr); gap: 12px }
+.loom-card > header { display: flex; flex-wrap: wrap; align-items: baseline; gap: 0 12px }
+.loom-card > header > * { margin: 0; overflow-wrap: anywhere }
+.loom-card h2 { font-size: 1.4rem }
+
+.verdict { display: grid; grid-template-columns: auto minmax(0, 1fr); gap: 8px 10px; padding: 10px 14px; border-radius: var(--radius); background: var(--made) }
+.verdict > svg { width: 20px; height: 20px; color: var(--made-text) }
+.verdict p { margin: 0 }
+.verdict.refused { background: var(--refused) }
+.verdict.refused > svg { color: var(--refused-text) }
+
+.drawing-and-table { display: grid; grid-template-columns: 130px minmax(0, 1fr); gap: 16px; align-items: center }
+.outlines { width: 100%; height: 200px; overflow: visible }
+.outlines rect { stroke: var(--pile); stroke-width: 1; vector-effect: non-scaling-stroke; fill: color-mix(in srgb, var(--pile) 14%, transparent) }
+.outlines .stage-reed { stroke-dasharray: 3 3; fill: none }
+.outlines .stage-hemmed { fill: var(--pile) }
+.outlines .border { stroke: none; fill: var(--weft) }
+
+@media (width >= 1000px) {
+  .panel.settings { grid-column: span 4 }
+  .panel.stages { grid-column: span 7 }
+}

@@ -1,6 +1,7 @@
 import icons { Icon }
 import widgets/shortcuts { Command }
 import widgets/toasts
+import ./views/reports { Reports }
 import ./views/style_cursor
 import ./views/style_grid { StyleGrid }
 import ./worksheet
@@ -26,6 +27,7 @@ view Page() {
         </p>
       }
       <StyleGrid/>
+      <Reports/>
     </main>
     <toasts.ToastList/>
   </div>

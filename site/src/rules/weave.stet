@@ -1,7 +1,7 @@
 // Works back from a finished towel to the threads on the loom, and forward again to its weight.
 // It's all in whole numbers, so that a claim about rounding means what it says.
 import ./allowances { Allowances, whole }
-import ./towel { Towel, Yarn }
+import ./towel { Role, Towel, Yarn }
 
 must not panic
 
@@ -103,6 +103,14 @@ pub fn milligrams_of(yarn: Yarn, millimeters: Int) -> Int {
 
 // What one towel weighs at each stage, in milligrams.
 pub data Masses { pile: Int, ground: Int, weft: Int, greige: Int, washed: Int, finished: Int }
+
+pub fn Masses.of(self, role: Role) -> Int {
+  match role {
+    :pile => @pile
+    :ground => @ground
+    :weft => @weft
+  }
+}
 
 pub fn masses(towel: Towel, mill: Allowances) -> Masses {
   // No stage adds weight.

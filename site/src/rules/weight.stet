@@ -6,10 +6,10 @@ import ./weave { masses }
 
 must not panic
 
-pub table Unit | label: Str | places: Int {
-  gsm          | "gsm"      | 0
-  grams        | "g"        | 1
-  pounds       | "lb/doz"   | 2
+pub table Unit | label: Str | places: Int | meaning: Str {
+  gsm          | "gsm"      | 0           | "A square meter"
+  grams        | "g"        | 1           | "A towel"
+  pounds       | "lb/doz"   | 2           | "A dozen"
 }
 
 pub Unit is Json

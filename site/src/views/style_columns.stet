@@ -2,6 +2,7 @@
 import extra/data_table { Column, FilterOption, Width }
 import ../rules/loom { Loom }
 import ../rules/towel { Measure }
+import ./columns { figure, plain }
 
 // All the columns don't fit on a screen at once.
 pub table ColumnSet | label: Str {
@@ -10,11 +11,15 @@ pub table ColumnSet | label: Str {
   everything        | "All columns"
 }
 
-pub fn columns(set: ColumnSet, looms: [Loom]) -> List<Column> {
-  var shown: List<Column> = [plain("name", "Style", 136), measured(:width), measured(:length)]
-  shown.push(figure("weight", "Weight\ngsm, g or lb/doz", 112))
+pub fn columns_for(set: ColumnSet, looms: [Loom]) -> List<Column> {
+  var shown: List<Column> = [
+    plain("name", "Style", width: 136),
+    measured(:width),
+    measured(:length),
+  ]
+  shown.push(figure("weight", "Weight\ngsm, g or lb/doz", width: 112))
   if set != :losses {
-    shown.push(figure("quantity", "Pieces", 76))
+    shown.push(figure("quantity", "Pieces", width: 76))
     for measure in [Measure.pile, :ground, :weft, :ends, :picks] { shown.push(measured(measure)) }
   }
 
@@ -25,25 +30,16 @@ pub fn columns(set: ColumnSet, looms: [Loom]) -> List<Column> {
   shown.push(measured(:loop_height))
   if set != :losses {
     options = looms.map(loom => FilterOption { value: loom.name, label: loom.name })
-    shown.push(Column { ..plain("loom", "Loom", 100), options })
+    shown.push(Column { ..plain("loom", "Loom", width: 100), options })
   }
 
-  shown + [figure("across", "Across\ntowels", 62), plain("verdict", "Result", 204)]
-}
-
-// The rows stay in the planner's order, so that one doesn't jump away as she types in it.
-fn plain(field: Str, label: Str, width: Width) -> Column {
-  data_table.column(field, label, sortable: false, width: width)
-}
-
-fn figure(field: Str, label: Str, width: Width) -> Column {
-  Column { ..plain(field, label, width), numeric: true }
+  shown + [figure("across", "Across\ntowels", width: 62), plain("verdict", "Result", width: 204)]
 }
 
 // The style sheet shows a heading's second line as its unit.
 fn measured(measure: Measure) -> Column {
   (heading, width) = heading_of(measure)
-  figure(measure.name, "{heading}\n{measure.unit}", width)
+  figure(measure.name, "{heading}\n{measure.unit}", width: width)
 }
 
 fn heading_of(measure: Measure) -> (Str, Width) {

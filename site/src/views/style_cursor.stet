@@ -9,12 +9,12 @@ import ../words/cell_text
 import ../words/edits
 import ../words/style_row { StyleRow, cell_for, row_for }
 import ../worksheet
-import ./style_columns { ColumnSet, columns }
+import ./style_columns { ColumnSet, columns_for }
 
 pub var column_set = ColumnSet.construction
 
 live rows = worksheet.plans.map(plan => row_for(plan))
-live shown_columns = columns(@column_set, worksheet.sheet.looms)
+live shown_columns = columns_for(@column_set, worksheet.sheet.looms)
 
 pub live table = data_table.table(@rows, row => "{row.id}", @shown_columns, is_paged: false)
 

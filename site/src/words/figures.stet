@@ -1,5 +1,5 @@
 // Numbers as the page writes them.
-import ../rules/towel { Measure, Yarn }
+import ../rules/towel { Measure, Percent, Yarn }
 import ../rules/weight { Unit, Weight }
 
 // Writes a count of tenths, hundredths or the like, with all of its decimal places.
@@ -39,3 +39,7 @@ expect [fixed(5, 2), fixed(123_456, 1), tenths(700), tenths(686)]
   == ["0.05", "12,345.6", "70", "68.6"]
 
 expect [rounded(1249, 2), rounded(1250, 2)] == [12, 13]
+
+pub fn centimeters(micrometers: Int) -> Text { fixed(rounded(micrometers, 3), 1) }
+pub fn grams(milligrams: Int) -> Text { fixed(rounded(milligrams, 2), 1) }
+pub fn percent(share: Percent) -> Text { "{tenths(share.units)}%" }

@@ -1,0 +1,78 @@
+// Everything about the style that the cursor is in.
+import icons { Icon }
+import ../rules/plan { Plan }
+import ../rules/towel { Measure, Role, Towel }
+import ../rules/weave { masses, pile_ratio, weave }
+import ../rules/weight { Unit, shown_weight }
+import ../words/figures
+import ../words/verdict
+import ./stage_table { StageTable }
+
+pub view LoomCard(plan: Plan) {
+  <article class="loom-card" aria-label="Loom card">
+    <header>
+      <h2>{plan.style.name}</h2>
+      <p class="muted">
+        "{plan.style.quantity.with_noun("piece", "pieces")} on {plan.job.loom.name}"
+      </p>
+    </header>
+    <Verdict plan={plan}/>
+    <div class="panels">
+      // A refused style has no settings, so that nobody can take them to the loom.
+      if plan.made() is some(towel) {
+        <Settings plan={plan} towel={towel}/>
+        <StageTable towel={towel} mill={plan.job.mill}/>
+      }
+    </div>
+  </article>
+}
+
+view Verdict(plan: Plan) {
+  live is_made = plan.made() is not none
+
+  <div class="verdict" class.refused={not @is_made}>
+    <Icon name={if @is_made { icons.circle_check } else { icons.circle_x }}/>
+    <p role="status"><strong>{verdict.headline(plan)}</strong>" {verdict.reason(plan)}"</p>
+  </div>
+}
+
+view Settings(plan: Plan, towel: Towel) {
+  live threads = weave(towel, plan.job.mill)
+
+  <section class="panel settings">
+    <h3>"Loom settings"</h3>
+    <dl class="figures large">
+      <Figure label="Loop height">{verdict.value_of(towel, :loop_height)}</Figure>
+      <Figure label="Pile ratio">"{figures.fixed(pile_ratio(towel), 2)} : 1"</Figure>
+      <Figure label="Ends × picks per cm">"{towel.ends} × {towel.picks}"</Figure>
+    </dl>
+    <h4>"Threads in one towel"</h4>
+    <dl class="figures">
+      <Figure label="Pile ends">{@threads.pile_ends.with_commas()}</Figure>
+      <Figure label="Ground ends">{@threads.ground_ends.with_commas()}</Figure>
+      <Figure label="Terry + flat picks">
+        "{(@threads.picks() - @threads.flat_picks).with_commas()} + {@threads.flat_picks.with_commas()}"
+      </Figure>
+    </dl>
+    <h4>"Yarn in one towel, before washing"</h4>
+    <dl class="figures">
+      for role in Role.all {
+        <Figure label="{role.label} {figures.yarn_text(towel.yarn(role))}">
+          "{figures.grams(masses(towel, plan.job.mill).of(role))} g"
+        </Figure>
+      }
+    </dl>
+    <h4>"Finished weight"</h4>
+    <dl class="figures">
+      for unit in Unit.all {
+        <Figure label={unit.meaning}>
+          {figures.weight_in(unit, shown_weight(towel, unit, plan.job.mill))}
+        </Figure>
+      }
+    </dl>
+  </section>
+}
+
+view Figure(label: Str, children: view()) {
+  <div><dt>{label}</dt><dd>children()</dd></div>
+}

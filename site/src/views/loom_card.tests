@@ -1,0 +1,53 @@
+import test_tabs { BrowserTab, css, open_tab }
+import ../helpers { cell, clear, enter }
+
+with test_tabs
+
+fn says(tab: BrowserTab, style: Str) -> Text {
+  tab.click(cell(style, "name"))
+  tab.texts(css(".verdict > p")).join("")
+}
+
+test "the card has the settings of the style that the cursor is in" {
+  tab = open_tab("/")
+  tab.click(cell("Hotel bath", "name"))
+  expect tab.texts(css(".loom-card > header > *")) == ["Hotel bath", "9,600 pieces on Rapier 340"]
+  expect tab.texts(css(".settings dt"))[6..9] == ["Pile warp 20/2", "Ground warp 20/2", "Weft 14/1"]
+  expect tab.texts(css(".settings dd")).join(" | ")
+    == "4.50 mm | 6.10 : 1 | 11 × 17 | 864 | 902 | 2,337 + 236 | 434.9 g | 87.1 g | 89.0 g | "
+      + "598 gsm | 562.6 g | 14.88 lb/doz"
+}
+
+test "the stages shrink from the reed to the size that was asked for" {
+  tab = open_tab("/")
+  expect tab.texts(css(".stages tbody tr:has(td.numeric)")) == [
+    "In the reed 83.6 166.7 532.0",
+    "Off the loom 5% draw-in, 8% take-up 79.4 154.3 532.0",
+    "Washed 8% width, 6% length, 7% weight 73.1 145.1 494.8",
+    "Hemmed Four hems, 1% weight 70.1 140.1 489.8",
+  ]
+  expect tab.attribute(css(".outlines .stage-greige"), "width") == "794"
+  expect tab.attribute(css(".outlines .stage-hemmed"), "height") == "1400"
+}
+
+test "the card says how near a style comes to its target" {
+  tab = open_tab("/")
+  expect says(tab, "Harbor bath") == "Loop height 4.76 mm makes 500 gsm. That's the target."
+  expect says(tab, "Hotel bath")
+    == "Picks 17 per cm makes 14.88 lb/doz. "
+      + "That's 0.8% under the target of 15.00 lb/doz, and the tolerance is 3%."
+  expect says(tab, "Hotel pool").starts_with("As typed, it weighs 550 gsm.")
+}
+
+test "a refused style says why, and has no settings" {
+  tab = open_tab("/")
+  expect says(tab, "Spa sheet")
+    == "Refused. The nearest achievable weight is 661 gsm. 700 gsm is "
+      + "heavier than Air-jet 260 can make this towel. Loop height 7.00 mm is the heaviest it allows."
+  expect tab.count(css(".settings")) == 0
+  enter(tab, "Harbor bath", "weight", "300")
+  expect says(tab, "Harbor bath").contains("402 gsm. 300 gsm is lighter than")
+  tab.click("Borders and losses")
+  enter(tab, "Harbor face", "border", "16.5")
+  expect says(tab, "Harbor face").contains("leave no room for loops")
+}

@@ -1,0 +1,33 @@
+// The tabs under the grid.
+import widgets/tabs
+import ./loom_card { LoomCard }
+import ./style_cursor
+
+table Report | label: Str {
+  card       | "Loom card"
+}
+
+pub view Reports() {
+  var report = Report.card
+
+  <section class="reports" aria-label="Reports">
+    <tabs.Tabs
+      id="reports"
+      aria-label="Reports"
+      items={Report.all}
+      selected={@report}
+      on.select={@report = value}
+    >
+      view label(tab) { {tab.label} }
+    </tabs.Tabs>
+    <tabs.Panel id="reports">
+      match @report {
+        :card => if style_cursor.plan is some(plan) {
+          <LoomCard plan={plan}/>
+        } else {
+          <p class="empty">"Add a style, and its loom settings will be here."</p>
+        }
+      }
+    </tabs.Panel>
+  </section>
+}
