@@ -6,6 +6,7 @@ import ../rules/weave { masses, pile_ratio, weave }
 import ../rules/weight { Unit, shown_weight }
 import ../words/figures
 import ../words/verdict
+import ./loom_fits { LoomFits }
 import ./stage_table { StageTable }
 
 pub view LoomCard(plan: Plan) {
@@ -23,6 +24,7 @@ pub view LoomCard(plan: Plan) {
         <Settings plan={plan} towel={towel}/>
         <StageTable towel={towel} mill={plan.job.mill}/>
       }
+      <LoomFits plan={plan}/>
     </div>
   </article>
 }
