@@ -68,6 +68,7 @@ main { display: grid; grid-template-columns: minmax(0, 1fr); gap: 16px; max-widt
 :is(.sheet, .report) :is(th, th *) { white-space: pre-line }
 :is(.sheet, .report) :is(th, th *)::first-line { color: var(--foreground); font-size: .8125rem; font-weight: 600 }
 
+.styles tr:has(.is-current) { --row-background: color-mix(in srgb, var(--pile) 9%, var(--background)) }
 .sheet td:has(.open) { background: var(--solved) }
 .sheet td:has(.open.refused, .at-fault) { background: var(--refused) }
 .cell svg { width: 11px; height: 11px; margin-inline-end: 4px; color: var(--muted-foreground); vertical-align: -1px }
@@ -130,7 +131,33 @@ main { display: grid; grid-template-columns: minmax(0, 1fr); gap: 16px; max-widt
 .fits .towel { fill: var(--pile); opacity: .45 }
 .fits .chosen .towel { opacity: 1 }
 
+.chart svg, .section svg { display: block; width: 100%; height: 270px }
+.chart text { fill: var(--muted-foreground); font-size: 12px }
+.chart :is(.end-weight, .target-label) { fill: var(--foreground); font-weight: 600 }
+.chart .reach { fill: var(--muted) }
+.chart .curve { fill: none; stroke: var(--pile); stroke-width: 2 }
+.chart .choice { fill: var(--pile) }
+.chart .target { stroke: var(--foreground); stroke-dasharray: 4 4 }
+.chart .answer { fill: var(--solved); stroke: var(--solved-text); stroke-width: 2 }
+.chart .answer.refused { fill: var(--refused); stroke: var(--refused-text) }
+
+.section svg { height: 255px }
+.section path { fill: none; stroke-linecap: round; stroke-linejoin: round }
+.section path.pile { stroke: var(--pile) }
+.section path.back { opacity: .55 }
+.section path.ground { stroke: var(--ground) }
+.section circle { fill: var(--weft) }
+.section .rule { stroke: var(--muted-foreground); stroke-width: .06 }
+.section text { fill: var(--foreground); font-size: .8px; font-weight: 600 }
+.section .legend { justify-content: center; color: var(--muted-foreground); font-size: .8125rem }
+.swatch.pile { background: var(--pile) }
+.swatch.ground { background: var(--ground) }
+.swatch.weft { background: var(--weft) }
+
 @media (width >= 1000px) {
+  .panel:is(.section, .chart) { grid-column: span 4 }
+  /* A refused style has only the chart and the looms. */
+  .panel.chart:first-child + .fits { grid-column: span 8 }
   .panel.fits { grid-column: span 5 }
   .panel.settings { grid-column: span 4 }
   .panel.stages { grid-column: span 7 }

@@ -7,7 +7,9 @@ import ../rules/weight { Unit, shown_weight }
 import ../words/figures
 import ../words/verdict
 import ./loom_fits { LoomFits }
+import ./loop_section { LoopSection }
 import ./stage_table { StageTable }
+import ./weight_chart { WeightChart }
 
 pub view LoomCard(plan: Plan) {
   <article class="loom-card" aria-label="Loom card">
@@ -22,9 +24,11 @@ pub view LoomCard(plan: Plan) {
       // A refused style has no settings, so that nobody can take them to the loom.
       if plan.made() is some(towel) {
         <Settings plan={plan} towel={towel}/>
-        <StageTable towel={towel} mill={plan.job.mill}/>
+        <LoopSection towel={towel}/>
       }
+      <WeightChart plan={plan}/>
       <LoomFits plan={plan}/>
+      if plan.made() is some(towel) { <StageTable towel={towel} mill={plan.job.mill}/> }
     </div>
   </article>
 }
