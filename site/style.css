@@ -114,6 +114,11 @@ main { display: grid; grid-template-columns: minmax(0, 1fr); gap: 16px; max-widt
 .verdict.refused { background: var(--refused) }
 .verdict.refused > svg { color: var(--refused-text) }
 
+.remedies { grid-column: 2; display: flex; flex-wrap: wrap; gap: 8px }
+.remedies button { display: grid; justify-items: start; gap: 0; height: auto; padding: 6px 12px; border: 1px solid var(--border); background: var(--background); text-align: start; white-space: normal }
+.remedies button:hover { border-color: var(--pile) }
+.remedies small { color: var(--muted-foreground); font-weight: 400 }
+
 .drawing-and-table { display: grid; grid-template-columns: 130px minmax(0, 1fr); gap: 16px; align-items: center }
 .outlines { width: 100%; height: 200px; overflow: visible }
 .outlines rect { stroke: var(--pile); stroke-width: 1; vector-effect: non-scaling-stroke; fill: color-mix(in srgb, var(--pile) 14%, transparent) }

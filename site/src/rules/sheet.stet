@@ -72,16 +72,23 @@ pub fn Sheet.change_style(edit self, id: Int, changes: [Change]) {
   }
 
   at = @styles.find_where(style => style.id == id) else return
-  var style = copy @styles[at]
+  changed = @preview(@styles[at], changes)
+  if not @looms.any(loom => loom.id == changed.loom) { fail Refusal.no_such_loom }
+  @styles[at] = changed
+}
+
+// What a style would be after the changes.
+pub fn Sheet.preview(self, style: Style, changes: [Change]) -> Style {
+  claim if succeeds { keeps_locks(style, result) }
+
+  var settled = copy style
 
   // When another cell is opened, the one that was open keeps the number that it showed.
   if changes.any(change => change is :open(_)) and cell_of(style.open) is some(cell) {
-    if @plan(style).shown(cell) is some(entry) { style.enter(entry) }
+    if @plan(style).shown(cell) is some(entry) { settled.enter(entry) }
   }
 
-  changed = style.changed(changes)
-  if not @looms.any(loom => loom.id == changed.loom) { fail Refusal.no_such_loom }
-  @styles[at] = changed
+  settled.changed(changes)
 }
 
 pub fn Sheet.set_locked(edit self, id: Int, cell: Cell, is_locked: Bool) {

@@ -8,6 +8,7 @@ import ../words/figures
 import ../words/verdict
 import ./loom_fits { LoomFits }
 import ./loop_section { LoopSection }
+import ./remedy_list { RemedyList }
 import ./stage_table { StageTable }
 import ./weight_chart { WeightChart }
 
@@ -39,6 +40,7 @@ view Verdict(plan: Plan) {
   <div class="verdict" class.refused={not @is_made}>
     <Icon name={if @is_made { icons.circle_check } else { icons.circle_x }}/>
     <p role="status"><strong>{verdict.headline(plan)}</strong>" {verdict.reason(plan)}"</p>
+    <RemedyList plan={plan}/>
   </div>
 }
 

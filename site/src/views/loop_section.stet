@@ -10,6 +10,7 @@ pub view LoopSection(towel: Towel) {
   live height = F64(towel.loop_height.units) / 100.0
   live spacing = 10.0 / F64(towel.picks)
   live picks = towel.picks * 3 / 2
+
   // The frame keeps its scale for ordinary loops, so that two styles can be compared by eye.
   live reach = max(@height, 7.0) + 0.5
 
@@ -27,10 +28,19 @@ pub view LoopSection(towel: Towel) {
           d={loops(@picks / picks_per_loop, @spacing, face * @height)}
           stroke-width={diameter(towel.pile)}
         />
-        <path class="ground" d={wave(@picks, @spacing, face)} stroke-width={diameter(towel.ground)}/>
+        <path
+          class="ground"
+          d={wave(@picks, @spacing, face)}
+          stroke-width={diameter(towel.ground)}
+        />
       }
       for pick in 0..@picks {
-        <circle class="weft" cx={(F64(pick) + 0.5) * @spacing} cy="0" r={diameter(towel.weft) * 0.6}/>
+        <circle
+          class="weft"
+          cx={(F64(pick) + 0.5) * @spacing}
+          cy="0"
+          r={diameter(towel.weft) * 0.6}
+        />
       }
       <path class="rule" d="M{length + 0.5} 0 h0.6 m-0.3 0 v{-@height} m-0.3 0 h0.6"/>
       <text x={length + 1.2} y={-@height / 2.0}>{verdict.value_of(towel, :loop_height)}</text>

@@ -2,7 +2,8 @@
 import ../rules/cell { entry_in }
 import ../rules/loom { Fault }
 import ../rules/plan { Plan }
-import ../rules/solver { Miss }
+import ../rules/remedies { within_limits }
+import ../rules/solver { Job, Miss }
 import ../rules/towel { Measure, Towel }
 import ./figures
 import ./hints
@@ -63,11 +64,16 @@ fn out_of_reach(plan: Plan, miss: Miss, towel: Towel) -> Text {
 
 fn obstacle(plan: Plan, fault: Fault) -> Text {
   match fault {
-    :outside(measure) =>
-      "{setting(plan.style.towel, measure)} is outside its limits of {hints.limits(plan, measure)}."
+    :outside(measure) => "{setting(plan.style.towel, measure)} is outside its limits of {hints.limits(plan, measure)}.{nearest_within_limits(plan)}"
     :no_terry => "The two borders take the whole length, and leave no room for loops."
     :too_wide => "Not even one towel fits between the selvages of its {figures.tenths(plan.job.loom.reed.units)} cm reed."
   }
+}
+
+fn nearest_within_limits(plan: Plan) -> Text {
+  (:made(towel) | :missed(_, towel)) =
+    Job { ..plan.job, towel: within_limits(plan.job) }.solve() else return ""
+  " Within them, the nearest achievable weight is {weight_of(plan, towel)}."
 }
 
 // A measure's value as a phrase that can begin a sentence, such as "Loop height 4.76 mm".

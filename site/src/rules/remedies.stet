@@ -1,0 +1,69 @@
+// Ways out of a refusal. Each is tried on a copy of the style before it's offered.
+import ./cell { entry_in }
+import ./loom { settings }
+import ./plan { Plan }
+import ./sheet { Sheet }
+import ./solver { Job }
+import ./style { Change, keeps_locks }
+import ./towel { Measure, Towel }
+
+pub type Idea = solve_for(Measure) | move_loom | accept_nearest | bring_within_limits
+
+// `plan` is what the style comes to after the changes.
+pub data Remedy { idea: Idea, changes: List<Change>, plan: Plan }
+
+pub fn remedies(sheet: Sheet, refused: Plan) -> List<Remedy> {
+  // What's offered ends the refusal, and leaves every locked cell as it is.
+  claim every remedy in result {
+    remedy.plan.outcome is :made(_) and keeps_locks(refused.style, remedy.plan.style)
+  }
+
+  var found = List<Remedy>()
+  if refused.made() is not none { return found }
+  for (idea, changes) in ideas(sheet, refused) {
+    style = sheet.preview(refused.style, changes) catch _ { continue }
+    plan = sheet.plan(style)
+    if plan.outcome is :made(_) { found.push(Remedy { idea, changes, plan }) }
+  }
+
+  found
+}
+
+fn ideas(sheet: Sheet, refused: Plan) -> List<(Idea, List<Change>)> {
+  var found = List<(Idea, List<Change>)>()
+  if refused.outcome is :blocked(:outside(_)) {
+    found.push((:bring_within_limits, corrections(refused.job)))
+  }
+
+  // With the weight open, there's no target to solve for.
+  for measure in settings {
+    if refused.style.open is :weight { break }
+    found.push((:solve_for(measure), [:open(:measure(measure))]))
+  }
+
+  for loom in sheet.looms { found.push((:move_loom, [:enter(:loom(loom.id))])) }
+  if refused.nearest_weight() is some(weight) {
+    found.push((:accept_nearest, [:enter(:weight(weight))]))
+  }
+
+  found
+}
+
+// The towel with each setting that's past a limit brought back to that limit.
+pub fn within_limits(job: Job) -> Towel {
+  var towel = job.towel
+  for measure in settings {
+    (least, most) = job.loom.limits(measure, towel)
+    steps = min(max(towel.get(measure), least), most)
+    towel = towel.having(measure, steps.clamp(measure.low, measure.high))
+  }
+
+  towel
+}
+
+fn corrections(job: Job) -> List<Change> {
+  towel = within_limits(job)
+  settings
+    .filter(measure => job.open != :measure(measure) and not job.loom.allows(measure, job.towel))
+    .map(measure => Change.enter(entry_in(towel, measure)))
+}

@@ -1,0 +1,28 @@
+// Buttons that end a style's refusal.
+import ../rules/plan { Plan }
+import ../rules/remedies { Remedy, remedies }
+import ../words/verdict
+import ../worksheet
+import ./style_cursor
+
+pub view RemedyList(plan: Plan) {
+  live offered = remedies(worksheet.sheet, plan)
+
+  if @offered.is_empty() { return }
+  <div class="remedies" role="group" aria-label="Ways to make it">
+    for remedy in @offered key title(remedy) {
+      <button on.click={style_cursor.change_style(plan.style.id, remedy.changes)}>
+        <strong>{title(remedy)}</strong>" "<small>{verdict.headline(remedy.plan)}</small>
+      </button>
+    }
+  </div>
+}
+
+fn title(remedy: Remedy) -> Text {
+  match remedy.idea {
+    :solve_for(measure) => "Solve for {measure.label.lower_ascii()}"
+    :move_loom => "Move to {remedy.plan.job.loom.name}"
+    :accept_nearest => "Accept the nearest weight"
+    :bring_within_limits => "Bring it within the limits"
+  }
+}
