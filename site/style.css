@@ -92,11 +92,19 @@ main { display: grid; grid-template-columns: minmax(0, 1fr); gap: 16px; max-widt
 .reports [role=tabpanel] { padding-top: 12px }
 .report { margin: 0; padding: 0 }
 .report :is(th, td) { padding-inline: 8px }
+.report td { white-space: normal }
+.report .numeric + :not(.numeric) { padding-inline-start: 24px }
 
 .panels { display: grid; grid-template-columns: repeat(12, minmax(0, 1fr)); gap: 12px }
 .panel { grid-column: span 12; min-width: 0; padding: 14px 16px; border: 1px solid var(--border); border-radius: var(--radius); background: var(--background) }
 .panel h3 { margin: 0 0 10px; font-size: 1.05rem }
 .panel h4 { margin: 12px 0 4px; padding-top: 10px; border-top: 1px solid var(--border); font: 600 .8125rem var(--font-sans) }
+
+.panel > header { display: flex; flex-wrap: wrap; align-items: center; justify-content: space-between; gap: 8px; min-height: 34px; margin-bottom: 10px }
+.panel > header h3 { margin: 0 }
+.note { margin: 10px 0 0; color: var(--muted-foreground); font-size: .8125rem }
+.warp-mark { min-width: 24px; justify-content: center; font-weight: 700 }
+.left-out { margin: 0 0 12px }
 
 .figures { display: grid; grid-template-columns: repeat(3, minmax(0, 1fr)); gap: 8px; margin: 0 }
 .figures dt { color: var(--muted-foreground); font-size: .75rem; font-weight: 400 }
@@ -163,7 +171,7 @@ main { display: grid; grid-template-columns: minmax(0, 1fr); gap: 16px; max-widt
   .panel:is(.section, .chart) { grid-column: span 4 }
   /* A refused style has only the chart and the looms. */
   .panel.chart:first-child + .fits { grid-column: span 8 }
-  .panel.fits { grid-column: span 5 }
+  .panel:is(.fits, .by-style) { grid-column: span 5 }
   .panel.settings { grid-column: span 4 }
-  .panel.stages { grid-column: span 7 }
+  .panel:is(.stages, .order) { grid-column: span 7 }
 }

@@ -25,3 +25,8 @@ pub fn paste(tab: BrowserTab, style: Str, field: Str, text: Str) {
   tab.click(cell(style, field))
   tab.paste(css(".styles [role=grid]"), text)
 }
+
+// The text of each row of the table that's inside `selector`.
+pub fn rows_of(tab: BrowserTab, selector: Str) -> List<Text> {
+  tab.texts(css("{selector} tbody tr:has(td.numeric)"))
+}

@@ -101,10 +101,20 @@ pub fn milligrams_of(yarn: Yarn, millimeters: Int) -> Int {
   millimeters * micrograms_per_meter * yarn.plies / (yarn.count * 1_000_000)
 }
 
-// What one towel weighs at each stage, in milligrams.
-pub data Masses { pile: Int, ground: Int, weft: Int, greige: Int, washed: Int, finished: Int }
+// No towel's measures can take one of its yarns past this.
+pub type Milligrams = Int where 0 <= it <= 100_000_000_000
 
-pub fn Masses.of(self, role: Role) -> Int {
+// What one towel weighs at each stage, in milligrams.
+pub data Masses {
+  pile: Milligrams,
+  ground: Milligrams,
+  weft: Milligrams,
+  greige: Int,
+  washed: Int,
+  finished: Int,
+}
+
+pub fn Masses.of(self, role: Role) -> Milligrams {
   match role {
     :pile => @pile
     :ground => @ground

@@ -1,10 +1,14 @@
 // The tabs under the grid.
 import widgets/tabs
 import ./loom_card { LoomCard }
+import ./shared_warps { SharedWarps }
 import ./style_cursor
+import ./yarn_order { YarnOrder }
 
 table Report | label: Str {
   card       | "Loom card"
+  order      | "Yarn order"
+  warps      | "Shared warps"
 }
 
 pub view Reports() {
@@ -27,6 +31,8 @@ pub view Reports() {
         } else {
           <p class="empty">"Add a style, and its loom settings will be here."</p>
         }
+        :order => <YarnOrder/>
+        :warps => <SharedWarps/>
       }
     </tabs.Panel>
   </section>

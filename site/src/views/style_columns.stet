@@ -33,7 +33,11 @@ pub fn columns_for(set: ColumnSet, looms: [Loom]) -> List<Column> {
     shown.push(Column { ..plain("loom", "Loom", width: 100), options })
   }
 
-  shown + [figure("across", "Across\ntowels", width: 62), plain("verdict", "Result", width: 204)]
+  shown + [
+    figure("across", "Across\ntowels", width: 62),
+    plain("warp", "Warp\nshared", width: 56),
+    plain("verdict", "Result", width: 204),
+  ]
 }
 
 // The style sheet shows a heading's second line as its unit.

@@ -13,7 +13,7 @@ import ./style_columns { ColumnSet, columns_for }
 
 pub var column_set = ColumnSet.construction
 
-live rows = worksheet.plans.map(plan => row_for(plan))
+live rows = worksheet.plans.map(plan => row_for(plan, worksheet.warps))
 live shown_columns = columns_for(@column_set, worksheet.sheet.looms)
 
 pub live table = data_table.table(@rows, row => "{row.id}", @shown_columns, is_paged: false)

@@ -3,8 +3,9 @@ import icons { Icon }
 import extra/data_table/grid
 import ../words/cell_text
 import ../words/hints
-import ../words/style_row { StyleRow, cell_for }
+import ../words/style_row { StyleRow, cell_for, warp_mark }
 import ../worksheet
+import ./shared_warps { WarpMark }
 import ./style_cursor
 import ./style_toolbar { StyleToolbar }
 
@@ -54,6 +55,10 @@ view StyleCell(row: StyleRow, field: Text) {
       <Icon name={icons.lock}/><span class="sr-only">"Locked: "</span>
     }
     if is_open { <span class="sr-only">"Solved: "</span> }
-    {text}
+    if field == "warp" and warp_mark(plan, worksheet.warps) is some(index) {
+      <WarpMark index={index}/>
+    } else {
+      {text}
+    }
   </span>
 }

@@ -43,3 +43,14 @@ expect [rounded(1249, 2), rounded(1250, 2)] == [12, 13]
 pub fn centimeters(micrometers: Int) -> Text { fixed(rounded(micrometers, 3), 1) }
 pub fn grams(milligrams: Int) -> Text { fixed(rounded(milligrams, 2), 1) }
 pub fn percent(share: Percent) -> Text { "{tenths(share.units)}%" }
+
+// Yarn to buy is rounded up, to the next tenth of a kilogram.
+pub fn kilograms(grams_needed: Int) -> Text { fixed(grams_needed.ceil_div(100), 1) }
+
+// Counts A to Z, and then AA and on, as a spreadsheet's columns do.
+pub fn letter(index: Int) -> Text {
+  last = "ABCDEFGHIJKLMNOPQRSTUVWXYZ"[index % 26..index % 26 + 1]
+  if index < 26 { last } else { "{letter(index / 26 - 1)}{last}" }
+}
+
+expect [0, 25, 26, 53].map(letter) == ["A", "Z", "AA", "BB"]

@@ -5,8 +5,11 @@ import ../rules/cell { Cell }
 import ../rules/loom { Name }
 import ../rules/plan { Plan }
 import ../rules/towel { Measure }
+import ../rules/run { run_of }
+import ../rules/warps { Warp, mark }
 import ../rules/weight { Unit }
 import ./cell_text
+import ./figures
 import ./verdict
 
 type PiecesText = Text where reads(:quantity, it), "must be a whole number, up to 10,000,000"
@@ -51,6 +54,7 @@ pub data StyleRow {
   washing_loss: LossText,
   hemming_loss: LossText,
   across: Text,
+  warp: Text,
   verdict: Text,
   // The names of the fields that are locked.
   locked: List<Text>,
@@ -81,7 +85,7 @@ pub data StyleRow {
 
 pub StyleRow is fields.Fields
 
-pub fn row_for(plan: Plan) -> StyleRow {
+pub fn row_for(plan: Plan, shared: [Warp]) -> StyleRow {
   StyleRow {
     id: plan.style.id,
     name: plan.style.name,
@@ -104,11 +108,14 @@ pub fn row_for(plan: Plan) -> StyleRow {
     washing_loss: shown(plan, :measure(:washing_loss)),
     hemming_loss: shown(plan, :measure(:hemming_loss)),
     across: if plan.layout() is some(layout) { "{layout.across}" } else { "" },
+    warp: warp_mark(plan, shared).map(figures.letter) else "",
     verdict: verdict.brief(plan),
     locked: plan.style.locked.map(field_for),
     unit: plan.style.target.unit,
   }
 }
+
+pub fn warp_mark(plan: Plan, shared: [Warp]) -> Size? { mark(try run_of(plan), shared) }
 
 fn shown(plan: Plan, cell: Cell) -> Text {
   plan.shown(cell).map(entry => cell_text.write(entry, [plan.job.loom])) else cell_text.unknown
