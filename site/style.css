@@ -103,6 +103,7 @@ main { display: grid; grid-template-columns: minmax(0, 1fr); gap: 16px; max-widt
 .panel > header { display: flex; flex-wrap: wrap; align-items: center; justify-content: space-between; gap: 8px; min-height: 34px; margin-bottom: 10px }
 .panel > header h3 { margin: 0 }
 .note { margin: 10px 0 0; color: var(--muted-foreground); font-size: .8125rem }
+.allowances .fields { display: grid; grid-template-columns: repeat(auto-fit, minmax(170px, 1fr)); gap: 16px; align-items: start }
 .warp-mark { min-width: 24px; justify-content: center; font-weight: 700 }
 .left-out { margin: 0 0 12px }
 

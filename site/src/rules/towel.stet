@@ -5,8 +5,8 @@ import json { Json }
 must not panic
 
 pub type Side = Decimal(1) where 10 <= it <= 300
-pub type Strip = Decimal(1) where 0 <= it <= 30
-pub type Percent = Decimal(1) where 0 <= it <= 30
+pub type Strip = Decimal(1) where 0 <= it <= 30, "must be from 0 to 30 cm"
+pub type Percent = Decimal(1) where 0 <= it <= 30, "must be from 0 to 30%"
 pub type LoopHeight = Decimal(2) where 1 <= it <= 15, "must be from 1 to 15 mm"
 pub type Density = Int where 5 <= it <= 40, "must be a whole number from 5 to 40"
 pub type Count = Int where 4 <= it <= 100, "must be a whole number from 4 to 100"

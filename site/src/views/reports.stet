@@ -1,6 +1,7 @@
 // The tabs under the grid.
 import widgets/tabs
 import ./loom_card { LoomCard }
+import ./mill { Mill }
 import ./shared_warps { SharedWarps }
 import ./style_cursor
 import ./yarn_order { YarnOrder }
@@ -9,6 +10,7 @@ table Report | label: Str {
   card       | "Loom card"
   order      | "Yarn order"
   warps      | "Shared warps"
+  mill       | "Looms and allowances"
 }
 
 pub view Reports() {
@@ -33,6 +35,7 @@ pub view Reports() {
         }
         :order => <YarnOrder/>
         :warps => <SharedWarps/>
+        :mill => <Mill/>
       }
     </tabs.Panel>
   </section>
