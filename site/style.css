@@ -176,3 +176,18 @@ main { display: grid; grid-template-columns: minmax(0, 1fr); gap: 16px; max-widt
   .panel.settings { grid-column: span 4 }
   .panel:is(.stages, .order) { grid-column: span 7 }
 }
+
+.help { width: min(640px, 100vw - 32px); max-width: none }
+.help h2 { outline: none }
+.help li + li { margin-top: 6px }
+
+@media print {
+  .masthead { padding: 0; background: none; color: inherit }
+  .masthead::after, .masthead p, .actions, .toolbar, .under-grid, .remedies, [role=tablist], .panel button { display: none !important }
+  html, body { background: none }
+  main { padding: 8px 0 }
+  .sheet { max-height: none }
+  .panel { break-inside: avoid }
+}
+
+@page { size: landscape; margin: 10mm }

@@ -1,6 +1,6 @@
-import icons { Icon }
 import widgets/shortcuts { Command }
 import widgets/toasts
+import ./views/masthead { Masthead }
 import ./views/reports { Reports }
 import ./views/style_cursor
 import ./views/style_grid { StyleGrid }
@@ -40,21 +40,4 @@ fn run(shortcut: Shortcut) {
     // A cell can't be locked from under what's being typed in it.
     :lock => if style_cursor.cursor.editing is none { style_cursor.toggle_locks() }
   }
-}
-
-view Masthead() {
-  <header class="masthead">
-    <hgroup>
-      <h1>"Towel Construction Worksheet"</h1>
-      <p>"From the buyer's size and weight to loom settings and yarn."</p>
-    </hgroup>
-    <div class="actions">
-      <button class="ghost" disabled={not worksheet.can_undo} on.click={worksheet.undo()}>
-        <Icon name={icons.undo_2}/>"Undo"
-      </button>
-      <button class="ghost" disabled={not worksheet.can_redo} on.click={worksheet.redo()}>
-        <Icon name={icons.redo_2}/>"Redo"
-      </button>
-    </div>
-  </header>
 }

@@ -35,6 +35,7 @@ pub view SharedWarps() {
   live alone = worksheet.runs.filter(run => mark(run, worksheet.warps) is none)
 
   <LeftOut/>
+  if worksheet.runs.is_empty() { <p class="empty">"No style can be made yet."</p> }
   <div class="panels">
     for index, warp in worksheet.warps key index {
       <section class="panel warp">

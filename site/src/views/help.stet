@@ -1,0 +1,38 @@
+import widgets/dialog
+
+pub view Help(on.close) {
+  <dialog.Dialog class="help" aria-label="How the worksheet works" on.close={on.close()}>
+    <h2 tabindex="-1" autofocus>"How the worksheet works"</h2>
+    <ol>
+      <li>
+        <strong>"Enter your looms"</strong>
+        " under Looms and allowances. The ones here to begin with are only examples."
+      </li>
+      <li>
+        <strong>"Type each style in a row."</strong>
+        " Its borders, hems, shrinkage and weight losses are under Borders and losses. You can "
+        "paste a block from a spreadsheet over rows that are there."
+      </li>
+      <li>
+        <strong>"Leave one cell open."</strong>
+        " Clear any size, yarn, setting or loss with Delete, and the page finds the value that "
+        "comes nearest to the weight. Clear the weight to see what the settings give."
+      </li>
+      <li>
+        <strong>"Lock what's agreed,"</strong>
+        " with Lock or F4. Typing, pasting, solving and the suggestions all leave a locked cell alone."
+      </li>
+    </ol>
+    <h3>"How a towel is weighed"</h3>
+    <p>
+      "The hems are added to the finished size, and that's grown by the washing shrinkage and the "
+      "loom's draw-in. Ends and picks are then rounded up to whole threads. It's three-pick terry, "
+      "with a pile end for each ground end except in the side hems, and each loop takes twice its "
+      "height in yarn. Borders and hems have the same picks as the terry. The three yarns are "
+      "added up, and the washing and hemming losses come off."
+    </p>
+    <p>"Weave and wash a sample before a bulk run, and correct the losses from what it weighs."</p>
+    <p class="muted">"The worksheet stays in this browser. Save makes a file to keep or send."</p>
+    <footer><button class="primary" on.click={on.close()}>"Close"</button></footer>
+  </dialog.Dialog>
+}

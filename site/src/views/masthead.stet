@@ -1,0 +1,82 @@
+// The page's title, and the buttons that act on the whole worksheet.
+import browser
+import icons { Icon }
+import json
+import uploads
+import widgets/menus
+import widgets/toasts
+import ../rules/sheet { Sheet }
+import ../sample { sample_sheet }
+import ../worksheet
+import ./help { Help }
+
+pub view Masthead() {
+  var shows_help = false
+
+  <header class="masthead">
+    <hgroup>
+      <h1>"Towel Construction Worksheet"</h1>
+      <p>"From the buyer's size and weight to loom settings and yarn."</p>
+    </hgroup>
+    <div class="actions">
+      <button class="ghost" disabled={not worksheet.can_undo} on.click={worksheet.undo()}>
+        <Icon name={icons.undo_2}/><span>"Undo"</span>
+      </button>
+      <button class="ghost" disabled={not worksheet.can_redo} on.click={worksheet.redo()}>
+        <Icon name={icons.redo_2}/><span>"Redo"</span>
+      </button>
+      <menus.Menu class="ghost">
+        view label() { <Icon name={icons.file_plus}/><span>"New"</span> }
+        <menus.MenuItem on.click={clear_styles()}>"No styles, with these looms"</menus.MenuItem>
+        <menus.MenuItem on.click={replace_with(sample_sheet(), "This is the sample.")}>
+          "The sample worksheet"
+        </menus.MenuItem>
+      </menus.Menu>
+      <uploads.FileButton
+        class="ghost"
+        accept=".json"
+        multiple={false}
+        on.files={for file in value { open_file(file) }}
+      >
+        <Icon name={icons.folder_open}/><span>"Open"</span>
+      </uploads.FileButton>
+      <button class="ghost" on.click={save_file()}>
+        <Icon name={icons.download}/><span>"Save"</span>
+      </button>
+      <button class="ghost" on.click={Window.print()}>
+        <Icon name={icons.printer}/><span>"Print"</span>
+      </button>
+      <button class="ghost" on.click={@shows_help = true}>
+        <Icon name={icons.book_open}/><span>"Help"</span>
+      </button>
+    </div>
+  </header>
+  if @shows_help { <Help on.close={@shows_help = false}/> }
+}
+
+fn replace_with(sheet: Sheet, news: Str) {
+  if sheet == worksheet.draft() { return toasts.show(news) }
+  worksheet.save(sheet)
+  toasts.show("{news} Undo brings back what was here.")
+}
+
+fn clear_styles() {
+  var sheet = worksheet.draft()
+  for id in sheet.styles.map(style => style.id) { sheet.remove_style(id) }
+  replace_with(sheet, "The styles are cleared.")
+}
+
+fn save_file() {
+  Files.download(File([json.pretty(json.encode(worksheet.sheet))], "towel-worksheet.json"))
+}
+
+action open_file(file: File) {
+  queue if running
+
+  text = await Files.read_text(file)
+  if json.try_decode<Sheet>(text else "") is some(sheet) {
+    replace_with(sheet, "Opened {Files.name(file)}.")
+  } else {
+    toasts.show("{Files.name(file)} isn't a worksheet that this page can read.", kind: :error)
+  }
+}
