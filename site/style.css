@@ -48,9 +48,16 @@ html, body { background: var(--paper) }
 
 .masthead .actions { display: flex; gap: 2px; margin-inline-start: auto }
 .masthead .actions > button { color: #fff }
-.masthead .actions > button:hover { background: #ffffff22 }
+.masthead .actions > button:is(:hover, [aria-expanded=true]) { background: #ffffff22 }
 
-main { display: grid; grid-template-columns: minmax(0, 1fr); gap: 16px; max-width: 1680px; margin: 0 auto; padding: 20px 24px 48px }
+main {
+  display: grid;
+  grid-template-columns: minmax(0, 1fr);
+  gap: 16px;
+  max-width: 1680px;
+  margin: 0 auto;
+  padding: 20px 24px 48px;
+}
 
 .toolbar { display: flex; flex-wrap: wrap; align-items: center; gap: 6px; margin-bottom: 8px }
 .toolbar .divider { width: 1px; height: 20px; background: var(--border) }
@@ -58,26 +65,63 @@ main { display: grid; grid-template-columns: minmax(0, 1fr); gap: 16px; max-widt
 
 /* The grids. */
 
-.sheet { max-height: 46vh; margin: 0; padding: 0; border: 1px solid var(--border); border-radius: var(--radius); background: var(--background) }
-.sheet :is(th, td) { padding-inline: 8px; border-inline-end: 1px solid color-mix(in srgb, var(--border) 55%, transparent) }
+.sheet {
+  max-height: 46vh;
+  margin: 0;
+  padding: 0;
+  border: 1px solid var(--border);
+  border-radius: var(--radius);
+  background: var(--background);
+}
+.sheet :is(th, td) {
+  padding-inline: 8px;
+  border-inline-end: 1px solid color-mix(in srgb, var(--border) 55%, transparent);
+}
 .sheet :is(th, td):first-child { padding-inline-start: 12px }
 .sheet :is(th, td):last-child { border-inline-end: 0 }
 
 /* A heading's second line is its unit. */
-:is(.sheet, .report) th { height: auto; padding-block: 6px; background: var(--muted); font-size: .75rem; line-height: 1.3; vertical-align: top }
+:is(.sheet, .report) th {
+  height: auto;
+  padding-block: 6px;
+  background: var(--muted);
+  font-size: .75rem;
+  line-height: 1.3;
+  vertical-align: top;
+}
 :is(.sheet, .report) :is(th, th *) { white-space: pre-line }
-:is(.sheet, .report) :is(th, th *)::first-line { color: var(--foreground); font-size: .8125rem; font-weight: 600 }
+:is(.sheet, .report) :is(th, th *)::first-line {
+  color: var(--foreground);
+  font-size: .8125rem;
+  font-weight: 600;
+}
 
-.styles tr:has(.is-current) { --row-background: color-mix(in srgb, var(--pile) 9%, var(--background)) }
+.styles tr:has(.is-current) {
+  --row-background: color-mix(in srgb, var(--pile) 9%, var(--background));
+}
 .sheet td:has(.open) { background: var(--solved) }
 .sheet td:has(.open.refused, .at-fault) { background: var(--refused) }
-.cell svg { width: 11px; height: 11px; margin-inline-end: 4px; color: var(--muted-foreground); vertical-align: -1px }
+.cell svg {
+  width: 11px;
+  height: 11px;
+  margin-inline-end: 4px;
+  color: var(--muted-foreground);
+  vertical-align: -1px;
+}
 .cell.open { color: var(--solved-text); font-weight: 700 }
 .cell.field-name { font-weight: 600 }
-.cell.field-verdict { color: var(--made-text) }
+.cell.field-verdict { color: var(--made-text); font-size: .8125rem }
 .cell.refused:is(.open, .at-fault, .field-verdict) { color: var(--refused-text) }
 
-.under-grid { display: flex; flex-wrap: wrap; justify-content: space-between; gap: 4px 24px; margin-top: 6px; color: var(--muted-foreground); font-size: .8125rem }
+.under-grid {
+  display: flex;
+  flex-wrap: wrap;
+  justify-content: space-between;
+  gap: 4px 24px;
+  margin-top: 6px;
+  color: var(--muted-foreground);
+  font-size: .8125rem;
+}
 .hint { margin: 0 }
 .hint strong { color: var(--foreground) }
 .legend { display: flex; flex-wrap: wrap; gap: 4px 16px; margin: 0; padding: 0; list-style: none }
@@ -96,79 +140,43 @@ main { display: grid; grid-template-columns: minmax(0, 1fr); gap: 16px; max-widt
 .report .numeric + :not(.numeric) { padding-inline-start: 24px }
 
 .panels { display: grid; grid-template-columns: repeat(12, minmax(0, 1fr)); gap: 12px }
-.panel { grid-column: span 12; min-width: 0; padding: 14px 16px; border: 1px solid var(--border); border-radius: var(--radius); background: var(--background) }
+.panel {
+  grid-column: span 12;
+  min-width: 0;
+  padding: 14px 16px;
+  border: 1px solid var(--border);
+  border-radius: var(--radius);
+  background: var(--background);
+}
 .panel h3 { margin: 0 0 10px; font-size: 1.05rem }
-.panel h4 { margin: 12px 0 4px; padding-top: 10px; border-top: 1px solid var(--border); font: 600 .8125rem var(--font-sans) }
+.panel h4 {
+  margin: 12px 0 4px;
+  padding-top: 10px;
+  border-top: 1px solid var(--border);
+  font: 600 .8125rem var(--font-sans);
+}
 
-.panel > header { display: flex; flex-wrap: wrap; align-items: center; justify-content: space-between; gap: 8px; min-height: 34px; margin-bottom: 10px }
+.panel > header {
+  display: flex;
+  flex-wrap: wrap;
+  align-items: center;
+  justify-content: space-between;
+  gap: 8px;
+  min-height: 34px;
+  margin-bottom: 10px;
+}
 .panel > header h3 { margin: 0 }
 .note { margin: 10px 0 0; color: var(--muted-foreground); font-size: .8125rem }
-.allowances .fields { display: grid; grid-template-columns: repeat(auto-fit, minmax(170px, 1fr)); gap: 16px; align-items: start }
+.allowances .fields {
+  display: grid;
+  grid-template-columns: repeat(auto-fit, minmax(170px, 1fr));
+  gap: 16px;
+  align-items: start;
+}
 .warp-mark { min-width: 24px; justify-content: center; font-weight: 700 }
 .left-out { margin: 0 0 12px }
 
-.figures { display: grid; grid-template-columns: repeat(3, minmax(0, 1fr)); gap: 8px; margin: 0 }
-.figures dt { color: var(--muted-foreground); font-size: .75rem; font-weight: 400 }
-.figures dd { margin: 0; font-variant-numeric: tabular-nums }
-.figures.large dd { font-size: 1.35rem; font-weight: 600 }
-
-.loom-card { display: grid; grid-template-columns: minmax(0, 1fr); gap: 12px }
-.loom-card > header { display: flex; flex-wrap: wrap; align-items: baseline; gap: 0 12px }
-.loom-card > header > * { margin: 0; overflow-wrap: anywhere }
-.loom-card h2 { font-size: 1.4rem }
-
-.verdict { display: grid; grid-template-columns: auto minmax(0, 1fr); gap: 8px 10px; padding: 10px 14px; border-radius: var(--radius); background: var(--made) }
-.verdict > svg { width: 20px; height: 20px; color: var(--made-text) }
-.verdict p { margin: 0 }
-.verdict.refused { background: var(--refused) }
-.verdict.refused > svg { color: var(--refused-text) }
-
-.remedies { grid-column: 2; display: flex; flex-wrap: wrap; gap: 8px }
-.remedies button { display: grid; justify-items: start; gap: 0; height: auto; padding: 6px 12px; border: 1px solid var(--border); background: var(--background); text-align: start; white-space: normal }
-.remedies button:hover { border-color: var(--pile) }
-.remedies small { color: var(--muted-foreground); font-weight: 400 }
-
-.drawing-and-table { display: grid; grid-template-columns: 130px minmax(0, 1fr); gap: 16px; align-items: center }
-.outlines { width: 100%; height: 200px; overflow: visible }
-.outlines rect { stroke: var(--pile); stroke-width: 1; vector-effect: non-scaling-stroke; fill: color-mix(in srgb, var(--pile) 14%, transparent) }
-.outlines .stage-reed { stroke-dasharray: 3 3; fill: none }
-.outlines .stage-hemmed { fill: var(--pile) }
-.outlines .border { stroke: none; fill: var(--weft) }
-
-.fits ul { display: grid; gap: 12px; margin: 0; padding: 0; list-style: none }
-.fits li { margin: 0 }
-.fit-title { display: flex; align-items: center; gap: 8px; min-height: 28px; margin-bottom: 3px }
-.fit-summary { flex: 1; color: var(--muted-foreground); font-size: .8125rem }
-.fits svg { display: block; width: 100%; height: 26px }
-.fits .reed { fill: var(--muted); stroke: var(--border); vector-effect: non-scaling-stroke }
-.fits .selvage { fill: var(--ground) }
-.fits .towel { fill: var(--pile); opacity: .45 }
-.fits .chosen .towel { opacity: 1 }
-
-.chart svg, .section svg { display: block; width: 100%; height: 270px }
-.chart text { fill: var(--muted-foreground); font-size: 12px }
-.chart :is(.end-weight, .target-label) { fill: var(--foreground); font-weight: 600 }
-.chart .reach { fill: var(--muted) }
-.chart .curve { fill: none; stroke: var(--pile); stroke-width: 2 }
-.chart .choice { fill: var(--pile) }
-.chart .target { stroke: var(--foreground); stroke-dasharray: 4 4 }
-.chart .answer { fill: var(--solved); stroke: var(--solved-text); stroke-width: 2 }
-.chart .answer.refused { fill: var(--refused); stroke: var(--refused-text) }
-
-.section svg { height: 255px }
-.section path { fill: none; stroke-linecap: round; stroke-linejoin: round }
-.section path.pile { stroke: var(--pile) }
-.section path.back { opacity: .55 }
-.section path.ground { stroke: var(--ground) }
-.section circle { fill: var(--weft) }
-.section .rule { stroke: var(--muted-foreground); stroke-width: .06 }
-.section text { fill: var(--foreground); font-size: .8px; font-weight: 600 }
-.section .legend { justify-content: center; color: var(--muted-foreground); font-size: .8125rem }
-.swatch.pile { background: var(--pile) }
-.swatch.ground { background: var(--ground) }
-.swatch.weft { background: var(--weft) }
-
-@media (width >= 1000px) {
+@media print, (width >= 1000px) {
   .panel:is(.section, .chart) { grid-column: span 4 }
   /* A refused style has only the chart and the looms. */
   .panel.chart:first-child + .fits { grid-column: span 8 }
@@ -181,10 +189,33 @@ main { display: grid; grid-template-columns: minmax(0, 1fr); gap: 16px; max-widt
 .help h2 { outline: none }
 .help li + li { margin-top: 6px }
 
+@media (width < 1400px) {
+  .masthead p { display: none }
+}
+
+@media (width < 640px) {
+  .masthead, main { padding-inline: 12px }
+  .masthead .actions { flex: 1; justify-content: space-between }
+  /* The buttons keep their names for a screen reader. */
+  .masthead .actions > button > span {
+    position: absolute;
+    width: 1px;
+    overflow: hidden;
+    clip-path: inset(50%);
+  }
+  .toolbar .divider { display: none }
+  .toolbar .end { margin-inline-start: 0 }
+  .reports [role=tablist] { flex-wrap: wrap; row-gap: 0 }
+  .panel { padding: 12px }
+}
+
 @media print {
   .masthead { padding: 0; background: none; color: inherit }
-  .masthead::after, .masthead p, .actions, .toolbar, .under-grid, .remedies, [role=tablist], .panel button { display: none !important }
+  .masthead::after, .masthead p, .actions, .toolbar, .under-grid, .remedies, [role=tablist], .panel button {
+    display: none !important;
+  }
   html, body { background: none }
+  body { zoom: .8 }
   main { padding: 8px 0 }
   .sheet { max-height: none }
   .panel { break-inside: avoid }

@@ -52,7 +52,7 @@ view Settings(plan: Plan, towel: Towel) {
     <dl class="figures large">
       <Figure label="Loop height">{verdict.value_of(towel, :loop_height)}</Figure>
       <Figure label="Pile ratio">"{figures.fixed(pile_ratio(towel), 2)} : 1"</Figure>
-      <Figure label="Ends × picks per cm">"{towel.ends} × {towel.picks}"</Figure>
+      <Figure label="Ends × picks/cm">"{towel.ends} × {towel.picks}"</Figure>
     </dl>
     <h4>"Threads in one towel"</h4>
     <dl class="figures">

@@ -12,49 +12,55 @@ pub table ColumnSet | label: Str {
 }
 
 pub fn columns_for(set: ColumnSet, looms: [Loom]) -> List<Column> {
-  var shown: List<Column> = [
-    plain("name", "Style", width: 136),
+  size: List<Column> = [
+    plain("name", "Style", width: 130),
     measured(:width),
     measured(:length),
+    weight,
   ]
-  shown.push(figure("weight", "Weight\ngsm, g or lb/doz", width: 112))
-  if set != :losses {
-    shown.push(figure("quantity", "Pieces", width: 76))
-    for measure in [Measure.pile, :ground, :weft, :ends, :picks] { shown.push(measured(measure)) }
-  }
+  construction = [figure("quantity", "Pieces", width: 78)][..] + yarns_and_threads.map(measured)
+  losses = borders_and_losses.map(measured)
+  options = looms.map(loom => FilterOption { value: loom.name, label: loom.name })
+  loom: List<Column> = [Column { ..plain("loom", "Loom", width: 100), options }, across, warp]
 
-  if set != :construction {
-    for measure in Measure.all[Int(Measure.border)..] { shown.push(measured(measure)) }
+  match set {
+    :construction => size + construction + [measured(:loop_height)] + loom + [verdict]
+    :losses => size + losses + [measured(:loop_height), verdict]
+    :everything => size + construction + losses + [measured(:loop_height)] + loom + [verdict]
   }
-
-  shown.push(measured(:loop_height))
-  if set != :losses {
-    options = looms.map(loom => FilterOption { value: loom.name, label: loom.name })
-    shown.push(Column { ..plain("loom", "Loom", width: 100), options })
-  }
-
-  shown + [
-    figure("across", "Across\ntowels", width: 62),
-    plain("warp", "Warp\nshared", width: 56),
-    plain("verdict", "Result", width: 204),
-  ]
 }
+
+const yarns_and_threads: List<Measure> = [:pile, :ground, :weft, :ends, :picks]
+
+const borders_and_losses: List<Measure> = [
+  :border, :end_hem, :side_hem, :length_shrinkage, :width_shrinkage, :washing_loss, :hemming_loss,
+]
 
 // The style sheet shows a heading's second line as its unit.
+const weight = figure("weight", "Weight\ngsm, g or lb/doz", width: 112)
+const across = figure("across", "Across\ntowels", width: 62)
+const warp = plain("warp", "Warp\nshared", width: 56)
+const verdict = plain("verdict", "Result", width: 192)
+
 fn measured(measure: Measure) -> Column {
-  (heading, width) = heading_of(measure)
-  figure(measure.name, "{heading}\n{measure.unit}", width: width)
+  (label, width) = heading(measure)
+  figure(measure.name, label, width: width)
 }
 
-fn heading_of(measure: Measure) -> (Str, Width) {
-  match measure {
-    :pile => ("Pile", 54)
-    :ground => ("Ground", 66)
-    :weft => ("Weft", 54)
-    :loop_height => ("Loop", 58)
-    :ends | :picks => (measure.label, 58)
-    :width | :length => (measure.label, 70)
-    :length_shrinkage | :width_shrinkage => (measure.label, 132)
-    else => (measure.label, 104)
-  }
+table heading(measure: Measure) -> (Str, Width) {
+  :width            => ("Width\ncm", 70)
+  :length           => ("Length\ncm", 70)
+  :pile             => ("Pile\nNe", 54)
+  :ground           => ("Ground\nNe", 66)
+  :weft             => ("Weft\nNe", 54)
+  :ends             => ("Ends\nper cm", 58)
+  :picks            => ("Picks\nper cm", 58)
+  :loop_height      => ("Loop\nmm", 58)
+  :border           => ("Flat border\ncm each", 92)
+  :end_hem          => ("End hem\ncm each", 78)
+  :side_hem         => ("Side hem\ncm each", 80)
+  :length_shrinkage => ("Shrinkage\n% of length", 86)
+  :width_shrinkage  => ("Shrinkage\n% of width", 86)
+  :washing_loss     => ("Wash loss\n% of weight", 86)
+  :hemming_loss     => ("Hem loss\n% of weight", 86)
 }

@@ -43,9 +43,8 @@ test "clearing a cell leaves it open, and the last open cell keeps its answer" {
 test "the losses have columns of their own, and a greater one needs higher loops" {
   tab = open_tab("/")
   tab.click("Borders and losses")
-  expect tab.texts(css(".styles tbody tr", showing: "Harbor hand")) == [
-    "Harbor hand Locked: 50 Locked: 90 500 gsm 4 2.5 1.5 6 8 7 1 Solved: 4.71 4 A Makes 500 gsm",
-  ]
+  expect tab.texts(css(".styles tbody tr", showing: "Harbor hand"))
+    == ["Harbor hand Locked: 50 Locked: 90 500 gsm 4 2.5 1.5 6 8 7 1 Solved: 4.71 Makes 500 gsm"]
   enter(tab, "Harbor bath", "washing_loss", "10%")
   expect shown(tab, "Harbor bath", "loop_height") == "Solved: 5.06"
 }

@@ -6,11 +6,11 @@ import ../rules/weight { fine_weight, parts }
 import ../words/figures
 import ../words/verdict
 
-// The edges of the plot, in a drawing that's 400 by 220.
+// The edges of the plot, in a drawing that's 400 by 280.
 const left = 16.0
 const right = 384.0
 const top = 26.0
-const bottom = 178.0
+const bottom = 226.0
 
 // With more choices than this, they're drawn as a line alone.
 const most_dots = 40
@@ -57,8 +57,14 @@ pub view WeightChart(plan: Plan) {
 
   <section class="panel chart">
     <h3>"Weight by {plot.measure.label.lower_ascii()}"</h3>
-    <svg viewBox="0 0 400 220" role="img" aria-label={description(plan, plot)}>
-      <rect class="reach" x={left} y={top - 8.0} width={right - left} height={bottom - top + 16.0}/>
+    <svg viewBox="0 0 400 280" role="img" aria-label={description(plan, plot)}>
+      <rect
+        class="reach"
+        x={left}
+        y={top - 24.0}
+        width={right - left}
+        height={bottom - top + 36.0}
+      />
       <polyline class="curve" points={plot.points()}/>
       if plot.choices.size <= most_dots {
         for i, towel in plot.choices key i {
@@ -77,14 +83,14 @@ pub view WeightChart(plan: Plan) {
       }
       <End plan={plan} plot={plot} towel={plot.first()} x={left} anchor="start"/>
       <End plan={plan} plot={plot} towel={plot.last()} x={right} anchor="end"/>
-      <text x="200" y="201" text-anchor="middle">"← all that the loom allows →"</text>
+      <text x="200" y="255" text-anchor="middle">"← all that the loom allows →"</text>
     </svg>
   </section>
 }
 
 view End(plan: Plan, plot: Plot, towel: Towel, x: F64, anchor: Literal) {
-  <text x={x} y="201" text-anchor={anchor}>{verdict.value_of(towel, plot.measure)}</text>
-  <text class="end-weight" x={x} y="216" text-anchor={anchor}>
+  <text x={x} y="255" text-anchor={anchor}>{verdict.value_of(towel, plot.measure)}</text>
+  <text class="end-weight" x={x} y="273" text-anchor={anchor}>
     {verdict.weight_of(plan, towel)}
   </text>
 }

@@ -14,10 +14,10 @@ test "the answer is where the curve meets the target" {
 
   // 4.76 mm is 44% of the way from 3 to 7, and the weight rises evenly.
   expect number(tab, ".chart .answer", "cx") == 177.9
-  expect number(tab, ".chart .answer", "cy") == 111.1
-  expect (number(tab, ".chart .target", "y1") - 111.1).abs() < 0.2
+  expect number(tab, ".chart .answer", "cy") == 138.0
+  expect (number(tab, ".chart .target", "y1") - 138.0).abs() < 0.2
   points = tab.attribute(css(".chart .curve"), "points") else ""
-  expect points.starts_with("16.0,178.0 ") and points.ends_with(" 384.0,26.0")
+  expect points.starts_with("16.0,226.0 ") and points.ends_with(" 384.0,26.0")
 }
 
 test "a refused target is above the curve's end, and whole picks are dots" {
