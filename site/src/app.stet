@@ -2,17 +2,15 @@ import widgets/shortcuts { Command }
 import widgets/toasts
 import ./views/masthead { Masthead }
 import ./views/reports { Reports }
-import ./views/style_cursor
 import ./views/style_grid { StyleGrid }
 import ./worksheet
 
-type Shortcut = undo | redo | lock
+type Shortcut = undo | redo
 
 const commands = [
   Command { id: Shortcut.undo, label: "Undo", keys: "mod+z" },
   Command { id: Shortcut.redo, label: "Redo", keys: "mod+shift+z" },
   Command { id: Shortcut.redo, label: "Redo", keys: "mod+y" },
-  Command { id: Shortcut.lock, label: "Lock or unlock", keys: "f4" },
 ]
 
 view Page() {
@@ -37,7 +35,5 @@ fn run(shortcut: Shortcut) {
   match shortcut {
     :undo => worksheet.undo()
     :redo => worksheet.redo()
-    // A cell can't be locked from under what's being typed in it.
-    :lock => if style_cursor.cursor.editing is none { style_cursor.toggle_locks() }
   }
 }

@@ -77,3 +77,10 @@ test "an allowance that's out of range isn't taken" {
   tab.click(loom_cell(0, 0))
   expect tab.value("Draw-in") == "5.0" and tab.is_disabled("Undo")
 }
+
+test "F4 among the looms doesn't lock a style's cell" {
+  tab = open_mill()
+  tab.click(loom_cell(0, 1))
+  tab.press("f4")
+  expect tab.is_disabled("Undo")
+}

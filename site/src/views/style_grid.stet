@@ -1,6 +1,7 @@
 // The grid of styles.
 import icons { Icon }
 import extra/data_table/grid
+import widgets/shortcuts
 import ../words/cell_text
 import ../words/hints
 import ../words/style_row { StyleRow, cell_for, warp_mark }
@@ -10,7 +11,7 @@ import ./style_cursor
 import ./style_toolbar { StyleToolbar }
 
 pub view StyleGrid() {
-  <section class="styles" aria-label="Styles">
+  <section class="styles" aria-label="Styles" on.keydown={lock_on_f4(event)}>
     <StyleToolbar/>
     <grid.Grid
       table={style_cursor.table}
@@ -22,6 +23,13 @@ pub view StyleGrid() {
     />
     <Hint/>
   </section>
+}
+
+// A cell can't be locked from under what's being typed in it.
+fn lock_on_f4(event: KeyEvent) {
+  if shortcuts.keys_of(event) != "f4" or style_cursor.cursor.editing is not none { return }
+  event.prevent_default()
+  style_cursor.toggle_locks()
 }
 
 view Hint() {

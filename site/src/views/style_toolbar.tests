@@ -1,4 +1,4 @@
-import test_tabs { css, open_tab }
+import test_tabs { BrowserTab, css, open_tab }
 import ../helpers { cell, column, enter, paste, shown }
 
 with test_tabs
@@ -59,4 +59,43 @@ test "a block is locked as one, all but its open cells" {
   expect column(tab, "loop_height")[2..5] == ["Solved: 3.73", "Locked: 4.50", "4.00"]
   tab.click("Unlock")
   expect column(tab, "loop_height")[3] == "4.50"
+}
+
+fn begin_typing(tab: BrowserTab, text: Str) {
+  tab.double_click(cell("Harbor hand", "picks"))
+  tab.type(css(".styles td input"), text)
+}
+
+test "a half-typed cell is kept by its own row when a button interrupts it" {
+  tab = open_tab("/")
+  begin_typing(tab, "20")
+  tab.click("Duplicate")
+  expect column(tab, "picks")[..4] == ["18", "20", "20", "18"]
+}
+
+test "a mistake that's left in a cell goes with its row, and reaches no other" {
+  tab = open_tab("/")
+  begin_typing(tab, "2")
+  tab.click("Remove")
+  expect column(tab, "picks") == ["18", "18", "Solved: 17", "16", "18"]
+  expect tab.count(css(".styles td input")) == 0
+}
+
+test "a cell that another tab locks while it's being typed in doesn't change" {
+  tab = open_tab("/")
+  begin_typing(tab, "2")
+  other = open_tab("/")
+  other.click(cell("Harbor hand", "picks"))
+  other.click("Lock")
+  tab.type(css(".styles td input"), "20")
+  tab.press("enter")
+  expect shown(tab, "Harbor hand", "picks") == "Locked: 18"
+}
+
+test "undoing a row that's selected leaves the cursor on one that's there" {
+  tab = open_tab("/")
+  tab.click("Add style")
+  tab.press("shift+up")
+  tab.press("ctrl+z")
+  expect tab.texts(css(".loom-card h2")) == ["Spa sheet"]
 }
