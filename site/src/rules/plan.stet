@@ -14,6 +14,9 @@ pub type Plan { pub readonly style: Style, pub readonly job: Job, pub readonly o
   claim if @outcome is :made(towel) | :missed(_, towel) { @job.permits(towel) }
 
 pub fn Plan.new(take style: Style, take loom: Loom, mill: Allowances) -> Plan {
+  claim result.style == style and result.job.loom == loom and result.job.mill == mill
+  claim result.outcome == result.job.solve()
+
   job = Job { towel: style.towel, target: style.target, open: style.open, loom, mill }
   Plan { style, outcome: job.solve(), job }
 }

@@ -36,6 +36,10 @@ pub fn Sheet.new(take loom: Loom) -> Sheet {
 }
 
 pub fn Sheet.plan(self, style: Style) -> Plan {
+  // A style is solved against its own loom's limits.
+  claim result.style == style and result.job.mill == @mill
+  claim result.job.loom.id == style.loom and @looms.has(result.job.loom)
+
   loom = @looms.first_where(loom => loom.id == style.loom) else panic("each style has a loom")
   Plan(style, loom, @mill)
 }

@@ -37,6 +37,12 @@ fn Job.distance(self, towel: Towel) -> Int {
   (fine_weight(towel, @target.unit, @mill) - @target.steps * parts).abs()
 }
 
+spec fn Job.is_as_near(self, towel: Towel, other: Towel) -> Bool {
+  target = @target.steps * 1000
+  (fine_weight(towel, @target.unit, @mill) - target).abs()
+    <= (fine_weight(other, @target.unit, @mill) - target).abs()
+}
+
 spec fn Job.is_within_tolerance(self, towel: Towel) -> Bool {
   (@weight_of(towel) - @target.steps).abs() * 1000 <= @target.steps * @mill.tolerance.units
 }
@@ -77,7 +83,7 @@ pub fn Job.solve(self) -> Outcome {
   // Nothing that the loom can weave comes nearer to the target.
   claim if result is :made(towel) | :missed(_, towel) {
     @open is :weight or every other: Towel {
-      if @permits(other) { @distance(towel) <= @distance(other) }
+      if @permits(other) { @is_as_near(towel, other) }
     }
   }
 
@@ -86,6 +92,10 @@ pub fn Job.solve(self) -> Outcome {
 
   // A target is refused for the reason that's given.
   claim (result is :blocked(_)) == (every towel: Towel { not @permits(towel) })
+  claim if result is :missed(miss, _) {
+    @open is :measure(_) or (@open is :nothing and miss == :off_target)
+  }
+
   claim if result is :missed(:off_target, towel) { not @is_within_tolerance(towel) }
   claim if @open is :measure(_) and result is not :blocked(_) {
     (result is :missed(:too_heavy, _)) == (every towel: Towel {
