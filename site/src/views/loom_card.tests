@@ -1,5 +1,5 @@
 import test_tabs { BrowserTab, css, open_tab }
-import ../helpers { cell, clear, enter }
+import ../helpers { cell, enter }
 
 with test_tabs
 
@@ -28,6 +28,7 @@ test "the stages shrink from the reed to the size that was asked for" {
   ]
   expect tab.attribute(css(".outlines .stage-greige"), "width") == "794"
   expect tab.attribute(css(".outlines .stage-hemmed"), "height") == "1400"
+  expect tab.count(css(`.outlines .border[width="700"][height="50"]`)) == 2
 }
 
 test "the card says how near a style comes to its target" {
@@ -37,6 +38,8 @@ test "the card says how near a style comes to its target" {
     == "Picks 17 per cm makes 14.88 lb/doz. "
       + "That's 0.8% under the target of 15.00 lb/doz, and the tolerance is 3%."
   expect says(tab, "Hotel pool").starts_with("As typed, it weighs 550 gsm.")
+  enter(tab, "Harbor bath", "loop_height", "5")
+  expect says(tab, "Harbor bath").contains("That's 2.6% over the target of 500 gsm")
 }
 
 test "a refused style says why, and has no settings" {

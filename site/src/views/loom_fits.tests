@@ -15,6 +15,7 @@ test "a style is laid across every loom, and drawn where it lies" {
   expect tab.attribute(css(".chosen .reed"), "width") == "2600"
   expect tab.attribute(css(".chosen .towel:last-child"), "x") == "1728"
   expect tab.attribute(css(".chosen .towel:last-child"), "width") == "836"
+  expect tab.count(css(`.chosen .selvage:is([x="16"], [x="2564"])[width="20"]`)) == 2
 }
 
 test "each loom is judged by its own limits, and can be chosen unless the loom is locked" {

@@ -42,6 +42,9 @@ test "a setting that's typed past a limit shows the nearest weight within it" {
 
   // It's 938.501 in exact fractions, and just under the half in whole milligrams.
   expect tab.has_text(css(".verdict > p"), "Within them, the nearest achievable weight is 938 gsm.")
+
+  // The weight is open, so its old target mustn't be solved for.
+  expect tab.texts(titles) == ["Bring it within the limits"]
   tab.click(css(".remedies strong", text: "Bring it within the limits"))
   expect shown(tab, "Hotel pool", "loop_height") == "9.00"
 }

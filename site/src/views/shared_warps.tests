@@ -35,3 +35,16 @@ test "each warp lists its beams, and which styles can be woven off the same ones
   expect rows[3] == "Harbor face Rapier 220 2,270 11,875 2,523 2,625 –"
   expect rows_of(tab, ".alone")[0] == "Hotel bath Rapier 340 3,456 20,459 3,652 3,924 –"
 }
+
+test "another loom, or another side hem, needs beams of its own" {
+  tab = open_tab("/")
+  tab.click("All columns")
+  tab.click("Shared warps")
+  tab.click("Duplicate")
+  enter(tab, "Harbor bath copy", "loom", "Rapier 340")
+  expect rows_of(tab, ".warp")[1] == "Harbor bath copy Rapier 340 2,886 37,780 3,057 6,668 –"
+  tab.click("Undo")
+  expect rows_of(tab, ".warp")[1].ends_with("6,668 Harbor bath")
+  enter(tab, "Harbor bath copy", "side_hem", "1")
+  expect rows_of(tab, ".warp")[1].ends_with("–")
+}

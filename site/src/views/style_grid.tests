@@ -96,3 +96,19 @@ test "typing in the open cell closes it, and the row is then checked against its
   expect shown(tab, "Harbor bath", "verdict") == "Refused: nearest 568 gsm"
   expect shown(tab, "Harbor bath", "weight") == "500 gsm"
 }
+
+test "every column shows its own cell" {
+  tab = open_tab("/")
+  tab.click("All columns")
+  expect tab.texts(css(".styles tbody tr", showing: "Harbor hand")) == [
+    "Harbor hand Locked: 50 Locked: 90 500 gsm 18,000 16/1 20/2 14/1 12 18 4 2.5 1.5 6 8 7 1 "
+      + "Solved: 4.71 Air-jet 260 4 A Makes 500 gsm",
+  ]
+}
+
+test "a bare number keeps the row's unit of weight" {
+  tab = open_tab("/")
+  enter(tab, "Harbor face", "weight", "60.5")
+  enter(tab, "Hotel bath", "weight", "16")
+  expect column(tab, "weight")[2..4] == ["60.5 g", "16.00 lb/doz"]
+}
