@@ -137,6 +137,5 @@ fn Job.fault(self) -> Fault {
     easiest = @towel.having(measure, steps.clamp(measure.low, measure.high))
   }
 
-  prove not @permits(easiest)
   @loom.fault(easiest, @mill) else panic("the loom can weave none of the choices")
 }

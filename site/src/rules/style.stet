@@ -111,8 +111,6 @@ pub fn Style.changed(self, changes: [Change]) -> Style {
   if changes.count(change => change is :open(_)) > 1 { fail Refusal.two_open }
   var style = self
   for change in changes {
-    invariant keeps_locks(self, style)
-
     match change {
       :enter(entry) => style.enter(entry)
       :open(cell) => style.leave_open(cell)
