@@ -66,6 +66,8 @@ pub fn Job.choices(self) -> List<Towel> {
     }
 
     towel = @towel.having(measure, steps)
+
+    // No other permitted towel has this value, so the loop misses none.
     prove every other: Towel {
       if @permits(other) and other.get(measure) == steps { other == towel }
     }

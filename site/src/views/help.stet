@@ -20,7 +20,8 @@ pub view Help(on.close) {
       </li>
       <li>
         <strong>"Lock what's agreed,"</strong>
-        " with Lock or F4. Typing, pasting, solving and the suggestions all leave a locked cell alone."
+        " with Lock or F4. Typing, pasting, solving and the suggestions all leave a locked "
+        "cell alone."
       </li>
     </ol>
     <h3>"How a towel is weighed"</h3>

@@ -59,7 +59,8 @@ view Settings(plan: Plan, towel: Towel) {
       <Figure label="Pile ends">{@threads.pile_ends.with_commas()}</Figure>
       <Figure label="Ground ends">{@threads.ground_ends.with_commas()}</Figure>
       <Figure label="Terry + flat picks">
-        "{(@threads.picks() - @threads.flat_picks).with_commas()} + {@threads.flat_picks.with_commas()}"
+        "{(@threads.picks() - @threads.flat_picks).with_commas()} + "
+        "{@threads.flat_picks.with_commas()}"
       </Figure>
     </dl>
     <h4>"Yarn in one towel, before washing"</h4>

@@ -47,7 +47,8 @@ fn loss_before(step: Step, towel: Towel, mill: Allowances) -> Text {
   match step {
     :reed => ""
     :greige => "{percent(mill.draw_in)} draw-in, {percent(mill.take_up)} take-up"
-    :washed => "{percent(towel.width_shrinkage)} width, {percent(towel.length_shrinkage)} length, {percent(towel.washing_loss)} weight"
+    :washed => "{percent(towel.width_shrinkage)} width, {percent(towel.length_shrinkage)} length, "
+      + "{percent(towel.washing_loss)} weight"
     :hemmed => "Four hems, {percent(towel.hemming_loss)} weight"
   }
 }

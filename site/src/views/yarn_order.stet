@@ -56,7 +56,8 @@ pub view YarnOrder() {
       />
       <p class="note">
         "This includes the selvages, the weft across the lanes, and waste of "
-        "{percent(worksheet.sheet.mill.warp_waste)} on the warps and {percent(worksheet.sheet.mill.weft_waste)} on the weft."
+        "{percent(worksheet.sheet.mill.warp_waste)} on the warps and "
+        "{percent(worksheet.sheet.mill.weft_waste)} on the weft."
       </p>
     </section>
     <section class="panel by-style">

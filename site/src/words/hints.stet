@@ -24,10 +24,10 @@ pub fn limits(plan: Plan, measure: Measure) -> Text {
 
 table meaning(measure: Measure) -> Str {
   :width or :length => "The finished size, after washing and hemming. For inches, type 27 in."
-  :pile             => "The yarn for the loops. A higher count is thinner, and 20/2 is two plies of Ne 20."
+  :pile             => "The yarn for the loops. A higher count is thinner."
   :ground           => "The lengthwise yarn that holds the loops. 20/2 is two plies of Ne 20."
   :weft             => "The crosswise yarn. A higher count is thinner."
-  :ends             => "Ground threads in each centimeter of reed, with as many pile threads between them."
+  :ends             => "Ground threads in each centimeter of reed, and as many pile threads."
   :picks            => "Crosswise threads in each centimeter of cloth off the loom."
   :loop_height      => "How far each loop stands up from the cloth."
   :border           => "The band with no loops at each end of the finished towel."

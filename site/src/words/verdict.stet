@@ -52,21 +52,26 @@ fn comparison(plan: Plan, towel: Towel) -> Text {
   share = figures.tenths((error.abs() * 1000).ceil_div(target.steps))
   side = if error > 0 { "over" } else { "under" }
   tolerance = figures.tenths(plan.job.mill.tolerance.units)
-  "That's {share}% {side} the target of {figures.weight_text(target)}, and the tolerance is {tolerance}%."
+  wanted = figures.weight_text(target)
+  "That's {share}% {side} the target of {wanted}, and the tolerance is {tolerance}%."
 }
 
 fn out_of_reach(plan: Plan, miss: Miss, towel: Towel) -> Text {
   :measure(measure) = plan.style.open else panic("only an open measure has a range to be out of")
   target = figures.weight_text(plan.style.target)
   (side, end) = if miss == :too_heavy { ("heavier", "heaviest") } else { ("lighter", "lightest") }
-  "{target} is {side} than {plan.job.loom.name} can make this towel. {setting(towel, measure)} is the {end} it allows."
+  "{target} is {side} than {plan.job.loom.name} can make this towel. "
+    + "{setting(towel, measure)} is the {end} it allows."
 }
 
 fn obstacle(plan: Plan, fault: Fault) -> Text {
   match fault {
-    :outside(measure) => "{setting(plan.style.towel, measure)} is outside its limits of {hints.limits(plan, measure)}.{nearest_within_limits(plan)}"
+    :outside(measure) =>
+      "{setting(plan.style.towel, measure)} is outside its limits of {hints.limits(plan, measure)}."
+        + nearest_within_limits(plan)
     :no_terry => "The two borders take the whole length, and leave no room for loops."
-    :too_wide => "Not even one towel fits between the selvages of its {figures.tenths(plan.job.loom.reed.units)} cm reed."
+    :too_wide => "Not even one towel fits between the selvages of its "
+      + "{figures.tenths(plan.job.loom.reed.units)} cm reed."
   }
 }
 
