@@ -24,7 +24,7 @@ It's written in Stet, whose pages are experimental. It has been tried only in Ch
 5. Read the **Loom card** of the row that you're in, the **Yarn order** and the **Shared warps**. A
    refused style's card offers the changes that would make it.
 
-Undo takes back any change made in this tab, until a reload or a change in another tab. Save and Open
+Undo takes back the last 200 changes, until a reload or a change in another tab. Save and Open
 keep the worksheet in a file.
 
 ## How a towel is worked out
@@ -66,8 +66,8 @@ These are **proved** for every input, by the claims in site/src/rules.
 
 Those proofs take a towel's weight from the formula above, which is **only tested**, against a plain
 version and figures worked out separately. So are the conversions to gsm and lb/doz, the pile ends, the
-selvage and waste in the order, the beams, the reading of what's typed or pasted, Undo, saving, and all
-that the page draws and says.
+selvage and waste in the order, the gathering of every accepted style into it, the beams, the reading of
+what's typed or pasted, Undo, saving, and all that the page draws and says.
 
 ## Where the brief was silent
 
@@ -88,4 +88,5 @@ site/src/views draws it. site/src/worksheet.stet holds the state.
 
 Of Stet's parts it uses the look, data_table and its grid, undo, tabs, menus, dialog, toasts, shortcuts,
 uploads and icons. It leaves tooltips, since a line under the grid explains the current cell to the
-keyboard and to touch as well. The tables don't sort, so that a row never moves while it's typed in.
+keyboard and to touch as well, and panes, since the grid and the reports scroll and print as one
+page. The tables don't sort, so that a row never moves while it's typed in.

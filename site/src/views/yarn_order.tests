@@ -1,6 +1,6 @@
 import csv
 import test_tabs { css, open_tab }
-import ../helpers { enter, rows_of }
+import ../helpers { enter, paste, rows_of }
 
 with test_tabs
 
@@ -35,4 +35,14 @@ test "the order can be downloaded for a spreadsheet" {
   rows = csv.rows(tab.downloads()[0].text(), ',')
   expect rows.size == 5
     and rows[2] == ["Ne 20/2", "Pile warp", "7657.0", "169", "Hotel bath, Hotel pool"]
+}
+
+test "the heaviest towel that a loom allows can be ordered ten million times" {
+  tab = open_tab("/")
+  tab.click("Add style")
+  enter(tab, "Style 7", "loom", "Rapier 340")
+  paste(tab, "Style 7", "width", "280\t300\t\t10,000,000\t24/4\t24/4\t24/4\t15\t24\t9")
+  tab.click("Yarn order")
+  expect rows_of(tab, ".by-style").last() is some(row)
+    and row.starts_with("Style 7 10,000,000 232,341")
 }
