@@ -72,6 +72,7 @@ pub type Layout {
 
 // The width from the outside of one selvage to the outside of the other.
 pub fn Layout.used(self) -> Int {
+  claim result == @across * @towel_width + (@across - 1) * @lane + 2 * @selvage
   claim @across * @towel_width <= result <= @reed
 
   @across * (@towel_width + @lane) - @lane + 2 * @selvage
@@ -89,18 +90,21 @@ spec fn Loom.has_room_for(self, across: Int, width: Int) -> Bool {
   across * width + (across - 1) * @lane.units + 2 * @selvage.units <= @reed.units
 }
 
+// Whether this is the towel's layout on this very loom: that many fit, and one more wouldn't.
+pub spec fn Loom.has_layout(self, layout: Layout, towel: Towel, mill: Allowances) -> Bool {
+  needed = reed_width(towel, mill)
+  layout.reed == @reed.units
+    and layout.towel_width == needed
+    and layout.lane == @lane.units
+    and layout.selvage == @selvage.units
+    and @has_room_for(layout.across, needed)
+    and not @has_room_for(layout.across + 1, needed)
+}
+
 // Lays as many towels across the loom as will fit, or returns none if not even one does.
 pub fn Loom.lay_out(self, towel: Towel, mill: Allowances) -> Layout? {
-  spec needed = reed_width(towel, mill)
-  claim (result is none) == not @has_room_for(1, needed)
-  claim if result is some(layout) {
-    layout.reed == @reed.units
-      and layout.towel_width == needed
-      and layout.lane == @lane.units
-      and layout.selvage == @selvage.units
-      and @has_room_for(layout.across, needed)
-      and not @has_room_for(layout.across + 1, needed)
-  }
+  claim (result is none) == not @has_room_for(1, reed_width(towel, mill))
+  claim if result is some(layout) { @has_layout(layout, towel, mill) }
 
   (reed, lane, selvage) = (@reed.units, @lane.units, @selvage.units)
   towel_width = reed_width(towel, mill)

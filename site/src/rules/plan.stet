@@ -23,6 +23,8 @@ pub fn Plan.new(take style: Style, take loom: Loom, mill: Allowances) -> Plan {
 
 // The towel that will be woven, which is none if the style is refused.
 pub fn Plan.made(self) -> Towel? {
+  claim if result is some(towel) { @outcome == :made(towel) } else { @outcome is not :made(_) }
+
   if @outcome is :made(towel) { towel } else { none }
 }
 
@@ -46,6 +48,11 @@ pub fn Plan.nearest_weight(self) -> Weight? {
 pub fn Plan.layout(self) -> Layout? {
   claim (result is none) == (@made() is none)
   claim if result is some(layout) { layout.used() <= @job.loom.reed.units }
+
+  // It's for the towel as solved, and not as typed, and it's on the loom that it was solved for.
+  claim if result is some(layout) {
+    @outcome is :made(towel) and @job.loom.has_layout(layout, towel, @job.mill)
+  }
 
   @job.loom.lay_out(try @made(), @job.mill)
 }

@@ -4,26 +4,37 @@ import ./cell { Quantity }
 import ./loom { Layout }
 import ./plan { Plan }
 import ./towel { Role, Towel }
-import ./weave { masses, milligrams_of, weave }
+import ./weave { masses, milligrams_of, reed_width, weave }
 
 must not panic
 
-pub data Run {
-  key id: Int,
-  name: Text,
-  quantity: Quantity,
-  loom: Text,
-  towel: Towel,
-  layout: Layout,
-  mill: Allowances,
+// Only this file can make one, so a run never has another towel's layout.
+pub type Run {
+  pub readonly key id: Int,
+  pub readonly name: Text,
+  pub readonly quantity: Quantity,
+  pub readonly loom: Text,
+  pub readonly towel: Towel,
+  pub readonly layout: Layout,
+  pub readonly mill: Allowances,
+}
+  claim @layout.towel_width == reed_width(@towel, @mill)
+
+// Whether the run weaves all of the style's pieces as solved, on the loom that it was solved for.
+pub spec fn Run.is_for(self, plan: Plan) -> Bool {
+  plan.outcome == :made(@towel)
+    and @id == plan.style.id
+    and @name == plan.style.name
+    and @quantity == plan.style.quantity
+    and @loom == plan.job.loom.name
+    and @mill == plan.job.mill
+    and plan.job.loom.has_layout(@layout, @towel, @mill)
 }
 
 // A style that's refused has no run, so no yarn is ever ordered for it.
 pub fn run_of(plan: Plan) -> Run? {
   claim (result is none) == (plan.outcome is not :made(_))
-  claim if result is some(run) {
-    plan.outcome == :made(run.towel) and run.quantity == plan.style.quantity
-  }
+  claim if result is some(run) { run.is_for(plan) }
 
   Run {
     id: plan.style.id,
@@ -56,6 +67,10 @@ fn Run.selvage_ends(self) -> Int { 2 * (@layout.selvage * @towel.ends / 10) }
 pub fn Run.pile_ends(self) -> Int { @layout.across * weave(@towel, @mill).pile_ends }
 
 pub fn Run.ground_ends(self) -> Int {
+  // The warper is never sent more ends than the reed has room for beside the lanes.
+  claim result * 10 <= (@layout.reed - (@layout.across - 1) * @layout.lane) * @towel.ends
+  claim result >= @pile_ends()
+
   @layout.across * weave(@towel, @mill).ground_ends + @selvage_ends()
 }
 

@@ -16,7 +16,11 @@ pub type Threads = Int where 0 <= it <= 60_000
 // One towel's threads.
 pub data Weave { ground_ends: Threads, pile_ends: Threads, loop_rows: Threads, flat_picks: Threads }
 
-pub fn Weave.picks(self) -> Int { @loop_rows * picks_per_loop + @flat_picks }
+pub fn Weave.picks(self) -> Int {
+  claim result == 3 * @loop_rows + @flat_picks
+
+  @loop_rows * picks_per_loop + @flat_picks
+}
 
 // The washed piece before its hems are turned, in millimeters.
 pub fn cut_width(towel: Towel) -> Int { towel.width.units + 2 * towel.side_hem.units }
@@ -61,6 +65,21 @@ pub fn weave(towel: Towel, mill: Allowances) -> Weave {
   claim not ends_cover(result.ground_ends - 1, full_width, towel, mill)
   claim not picks_cover(result.picks() - 4, full_length, towel)
 
+  // The pile covers the finished width with less than an end to spare, and each pile end has a
+  // ground end to hold it.
+  claim ends_cover(result.pile_ends, towel.width.units, towel, mill)
+  claim not ends_cover(result.pile_ends - 1, towel.width.units, towel, mill)
+  claim result.pile_ends <= result.ground_ends
+
+  // The loops cover the length between the borders, with less than a row to spare.
+  spec between_borders = max(0, towel.length.units - 2 * towel.border.units)
+  claim picks_cover(3 * result.loop_rows, between_borders, towel)
+  claim not picks_cover(3 * (result.loop_rows - 1), between_borders, towel)
+
+  // The flat picks cover the borders and the end hems, with less than a pick to spare.
+  claim picks_cover(result.flat_picks, full_length - between_borders, towel)
+  claim not picks_cover(result.flat_picks - 1, full_length - between_borders, towel)
+
   terry = terry_length(towel)
   Weave {
     ground_ends: ends_for(cut_width(towel), towel, mill),
@@ -72,7 +91,9 @@ pub fn weave(towel: Towel, mill: Allowances) -> Weave {
 
 // The room that one towel takes in the reed, in whole millimeters.
 pub fn reed_width(towel: Towel, mill: Allowances) -> Int {
+  // It holds every ground end, and a millimeter less wouldn't.
   claim result * towel.ends >= weave(towel, mill).ground_ends * 10
+  claim (result - 1) * towel.ends < weave(towel, mill).ground_ends * 10
   claim 100 <= result <= 120_000
 
   (ends_for(cut_width(towel), towel, mill) * 10).ceil_div(towel.ends)
