@@ -49,6 +49,8 @@ pub fn entry_in(towel: Towel, measure: Measure) -> Entry {
 
 // Only the weight and what it depends on can be solved for.
 pub fn Cell.as_open(self) -> Open? {
+  claim (result is none) == (self is :name | :quantity | :loom)
+
   match self {
     :weight => Open.weight
     :measure(measure) => Open.measure(measure)

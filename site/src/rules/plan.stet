@@ -12,10 +12,10 @@ must not panic
 pub type Plan { pub readonly style: Style, pub readonly job: Job, pub readonly outcome: Outcome }
   claim @job.towel == @style.towel and @job.open == @style.open and @job.target == @style.target
   claim if @outcome is :made(towel) | :missed(_, towel) { @job.permits(towel) }
+  claim @outcome == @job.solve()
 
 pub fn Plan.new(take style: Style, take loom: Loom, mill: Allowances) -> Plan {
   claim result.style == style and result.job.loom == loom and result.job.mill == mill
-  claim result.outcome == result.job.solve()
 
   job = Job { towel: style.towel, target: style.target, open: style.open, loom, mill }
   Plan { style, outcome: job.solve(), job }
@@ -61,6 +61,14 @@ pub fn Plan.layout(self) -> Layout? {
 pub fn Plan.shown(self, cell: Cell) -> Entry? {
   claim if not @style.is_open(cell) or @style.is_locked(cell) { result == @style.entry(cell) }
   claim if result is some(entry) { entry.cell() == cell }
+  claim if @style.is_open(cell) {
+    result == match (@outcome, cell) {
+      (:made(towel) | :missed(_, towel), :measure(measure)) => some(entry_in(towel, measure))
+      (:made(towel), :weight) => Steps.of(@job.weight_of(towel))
+        .map(steps => Entry.weight(Weight { steps, unit: @style.target.unit }))
+      else => none
+    }
+  }
 
   if not @style.is_open(cell) { return @style.entry(cell) }
   if cell is :measure(measure) { return entry_in(try @nearest(), measure) }

@@ -4,7 +4,7 @@ import ./allowances { Allowances }
 import ./cell { Cell, cell_of }
 import ./loom { Loom, Name }
 import ./plan { Plan }
-import ./style { Change, Refusal, Style, keeps_locks }
+import ./style { Change, Refusal, Style, enters, keeps_locks }
 
 pub type Sheet {
   pub readonly styles: List<Style>,
@@ -33,6 +33,10 @@ pub data NameTaken { name: Text }
 
 pub fn Sheet.new(take loom: Loom) -> Sheet {
   Sheet { styles: [], looms: [Loom { ..loom, id: 1 }], mill: Allowances {}, next_id: 2 }
+}
+
+spec fn Sheet.has_loom(self, id: Int) -> Bool {
+  any loom in @looms { loom.id == id }
 }
 
 pub fn Sheet.plan(self, style: Style) -> Plan {
@@ -70,9 +74,23 @@ pub fn Sheet.remove_style(edit self, id: Int) {
 // Makes all of the changes to a style, or none of them.
 pub fn Sheet.change_style(edit self, id: Int, changes: [Change]) {
   claim if fails { identical(self, old self) }
+  claim identical(self, Sheet { ..old self, styles: @styles })
   claim @styles.size == (old @styles).size
   claim every i, before in old @styles {
     if before.id == id { keeps_locks(before, @styles[i]) } else { @styles[i] == before }
+  }
+
+  // What's entered goes in, and the style becomes just what its preview was.
+  claim every i, before in old @styles {
+    if succeeds and before.id == id {
+      @styles[i].shows(changes) and @styles[i] == (old self).preview(before, changes)
+    }
+  }
+
+  // It's only refused if the style refuses it, or if it names a loom that the mill doesn't have.
+  claim fails == any before in old @styles {
+    before.id == id
+      and not (before.accepts(changes) and @has_loom((old self).preview(before, changes).loom))
   }
 
   at = @styles.find_where(style => style.id == id) else return
@@ -83,7 +101,27 @@ pub fn Sheet.change_style(edit self, id: Int, changes: [Change]) {
 
 // What a style would be after the changes.
 pub fn Sheet.preview(self, style: Style, changes: [Change]) -> Style {
-  claim if succeeds { keeps_locks(style, result) }
+  claim succeeds == style.accepts(changes)
+  claim if succeeds { keeps_locks(style, result) and result.shows(changes) }
+
+  // In a style that's on one of the looms, as all of the sheet's are, every cell that isn't typed
+  // in keeps its value. For one that stops being open, that's the answer that it showed.
+  claim every cell: Cell {
+    if succeeds and @has_loom(style.loom) and not enters(changes, cell) {
+      result.entry(cell)
+        == if changes.any(change => change is :open(_)) {
+          @plan(style).shown(cell) else style.entry(cell)
+        } else {
+          style.entry(cell)
+        }
+    }
+  }
+
+  claim if succeeds and not changes.any(change => change is :open(_)) {
+    every cell: Cell {
+      result.is_open(cell) == (style.is_open(cell) and not enters(changes, cell))
+    }
+  }
 
   var settled = copy style
 

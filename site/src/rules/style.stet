@@ -21,6 +21,8 @@ pub type Style {
 }
   // The solver is never let loose on a locked cell.
   claim every cell in @locked { cell_of(@open) != cell }
+  // No edit, even one that's added later, changes a locked cell or takes its lock away.
+  claim every method except [set_locked] { keeps_locks(old self, self) }
 
 pub Style is Json
 
@@ -33,6 +35,8 @@ pub fn Style.new(id: Int, take name: Name, loom: Int) -> Style {
 }
 
 pub fn Style.duplicate(self, id: Int) -> Style {
+  claim result == Style { ..self, id, name: result.name }
+
   Style { ..self, id, name: Name.of("{@name} copy") else @name }
 }
 
@@ -64,7 +68,7 @@ pub fn Style.enter(edit self, entry: Entry) {
     cell == entry.cell() or @entry(cell) == (old self).entry(cell)
   }
 
-  claim keeps_locks(old self, self)
+  claim @open == if succeeds and (old self).is_open(entry.cell()) { :nothing } else { old @open }
 
   if @is_locked(entry.cell()) { fail Refusal.locked(entry.cell()) }
   match entry {
@@ -104,9 +108,48 @@ pub fn Style.set_locked(edit self, cell: Cell, is_locked: Bool) {
   @locked = locked
 }
 
+// Whether the changes leave the locked cells alone, and open at most one cell that can be solved
+// for.
+pub spec fn Style.accepts(self, changes: [Change]) -> Bool {
+  changes.count(change => change is :open(_)) <= 1 and every change in changes {
+    match change {
+      :enter(entry) => not @locked.has(entry.cell())
+      :open(cell) => not @locked.has(cell) and cell.as_open() is not none
+    }
+  }
+}
+
+// Whether any of the changes enters a value in this cell.
+pub spec fn enters(changes: [Change], cell: Cell) -> Bool {
+  any change in changes { change is :enter(entry) and entry.cell() == cell }
+}
+
+// Whether each change took effect, unless a later one entered something in the same cell.
+pub spec fn Style.shows(self, changes: [Change]) -> Bool {
+  every i, change in changes {
+    match change {
+      :enter(entry) => enters(changes[i + 1..], entry.cell()) or @entry(entry.cell()) == entry
+      :open(cell) => enters(changes[i + 1..], cell) or @is_open(cell)
+    }
+  }
+}
+
 // Returns the style after all the changes, or fails if any one is refused.
 pub fn Style.changed(self, changes: [Change]) -> Style {
-  claim if succeeds { keeps_locks(self, result) }
+  claim succeeds == @accepts(changes)
+  claim if succeeds { keeps_locks(self, result) and result.shows(changes) }
+
+  // Nothing else changes.
+  claim if succeeds {
+    every cell: Cell { enters(changes, cell) or result.entry(cell) == @entry(cell) }
+  }
+
+  // If no cell is opened, the open one stays open until it's typed in.
+  claim if succeeds and not changes.any(change => change is :open(_)) {
+    every cell: Cell {
+      result.is_open(cell) == (@is_open(cell) and not enters(changes, cell))
+    }
+  }
 
   if changes.count(change => change is :open(_)) > 1 { fail Refusal.two_open }
   var style = self
