@@ -1,9 +1,15 @@
 import widgets/shortcuts { Command }
 import widgets/toasts
+import ./rules/sheet { Sheet }
+import ./sample
 import ./views/masthead { Masthead }
 import ./views/reports { Reports }
+import ./views/style_cursor
 import ./views/style_grid { StyleGrid }
 import ./worksheet
+
+// Only Lock and F4 set or clear a lock, so no other handler can unlock a cell to change it.
+claim never uses Sheet.set_locked except [style_cursor.toggle_locks, sample.sample_sheet]
 
 type Shortcut = undo | redo
 

@@ -4,7 +4,7 @@ import ./allowances { Allowances }
 import ./cell { Cell, cell_of }
 import ./loom { Loom, Name }
 import ./plan { Plan }
-import ./style { Change, Refusal, Style, enters, keeps_locks }
+import ./style { Change, Refusal, Style, enters, keeps_locks, sets_lock }
 
 pub type Sheet {
   pub readonly styles: List<Style>,
@@ -26,6 +26,26 @@ pub type Sheet {
     loom.id < @next_id
       and every j in 0..i { @looms[j].id != loom.id and @looms[j].name != loom.name }
   }
+  // These cover every edit, even one that's added later. None changes a locked cell's value.
+  claim every method { keeps_locked_values(old self, self) }
+  // Only unlocking takes a lock away, and only removing takes a style away.
+  claim every method except [set_locked, remove_style] { keeps_every_lock(old self, self) }
+  // A removed style's id is never given to another.
+  claim every method { @next_id >= old @next_id }
+
+spec fn keeps_locked_values(before: Sheet, after: Sheet) -> Bool {
+  every was in before.styles {
+    every now in after.styles {
+      now.id != was.id or every cell in was.locked { now.entry(cell) == was.entry(cell) }
+    }
+  }
+}
+
+spec fn keeps_every_lock(before: Sheet, after: Sheet) -> Bool {
+  every was in before.styles {
+    any now in after.styles { keeps_locks(was, now) }
+  }
+}
 
 pub Sheet is Json
 
@@ -52,6 +72,10 @@ pub fn Sheet.plans(self) -> List<Plan> { @styles.map(style => @plan(style)) }
 
 // Returns the new style's id.
 pub fn Sheet.add_style(edit self) -> Int {
+  claim @styles.size == (old @styles).size + 1 and @styles[..@styles.size - 1] == old @styles
+  claim @styles.last() is some(added) and added.id == result and added.locked.is_empty()
+  claim @looms == old @looms and @mill == old @mill
+
   name = Name.of("Style {@styles.size + 1}") else panic("that's a short name")
   @styles.push(Style(@next_id, name, @looms[0].id))
   @next_id += 1
@@ -60,6 +84,17 @@ pub fn Sheet.add_style(edit self) -> Int {
 
 // Puts a copy of a style below it, and returns the copy's id.
 pub fn Sheet.duplicate_style(edit self, id: Int) -> Int? {
+  spec before = old @styles
+  claim (result is none) == before.all(style => style.id != id)
+  claim if result is none { @styles == before }
+  claim every i, original in before {
+    if original.id == id and result is some(copy_id) {
+      @styles == before[..i + 1] + [original.duplicate(copy_id)] + before[i + 1..]
+    }
+  }
+
+  claim @looms == old @looms and @mill == old @mill
+
   at = try @styles.find_where(style => style.id == id)
   @styles.insert(at + 1, @styles[at].duplicate(@next_id))
   @next_id += 1
@@ -67,6 +102,9 @@ pub fn Sheet.duplicate_style(edit self, id: Int) -> Int? {
 }
 
 pub fn Sheet.remove_style(edit self, id: Int) {
+  claim @styles == (old @styles).filter(style => style.id != id)
+  claim @looms == old @looms and @mill == old @mill
+
   at = @styles.find_where(style => style.id == id) else return
   _ = @styles.remove(at)
 }
@@ -134,14 +172,30 @@ pub fn Sheet.preview(self, style: Style, changes: [Change]) -> Style {
 }
 
 pub fn Sheet.set_locked(edit self, id: Int, cell: Cell, is_locked: Bool) {
+  claim @styles.size == (old @styles).size and @looms == old @looms and @mill == old @mill
+  claim every i, before in old @styles {
+    if before.id == id {
+      sets_lock(before, @styles[i], cell, is_locked)
+    } else {
+      @styles[i] == before
+    }
+  }
+
   at = @styles.find_where(style => style.id == id) else return
   @styles[at].set_locked(cell, is_locked)
 }
 
-pub fn Sheet.set_allowances(edit self, mill: Allowances) { @mill = mill }
+pub fn Sheet.set_allowances(edit self, mill: Allowances) {
+  claim @mill == mill and @styles == old @styles and @looms == old @looms
+
+  @mill = mill
+}
 
 // The new loom starts with the last one's limits.
 pub fn Sheet.add_loom(edit self) {
+  claim @looms.size == (old @looms).size + 1 and @looms[..@looms.size - 1] == old @looms
+  claim @styles == old @styles and @mill == old @mill
+
   var number = @looms.size + 1
   while @looms.any(loom => loom.name == "Loom {number}") { number += 1 }
   name = Name.of("Loom {number}") else panic("that's a short name")
@@ -151,6 +205,15 @@ pub fn Sheet.add_loom(edit self) {
 
 // A style's loom is chosen by name, so no two may share one.
 pub fn Sheet.change_loom(edit self, take changed: Loom) {
+  claim fails == any loom in old @looms { loom.name == changed.name and loom.id != changed.id }
+
+  // The limits that are entered are the ones that are kept, and only for that loom.
+  claim @looms.size == (old @looms).size and every i, before in old @looms {
+    @looms[i] == if succeeds and before.id == changed.id { changed } else { before }
+  }
+
+  claim @styles == old @styles and @mill == old @mill
+
   if @looms.any(loom => loom.name == changed.name and loom.id != changed.id) {
     fail NameTaken { name: changed.name }
   }
@@ -165,7 +228,13 @@ pub fn Sheet.can_remove_loom(self, id: Int) -> Bool {
 }
 
 pub fn Sheet.remove_loom(edit self, id: Int) {
-  claim @styles == old @styles
+  claim @styles == old @styles and @mill == old @mill
+  claim @looms
+    == if (old self).can_remove_loom(id) {
+      (old @looms).filter(loom => loom.id != id)
+    } else {
+      old @looms
+    }
 
   if not @can_remove_loom(id) { return }
   at = @looms.find_where(loom => loom.id == id) else return

@@ -94,13 +94,20 @@ pub fn Style.leave_open(edit self, cell: Cell) {
   @open = cell.as_open() else fail Refusal.cannot_open(cell)
 }
 
-// The open cell has no value of its own to keep, so it stays unlocked.
-pub fn Style.set_locked(edit self, cell: Cell, is_locked: Bool) {
-  claim @is_locked(cell) == (is_locked and not @is_open(cell))
-  claim every other: Cell {
-    other == cell or @is_locked(other) == (old self).is_locked(other)
-  }
+// Whether this one lock was set, and nothing else changed. The open cell has no value of its own to
+// keep, so it stays unlocked.
+pub spec fn sets_lock(before: Style, after: Style, cell: Cell, is_locked: Bool) -> Bool {
+  after.locked.has(cell) == (is_locked and not after.is_open(cell))
+    and (every other: Cell {
+      other == cell or after.locked.has(other) == before.locked.has(other)
+    })
+    and after.id == before.id
+    and after.open == before.open
+    and every other: Cell { after.entry(other) == before.entry(other) }
+}
 
+pub fn Style.set_locked(edit self, cell: Cell, is_locked: Bool) {
+  claim sets_lock(old self, self, cell, is_locked)
   claim identical(self, Style { ..old self, locked: @locked })
 
   var locked = @locked.filter(other => other != cell)
