@@ -3,8 +3,10 @@ import ./allowances { Allowances, whole }
 import ./cell { Quantity }
 import ./loom { Layout }
 import ./plan { Plan }
-import ./towel { Role, Towel }
-import ./weave { masses, milligrams_of, reed_width, weave }
+import ./towel { Role, Towel, Yarn }
+import ./weave { masses, milligrams_of, reed_width, weave, yarn_in_towel }
+
+part proofs/run
 
 must not panic
 
@@ -50,6 +52,7 @@ pub fn run_of(plan: Plan) -> Run? {
 // How many rows of towels are woven. The last row is woven whole, so there may be a few over.
 pub fn Run.rows(self) -> Int {
   claim 0 <= result <= @quantity
+  claim @quantity <= result * @layout.across < @quantity + @layout.across
 
   @quantity.ceil_div(@layout.across)
 }
@@ -83,20 +86,24 @@ pub fn Run.ground_meters(self) -> Int {
   (@rows() * weave(@towel, @mill).ground_thread(@towel, @mill)).ceil_div(1_000_000)
 }
 
-// The yarn in one row that's in no towel, in milligrams. The ground has the selvages, and the weft
-// crosses both those and the lanes.
-fn Run.trimmed_off(self, role: Role) -> Int {
-  claim 0 <= result <= 100_000_000_000
-
-  threads = weave(@towel, @mill)
-  spare_width = @layout.used() - @layout.across * @layout.towel_width
-  millimeters = match role {
-    :pile => 0
-    :ground => @selvage_ends() * threads.ground_thread(@towel, @mill) / 1000
-    :weft => spare_width * threads.picks()
+// The micrometers of one yarn in a row of towels, from one edge of the cloth to the other.
+spec fn Run.yarn_in_row(self, role: Role) -> Int {
+  (threads, across) = (weave(@towel, @mill), @layout.across)
+  match role {
+    :pile => across * threads.pile_ends * threads.pile_thread(@towel)
+    :ground => (across * threads.ground_ends + 2 * (@layout.selvage * @towel.ends / 10))
+      * threads.ground_thread(@towel, @mill)
+    :weft => threads.picks()
+      * (across * @layout.towel_width + (across - 1) * @layout.lane + 2 * @layout.selvage) * 1000
   }
+}
 
-  milligrams_of(@towel.yarn(role), millimeters)
+// Whether this many grams of a yarn are that many micrometers long, with the waste on top.
+spec fn Run.goes_as_far(self, role: Role, grams: Int, micrometers: Int) -> Bool {
+  yarn = @towel.yarn(role)
+  waste = if role is :pile | :ground { @mill.warp_waste } else { @mill.weft_waste }
+  grams * 1_000_000_000_000 * yarn.count * 1000
+    >= micrometers * 590_541 * yarn.plies * (1000 + waste.units)
 }
 
 // The grams of one yarn to buy for the run.
@@ -104,8 +111,58 @@ pub fn Run.grams(self, role: Role) -> Int {
   // The mill never runs short: there's enough for every towel that the buyer ordered.
   claim result * 1000 >= @quantity * masses(@towel, @mill).of(role)
 
-  in_towels = @woven() * masses(@towel, @mill).of(role)
-  woven = (in_towels + @rows() * @trimmed_off(role)).ceil_div(1000)
+  // There's enough for every row that's woven, with its selvages, its lanes and the waste.
+  claim @goes_as_far(role, result, @rows() * @yarn_in_row(role))
+
+  // Rounding adds less than 4 g to that, and a gram for each 400 rows.
+  claim not @goes_as_far(role, result - 4 - @rows() / 400, @rows() * @yarn_in_row(role))
+
+  (rows, row) = (@rows(), @milligrams_in_row(role))
+  woven = (rows * row).ceil_div(1000)
   waste = if role == :weft { @mill.weft_waste } else { @mill.warp_waste }
-  (woven * (whole + waste.units)).ceil_div(whole)
+  grams = (woven * (whole + waste.units)).ceil_div(whole)
+
+  spec yarn = @towel.yarn(role)
+  spec (exact, scale) = (@yarn_in_row(role) * 590_541 * yarn.plies, yarn.count * 1_000_000_000)
+  proof rounding_up_is_enough(rows, row, exact, scale, whole + waste.units, woven, grams)
+  proof rounding_up_adds_little(rows, row, exact, scale, whole + waste.units, woven, grams)
+  spec each = masses(@towel, @mill).of(role)
+  prove @quantity <= rows * @layout.across
+  prove @quantity * each <= rows * @layout.across * each
+  prove rows * @layout.across * each <= rows * row
+  prove grams >= woven
+  grams
+}
+
+// It's never under the exact weight, since what's dropped here would be dropped from every row.
+fn Run.milligrams_in_row(self, role: Role) -> Int {
+  spec yarn = @towel.yarn(role)
+  claim 0
+    <= result * yarn.count * 1_000_000_000 - @yarn_in_row(role) * 590_541 * yarn.plies
+    <= 1_600_000_000 * yarn.count
+  claim @layout.across * masses(@towel, @mill).of(role) <= result <= 100_000_000_000
+
+  millimeters = @millimeters_in_row(role)
+  proof longer_is_heavier(yarn, @layout.across, yarn_in_towel(@towel, @mill, role), millimeters)
+  milligrams_of(@towel.yarn(role), millimeters) + 1
+}
+
+fn Run.millimeters_in_row(self, role: Role) -> Int {
+  claim 0 <= result * 1000 - @yarn_in_row(role) < 1000
+  claim @layout.across * yarn_in_towel(@towel, @mill, role) <= result <= 100_000_000_000
+
+  threads = weave(@towel, @mill)
+  prove @pile_ends() <= @ground_ends() <= 24_000
+  spec (across, each) = (@layout.across, yarn_in_towel(@towel, @mill, role))
+  prove role is not :weft or each <= threads.picks() * @layout.towel_width by {
+    prove threads.picks() * threads.ground_ends * 10
+      <= threads.picks() * @layout.towel_width * @towel.ends
+  }
+
+  prove across * each * 1000 <= @yarn_in_row(role) by { cases role }
+  match role {
+    :pile => (@pile_ends() * threads.pile_thread(@towel)).ceil_div(1000)
+    :ground => (@ground_ends() * threads.ground_thread(@towel, @mill)).ceil_div(1000)
+    :weft => threads.picks() * @layout.used()
+  }
 }

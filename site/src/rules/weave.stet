@@ -118,6 +118,9 @@ pub fn pile_ratio(towel: Towel) -> Int {
 
 pub fn milligrams_of(yarn: Yarn, millimeters: Int) -> Int {
   require 0 <= millimeters <= 1_000_000_000_000
+  claim 0
+    <= millimeters * 590_541 * yarn.plies - result * yarn.count * 1_000_000
+    < yarn.count * 1_000_000
 
   millimeters * micrograms_per_meter * yarn.plies / (yarn.count * 1_000_000)
 }
@@ -143,7 +146,23 @@ pub fn Masses.of(self, role: Role) -> Milligrams {
   }
 }
 
+// The whole millimeters of one yarn in one towel.
+pub spec fn yarn_in_towel(towel: Towel, mill: Allowances, role: Role) -> Int {
+  claim 0 <= result <= 1_000_000_000_000
+
+  threads = weave(towel, mill)
+  match role {
+    :pile => threads.pile_ends * threads.pile_thread(towel) / 1000
+    :ground => threads.ground_ends * threads.ground_thread(towel, mill) / 1000
+    :weft => threads.picks() * threads.ground_ends * 10 / towel.ends
+  }
+}
+
 pub fn masses(towel: Towel, mill: Allowances) -> Masses {
+  claim every role: Role {
+    result.of(role) == milligrams_of(towel.yarn(role), yarn_in_towel(towel, mill, role))
+  }
+
   // No stage adds weight.
   claim 0 <= result.finished <= result.washed <= result.greige
   claim result.greige == result.pile + result.ground + result.weft

@@ -8,15 +8,15 @@ test "the order adds up each yarn over the styles, and leaves out the one that's
   tab = open_tab("/")
   tab.click("Yarn order")
   expect tab.texts(css(".left-out")) == ["Refused, and so left out: Spa sheet."]
-  expect tab.texts(css(".order h3")) == ["Order 23,865.5 kg, in 528 bags"]
+  expect tab.texts(css(".order h3")) == ["Order 23,867.0 kg, in 528 bags"]
   everything = "Harbor bath, Harbor hand, Harbor face, Hotel bath, Hotel pool"
   expect rows_of(tab, ".order") == [
     "16/1 Pile warp 7,965.8 176 Harbor bath, Harbor hand, Harbor face",
     "20/2 Pile warp 7,657.0 169 Hotel bath, Hotel pool",
     "20/2 Ground warp 4,135.7 92 {everything}",
-    "14/1 Weft 4,107.0 91 {everything}",
+    "14/1 Weft 4,108.5 91 {everything}",
   ]
-  expect rows_of(tab, ".by-style")[0] == "Harbor bath 12,000 4,145.0 1,239.8 1,227.6"
+  expect rows_of(tab, ".by-style")[0] == "Harbor bath 12,000 4,145.0 1,239.8 1,227.8"
 }
 
 test "the order follows the grid, and a part row is woven whole" {
