@@ -1,7 +1,7 @@
 // The page's state: the sheet, which is kept in the browser, and what's worked out from it.
 import storage
 import extra/undo { History }
-import ./rules/run { run_of }
+import ./rules/run { runs_of }
 import ./rules/sheet { Sheet }
 import ./rules/warps { shared_warps }
 import ./sample { sample_sheet }
@@ -13,7 +13,7 @@ live saved = storage.slot("worksheet", sample_sheet(), on.outside_change: @histo
 
 pub live sheet = @saved.value
 pub live plans = @sheet.plans()
-pub live runs = @plans.filter_map(plan => run_of(plan))
+pub live runs = runs_of(@plans)
 pub live warps = shared_warps(@runs)
 pub live can_undo = @history.can_undo()
 pub live can_redo = @history.can_redo()

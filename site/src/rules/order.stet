@@ -1,6 +1,11 @@
 // The yarn to buy for all of the runs together.
-import ./run { Run }
+import ./plan { Plan }
+import ./run { Run, runs_of }
+import ./sheet { Sheet }
 import ./towel { Role, Yarn }
+import ./weave { masses }
+
+part proofs/order
 
 // Pakistan's spinners sell yarn in bags of 100 lb.
 const grams_per_bag = 45_359
@@ -50,4 +55,52 @@ pub fn lines_for(role: Role, runs: [Run]) -> List<Line> {
   lines
 }
 
-pub fn yarn_order(runs: [Run]) -> List<Line> { Role.all.flat_map(role => lines_for(role, runs)) }
+pub fn yarn_order(runs: [Run]) -> List<Line> {
+  // Each of a run's three yarns is on exactly one line.
+  claim every run in runs {
+    every role: Role {
+      any line in result { line.role == role and line.yarn == run.towel.yarn(role) }
+    }
+  }
+
+  claim every i, line in result {
+    every j in 0..i { result[j].role != line.role or result[j].yarn != line.yarn }
+  }
+
+  // Each line is for a yarn that some run uses, and is the sum of those runs.
+  claim every line in result {
+    (any run in runs { run.towel.yarn(line.role) == line.yarn })
+      and line.grams == runs
+        .filter(run => run.towel.yarn(line.role) == line.yarn)
+        .sum(run => run.grams(line.role))
+  }
+
+  Role.all.flat_map(role => lines_for(role, runs))
+}
+
+// The milligrams of this yarn that are in the towels that a plan's buyer asked for.
+spec fn promised(plan: Plan, role: Role, yarn: Yarn) -> Int {
+  :made(towel) = plan.outcome else return 0
+  if towel.yarn(role) != yarn { return 0 }
+  plan.style.quantity * masses(towel, plan.job.mill).of(role)
+}
+
+// From the sheet to the order, by the calls that the page makes: no accepted style is left without
+// a yarn, and no line is less than all of its styles' towels hold.
+pub proof fn no_buyer_is_left_short(sheet: Sheet) {
+  spec plans = sheet.plans()
+  spec order = yarn_order(runs_of(plans))
+  claim every plan in plans {
+    every role: Role {
+      if plan.outcome is :made(towel) {
+        any line in order { line.role == role and line.yarn == towel.yarn(role) }
+      }
+    }
+  }
+
+  claim every line in order {
+    line.grams * 1000 >= plans.sum(plan => promised(plan, line.role, line.yarn))
+  } by {
+    runs_cover_plans(plans, line.role, line.yarn)
+  }
+}

@@ -49,6 +49,14 @@ pub fn run_of(plan: Plan) -> Run? {
   }
 }
 
+// Each accepted style has one run, in the order of the plans, and there are no others.
+pub fn runs_of(plans: [Plan]) -> List<Run> {
+  spec accepted = plans.filter(plan => plan.outcome is :made(_))
+  claim result.size == accepted.size and every i, run in result { run.is_for(accepted[i]) }
+
+  plans.filter_map(plan => run_of(plan))
+}
+
 // How many rows of towels are woven. The last row is woven whole, so there may be a few over.
 pub fn Run.rows(self) -> Int {
   claim 0 <= result <= @quantity

@@ -59,16 +59,26 @@ spec fn Sheet.has_loom(self, id: Int) -> Bool {
   any loom in @looms { loom.id == id }
 }
 
+// Whether the plan solves this style against its own loom's limits, with the mill's allowances.
+pub spec fn Sheet.is_plan_for(self, style: Style, plan: Plan) -> Bool {
+  plan.style == style
+    and plan.job.mill == @mill
+    and plan.job.loom.id == style.loom
+    and @looms.has(plan.job.loom)
+}
+
 pub fn Sheet.plan(self, style: Style) -> Plan {
-  // A style is solved against its own loom's limits.
-  claim result.style == style and result.job.mill == @mill
-  claim result.job.loom.id == style.loom and @looms.has(result.job.loom)
+  claim @is_plan_for(style, result)
 
   loom = @looms.first_where(loom => loom.id == style.loom) else panic("each style has a loom")
   Plan(style, loom, @mill)
 }
 
-pub fn Sheet.plans(self) -> List<Plan> { @styles.map(style => @plan(style)) }
+pub fn Sheet.plans(self) -> List<Plan> {
+  claim result.size == @styles.size and every i, plan in result { @is_plan_for(@styles[i], plan) }
+
+  @styles.map(style => @plan(style))
+}
 
 // Returns the new style's id.
 pub fn Sheet.add_style(edit self) -> Int {
