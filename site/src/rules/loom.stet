@@ -117,13 +117,29 @@ pub fn Loom.lay_out(self, towel: Towel, mill: Allowances) -> Layout? {
 pub type Fault = outside(Measure) | no_terry | too_wide
 
 // The machine limits, spelled out apart from the code that tests them.
+pub spec fn Loom.is_past_limit(self, measure: Measure, towel: Towel) -> Bool {
+  match measure {
+    :loop_height => not (@lowest_loop <= towel.loop_height <= @highest_loop)
+    :picks => not (@fewest_picks <= towel.picks <= @most_picks)
+    :ends => not (@fewest_ends <= towel.ends <= @most_ends)
+    :pile => not @takes(towel.pile)
+    :ground => not @takes(towel.ground)
+    :weft => not @takes(towel.weft)
+    else => false
+  }
+}
+
+spec fn Loom.takes(self, yarn: Yarn) -> Bool {
+  @coarsest * yarn.plies <= yarn.count <= @finest * yarn.plies
+}
+
 pub spec fn Loom.can_weave(self, towel: Towel, mill: Allowances) -> Bool {
   @lowest_loop <= towel.loop_height <= @highest_loop
     and @fewest_picks <= towel.picks <= @most_picks
     and @fewest_ends <= towel.ends <= @most_ends
-    and @coarsest * towel.pile.plies <= towel.pile.count <= @finest * towel.pile.plies
-    and @coarsest * towel.ground.plies <= towel.ground.count <= @finest * towel.ground.plies
-    and @coarsest * towel.weft.plies <= towel.weft.count <= @finest * towel.weft.plies
+    and @takes(towel.pile)
+    and @takes(towel.ground)
+    and @takes(towel.weft)
     and 2 * towel.border.units < towel.length.units
     and @has_room_for(1, reed_width(towel, mill))
 }
@@ -135,6 +151,18 @@ pub fn Loom.allows(self, measure: Measure, towel: Towel) -> Bool {
 
 pub fn Loom.fault(self, towel: Towel, mill: Allowances) -> Fault? {
   claim (result is none) == @can_weave(towel, mill)
+
+  // The fault that's named is a real one, and a setting that's past a limit comes first.
+  claim match result {
+    some(:outside(measure)) => @is_past_limit(measure, towel)
+    some(:no_terry) => 2 * towel.border.units >= towel.length.units
+    some(:too_wide) => not @has_room_for(1, reed_width(towel, mill))
+    none => true
+  }
+
+  claim every measure: Measure {
+    if @is_past_limit(measure, towel) { result is some(:outside(_)) }
+  }
 
   if settings.first_where(measure => not @allows(measure, towel)) is some(measure) {
     return :outside(measure)

@@ -1,11 +1,12 @@
 // Ways out of a refusal. Each is tried on a copy of the style before it's offered.
 import ./cell { entry_in }
+import ./limits { within_limits }
 import ./loom { settings }
 import ./plan { Plan }
 import ./sheet { Sheet }
 import ./solver { Job }
 import ./style { Change, keeps_locks }
-import ./towel { Measure, Towel }
+import ./towel { Measure }
 
 pub type Idea = solve_for(Measure) | move_loom | accept_nearest | bring_within_limits
 
@@ -16,6 +17,11 @@ pub fn remedies(sheet: Sheet, refused: Plan) -> List<Remedy> {
   // What's offered ends the refusal, and leaves every locked cell as it is.
   claim every remedy in result {
     remedy.plan.outcome is :made(_) and keeps_locks(refused.style, remedy.plan.style)
+  }
+
+  // What an offer promises is what its changes come to.
+  claim every remedy in result {
+    sheet.is_plan_for(sheet.preview(refused.style, remedy.changes), remedy.plan)
   }
 
   var found = List<Remedy>()
@@ -47,18 +53,6 @@ fn ideas(sheet: Sheet, refused: Plan) -> List<(Idea, List<Change>)> {
   }
 
   found
-}
-
-// The towel with each setting that's past a limit brought back to that limit.
-pub fn within_limits(job: Job) -> Towel {
-  var towel = job.towel
-  for measure in settings {
-    (least, most) = job.loom.limits(measure, towel)
-    steps = min(max(towel.get(measure), least), most)
-    towel = towel.having(measure, steps.clamp(measure.low, measure.high))
-  }
-
-  towel
 }
 
 fn corrections(job: Job) -> List<Change> {

@@ -37,7 +37,7 @@ fn Job.distance(self, towel: Towel) -> Int {
   (fine_weight(towel, @target.unit, @mill) - @target.steps * parts).abs()
 }
 
-spec fn Job.is_as_near(self, towel: Towel, other: Towel) -> Bool {
+pub spec fn Job.is_as_near(self, towel: Towel, other: Towel) -> Bool {
   target = @target.steps * 1000
   (fine_weight(towel, @target.unit, @mill) - target).abs()
     <= (fine_weight(other, @target.unit, @mill) - target).abs()
@@ -94,6 +94,13 @@ pub fn Job.solve(self) -> Outcome {
 
   // A target is refused for the reason that's given.
   claim (result is :blocked(_)) == (every towel: Towel { not @permits(towel) })
+  claim if result is :blocked(:outside(measure)) { @loom.is_past_limit(measure, @towel) }
+  claim every measure: Measure {
+    if @loom.is_past_limit(measure, @towel) and @open != :measure(measure) {
+      result is :blocked(:outside(_))
+    }
+  }
+
   claim if result is :missed(miss, _) {
     @open is :measure(_) or (@open is :nothing and miss == :off_target)
   }
@@ -109,6 +116,14 @@ pub fn Job.solve(self) -> Outcome {
   }
 
   choices = @choices()
+
+  // Solving for one cell can't mend another. Saying so here keeps the proof quick.
+  prove every measure: Measure {
+    if @loom.is_past_limit(measure, @towel) and @open != :measure(measure) { choices.is_empty() }
+  } by {
+    if choices.first() is some(towel) { past_limit_stays(self, towel, measure) }
+  }
+
   nearest = choices.min_by(towel => @distance(towel)) else return :blocked(@fault())
   if @open is :weight { return :made(nearest) }
 
@@ -140,4 +155,11 @@ fn Job.fault(self) -> Fault {
   }
 
   @loom.fault(easiest, @mill) else panic("the loom can weave none of the choices")
+}
+
+proof fn past_limit_stays(job: Job, towel: Towel, measure: Measure) {
+  require job.loom.is_past_limit(measure, job.towel), job.open != :measure(measure)
+  claim not job.permits(towel)
+
+  prove if job.permits(towel) { job.loom.is_past_limit(measure, towel) } by { cases measure }
 }

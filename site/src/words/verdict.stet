@@ -1,9 +1,9 @@
 // What the page says about a plan.
 import ../rules/cell { entry_in }
+import ../rules/limits { nearest_within_limits }
 import ../rules/loom { Fault }
 import ../rules/plan { Plan }
-import ../rules/remedies { within_limits }
-import ../rules/solver { Job, Miss }
+import ../rules/solver { Miss }
 import ../rules/towel { Measure, Towel }
 import ./figures
 import ./hints
@@ -68,16 +68,15 @@ fn obstacle(plan: Plan, fault: Fault) -> Text {
   match fault {
     :outside(measure) =>
       "{setting(plan.style.towel, measure)} is outside its limits of {hints.limits(plan, measure)}."
-        + nearest_within_limits(plan)
+        + nearest_instead(plan)
     :no_terry => "The two borders take the whole length, and leave no room for loops."
     :too_wide => "Not even one towel fits between the selvages of its "
       + "{figures.tenths(plan.job.loom.reed.units)} cm reed."
   }
 }
 
-fn nearest_within_limits(plan: Plan) -> Text {
-  (:made(towel) | :missed(_, towel)) =
-    Job { ..plan.job, towel: within_limits(plan.job) }.solve() else return ""
+fn nearest_instead(plan: Plan) -> Text {
+  towel = nearest_within_limits(plan.job) else return ""
   " Within them, the nearest achievable weight is {weight_of(plan, towel)}."
 }
 

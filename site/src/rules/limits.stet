@@ -1,0 +1,69 @@
+// What a style can come to when a setting has been typed past its loom's limit.
+import ./loom { Loom, settings }
+import ./solver { Job }
+import ./towel { Measure, Role, Towel, Yarn }
+
+must not panic
+
+spec fn nearest_in(value: Int, least: Int, most: Int) -> Int {
+  if value < least { least } else if value > most { most } else { value }
+}
+
+// No yarn has a count above 100, even where a loom would need one for that many plies.
+spec fn nearest_count(loom: Loom, yarn: Yarn) -> Int {
+  min(nearest_in(yarn.count, loom.coarsest * yarn.plies, loom.finest * yarn.plies), 100)
+}
+
+// Whether each setting that was past a limit is now at that limit, and all else is as it was typed.
+spec fn is_brought_back(loom: Loom, typed: Towel, towel: Towel) -> Bool {
+  towel.loop_height.units
+      == nearest_in(typed.loop_height.units, loom.lowest_loop.units, loom.highest_loop.units)
+    and towel.picks == nearest_in(typed.picks, loom.fewest_picks, loom.most_picks)
+    and towel.ends == nearest_in(typed.ends, loom.fewest_ends, loom.most_ends)
+    and (every role: Role {
+      towel.yarn(role).count == nearest_count(loom, typed.yarn(role))
+        and towel.yarn(role).plies == typed.yarn(role).plies
+    })
+    and every measure: Measure {
+      measure is :loop_height | :picks | :ends | :pile | :ground | :weft
+        or towel.get(measure) == typed.get(measure)
+    }
+}
+
+// The towel with each setting that's past a limit brought back to that limit.
+pub fn within_limits(job: Job) -> Towel {
+  claim is_brought_back(job.loom, job.towel, result)
+
+  var towel = job.towel
+  for measure in settings {
+    (least, most) = job.loom.limits(measure, towel)
+    steps = min(max(towel.get(measure), least), most)
+    towel = towel.having(measure, steps.clamp(measure.low, measure.high))
+  }
+
+  towel
+}
+
+// The towel that's nearest to the target once the settings are brought back, and the open cell is
+// solved again.
+pub fn nearest_within_limits(job: Job) -> Towel? {
+  spec corrected = Job { ..job, towel: within_limits(job) }
+
+  // The weight that's shown can be achieved: the loom can weave this very towel.
+  claim if result is some(towel) {
+    job.loom.can_weave(towel, job.mill) and corrected.permits(towel)
+  }
+
+  claim if result is some(towel) {
+    job.open is :weight or every other: Towel {
+      if corrected.permits(other) { job.is_as_near(towel, other) }
+    }
+  }
+
+  // There's always one to show, unless the loom can't weave the corrected towel either.
+  claim (result is none) == (every towel: Towel { not corrected.permits(towel) })
+
+  (:made(towel) | :missed(_, towel)) =
+    Job { ..job, towel: within_limits(job) }.solve() else return none
+  towel
+}
