@@ -33,8 +33,10 @@ pub spec fn Job.permits(self, towel: Towel) -> Bool {
 
 pub fn Job.weight_of(self, towel: Towel) -> Int { shown_weight(towel, @target.unit, @mill) }
 
+// Of two that are equally far off, the lighter comes first, since a half step is shown rounded up.
 fn Job.distance(self, towel: Towel) -> Int {
-  (fine_weight(towel, @target.unit, @mill) - @target.steps * parts).abs()
+  excess = fine_weight(towel, @target.unit, @mill) - @target.steps * parts
+  if excess > 0 { 2 * excess + 1 } else { -2 * excess }
 }
 
 pub spec fn Job.is_as_near(self, towel: Towel, other: Towel) -> Bool {
@@ -106,6 +108,14 @@ pub fn Job.solve(self) -> Outcome {
   }
 
   claim if result is :missed(:off_target, towel) { not @is_within_tolerance(towel) }
+
+  // No order is turned down as off target when the loom has a towel that's within the tolerance.
+  claim if result is :missed(:off_target, _) {
+    every towel: Towel {
+      if @permits(towel) { not @is_within_tolerance(towel) }
+    }
+  }
+
   claim if @open is :measure(_) and result is not :blocked(_) {
     (result is :missed(:too_heavy, _)) == (every towel: Towel {
       if @permits(towel) { @weight_of(towel) < @target.steps }

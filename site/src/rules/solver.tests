@@ -62,3 +62,11 @@ test "a towel's own weight leads back to it" (measure: Measure, unit: Unit) {
   :made(found) = asked.solve() else panic("the towel itself is an answer")
   expect asked.weight_of(found) == steps
 }
+
+// Losses of 7% and 7.1% give 92.75 g and 92.65 g, which are shown as 92.8 and 92.7.
+test "of two towels that are equally near, it takes the one that's shown as the target" {
+  towel = Towel { ..bath_towel, width: 38.4, length: 50, loop_height: 4.7 }
+  asked = job(:measure(:washing_loss), 927, unit: :grams)
+  expect Job { ..asked, towel, mill: Allowances { tolerance: 0 } }.solve()
+    == :made(Towel { ..towel, washing_loss: 7.1 })
+}
