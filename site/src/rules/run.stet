@@ -87,10 +87,16 @@ pub fn Run.ground_ends(self) -> Int {
 
 // The length of each beam's threads that the run weaves off, in whole meters.
 pub fn Run.pile_meters(self) -> Int {
+  spec each = weave(@towel, @mill).pile_thread(@towel)
+  claim 0 <= result * 1_000_000 - @rows() * each < 1_000_000
+
   (@rows() * weave(@towel, @mill).pile_thread(@towel)).ceil_div(1_000_000)
 }
 
 pub fn Run.ground_meters(self) -> Int {
+  spec each = weave(@towel, @mill).ground_thread(@towel, @mill)
+  claim 0 <= result * 1_000_000 - @rows() * each < 1_000_000
+
   (@rows() * weave(@towel, @mill).ground_thread(@towel, @mill)).ceil_div(1_000_000)
 }
 

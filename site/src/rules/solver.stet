@@ -31,7 +31,11 @@ pub spec fn Job.permits(self, towel: Towel) -> Bool {
   }
 }
 
-pub fn Job.weight_of(self, towel: Towel) -> Int { shown_weight(towel, @target.unit, @mill) }
+pub fn Job.weight_of(self, towel: Towel) -> Int {
+  claim -500 < result * 1000 - fine_weight(towel, @target.unit, @mill) <= 500
+
+  shown_weight(towel, @target.unit, @mill)
+}
 
 // Of two that are equally far off, the lighter comes first, since a half step is shown rounded up.
 fn Job.distance(self, towel: Towel) -> Int {

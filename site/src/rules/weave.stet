@@ -99,15 +99,28 @@ pub fn reed_width(towel: Towel, mill: Allowances) -> Int {
   (ends_for(cut_width(towel), towel, mill) * 10).ceil_div(towel.ends)
 }
 
+// Whether `number` is the whole part of the fraction.
+pub spec fn is_rounded_down(number: Int, numerator: Int, denominator: Int) -> Bool {
+  number * denominator <= numerator < (number + 1) * denominator
+}
+
 // The next three are in micrometers. Greige is the cloth as it leaves the loom.
-pub fn Weave.greige_length(self, towel: Towel) -> Int { @picks() * 10_000 / towel.picks }
+pub fn Weave.greige_length(self, towel: Towel) -> Int {
+  claim is_rounded_down(result, @picks() * 10_000, towel.picks)
+
+  @picks() * 10_000 / towel.picks
+}
 
 pub fn Weave.ground_thread(self, towel: Towel, mill: Allowances) -> Int {
+  claim is_rounded_down(result, @greige_length(towel) * (1000 + mill.take_up.units), 1000)
+
   @greige_length(towel) * (whole + mill.take_up.units) / whole
 }
 
 // A pile thread runs the length of the towel, and up and down each loop.
 pub fn Weave.pile_thread(self, towel: Towel) -> Int {
+  claim result - @greige_length(towel) == 20 * towel.loop_height.units * @loop_rows
+
   @greige_length(towel) + @loop_rows * 2 * towel.loop_height.units * 10
 }
 
@@ -118,9 +131,7 @@ pub fn pile_ratio(towel: Towel) -> Int {
 
 pub fn milligrams_of(yarn: Yarn, millimeters: Int) -> Int {
   require 0 <= millimeters <= 1_000_000_000_000
-  claim 0
-    <= millimeters * 590_541 * yarn.plies - result * yarn.count * 1_000_000
-    < yarn.count * 1_000_000
+  claim is_rounded_down(result, millimeters * 590_541 * yarn.plies, yarn.count * 1_000_000)
 
   millimeters * micrograms_per_meter * yarn.plies / (yarn.count * 1_000_000)
 }
@@ -166,6 +177,10 @@ pub fn masses(towel: Towel, mill: Allowances) -> Masses {
   // No stage adds weight.
   claim 0 <= result.finished <= result.washed <= result.greige
   claim result.greige == result.pile + result.ground + result.weft
+
+  // Each loss comes off once, and off what the stage before it left.
+  claim is_rounded_down(result.washed, result.greige * (1000 - towel.washing_loss.units), 1000)
+  claim is_rounded_down(result.finished, result.washed * (1000 - towel.hemming_loss.units), 1000)
 
   threads = weave(towel, mill)
   pile = milligrams_of(towel.pile, threads.pile_ends * threads.pile_thread(towel) / 1000)

@@ -2,7 +2,7 @@
 import json { Json }
 import ./allowances { Allowances }
 import ./towel { Towel }
-import ./weave { masses }
+import ./weave { is_rounded_down, masses }
 
 must not panic
 
@@ -28,6 +28,15 @@ const milligrams_per_pound = 453_592
 pub fn fine_weight(towel: Towel, unit: Unit, mill: Allowances) -> Int {
   claim 0 <= result <= 100_000_000_000_000
 
+  // A step is a gram in a million square millimeters, 100 mg, or a hundredth of a pound in 12
+  // towels.
+  spec finished = masses(towel, mill).finished
+  claim match unit {
+    :gsm => is_rounded_down(result, finished * 1_000_000, towel.width.units * towel.length.units)
+    :grams => result == finished * 10
+    :pounds => is_rounded_down(result, finished * 1_200_000, 453_592)
+  }
+
   milligrams = masses(towel, mill).finished
   match unit {
     :gsm => milligrams * 1000 * parts / (towel.width.units * towel.length.units)
@@ -38,5 +47,7 @@ pub fn fine_weight(towel: Towel, unit: Unit, mill: Allowances) -> Int {
 
 // The weight as it's shown, to the nearest step.
 pub fn shown_weight(towel: Towel, unit: Unit, mill: Allowances) -> Int {
+  claim -500 < result * 1000 - fine_weight(towel, unit, mill) <= 500
+
   (fine_weight(towel, unit, mill) + parts / 2) / parts
 }
