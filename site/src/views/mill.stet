@@ -6,6 +6,7 @@ import widgets/toasts
 import ../rules/allowances { Allowances }
 import ../rules/loom { Loom }
 import ../rules/towel { Percent }
+import ../words/edits
 import ../worksheet
 import ./columns { figure, plain }
 
@@ -56,7 +57,13 @@ view Looms() {
 fn change_looms(typed: [grid.Edit<Loom>]) {
   var sheet = worksheet.draft()
   for row in typed {
-    sheet.change_loom(row.after) catch e {
+    newest = sheet.looms.first_where(loom => loom.id == row.after.id) else continue
+    changed = edits.enter_in_loom(newest, row.after, row.fields) else return toasts.show(
+      "That crosses a limit set in another tab. Nothing was changed.",
+      kind: :error,
+    )
+
+    sheet.change_loom(changed) catch e {
       return toasts.show("Another loom is called {e.name}. Nothing was changed.", kind: :error)
     }
   }
@@ -91,35 +98,35 @@ view AllowanceFields(mill: Allowances) {
       <PercentField
         label="Warp take-up"
         share={mill.take_up}
-        on.change={allow(Allowances { ..mill, take_up: value })}
+        on.change={allow(Allowances { ..newest_allowances(), take_up: value })}
       >
         "How much longer a ground thread is than the cloth."
       </PercentField>
       <PercentField
         label="Draw-in"
         share={mill.draw_in}
-        on.change={allow(Allowances { ..mill, draw_in: value })}
+        on.change={allow(Allowances { ..newest_allowances(), draw_in: value })}
       >
         "How much narrower the cloth is than it was in the reed."
       </PercentField>
       <PercentField
         label="Warp waste"
         share={mill.warp_waste}
-        on.change={allow(Allowances { ..mill, warp_waste: value })}
+        on.change={allow(Allowances { ..newest_allowances(), warp_waste: value })}
       >
         "Added to the order of pile and ground yarn."
       </PercentField>
       <PercentField
         label="Weft waste"
         share={mill.weft_waste}
-        on.change={allow(Allowances { ..mill, weft_waste: value })}
+        on.change={allow(Allowances { ..newest_allowances(), weft_waste: value })}
       >
         "Added to the order of weft yarn."
       </PercentField>
       <PercentField
         label="Weight tolerance"
         share={mill.tolerance}
-        on.change={allow(Allowances { ..mill, tolerance: value })}
+        on.change={allow(Allowances { ..newest_allowances(), tolerance: value })}
       >
         "How far off the target whole threads may leave a towel."
       </PercentField>
@@ -137,6 +144,9 @@ view PercentField(label: Str, share: Percent, on.change: Percent, children: view
     <small>children()</small>
   </label>
 }
+
+// Another tab may have changed them since they were drawn.
+fn newest_allowances() -> Allowances { worksheet.draft().mill }
 
 fn allow(mill: Allowances) {
   var sheet = worksheet.draft()

@@ -84,3 +84,46 @@ test "F4 among the looms doesn't lock a style's cell" {
   tab.press("f4")
   expect tab.is_disabled("Undo")
 }
+
+test "a limit that another tab sets while a loom is being typed in isn't put back" {
+  tab = open_mill()
+  tab.double_click(loom_cell(0, 3))
+  tab.type(css(".looms td input"), "0.5")
+  set_loom(open_mill(), 0, 5, "6.5")
+  tab.press("enter")
+  expect rows_of(tab, ".looms")[0] == "Air-jet 260 260.0 2.0 0.5 3.00 6.50 12 22 10 15 6 24"
+}
+
+// Changes what's saved, as another tab does in the instant before this one hears of it.
+fn save_unheard(tab: BrowserTab, before: Str, after: Str) {
+  text = tab.stored(:local, "worksheet") else panic("something has been saved")
+  expect text.contains(before)
+  tab.store(:local, "worksheet", text.replace(before, after), is_heard: false)
+}
+
+test "a limit that another tab saved an instant ago isn't put back" {
+  tab = open_mill()
+  set_loom(tab, 0, 7, "37")
+  save_unheard(tab, `"most_picks":37`, `"most_picks":17`)
+  set_loom(tab, 0, 3, "0.5")
+  expect rows_of(tab, ".looms")[0] == "Air-jet 260 260.0 2.0 0.5 3.00 7.00 12 17 10 15 6 24"
+  expect shown(tab, "Harbor bath", "verdict") == "Refused: picks past limit"
+}
+
+test "an allowance that another tab saved an instant ago isn't put back" {
+  tab = open_mill()
+  allow_for(tab, "Warp waste", "12.3")
+  save_unheard(tab, "12.3", "14.5")
+  allow_for(tab, "Weft waste", "4.5")
+  expect tab.value("Warp waste") == "14.5" and tab.value("Weft waste") == "4.5"
+}
+
+test "limits can't be made to cross from two tabs" {
+  tab = open_mill()
+  tab.double_click(loom_cell(0, 4))
+  tab.type(css(".looms td input"), "6")
+  set_loom(open_mill(), 0, 5, "5")
+  tab.press("enter")
+  expect tab.has_text(css(".toasts"), "That crosses a limit set in another tab.")
+  expect rows_of(tab, ".looms")[0] == "Air-jet 260 260.0 2.0 1.0 3.00 5.00 12 22 10 15 6 24"
+}

@@ -1,5 +1,6 @@
 // Turns what was typed or pasted in the grid into changes to the sheet.
 import fields
+import ../rules/loom { Loom }
 import ../rules/sheet { Sheet }
 import ../rules/style { Change, Refusal }
 import ./cell_text { label }
@@ -18,6 +19,17 @@ pub fn enter_row(edit sheet: Sheet, row: StyleRow, changed: [Text]) {
   }
 
   sheet.change_style(row.id, changes)
+}
+
+// Takes only the `changed` fields from `typed`, since another tab may have changed the rest.
+// Returns none if two of the loom's limits would then cross.
+pub fn enter_in_loom(newest: Loom, typed: Loom, changed: [Text]) -> Loom? {
+  var texts = Map.of(fields.values(newest), field => (field.name, field.text))
+  for field in fields.values(typed) {
+    if changed.has(field.name) { texts[field.name] = field.text }
+  }
+
+  fields.read<Loom>(texts)
 }
 
 pub fn why(refusal: Refusal) -> Text {
