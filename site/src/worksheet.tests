@@ -1,5 +1,5 @@
 import test_tabs { css, open_tab, role }
-import ./helpers { column, enter, paste, shown }
+import ./helpers { cell, column, enter, paste, shown }
 
 with test_tabs
 
@@ -39,4 +39,22 @@ test "a damaged save is reported, and the sample stands in" {
   tab.reload()
   expect tab.has_text(css("main > .alert"), "couldn't be read")
   expect shown(tab, "Harbor bath", "width") == "Locked: 70"
+}
+
+test "Undo takes a lock off before it changes the cell, and brings back a removed row's locks" {
+  tab = open_tab("/")
+  enter(tab, "Harbor bath", "picks", "19")
+  tab.click(cell("Harbor bath", "picks"))
+  tab.click("Lock")
+  tab.click("Remove")
+  for expected in ["Locked: 19", "19", "18"] {
+    tab.click("Undo")
+    expect shown(tab, "Harbor bath", "picks") == expected
+  }
+
+  tab.click(cell("Harbor bath", "picks"))
+  for (keys, expected) in [("ctrl+shift+z", "19"), ("ctrl+y", "Locked: 19")] {
+    tab.press(keys)
+    expect shown(tab, "Harbor bath", "picks") == expected
+  }
 }

@@ -53,3 +53,20 @@ test "no two looms have the same name" {
   expect sheet.looms.map(loom => loom.name) == ["Loom 2", "Loom 3"]
   expect sheet.change_loom(Loom { ..sheet.looms[1], name: "Loom 2" }) fails NameTaken { .. }
 }
+
+test "whatever is entered and locked is still there once it's saved and read" (
+  changes: List<Change>,
+  locks: List<Cell>,
+  loom: Loom,
+  mill: Allowances,
+) {
+  var (sheet, id) = with_one_style()
+  sheet.change_loom(Loom { ..loom, id: 1 })
+  sheet.set_allowances(mill)
+  for change in changes {
+    sheet.change_style(id, [change]) catch _ { continue }
+  }
+
+  for cell in locks { sheet.set_locked(id, cell, true) }
+  expect json.try_decode<Sheet>(json.encode(sheet)) == sheet
+}

@@ -48,3 +48,15 @@ test "another loom, or another side hem, needs beams of its own" {
   enter(tab, "Harbor bath copy", "side_hem", "1")
   expect rows_of(tab, ".warp")[1].ends_with("–")
 }
+
+test "the same ground beam isn't enough, if the pile beam has other ends" {
+  tab = open_tab("/")
+  tab.click("All columns")
+  tab.click("Shared warps")
+  tab.click("Add style")
+  enter(tab, "Style 7", "side_hem", "1")
+  enter(tab, "Style 7", "width", "71")
+  row = rows_of(tab, ".warp")[3]
+  expect row.starts_with("Style 7 Air-jet 260 2,925 ") and row.contains(" 3,057 ")
+  expect row.ends_with("–")
+}

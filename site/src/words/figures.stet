@@ -54,3 +54,6 @@ pub fn letter(index: Int) -> Text {
 }
 
 expect [0, 25, 26, 53].map(letter) == ["A", "Z", "AA", "BB"]
+
+// Two warps never have the same letter.
+expect Set.of(List.filled_by(800, index => letter(index))).size == 800

@@ -16,3 +16,25 @@ test "each cell has a field of the row" (cell: Cell) {
   expect cell_for(field_for(cell)) == cell
   expect fields.blank<StyleRow>.any(field => field.name == field_for(cell))
 }
+
+test "each field of a row reads back as its own cell, and has that cell's lock" (
+  changes: List<Change>,
+  lock: Cell,
+) {
+  var style = Style(1, "Bath", 1)
+  for change in changes {
+    if change is :enter(:loom(_) | :name(_)) { continue }
+    style = style.changed([change]) catch _ { continue }
+  }
+
+  style.set_locked(lock, true)
+  loom = Loom { id: 1, name: "Test", reed: 260 }
+  plan = Plan(style, loom, Allowances {})
+  row = row_for(plan, [])
+  for field in fields.values(row) {
+    cell = cell_for(field.name) else continue
+    expected = plan.shown(cell).map(entry => Change.enter(entry)) else Change.open(cell)
+    expect cell_text.read(cell, field.text, row.unit, [loom]) == expected
+    expect row.locked.has(field.name) == style.is_locked(cell)
+  }
+}

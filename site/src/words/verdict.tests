@@ -1,0 +1,54 @@
+import ../rules/allowances { Allowances }
+import ../rules/cell { Cell }
+import ../rules/loom { Loom }
+import ../rules/style { Style }
+import ./cell_text
+
+// A bath towel on an ordinary loom, with these cells typed in.
+fn plan_with(cells: [(Cell, Str)]) -> Plan {
+  var style = Style(1, "Bath", 1)
+  for (cell, typed) in cells {
+    change = cell_text.read(cell, typed, :gsm, []) else panic("the test types it properly")
+    style = style.changed([change])
+  }
+
+  Plan(style, Loom { id: 1, name: "Test", reed: 260 }, Allowances {})
+}
+
+test "a setting past either limit is refused, with the weight that the limit gives" {
+  (measure, past, limit) = each(
+    (Measure.loop_height, "2.99", "3"),
+    (Measure.loop_height, "7.01", "7"),
+    (Measure.picks, "11", "12"),
+    (Measure.picks, "23", "22"),
+    (Measure.ends, "9", "10"),
+    (Measure.ends, "16", "15"),
+    (Measure.pile, "5", "6"),
+    (Measure.pile, "25", "24"),
+    (Measure.ground, "11/2", "12/2"),
+    (Measure.ground, "49/2", "48/2"),
+    (Measure.weft, "17/3", "18/3"),
+    (Measure.weft, "73/3", "72/3"),
+  )
+
+  // The target is out of reach, so an open loop height can't make up for the setting.
+  refused = plan_with([(:weight, "2000"), (:measure(measure), past)])
+  at_limit = plan_with([(:weight, "2000"), (:measure(measure), limit)])
+  nearest = brief(at_limit).strip_prefix("Refused: nearest ") else panic("it's within the limits")
+  expect brief(refused) == "Refused: {measure.label.lower_ascii()} past limit"
+  expect reason(refused).starts_with("{measure.label} {past}")
+  expect reason(refused).ends_with(" Within them, the nearest achievable weight is {nearest}.")
+}
+
+test "no weight is promised for a towel that's still too wide within the limits" {
+  refused = plan_with([(:measure(:picks), "23"), (:measure(:width), "250")])
+  expect reason(refused) == "Picks 23 per cm is outside its limits of 12 to 22 per cm."
+}
+
+// 18 picks give 513 gsm, which is 3.01% over 498.
+test "a miss is never written as if it were within the tolerance" {
+  refused = plan_with([(:measure(:loop_height), "5"), (:weight, "498")])
+  expect headline(refused) == "Refused. The nearest achievable weight is 513 gsm."
+  expect reason(refused)
+    == "No cell is open. That's 3.1% over the target of 498 gsm, and the tolerance is 3%."
+}
