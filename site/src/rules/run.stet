@@ -141,10 +141,7 @@ pub fn Run.grams(self, role: Role) -> Int {
   proof rounding_up_is_enough(rows, row, exact, scale, whole + waste.units, woven, grams)
   proof rounding_up_adds_little(rows, row, exact, scale, whole + waste.units, woven, grams)
   spec each = masses(@towel, @mill).of(role)
-  prove @quantity <= rows * @layout.across
   prove @quantity * each <= rows * @layout.across * each
-  prove rows * @layout.across * each <= rows * row
-  prove grams >= woven
   grams
 }
 
@@ -166,14 +163,12 @@ fn Run.millimeters_in_row(self, role: Role) -> Int {
   claim @layout.across * yarn_in_towel(@towel, @mill, role) <= result <= 100_000_000_000
 
   threads = weave(@towel, @mill)
-  prove @pile_ends() <= @ground_ends() <= 24_000
-  spec (across, each) = (@layout.across, yarn_in_towel(@towel, @mill, role))
-  prove role is not :weft or each <= threads.picks() * @layout.towel_width by {
-    prove threads.picks() * threads.ground_ends * 10
-      <= threads.picks() * @layout.towel_width * @towel.ends
-  }
 
-  prove across * each * 1000 <= @yarn_in_row(role) by { cases role }
+  // These bounds keep the proof quick.
+  prove @pile_ends() <= @ground_ends() <= 24_000
+  prove 0 <= threads.pile_thread(@towel) <= 3_000_000_000
+  prove 0 <= threads.ground_thread(@towel, @mill) <= 3_000_000_000
+  proof row_holds_its_towels(self, role)
   match role {
     :pile => (@pile_ends() * threads.pile_thread(@towel)).ceil_div(1000)
     :ground => (@ground_ends() * threads.ground_thread(@towel, @mill)).ceil_div(1000)

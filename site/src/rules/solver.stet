@@ -175,5 +175,5 @@ proof fn past_limit_stays(job: Job, towel: Towel, measure: Measure) {
   require job.loom.is_past_limit(measure, job.towel), job.open != :measure(measure)
   claim not job.permits(towel)
 
-  prove if job.permits(towel) { job.loom.is_past_limit(measure, towel) } by { cases measure }
+  prove if job.permits(towel) { job.loom.is_past_limit(measure, towel) }
 }

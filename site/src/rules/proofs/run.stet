@@ -15,10 +15,7 @@ proof fn rounding_up_is_enough(
   require woven * 1000 >= rows * row, grams * 1000 >= woven * with_waste
   claim grams * 1_000_000 * scale >= rows * exact * with_waste
 
-  prove rows * row * scale >= rows * exact
-  prove woven * 1000 * scale >= rows * row * scale
   prove woven * 1000 * scale * with_waste >= rows * exact * with_waste
-  prove grams * 1000 * scale >= woven * with_waste * scale
 }
 
 proof fn rounding_up_adds_little(
@@ -35,12 +32,7 @@ proof fn rounding_up_adds_little(
   claim (grams - 4 - rows / 400) * 1_000_000 * scale < rows * exact * with_waste
 
   spec least = rows * (10 * row - 16)
-  prove woven * 10_000 * with_waste <= (least + 16 * rows + 10_000) * with_waste
-  prove (16 * rows + 10_000) * with_waste <= (16 * rows + 10_000) * 1300
-  prove (grams - 4 - rows / 400) * 10_000_000 < least * with_waste
   prove (grams - 4 - rows / 400) * 10_000_000 * scale < least * with_waste * scale
-  prove least * scale <= rows * 10 * exact
-  prove least * scale * with_waste <= rows * 10 * exact * with_waste
 }
 
 // A length that's enough for several towels weighs as much as they do.
@@ -50,6 +42,36 @@ proof fn longer_is_heavier(yarn: Yarn, towels: Int, each: Int, together: Int) {
 
   spec (one, all) = (milligrams_of(yarn, each), milligrams_of(yarn, together))
   prove towels * one * yarn.count * 1_000_000 <= towels * each * 590_541 * yarn.plies
-  prove towels * each * yarn.plies <= together * yarn.plies
-  prove towels * one * yarn.count < (all + 1) * yarn.count
+}
+
+proof fn row_holds_its_towels(run: Run, role: Role) {
+  spec (across, each) = (run.layout.across, yarn_in_towel(run.towel, run.mill, role))
+  claim across * each * 1000 <= run.yarn_in_row(role)
+
+  threads = weave(run.towel, run.mill)
+  match role {
+    :pile => shares_fit(across, each, threads.pile_ends, threads.pile_thread(run.towel), 0)
+    :ground => {
+      selvage_ends = 2 * (run.layout.selvage * run.towel.ends / 10)
+      thread = threads.ground_thread(run.towel, run.mill)
+
+      // The ground has the selvages to spare.
+      shares_fit(across, each, threads.ground_ends, thread, selvage_ends)
+    }
+    :weft => {
+      (width, picks) = (run.layout.towel_width, threads.picks())
+      prove picks * threads.ground_ends * 10 <= picks * width * run.towel.ends
+      prove each <= picks * width
+      spare = (across - 1) * run.layout.lane + 2 * run.layout.selvage
+
+      // The weft has the lanes and the selvages to spare.
+      shares_fit(across, each, width, picks * 1000, spare)
+    }
+  }
+}
+
+// A row has each towel's `share` of the threads, and some to spare.
+proof fn shares_fit(across: Int, each: Int, share: Int, length: Int, spare: Int) {
+  require across >= 1, length >= 0, spare >= 0, each * 1000 <= share * length
+  claim across * each * 1000 <= (across * share + spare) * length
 }
