@@ -48,43 +48,73 @@ checked against woven towels, so correct the losses from a washed sample.
 
 These are **proved** for every input, by the claims in site/src/rules.
 
-- **Thread counts and towels across are whole numbers.** The ends and picks are enough for the
-  finished size after shrinkage and hems, with less than one end and four picks to spare.
+- **Thread counts and towels across are whole numbers.** After shrinkage, the ground ends cover the
+  width and its hems, the pile ends the width, the rows of loops the length between the borders, and
+  the flat picks the borders and end hems. Each has less than one to spare.
 - **The layout never exceeds the loom's width,** with its selvages and lanes, and one more towel
-  wouldn't fit.
-- **Locked cells never change.** No entry or offered change to a style alters one, a locked cell is
-  never the open one, and the solver changes only the open cell.
+  wouldn't fit. It's the layout of the towel as solved, on the style's own loom, and the ends on its
+  beams fit the reed.
+- **Locked cells never change.** No edit of a style, a loom or the allowances alters one, and that
+  covers any edit that's added later. Only Lock and F4 can unlock a cell. A locked cell is never the
+  open one, and the solver changes only the open cell. Undo, Open and New replace the whole worksheet,
+  and are outside this proof.
+- **What's entered goes in, and nothing else changes,** but that a cell that stops being open keeps
+  the answer that it showed. A change is turned down whole, and only if it touches a locked cell, opens
+  two cells or one that can't be solved for, or names no loom of the mill's. Locking, adding, copying
+  or removing a style leaves the others as they were, and editing a loom or the allowances leaves all
+  that's typed in every style.
 - **A style is accepted only within its own loom's limits,** and within the tolerance of its target
   unless the weight is open.
 - **A target beyond all that the limits allow is refused,** however close it is, and nothing that the
-  loom allows in the open cell comes nearer than the towel that's shown. The only other refusals are a
-  miss by more than the tolerance, and typed cells that the loom can't weave at all.
-- **The order has enough yarn** for every piece of each accepted style. Each of its yarns is on one line
-  for each use, and that line is the sum of its styles. A refused style has no run to order for.
+  loom allows in the open cell comes nearer than the towel that's shown. A style is otherwise refused
+  only if nothing in the open cell is within the tolerance, or the loom can't weave its typed cells.
+- **A setting that's typed past a limit is refused,** and its nearest weight is that of a towel that
+  the loom can weave. Each such setting is brought back to its limit, the other typed cells are kept,
+  and nothing in the open cell comes nearer. It's missing only if the loom can't weave that either.
+- **A way out that's offered** ends the refusal, keeps the locks, and gives the result that it shows.
+  That any is offered is only tested.
+- **The order has enough yarn** for every piece of each accepted style: for whole rows, with the
+  selvages, the weft across the lanes, and the waste. Rounding adds less than 4 g to a style's yarn,
+  and a gram for each 400 rows. Each yarn of each accepted style is on one line for its use, and that
+  line is the sum of its styles. Nothing is ordered for a refused style.
 - **Two accepted styles have the same warp mark exactly when** they have the same pile yarn, ground
   yarn and ends per cm.
+- **Weights follow the table above,** in gsm, grams and lb/doz. Along the way, a thread is rounded
+  down to a micrometer, a towel's yarn to a millimeter, and its weight to a milligram.
 
-Those proofs take a towel's weight from the formula above, which is **only tested**, against a plain
-version and figures worked out separately. So are the conversions to gsm and lb/doz, the pile ends, the
-selvage and waste in the order, the gathering of every accepted style into it, the beams, the reading of
-what's typed or pasted, Undo, saving, and all that the page draws and says.
+The proofs stop at numbers, and don't cover the text that's made from them or the page's calls that
+fetch them. These are **only tested:**
+
+- The table's own formulas and constants, against a plain version and figures worked out separately.
+- Reading what's typed or pasted, and which cell and row it's meant for.
+- Undo, saving, files, and edits from two tabs.
+- The pile ratio, the sizes at each stage, and which styles can come off the same beams.
+- All that the page draws and says, including the order's kilograms, its totals and the CSV.
+
+A worksheet that's read from a file or from the browser is **checked as it's read.** It's refused if a
+value is out of range, a loom's limits cross, an id repeats, a style has no loom, or its open cell is
+locked.
 
 ## Where the brief was silent
 
 - The tolerance, 3% at first, is for whole threads that can't hit a weight exactly, and for a row with
   no open cell. It never excuses a target past a machine limit.
-- If a typed setting is itself past a limit, the card gives the nearest weight with that setting
-  brought back to the limit. A towel that's too wide for the reed, or all border, has no nearest weight.
+- If typed settings are themselves past a limit, the card gives the nearest weight with each brought
+  back to its limit, and not moved further in. A towel that's too wide for the reed, or all border, has
+  no nearest weight. Nor has one whose yarn, at its plies, would need a count above 100.
+- Of two towels that are equally near the target, one over and one under, the lighter is taken.
 - A lock guards a cell, and not its row. Removing the row, opening a file or starting anew takes it
-  away, and Undo brings it back. A paste skips locked cells and says so.
+  away, and Undo brings it back. A paste skips locked cells and says so. A locked Loom cell keeps its
+  loom, whose name and limits can still be edited.
 - Styles share a warp if they can be warped and sized as one lot. Shared warps also says which of them
   can be woven off the very same beams.
 - Gsm is over the whole hemmed towel, and yarn comes in bags of 100 lb.
 
 ## The code
 
-site/src/rules has the arithmetic and its claims, site/src/words turns that into text and back, and
-site/src/views draws it. site/src/worksheet.stet holds the state.
+site/src/rules has the arithmetic and its claims, with their lemmas in its folder proofs.
+site/src/words turns that into text and back, and site/src/views draws it. site/src/worksheet.stet
+holds the state.
 
 Of Stet's parts it uses the look, data_table and its grid, undo, tabs, menus, dialog, toasts, shortcuts,
 uploads and icons. It leaves tooltips, since a line under the grid explains the current cell to the
