@@ -55,9 +55,9 @@ These are **proved** for every input, by the claims in site/src/rules.
   wouldn't fit. It's the layout of the towel as solved, on the style's own loom, and the ends on its
   beams fit the reed.
 - **Locked cells never change.** No edit of a style, a loom or the allowances alters one, and that
-  covers any edit that's added later. Only Lock and F4 can unlock a cell. A locked cell is never the
-  open one, and the solver changes only the open cell. Undo, Open and New replace the whole worksheet,
-  and are outside this proof.
+  covers any edit that's added later. Only the code behind Lock and F4 can unlock a cell, by a claim in
+  site/src/app.stet. A locked cell is never the open one, and the solver changes only the open cell.
+  Undo, Open and New replace the whole worksheet, and are outside this proof.
 - **What's entered goes in, and nothing else changes,** but that a cell that stops being open keeps
   the answer that it showed. A change is turned down whole, and only if it touches a locked cell, opens
   two cells or one that can't be solved for, or names no loom of the mill's. Locking, adding, copying

@@ -75,7 +75,11 @@ pub fn yarn_order(runs: [Run]) -> List<Line> {
         .sum(run => run.grams(line.role))
   }
 
-  Role.all.flat_map(role => lines_for(role, runs))
+  order = Role.all.flat_map(role => lines_for(role, runs))
+
+  // Spelling out the three uses keeps the proof quick.
+  prove order == lines_for(:pile, runs) + lines_for(:ground, runs) + lines_for(:weft, runs)
+  order
 }
 
 // The milligrams of this yarn that are in the towels that a plan's buyer asked for.
