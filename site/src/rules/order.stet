@@ -32,6 +32,11 @@ pub fn lines_for(role: Role, runs: [Run]) -> List<Line> {
     every j in 0..i { result[j].yarn != line.yarn }
   }
 
+  // No line is for a yarn that no run uses.
+  claim every line in result {
+    any run in runs { run.towel.yarn(role) == line.yarn }
+  }
+
   claim every line in result {
     line.role == role
       and line.grams
