@@ -112,3 +112,13 @@ test "a bare number keeps the row's unit of weight" {
   enter(tab, "Hotel bath", "weight", "16")
   expect column(tab, "weight")[2..4] == ["60.5 g", "16.00 lb/doz"]
 }
+
+test "a value goes in the open cell even if it's the answer that was showing" {
+  tab = open_tab("/")
+  paste(tab, "Hotel pool", "weight", "550 gsm\t4800\t16/1")
+  expect shown(tab, "Hotel pool", "weight") == "550 gsm"
+  expect shown(tab, "Hotel pool", "verdict") == "Refused: nearest 405 gsm"
+  enter(tab, "Harbor bath", "loop_height", "4.76")
+  enter(tab, "Harbor bath", "weight", "510")
+  expect shown(tab, "Harbor bath", "loop_height") == "4.76"
+}
