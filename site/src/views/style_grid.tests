@@ -1,5 +1,6 @@
 import test_tabs { css, open_tab }
 import ../helpers { cell, clear, column, enter, paste, shown }
+import ../rules/towel { Measure }
 
 with test_tabs
 
@@ -121,4 +122,23 @@ test "a value goes in the open cell even if it's the answer that was showing" {
   enter(tab, "Harbor bath", "loop_height", "4.76")
   enter(tab, "Harbor bath", "weight", "510")
   expect shown(tab, "Harbor bath", "loop_height") == "4.76"
+}
+
+test "whichever cell is open, it closes on just what's typed or pasted in it" {
+  set_time_limit(120s)
+  tab = open_tab("/")
+  tab.click("All columns")
+  tab.click("Add style")
+  is_pasted = each(false, true)
+  for field in Measure.all.map(measure => "{measure.name}") + ["weight"] {
+    clear(tab, "Style 7", field)
+    answer = copy shown(tab, "Style 7", field).strip_prefix("Solved: ") else panic("it's open")
+    if is_pasted {
+      paste(tab, "Style 7", field, answer)
+    } else {
+      enter(tab, "Style 7", field, answer)
+    }
+
+    expect shown(tab, "Style 7", field) == answer
+  }
 }
