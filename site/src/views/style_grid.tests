@@ -142,3 +142,14 @@ test "whichever cell is open, it closes on just what's typed or pasted in it" {
     expect shown(tab, "Style 7", field) == answer
   }
 }
+
+test "the open cell can be looked into or copied, and stays open" {
+  tab = open_tab("/")
+  tab.double_click(cell("Harbor bath", "loop_height"))
+  tab.press("enter")
+  tab.click(cell("Harbor bath", "loop_height"))
+  tab.press("ctrl+c")
+  expect shown(tab, "Harbor bath", "loop_height") == "Solved: 4.76" and tab.is_disabled("Undo")
+  paste(tab, "Hotel pool", "loop_height", tab.copied() else panic("it was just copied"))
+  expect shown(tab, "Hotel pool", "loop_height") == "4.76"
+}

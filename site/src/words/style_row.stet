@@ -117,8 +117,11 @@ pub fn row_for(plan: Plan, shared: [Warp]) -> StyleRow {
 
 pub fn warp_mark(plan: Plan, shared: [Warp]) -> Size? { mark(try run_of(plan), shared) }
 
+// The grid only reports a cell whose text has changed. An answer has a space in front, so that to
+// type or paste that very number is a change too, and closes the cell.
 fn shown(plan: Plan, cell: Cell) -> Text {
-  plan.shown(cell).map(entry => cell_text.write(entry, [plan.job.loom])) else cell_text.unknown
+  text = cell_text.write(plan.shown(cell) else return cell_text.unknown, [plan.job.loom])
+  if plan.style.is_open(cell) { " {text}" } else { text }
 }
 
 fn field_for(cell: Cell) -> Text {
