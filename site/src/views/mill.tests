@@ -1,5 +1,5 @@
 import test_tabs { BrowserTab, css, open_tab }
-import ../helpers { column, enter, rows_of, shown }
+import ../helpers { cell, column, enter, rows_of, shown }
 
 with test_tabs
 
@@ -126,4 +126,19 @@ test "limits can't be made to cross from two tabs" {
   tab.press("enter")
   expect tab.has_text(css(".toasts"), "That crosses a limit set in another tab.")
   expect rows_of(tab, ".looms")[0] == "Air-jet 260 260.0 2.0 1.0 3.00 5.00 12 22 10 15 6 24"
+}
+
+test "a loom can't be renamed while a locked cell shows its name" {
+  tab = open_mill()
+  tab.click(cell("Harbor hand", "loom"))
+  tab.click("Lock")
+  set_loom(tab, 0, 0, "Shed 1")
+  expect shown(tab, "Harbor hand", "loom") == "Locked: Air-jet 260"
+  expect tab.has_text(css(".toasts"), "Harbor hand is locked to Air-jet 260.")
+  set_loom(tab, 0, 1, "200")
+  expect shown(tab, "Harbor hand", "across") == "3"
+  tab.click(cell("Harbor hand", "loom"))
+  tab.click("Unlock")
+  set_loom(tab, 0, 0, "Shed 1")
+  expect shown(tab, "Harbor hand", "loom") == "Shed 1"
 }
