@@ -28,6 +28,8 @@ pub type Sheet {
   }
   // These cover every edit, even one that's added later. None changes a locked cell's value.
   claim every method { keeps_locked_values(old self, self) }
+  // A Loom cell shows its loom's name, so a lock keeps that too.
+  claim every method { keeps_locked_names(old self, self) }
   // Only unlocking takes a lock away, and only removing takes a style away.
   claim every method except [set_locked, remove_style] { keeps_every_lock(old self, self) }
   // A removed style's id is never given to another.
@@ -37,6 +39,16 @@ spec fn keeps_locked_values(before: Sheet, after: Sheet) -> Bool {
   every was in before.styles {
     every now in after.styles {
       now.id != was.id or every cell in was.locked { now.entry(cell) == was.entry(cell) }
+    }
+  }
+}
+
+spec fn keeps_locked_names(before: Sheet, after: Sheet) -> Bool {
+  every style in before.styles {
+    every was in before.looms {
+      if style.is_locked(:loom) and was.id == style.loom {
+        every now in after.looms { now.id != was.id or now.name == was.name }
+      }
     }
   }
 }
