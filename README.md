@@ -105,7 +105,7 @@ locked.
 - Of two towels that are equally near the target, one over and one under, the lighter is taken.
 - A lock guards a cell, and not its row. Removing the row, opening a file or starting anew takes it
   away, and Undo brings it back. A paste skips locked cells and says so. A locked Loom cell keeps its
-  loom, whose name and limits can still be edited.
+  loom and that loom's name, but the loom's limits can still be edited.
 - Styles share a warp if they can be warped and sized as one lot. Shared warps also says which of them
   can be woven off the very same beams.
 - Gsm is over the whole hemmed towel, and yarn comes in bags of 100 lb.

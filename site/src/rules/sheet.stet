@@ -62,6 +62,7 @@ spec fn keeps_every_lock(before: Sheet, after: Sheet) -> Bool {
 pub Sheet is Json
 
 pub data NameTaken { name: Text }
+pub data NameLocked { style: Text, loom: Text }
 
 pub fn Sheet.new(take loom: Loom) -> Sheet {
   Sheet { styles: [], looms: [Loom { ..loom, id: 1 }], mill: Allowances {}, next_id: 2 }
@@ -225,9 +226,12 @@ pub fn Sheet.add_loom(edit self) {
   @next_id += 1
 }
 
-// A style's loom is chosen by name, so no two may share one.
-pub fn Sheet.change_loom(edit self, take changed: Loom) {
-  claim fails == any loom in old @looms { loom.name == changed.name and loom.id != changed.id }
+// A style's loom is chosen by name, so no two may share one, and a locked cell's can't change.
+pub fn Sheet.change_loom(edit self, changed: Loom) {
+  spec is_renamed = any loom in old @looms { loom.id == changed.id and loom.name != changed.name }
+  spec is_taken = any loom in old @looms { loom.name == changed.name and loom.id != changed.id }
+  spec is_locked = any style in old @styles { style.loom == changed.id and style.is_locked(:loom) }
+  claim fails == (is_renamed and (is_taken or is_locked))
 
   // The limits that are entered are the ones that are kept, and only for that loom.
   claim @looms.size == (old @looms).size and every i, before in old @looms {
@@ -236,11 +240,17 @@ pub fn Sheet.change_loom(edit self, take changed: Loom) {
 
   claim @styles == old @styles and @mill == old @mill
 
-  if @looms.any(loom => loom.name == changed.name and loom.id != changed.id) {
-    fail NameTaken { name: changed.name }
+  at = @looms.find_where(loom => loom.id == changed.id) else return
+  if @looms[at].name != changed.name {
+    if @looms.any(loom => loom.name == changed.name and loom.id != changed.id) {
+      fail NameTaken { name: changed.name }
+    }
+
+    if @styles.first_where(it => it.loom == changed.id and it.is_locked(:loom)) is some(style) {
+      fail NameLocked { style: style.name, loom: @looms[at].name }
+    }
   }
 
-  at = @looms.find_where(loom => loom.id == changed.id) else return
   @looms[at] = changed
 }
 

@@ -5,6 +5,7 @@ import extra/data_table/grid
 import widgets/toasts
 import ../rules/allowances { Allowances }
 import ../rules/loom { Loom }
+import ../rules/sheet { NameLocked, NameTaken }
 import ../rules/towel { Percent }
 import ../words/edits
 import ../worksheet
@@ -64,7 +65,12 @@ fn change_looms(typed: [grid.Edit<Loom>]) {
     )
 
     sheet.change_loom(changed) catch e {
-      return toasts.show("Another loom is called {e.name}. Nothing was changed.", kind: :error)
+      why = match e {
+        NameTaken(taken) => "Another loom is called {taken.name}."
+        NameLocked(lock) => "{lock.style} is locked to {lock.loom}. Unlock it to rename the loom."
+      }
+
+      return toasts.show("{why} Nothing was changed.", kind: :error)
     }
   }
 
