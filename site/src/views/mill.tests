@@ -1,5 +1,5 @@
 import test_tabs { BrowserTab, css, open_tab }
-import ../helpers { cell, column, enter, rows_of, shown }
+import ../helpers { cell, column, enter, paste, rows_of, shown }
 
 with test_tabs
 
@@ -141,4 +141,16 @@ test "a loom can't be renamed while a locked cell shows its name" {
   tab.click("Unlock")
   set_loom(tab, 0, 0, "Shed 1")
   expect shown(tab, "Harbor hand", "loom") == "Shed 1"
+}
+
+test "two looms can't have names that read the same, and stray spaces aren't part of a name" {
+  tab = open_mill()
+  for name in ["Rapier 220 ", "Rapier  220", "\u{a0}Rapier 220", "RAPIER 220"] {
+    set_loom(tab, 0, 0, name)
+    expect shown(tab, "Harbor bath", "loom") == "Air-jet 260"
+  }
+
+  set_loom(tab, 0, 0, " Shed  1 ")
+  paste(tab, "Hotel pool", "loom", "Shed 1")
+  expect shown(tab, "Hotel pool", "loom") == "Shed 1"
 }
