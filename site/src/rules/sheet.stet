@@ -1,5 +1,6 @@
 // The whole worksheet: its styles, the mill's looms and the allowances.
 import json { Json }
+import unicode { name_key }
 import ./allowances { Allowances }
 import ./cell { Cell, cell_of }
 import ./loom { Loom, Name }
@@ -229,7 +230,10 @@ pub fn Sheet.add_loom(edit self) {
 // A style's loom is chosen by name, so no two may share one, and a locked cell's can't change.
 pub fn Sheet.change_loom(edit self, changed: Loom) {
   spec is_renamed = any loom in old @looms { loom.id == changed.id and loom.name != changed.name }
-  spec is_taken = any loom in old @looms { loom.name == changed.name and loom.id != changed.id }
+  spec is_taken = any loom in old @looms {
+    name_key(loom.name) == name_key(changed.name) and loom.id != changed.id
+  }
+
   spec is_locked = any style in old @styles { style.loom == changed.id and style.is_locked(:loom) }
   claim fails == (is_renamed and (is_taken or is_locked))
 
@@ -242,7 +246,7 @@ pub fn Sheet.change_loom(edit self, changed: Loom) {
 
   at = @looms.find_where(loom => loom.id == changed.id) else return
   if @looms[at].name != changed.name {
-    if @looms.any(loom => loom.name == changed.name and loom.id != changed.id) {
+    if @looms.any(loom => name_key(loom.name) == name_key(changed.name) and loom.id != changed.id) {
       fail NameTaken { name: changed.name }
     }
 

@@ -26,7 +26,8 @@ pub fn enter_row(edit sheet: Sheet, row: StyleRow, changed: [Text]) {
 pub fn enter_in_loom(newest: Loom, typed: Loom, changed: [Text]) -> Loom? {
   var texts = Map.of(fields.values(newest), field => (field.name, field.text))
   for field in fields.values(typed) {
-    if changed.has(field.name) { texts[field.name] = field.text }
+    // Spare spaces don't show on the page, so they mustn't be what tells two names apart.
+    if changed.has(field.name) { texts[field.name] = field.text.words().list().join(" ") }
   }
 
   fields.read<Loom>(texts)
