@@ -40,6 +40,18 @@ test "a setting past either limit is refused, with the weight that the limit giv
   expect reason(refused).ends_with(" Within them, the nearest achievable weight is {nearest}.")
 }
 
+// Loops of 3 to 7 mm give 402 to 624 gsm, and 4.76 mm gives 500.
+test "the nearest weight for a setting past a limit may be well inside that limit" {
+  for (target, nearest) in [("500", "500 gsm"), ("300", "402 gsm")] {
+    refused = plan_with([(:weight, target), (:measure(:loop_height), "10")])
+    expect reason(refused).contains("the nearest achievable weight is {nearest}")
+  }
+
+  // With the loop height open, 10 ends stop short of 700 gsm, but 14 reach it.
+  refused = plan_with([(:weight, "700"), (:measure(:ends), "9")])
+  expect reason(refused).contains("the nearest achievable weight is 700 gsm")
+}
+
 test "no weight is promised for a towel that's still too wide within the limits" {
   refused = plan_with([(:measure(:picks), "23"), (:measure(:width), "250")])
   expect reason(refused) == "Picks 23 per cm is outside its limits of 12 to 22 per cm."
