@@ -44,24 +44,38 @@ pub fn within_limits(job: Job) -> Towel {
   towel
 }
 
-// The towel that's nearest to the target once the settings are brought back, and the open cell is
-// solved again.
-pub fn nearest_within_limits(job: Job) -> Towel? {
-  spec corrected = Job { ..job, towel: within_limits(job) }
+// Whether the loom can weave the towel, and it's the corrected one but for the open cell and this
+// setting. With the weight open there's no target to move the setting for, so it stays at its
+// limit.
+spec fn is_within_reach(job: Job, setting: Measure, towel: Towel) -> Bool {
+  corrected = within_limits(job)
+  job.loom.can_weave(towel, job.mill)
+    and (every role: Role { towel.yarn(role).plies == corrected.yarn(role).plies })
+    and every measure: Measure {
+      job.open == :measure(measure)
+        or (measure == setting and job.open is not :weight)
+        or towel.get(measure) == corrected.get(measure)
+    }
+}
 
+// The towel that's nearest to the target, with `setting` anywhere within its limits and the open
+// cell solved again. Any other setting that's past a limit is brought back to it.
+pub fn nearest_within_limits(job: Job, setting: Measure) -> Towel? {
   // The weight that's shown can be achieved: the loom can weave this very towel.
-  claim if result is some(towel) {
-    job.loom.can_weave(towel, job.mill) and corrected.permits(towel)
-  }
+  claim if result is some(towel) { is_within_reach(job, setting, towel) }
 
+  // No buyer is told that a weight is the nearest when another value of the setting comes nearer.
   claim if result is some(towel) {
     job.open is :weight or every other: Towel {
-      if corrected.permits(other) { job.is_as_near(towel, other) }
+      if is_within_reach(job, setting, other) {
+        (job.weight_of(towel) - job.target.steps).abs()
+          <= (job.weight_of(other) - job.target.steps).abs()
+      }
     }
   }
 
-  // There's always one to show, unless the loom can't weave the corrected towel either.
-  claim (result is none) == (every towel: Towel { not corrected.permits(towel) })
+  // There's always one to show, unless the loom can weave none of them.
+  claim (result is none) == (every towel: Towel { not is_within_reach(job, setting, towel) })
 
   (:made(towel) | :missed(_, towel)) =
     Job { ..job, towel: within_limits(job) }.solve() else return none

@@ -16,15 +16,16 @@ test "every setting that's past a limit is brought back, from either side" {
 
 test "the open cell is solved again, and stops at its own limit" {
   typed = Towel { ..bath_towel, picks: 30 }
-  expect nearest_within_limits(asking(typed, 900))
+  expect nearest_within_limits(asking(typed, 900), :picks)
     == Towel { ..bath_towel, picks: 22, loop_height: 7 }
-  expect nearest_within_limits(asking(typed, 900, open: :nothing))
+  expect nearest_within_limits(asking(typed, 900, open: :nothing), :picks)
     == Towel { ..bath_towel, picks: 22 }
 }
 
 test "there's no nearest towel if it's too wide as well, or if no count suits its plies" {
-  expect nearest_within_limits(asking(Towel { ..bath_towel, picks: 30, width: 250 }, 500)) is none
+  expect nearest_within_limits(asking(Towel { ..bath_towel, picks: 30, width: 250 }, 500), :picks)
+    is none
   fine_only = Loom { id: 1, name: "Test", reed: 260, coarsest: 30, finest: 40 }
   four_ply = asking(Towel { ..bath_towel, pile: Yarn { count: 100, plies: 4 } }, 500)
-  expect nearest_within_limits(Job { ..four_ply, loom: fine_only }) is none
+  expect nearest_within_limits(Job { ..four_ply, loom: fine_only }, :pile) is none
 }

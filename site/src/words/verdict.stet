@@ -68,15 +68,15 @@ fn obstacle(plan: Plan, fault: Fault) -> Text {
   match fault {
     :outside(measure) =>
       "{setting(plan.style.towel, measure)} is outside its limits of {hints.limits(plan, measure)}."
-        + nearest_instead(plan)
+        + nearest_instead(plan, measure)
     :no_terry => "The two borders take the whole length, and leave no room for loops."
     :too_wide => "Not even one towel fits between the selvages of its "
       + "{figures.tenths(plan.job.loom.reed.units)} cm reed."
   }
 }
 
-fn nearest_instead(plan: Plan) -> Text {
-  towel = nearest_within_limits(plan.job) else return ""
+fn nearest_instead(plan: Plan, at_fault: Measure) -> Text {
+  towel = nearest_within_limits(plan.job, at_fault) else return ""
   " Within them, the nearest achievable weight is {weight_of(plan, towel)}."
 }
 
