@@ -69,8 +69,8 @@ These are **proved** for every input, by the claims in site/src/rules.
   loom allows in the open cell comes nearer than the towel that's shown. A style is otherwise refused
   only if nothing in the open cell is within the tolerance, or the loom can't weave its typed cells.
 - **A setting that's typed past a limit is refused,** and its nearest weight is that of a towel that
-  the loom can weave. Each such setting is brought back to its limit, the other typed cells are kept,
-  and nothing in the open cell comes nearer. It's missing only if the loom can't weave that either.
+  the loom can weave. No value of that setting and of the open cell, taken together, comes nearer. The
+  other typed cells are kept. It's missing only if the loom can weave no such towel.
 - **A way out that's offered** ends the refusal, keeps the locks, and gives the result that it shows.
   That any is offered is only tested.
 - **The order has enough yarn** for every piece of each accepted style: for whole rows, with the
@@ -99,9 +99,10 @@ locked.
 
 - The tolerance, 3% at first, is for whole threads that can't hit a weight exactly, and for a row with
   no open cell. It never excuses a target past a machine limit.
-- If typed settings are themselves past a limit, the card gives the nearest weight with each brought
-  back to its limit, and not moved further in. A towel that's too wide for the reed, or all border, has
-  no nearest weight. Nor has one whose yarn, at its plies, would need a count above 100.
+- If several typed settings are past a limit, only the first is searched for the nearest weight. The
+  rest are brought back to their limits, as all are if the weight is open, and the card names each
+  value. A towel that's too wide for the reed, or all border, has no nearest weight. Nor has one whose
+  yarn, at its plies, would need a count above 100.
 - Of two towels that are equally near the target, one over and one under, the lighter is taken.
 - A lock guards a cell, and not its row. Removing the row, opening a file or starting anew takes it
   away, and Undo brings it back. A paste skips locked cells and says so. A locked Loom cell keeps its

@@ -67,17 +67,56 @@ pub fn nearest_within_limits(job: Job, setting: Measure) -> Towel? {
   // No buyer is told that a weight is the nearest when another value of the setting comes nearer.
   claim if result is some(towel) {
     job.open is :weight or every other: Towel {
-      if is_within_reach(job, setting, other) {
-        (job.weight_of(towel) - job.target.steps).abs()
-          <= (job.weight_of(other) - job.target.steps).abs()
-      }
+      if is_within_reach(job, setting, other) { job.error(towel) <= job.error(other) }
     }
   }
 
   // There's always one to show, unless the loom can weave none of them.
   claim (result is none) == (every towel: Towel { not is_within_reach(job, setting, towel) })
 
-  (:made(towel) | :missed(_, towel)) =
-    Job { ..job, towel: within_limits(job) }.solve() else return none
-  towel
+  corrected = within_limits(job)
+  limit = corrected.get(setting)
+  (least, most) = if job.open is :weight {
+    (limit, limit)
+  } else {
+    job.loom.limits(setting, corrected)
+  }
+
+  var found = List<Towel>()
+  for steps in max(least, setting.low)..=min(most, setting.high) {
+    invariant every towel in found { is_within_reach(job, setting, towel) }
+    invariant every other: Towel {
+      if is_within_reach(job, setting, other) and other.get(setting) < steps {
+        any towel in found { job.open is :weight or job.error(towel) <= job.error(other) }
+      }
+    }
+
+    tried = Job { ..job, towel: corrected.having(setting, steps) }
+    prove every other: Towel {
+      if tried.permits(other) { is_within_reach(job, setting, other) }
+    }
+
+    prove every other: Towel {
+      if is_within_reach(job, setting, other) and other.get(setting) == steps {
+        tried.permits(other)
+      }
+    }
+
+    if tried.solve() is :made(towel) | :missed(_, towel) { found.push(towel) }
+  }
+
+  // Of those that are equally near, the least change from what was typed.
+  found.min_by(towel => (job.error(towel), (towel.get(setting) - limit).abs()))
+}
+
+// The typed settings that are past a limit.
+pub fn past_limits(job: Job) -> List<Measure> {
+  claim every measure: Measure {
+    result.has(measure)
+      == (job.loom.is_past_limit(measure, job.towel) and job.open != :measure(measure))
+  }
+
+  settings.filter(
+    measure => job.open != :measure(measure) and not job.loom.allows(measure, job.towel)
+  )
 }

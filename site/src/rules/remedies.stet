@@ -1,6 +1,6 @@
 // Ways out of a refusal. Each is tried on a copy of the style before it's offered.
 import ./cell { entry_in }
-import ./limits { within_limits }
+import ./limits { past_limits, within_limits }
 import ./loom { settings }
 import ./plan { Plan }
 import ./sheet { Sheet }
@@ -57,7 +57,5 @@ fn ideas(sheet: Sheet, refused: Plan) -> List<(Idea, List<Change>)> {
 
 fn corrections(job: Job) -> List<Change> {
   towel = within_limits(job)
-  settings
-    .filter(measure => job.open != :measure(measure) and not job.loom.allows(measure, job.towel))
-    .map(measure => Change.enter(entry_in(towel, measure)))
+  past_limits(job).map(measure => Change.enter(entry_in(towel, measure)))
 }

@@ -37,6 +37,13 @@ pub fn Job.weight_of(self, towel: Towel) -> Int {
   shown_weight(towel, @target.unit, @mill)
 }
 
+// How far the weight that's shown is from the target.
+pub fn Job.error(self, towel: Towel) -> Int {
+  claim result == max(@weight_of(towel) - @target.steps, @target.steps - @weight_of(towel))
+
+  (@weight_of(towel) - @target.steps).abs()
+}
+
 // Of two that are equally far off, the lighter comes first, since a half step is shown rounded up.
 fn Job.distance(self, towel: Towel) -> Int {
   excess = fine_weight(towel, @target.unit, @mill) - @target.steps * parts
@@ -91,7 +98,7 @@ pub fn Job.solve(self) -> Outcome {
   // Nothing that the loom can weave comes nearer to the target.
   claim if result is :made(towel) | :missed(_, towel) {
     @open is :weight or every other: Towel {
-      if @permits(other) { @is_as_near(towel, other) }
+      if @permits(other) { @is_as_near(towel, other) and @error(towel) <= @error(other) }
     }
   }
 
@@ -152,8 +159,10 @@ pub fn Job.solve(self) -> Outcome {
     }
   }
 
-  error = (@weight_of(nearest) - @target.steps).abs()
-  if error * whole > @target.steps * @mill.tolerance.units { return :missed(:off_target, nearest) }
+  if @error(nearest) * whole > @target.steps * @mill.tolerance.units {
+    return :missed(:off_target, nearest)
+  }
+
   :made(nearest)
 }
 

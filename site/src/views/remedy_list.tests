@@ -41,7 +41,10 @@ test "a setting that's typed past a limit shows the nearest weight within it" {
   )
 
   // It's 938.501 in exact fractions, and just under the half in whole milligrams.
-  expect tab.has_text(css(".verdict > p"), "Within them, the nearest achievable weight is 938 gsm.")
+  expect tab.has_text(
+    css(".verdict > p"),
+    "Within them, the nearest achievable weight is 938 gsm, with loop height 9.00 mm.",
+  )
 
   // The weight is open, so its old target mustn't be solved for.
   expect tab.texts(titles) == ["Bring it within the limits"]

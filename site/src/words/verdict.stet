@@ -1,6 +1,6 @@
 // What the page says about a plan.
 import ../rules/cell { entry_in }
-import ../rules/limits { nearest_within_limits }
+import ../rules/limits { nearest_within_limits, past_limits }
 import ../rules/loom { Fault }
 import ../rules/plan { Plan }
 import ../rules/solver { Miss }
@@ -77,7 +77,10 @@ fn obstacle(plan: Plan, fault: Fault) -> Text {
 
 fn nearest_instead(plan: Plan, at_fault: Measure) -> Text {
   towel = nearest_within_limits(plan.job, at_fault) else return ""
-  " Within them, the nearest achievable weight is {weight_of(plan, towel)}."
+  moved = past_limits(plan.job)
+    .map(measure => "{measure.label.lower_ascii()} {value_of(towel, measure)}")
+    .join(" and ")
+  " Within them, the nearest achievable weight is {weight_of(plan, towel)}, with {moved}."
 }
 
 // A measure's value as a phrase that can begin a sentence, such as "Loop height 4.76 mm".

@@ -15,29 +15,32 @@ fn plan_with(cells: [(Cell, Str)]) -> Plan {
   Plan(style, Loom { id: 1, name: "Test", reed: 260 }, Allowances {})
 }
 
-test "a setting past either limit is refused, with the weight that the limit gives" {
-  (measure, past, limit) = each(
-    (Measure.loop_height, "2.99", "3"),
-    (Measure.loop_height, "7.01", "7"),
-    (Measure.picks, "11", "12"),
-    (Measure.picks, "23", "22"),
-    (Measure.ends, "9", "10"),
-    (Measure.ends, "16", "15"),
-    (Measure.pile, "5", "6"),
-    (Measure.pile, "25", "24"),
-    (Measure.ground, "11/2", "12/2"),
-    (Measure.ground, "49/2", "48/2"),
-    (Measure.weft, "17/3", "18/3"),
-    (Measure.weft, "73/3", "72/3"),
+test "a setting past either limit is refused, with the weight at the limit nearer the target" {
+  (measure, past, lightest, heaviest) = each(
+    (Measure.loop_height, "2.99", "3", "7"),
+    (Measure.loop_height, "7.01", "3", "7"),
+    (Measure.picks, "11", "12", "22"),
+    (Measure.picks, "23", "12", "22"),
+    (Measure.ends, "9", "10", "15"),
+    (Measure.ends, "16", "10", "15"),
+    (Measure.pile, "5", "24", "6"),
+    (Measure.pile, "25", "24", "6"),
+    (Measure.ground, "11/2", "48/2", "12/2"),
+    (Measure.ground, "49/2", "48/2", "12/2"),
+    (Measure.weft, "17/3", "72/3", "18/3"),
+    (Measure.weft, "73/3", "72/3", "18/3"),
   )
 
   // The target is out of reach, so an open loop height can't make up for the setting.
-  refused = plan_with([(:weight, "2000"), (:measure(measure), past)])
-  at_limit = plan_with([(:weight, "2000"), (:measure(measure), limit)])
+  (target, limit) = each(("100", lightest), ("2000", heaviest))
+  refused = plan_with([(:weight, target), (:measure(measure), past)])
+  at_limit = plan_with([(:weight, target), (:measure(measure), limit)])
   nearest = brief(at_limit).strip_prefix("Refused: nearest ") else panic("it's within the limits")
+  moved = "{measure.label.lower_ascii()} {value_of(at_limit.style.towel, measure)}"
   expect brief(refused) == "Refused: {measure.label.lower_ascii()} past limit"
   expect reason(refused).starts_with("{measure.label} {past}")
-  expect reason(refused).ends_with(" Within them, the nearest achievable weight is {nearest}.")
+  expect reason(refused)
+    .ends_with(" Within them, the nearest achievable weight is {nearest}, with {moved}.")
 }
 
 // Loops of 3 to 7 mm give 402 to 624 gsm, and 4.76 mm gives 500.
@@ -49,7 +52,12 @@ test "the nearest weight for a setting past a limit may be well inside that limi
 
   // With the loop height open, 10 ends stop short of 700 gsm, but 14 reach it.
   refused = plan_with([(:weight, "700"), (:measure(:ends), "9")])
-  expect reason(refused).contains("the nearest achievable weight is 700 gsm")
+  expect reason(refused).contains("the nearest achievable weight is 700 gsm, with ends 14 per cm.")
+}
+
+test "a second setting that's past a limit is held there, and is named with the weight" {
+  refused = plan_with([(:measure(:loop_height), "10"), (:measure(:ends), "9")])
+  expect reason(refused).ends_with("is 500 gsm, with loop height 6.25 mm and ends 10 per cm.")
 }
 
 test "no weight is promised for a towel that's still too wide within the limits" {
