@@ -70,3 +70,28 @@ test "of two towels that are equally near, it takes the one that's shown as the 
   expect Job { ..asked, towel, mill: Allowances { tolerance: 0 } }.solve()
     == :made(Towel { ..towel, washing_loss: 7.1 })
 }
+
+// In exact fractions, this mill's loops of 3 to 7 mm give 569.7 to 924.1 gsm.
+test "closing the open cell doesn't let the tolerance excuse a target past every limit" {
+  loom = Loom {
+    id: 1,
+    name: "Test",
+    reed: 260,
+    fewest_picks: 18,
+    most_picks: 18,
+    fewest_ends: 12,
+    most_ends: 12,
+    coarsest: 10,
+    finest: 10,
+  }
+
+  coarse = Towel { ..bath_towel, pile: Yarn { count: 10 }, weft: Yarn { count: 10 } }
+  (highest, lowest) = (Towel { ..coarse, loop_height: 7 }, Towel { ..coarse, loop_height: 3 })
+  expect Job { ..job(:nothing, 940), loom, towel: highest }.solve() == :missed(:too_heavy, highest)
+  expect Job { ..job(:nothing, 560), loom, towel: lowest }.solve() == :missed(:too_light, lowest)
+  expect Job { ..job(:nothing, 924), loom, towel: highest }.solve() == :made(highest)
+
+  // Another pick would pass 940 gsm, so it's only whole threads that miss it.
+  roomier = Loom { ..loom, most_picks: 19 }
+  expect Job { ..job(:nothing, 940), loom: roomier, towel: highest }.solve() == :made(highest)
+}
