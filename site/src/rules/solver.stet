@@ -4,7 +4,7 @@
 // there's no formula to invert, and the solver weighs every value that the loom allows.
 import json { Json }
 import ./allowances { Allowances, whole }
-import ./loom { Fault, Loom }
+import ./loom { Fault, Loom, settings }
 import ./towel { Measure, Towel, differ_only_in }
 import ./weight { Weight, fine_weight, parts, shown_weight }
 
@@ -29,6 +29,14 @@ pub spec fn Job.permits(self, towel: Towel) -> Bool {
     :measure(measure) => differ_only_in(towel, @towel, measure)
     else => towel == @towel
   }
+}
+
+// Whether the loom can weave the towel by changing the open cell or, if there's none, any one
+// setting.
+spec fn Job.can_reach(self, towel: Towel) -> Bool {
+  if @open is not :nothing { return @permits(towel) }
+  @loom.can_weave(towel, @mill)
+    and any setting in settings { differ_only_in(towel, @towel, setting) }
 }
 
 pub fn Job.weight_of(self, towel: Towel) -> Int {
@@ -104,6 +112,12 @@ pub fn Job.solve(self) -> Outcome {
 
   // The buyer is never promised a weight that the towel misses by more than the tolerance.
   claim if result is :made(towel) { @open is :weight or @is_within_tolerance(towel) }
+
+  // Whichever cell is open, or if none is, no target is accepted that's past the machine limits.
+  claim if result is :made(_) and @open is not :weight {
+    (any towel: Towel { @can_reach(towel) and @weight_of(towel) >= @target.steps })
+      and any towel: Towel { @can_reach(towel) and @weight_of(towel) <= @target.steps }
+  }
 
   // A target is refused for the reason that's given.
   claim (result is :blocked(_)) == (every towel: Towel { not @permits(towel) })
