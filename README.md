@@ -65,9 +65,10 @@ These are **proved** for every input, by the claims in site/src/rules.
   that's typed in every style.
 - **A style is accepted only within its own loom's limits,** and within the tolerance of its target
   unless the weight is open.
-- **A target beyond all that the limits allow is refused,** however close it is, and nothing that the
-  loom allows in the open cell comes nearer than the towel that's shown. A style is otherwise refused
-  only if nothing in the open cell is within the tolerance, or the loom can't weave its typed cells.
+- **A target beyond all that the limits allow is refused,** however close it is. That's all that they
+  allow in the open cell or, if there's none, in any one setting. Nothing in the open cell comes nearer
+  than the towel that's shown. A style is otherwise refused only if nothing in the open cell is within
+  the tolerance, or the loom can't weave its typed cells.
 - **A setting that's typed past a limit is refused,** and its nearest weight is that of a towel that
   the loom can weave. No value of that setting and of the open cell, taken together, comes nearer. The
   other typed cells are kept. It's missing only if the loom can weave no such towel.
@@ -98,7 +99,8 @@ locked.
 ## Where the brief was silent
 
 - The tolerance, 3% at first, is for whole threads that can't hit a weight exactly, and for a row with
-  no open cell. It never excuses a target past a machine limit.
+  no open cell. Such a row is accepted even with its loop height at a limit, so long as some other
+  setting, locked or not, could reach the target. Its nearest weight is its weight as typed.
 - If several typed settings are past a limit, only the first is searched for the nearest weight. The
   rest are brought back to their limits, as all are if the weight is open, and the card names each
   value. A towel that's too wide for the reed, or all border, has no nearest weight. Nor has one whose

@@ -99,6 +99,16 @@ pub fn Job.choices(self) -> List<Towel> {
   found
 }
 
+fn Job.choices_by_any_setting(self) -> List<Towel> {
+  proved require @open is :nothing
+  claim every towel in result { @can_reach(towel) }
+  claim every towel: Towel {
+    if @can_reach(towel) { result.has(towel) }
+  }
+
+  settings.flat_map(setting => Job { ..self, open: :measure(setting) }.choices())
+}
+
 pub fn Job.solve(self) -> Outcome {
   // Only the open cell changes, and the answer is within the machine limits.
   claim if result is :made(towel) | :missed(_, towel) { @permits(towel) }
@@ -128,9 +138,7 @@ pub fn Job.solve(self) -> Outcome {
     }
   }
 
-  claim if result is :missed(miss, _) {
-    @open is :measure(_) or (@open is :nothing and miss == :off_target)
-  }
+  claim if result is :missed(_, _) { @open is not :weight }
 
   claim if result is :missed(:off_target, towel) { not @is_within_tolerance(towel) }
 
@@ -141,12 +149,18 @@ pub fn Job.solve(self) -> Outcome {
     }
   }
 
-  claim if @open is :measure(_) and result is not :blocked(_) {
+  // With no open cell, a towel that's outside the tolerance is simply off its target.
+  claim if @open is :nothing and result is :missed(miss, _) {
+    (miss == :off_target) == not @is_within_tolerance(@towel)
+  }
+
+  claim if result is not :blocked(_)
+      and (@open is :measure(_) or (@open is :nothing and @is_within_tolerance(@towel))) {
     (result is :missed(:too_heavy, _)) == (every towel: Towel {
-      if @permits(towel) { @weight_of(towel) < @target.steps }
+      if @can_reach(towel) { @weight_of(towel) < @target.steps }
     })
       and (result is :missed(:too_light, _)) == (every towel: Towel {
-        if @permits(towel) { @weight_of(towel) > @target.steps }
+        if @can_reach(towel) { @weight_of(towel) > @target.steps }
       })
   }
 
@@ -162,21 +176,14 @@ pub fn Job.solve(self) -> Outcome {
   nearest = choices.min_by(towel => @distance(towel)) else return :blocked(@fault())
   if @open is :weight { return :made(nearest) }
 
+  is_off_target = @error(nearest) * whole > @target.steps * @mill.tolerance.units
+  if is_off_target and @open is :nothing { return :missed(:off_target, nearest) }
+
   // The tolerance is for whole threads. It doesn't excuse a target that's past a machine limit.
-  if @open is :measure(_) {
-    if choices.all(towel => @weight_of(towel) < @target.steps) {
-      return :missed(:too_heavy, nearest)
-    }
-
-    if choices.all(towel => @weight_of(towel) > @target.steps) {
-      return :missed(:too_light, nearest)
-    }
-  }
-
-  if @error(nearest) * whole > @target.steps * @mill.tolerance.units {
-    return :missed(:off_target, nearest)
-  }
-
+  reach = if @open is :nothing { @choices_by_any_setting() } else { choices }
+  if reach.all(towel => @weight_of(towel) < @target.steps) { return :missed(:too_heavy, nearest) }
+  if reach.all(towel => @weight_of(towel) > @target.steps) { return :missed(:too_light, nearest) }
+  if is_off_target { return :missed(:off_target, nearest) }
   :made(nearest)
 }
 

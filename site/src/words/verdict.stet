@@ -57,11 +57,11 @@ fn comparison(plan: Plan, towel: Towel) -> Text {
 }
 
 fn out_of_reach(plan: Plan, miss: Miss, towel: Towel) -> Text {
-  :measure(measure) = plan.style.open else panic("only an open measure has a range to be out of")
   target = figures.weight_text(plan.style.target)
   (side, end) = if miss == :too_heavy { ("heavier", "heaviest") } else { ("lighter", "lightest") }
-  "{target} is {side} than {plan.job.loom.name} can make this towel. "
-    + "{setting(towel, measure)} is the {end} it allows."
+  beyond = "{target} is {side} than {plan.job.loom.name} can make this towel"
+  :measure(measure) = plan.style.open else return "{beyond} by changing any one setting."
+  "{beyond}. {setting(towel, measure)} is the {end} it allows."
 }
 
 fn obstacle(plan: Plan, fault: Fault) -> Text {

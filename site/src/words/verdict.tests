@@ -72,3 +72,15 @@ test "a miss is never written as if it were within the tolerance" {
   expect reason(refused)
     == "No cell is open. That's 3.1% over the target of 498 gsm, and the tolerance is 3%."
 }
+
+// The heaviest towel that the loom allows is 2,206.6 gsm.
+test "a row with no open cell says when its target is past every limit" {
+  refused = plan_with([
+    (:weight, "2250"), (:measure(:loop_height), "7"), (:measure(:picks), "22"),
+    (:measure(:ends), "15"), (:measure(:pile), "6"), (:measure(:ground), "6"),
+    (:measure(:weft), "6"),
+  ])
+  expect headline(refused) == "Refused. The nearest achievable weight is 2,207 gsm."
+  expect reason(refused)
+    == "2,250 gsm is heavier than Test can make this towel by changing any one setting."
+}
