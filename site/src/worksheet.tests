@@ -58,3 +58,10 @@ test "Undo takes a lock off before it changes the cell, and brings back a remove
     expect shown(tab, "Harbor bath", "picks") == expected
   }
 }
+
+// A killed browser can lose a minute of any other area's saves.
+test "each change is saved where it outlasts a crash" {
+  tab = open_tab("/")
+  enter(tab, "Harbor bath", "quantity", "777")
+  expect tab.stored(:unsent, "worksheet") is some(text) and text.contains(":777")
+}
