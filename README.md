@@ -2,7 +2,8 @@
 
 A worksheet for the planner at a terry mill. It works back from the finished size and weight that a
 buyer asks for to the loom settings and the yarn to order, allowing for shrinkage in weaving, washing
-and hemming. It runs in the browser, with no server, and keeps the worksheet there.
+and hemming. It runs in the browser, with no server, and keeps the worksheet there, even through
+a crash.
 
 It's written in Stet, whose pages are experimental. It has been tried only in Chromium.
 

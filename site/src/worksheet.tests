@@ -1,4 +1,5 @@
-import test_tabs { css, open_tab, role }
+import json
+import test_tabs { TabStorageArea, css, open_blank_tab, open_tab, role }
 import ./helpers { cell, column, enter, paste, shown }
 
 with test_tabs
@@ -25,8 +26,8 @@ test "two tabs build on each other's changes, and neither can undo the other's" 
 test "a change that another tab saved an instant ago isn't lost" {
   tab = open_tab("/")
   enter(tab, "Harbor bath", "quantity", "777")
-  text = tab.stored(:local, "worksheet") else panic("it was just saved")
-  tab.store(:local, "worksheet", text.replace(":777", ":888"), is_heard: false)
+  text = tab.stored(:unsent, "worksheet") else panic("it was just saved")
+  tab.store(:unsent, "worksheet", text.replace(":777", ":888"), is_heard: false)
   enter(tab, "Harbor hand", "quantity", "200")
   expect column(tab, "quantity")[..2] == ["888", "200"]
   tab.click("Undo")
@@ -35,7 +36,7 @@ test "a change that another tab saved an instant ago isn't lost" {
 
 test "a damaged save is reported, and the sample stands in" {
   tab = open_tab("/")
-  tab.store(:local, "worksheet", "damaged")
+  tab.store(each(TabStorageArea.unsent, TabStorageArea.local), "worksheet", "damaged")
   tab.reload()
   expect tab.has_text(css("main > .alert"), "couldn't be read")
   expect shown(tab, "Harbor bath", "width") == "Locked: 70"
@@ -64,4 +65,28 @@ test "each change is saved where it outlasts a crash" {
   tab = open_tab("/")
   enter(tab, "Harbor bath", "quantity", "777")
   expect tab.stored(:unsent, "worksheet") is some(text) and text.contains(":777")
+}
+
+test "a sheet that an earlier version saved is opened, and its changes are kept" {
+  var before = sample_sheet()
+  _ = before.add_style()
+  tab = open_blank_tab()
+  tab.store(:local, "worksheet", json.encode(before))
+  tab.visit("/")
+  enter(tab, "Style 7", "quantity", "777")
+  tab.click("Undo")
+  expect shown(tab, "Style 7", "quantity") == "1,000"
+  tab.click("Redo")
+  tab.reload()
+  expect shown(tab, "Style 7", "quantity") == "777"
+}
+
+test "with the browser's storage full, the page says so and keeps the changes for Save" {
+  tab = open_tab("/")
+  tab.set_storage_full(true)
+  enter(tab, "Harbor bath", "quantity", "777")
+  enter(tab, "Harbor hand", "quantity", "888")
+  expect tab.screen().contains("Your changes couldn't be saved on this device.")
+  tab.click("Save")
+  expect [":777", ":888"].all(it => tab.downloads()[0].text().replace(" ", "").contains(it))
 }

@@ -96,9 +96,9 @@ test "a limit that another tab sets while a loom is being typed in isn't put bac
 
 // Changes what's saved, as another tab does in the instant before this one hears of it.
 fn save_unheard(tab: BrowserTab, before: Str, after: Str) {
-  text = tab.stored(:local, "worksheet") else panic("something has been saved")
+  text = tab.stored(:unsent, "worksheet") else panic("something has been saved")
   expect text.contains(before)
-  tab.store(:local, "worksheet", text.replace(before, after), is_heard: false)
+  tab.store(:unsent, "worksheet", text.replace(before, after), is_heard: false)
 }
 
 test "a limit that another tab saved an instant ago isn't put back" {
