@@ -50,3 +50,14 @@ test "Help opens and closes" {
   tab.click("Close")
   expect not tab.is_visible("How a towel is weighed")
 }
+
+test "a file whose ids have run out isn't opened" {
+  tab = open_tab("/")
+  tab.click("Save")
+  (start, _) = tab.downloads()[0].text().cut_text(`"next_id"`)
+  tab.add_file("mill.json", "application/json", "{start}\"next_id\": {Int.max_value()}\}".bytes)
+  tab.type(css("input[type=file]"), "mill.json")
+  tab.click("Add style")
+  expect tab.has_text(css(".toasts"), "mill.json isn't a worksheet")
+  expect column(tab, "name").size == 7
+}
