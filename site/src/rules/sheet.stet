@@ -69,6 +69,8 @@ pub fn Sheet.new(take loom: Loom) -> Sheet {
   Sheet { styles: [], looms: [Loom { ..loom, id: 1 }], mill: Allowances {}, next_id: 2 }
 }
 
+pub fn read_file(text: Str) -> Sheet? { json.try_decode<Sheet>(text) }
+
 spec fn Sheet.has_loom(self, id: Int) -> Bool {
   any loom in @looms { loom.id == id }
 }

@@ -1,4 +1,6 @@
 import ./cell { Entry, Number }
+import ./order { yarn_order }
+import ./run { runs_of }
 
 fn with_one_style() -> (Sheet, Int) {
   var sheet = Sheet(Loom { id: 1, name: "Test", reed: 260 })
@@ -69,4 +71,19 @@ test "whatever is entered and locked is still there once it's saved and read" (
 
   for cell in locks { sheet.set_locked(id, cell, true) }
   expect json.try_decode<Sheet>(json.encode(sheet)) == sheet
+}
+
+test "whatever number is put in a file, it's either refused or can be worked on" {
+  (saved, _) = with_one_style()
+  lines = json.pretty(json.encode(saved)).lines()
+  at = each(0..lines.size)
+  (label, some(value)) = lines[at].cut(':') else return
+  number = each(Int.min_value(), -1, 0, 1, 30, 10_000_000, Int.max_value() - 1, Int.max_value())
+  changed = "{label}: {number}{if value.ends_with(",") { "," } else { "" }}"
+  var sheet = read_file("{lines[..at].join("")}{changed}{lines[at + 1..].join("")}") else return
+  _ = sheet.duplicate_style(sheet.add_style())
+  sheet.add_loom()
+  runs = runs_of(sheet.plans())
+  expect sheet.styles.size == 3 and yarn_order(runs).is_empty() == runs.is_empty()
+  expect read_file(json.encode(sheet)) == sheet
 }

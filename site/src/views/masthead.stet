@@ -5,7 +5,7 @@ import json
 import uploads
 import widgets/menus
 import widgets/toasts
-import ../rules/sheet { Sheet }
+import ../rules/sheet { Sheet, read_file }
 import ../sample { sample_sheet }
 import ../worksheet
 import ./help { Help }
@@ -74,7 +74,7 @@ action open_file(file: File) {
   queue if running
 
   text = await Files.read_text(file)
-  if json.try_decode<Sheet>(text else "") is some(sheet) {
+  if read_file(text else "") is some(sheet) {
     replace_with(sheet, "Opened {Files.name(file)}.")
   } else {
     toasts.show("{Files.name(file)} isn't a worksheet that this page can read.", kind: :error)
