@@ -69,7 +69,13 @@ pub fn Sheet.new(take loom: Loom) -> Sheet {
   Sheet { styles: [], looms: [Loom { ..loom, id: 1 }], mill: Allowances {}, next_id: 2 }
 }
 
-pub fn read_file(text: Str) -> Sheet? { json.try_decode<Sheet>(text) }
+// No planner adds this many styles, so a file that counts past it has been damaged.
+const most_ids = 1_000_000_000_000
+
+pub fn read_file(text: Str) -> Sheet? {
+  sheet = try json.try_decode<Sheet>(text)
+  if sheet.next_id <= most_ids { sheet } else { none }
+}
 
 spec fn Sheet.has_loom(self, id: Int) -> Bool {
   any loom in @looms { loom.id == id }
