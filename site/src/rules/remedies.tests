@@ -1,0 +1,25 @@
+import ./cell { Cell }
+import ./loom { Loom }
+import ./weight { Unit, Weight }
+
+type Ordinary = Int where 1 <= it <= 3000
+
+test "a missed target can always be changed to the nearest weight, whichever cell is open" (
+  open: Measure?,
+  steps: Ordinary,
+  unit: Unit,
+) {
+  var sheet = Sheet(Loom { id: 1, name: "Test", reed: 260 })
+  id = sheet.add_style()
+  choice: Change = if open is some(measure) {
+    :open(Cell.measure(measure))
+  } else {
+    :enter(sheet.styles[0].entry(:measure(:loop_height)))
+  }
+
+  sheet.change_style(id, [choice, :enter(:weight(Weight { steps, unit }))])
+  plan = sheet.plans()[0]
+  offers = remedies(sheet, plan).filter(remedy => remedy.idea is :accept_nearest)
+  expect offers.map(remedy => some(remedy.plan.style.target))
+    == if plan.made() is none { [plan.nearest_weight()] } else { [] }
+}
