@@ -58,18 +58,21 @@ These are **proved** for every input, by the claims in site/src/rules.
 - **Locked cells never change.** No edit of a style, a loom or the allowances alters one, and that
   covers any edit that's added later. Only the code behind Lock and F4 can unlock a cell, by a claim in
   site/src/app.stet. A locked cell is never the open one, and the solver changes only the open cell.
-  Undo, Open and New replace the whole worksheet, and are outside this proof.
+  Undo, Open and New replace the whole worksheet, and are outside this proof, as any later code that
+  did so would be.
 - **What's entered goes in, and nothing else changes,** but that a cell that stops being open keeps
-  the answer that it showed. A change is turned down whole, and only if it touches a locked cell, opens
-  two cells or one that can't be solved for, or names no loom of the mill's. Locking, adding, copying
-  or removing a style leaves the others as they were, and editing a loom or the allowances leaves all
-  that's typed in every style.
+  the answer that it showed. If it showed ?, it goes back to the value that it had before it was
+  opened. A change is turned down whole, and only if it touches a locked cell, opens two cells or one
+  that can't be solved for, or names no loom of the mill's. Locking, adding, copying or removing a
+  style leaves the others as they were, and editing a loom or the allowances leaves all that's typed in
+  every style.
 - **A style is accepted only within its own loom's limits,** and within the tolerance of its target
   unless the weight is open.
 - **A target beyond all that the limits allow is refused,** however close it is. That's all that they
   allow in the open cell or, if there's none, in any one setting. Nothing in the open cell comes nearer
   than the towel that's shown. A style is otherwise refused only if nothing in the open cell is within
-  the tolerance, or the loom can't weave its typed cells.
+  the tolerance, or the loom can't weave its typed cells. Here and below, only a yarn's count is
+  varied, and its plies stay as they were last typed.
 - **A setting that's typed past a limit is refused,** and its nearest weight is that of a towel that
   the loom can weave. No value of that setting and of the open cell, taken together, comes nearer. The
   other typed cells are kept. It's missing only if the loom can weave no such towel.
@@ -88,14 +91,14 @@ The proofs stop at numbers, and don't cover the text that's made from them or th
 fetch them. These are **only tested:**
 
 - The table's own formulas and constants, against a plain version and figures worked out separately.
-- Reading what's typed or pasted, and which cell and row it's meant for.
-- Undo, saving, files, and edits from two tabs.
+- Reading what's typed or pasted, which cell and row it's meant for, and that the grid passes it on.
+- Undo, saving, files, and edits from two tabs. Recovery from a crash has only been tried by hand.
 - The pile ratio, the sizes at each stage, and which styles can come off the same beams.
 - All that the page draws and says, including the order's kilograms, its totals and the CSV.
 
 A worksheet that's read from a file or from the browser is **checked as it's read.** It's refused if a
 value is out of range, a loom's limits cross, an id repeats, a style has no loom, or its open cell is
-locked.
+locked. So is a file that has no ids left to give.
 
 ## Where the brief was silent
 
@@ -106,6 +109,9 @@ locked.
   rest are brought back to their limits, as all are if the weight is open, and the card names each
   value. A towel that's too wide for the reed, or all border, has no nearest weight. Nor has one whose
   yarn, at its plies, would need a count above 100.
+- Entering an open cell's own answer closes it. But a solved cell that's copied from the grid, and
+  pasted on an open cell with the very same answer, leaves that open.
+- Two looms can't be given names that differ only in case or in spare spaces.
 - Of two towels that are equally near the target, one over and one under, the lighter is taken.
 - A lock guards a cell, and not its row. Removing the row, opening a file or starting anew takes it
   away, and Undo brings it back. A paste skips locked cells and says so. A locked Loom cell keeps its
