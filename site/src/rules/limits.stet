@@ -106,7 +106,11 @@ pub fn nearest_within_limits(job: Job, setting: Measure) -> Towel? {
   }
 
   // Of those that are equally near, the least change from what was typed.
-  found.min_by(towel => (job.error(towel), (towel.get(setting) - limit).abs()))
+  nearest = try found.min_by(towel => (job.error(towel), (towel.get(setting) - limit).abs()))
+
+  // Saying this here keeps the proof steady.
+  prove every towel in found { job.error(nearest) <= job.error(towel) }
+  nearest
 }
 
 // The typed settings that are past a limit.
