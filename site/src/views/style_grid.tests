@@ -153,3 +153,28 @@ test "the open cell can be looked into or copied, and stays open" {
   paste(tab, "Hotel pool", "loop_height", tab.copied() else panic("it was just copied"))
   expect shown(tab, "Hotel pool", "loop_height") == "4.76"
 }
+
+test "no other cell can be opened while the open weight shows ?" {
+  tab = open_tab("/")
+  enter(tab, "Hotel pool", "picks", "30")
+  match each("delete", "button", "paste") {
+    "delete" => clear(tab, "Hotel pool", "picks")
+    "paste" => paste(tab, "Hotel pool", "ends", "12\t?")
+    else => {
+      tab.click(cell("Hotel pool", "picks"))
+      tab.click("Solve for this cell")
+    }
+  }
+
+  expect ["weight", "ends", "picks"].map(field => shown(tab, "Hotel pool", field))
+    == ["Solved: ?", "11", "30"]
+  expect tab.has_text(css(".toasts"), "Type a weight first")
+  tab.click("Yarn order")
+  expect tab.texts(css(".left-out")) == ["Refused, and so left out: Hotel pool, Spa sheet."]
+  expect not tab.has_text(css(".panels"), "Hotel pool")
+  enter(tab, "Hotel pool", "weight", "550 gsm")
+  clear(tab, "Hotel pool", "picks")
+  expect shown(tab, "Hotel pool", "picks") == "Solved: 16"
+  expect shown(tab, "Hotel pool", "verdict") == "Makes 550 gsm"
+  expect tab.has_text(css(".panels"), "Hotel pool")
+}
