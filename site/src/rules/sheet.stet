@@ -2,7 +2,7 @@
 import json { Json }
 import unicode { name_key }
 import ./allowances { Allowances }
-import ./cell { Cell, cell_of }
+import ./cell { Cell, Entry, cell_of }
 import ./loom { Loom, Name }
 import ./plan { Plan }
 import ./style { Change, Refusal, Style, enters, keeps_locks, sets_lock }
@@ -33,6 +33,8 @@ pub type Sheet {
   claim every method { keeps_locked_names(old self, self) }
   // Only unlocking takes a lock away, and only removing takes a style away.
   claim every method except [set_locked, remove_style] { keeps_every_lock(old self, self) }
+  // Only a change to a style opens a cell or sets a target, so its claims cover every route.
+  claim every method except [change_style] { keeps_targets(old self, self) }
   // A removed style's id is never given to another.
   claim every method { @next_id >= old @next_id }
 
@@ -57,6 +59,14 @@ spec fn keeps_locked_names(before: Sheet, after: Sheet) -> Bool {
 spec fn keeps_every_lock(before: Sheet, after: Sheet) -> Bool {
   every was in before.styles {
     any now in after.styles { keeps_locks(was, now) }
+  }
+}
+
+spec fn keeps_targets(before: Sheet, after: Sheet) -> Bool {
+  every was in before.styles {
+    every now in after.styles {
+      now.id != was.id or (now.open == was.open and now.target == was.target)
+    }
   }
 }
 
@@ -154,6 +164,13 @@ pub fn Sheet.change_style(edit self, id: Int, changes: [Change]) {
   claim every i, before in old @styles {
     if succeeds and before.id == id {
       @styles[i].shows(changes) and @styles[i] == (old self).preview(before, changes)
+    }
+  }
+
+  // A row never gets a target that it wasn't showing, unless one is entered.
+  claim every i, before in old @styles {
+    if before.id == id and not enters(changes, :weight) and not @styles[i].is_open(:weight) {
+      (old self).plan(before).shown(:weight) == Entry.weight(@styles[i].target)
     }
   }
 
