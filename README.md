@@ -63,9 +63,11 @@ These are **proved** for every input, by the claims in site/src/rules.
 - **What's entered goes in, and nothing else changes,** but that a cell that stops being open keeps
   the answer that it showed. If it showed ?, it goes back to the value that it had before it was
   opened. A change is turned down whole, and only if it touches a locked cell, opens two cells or one
-  that can't be solved for, or names no loom of the mill's. Locking, adding, copying or removing a
-  style leaves the others as they were, and editing a loom or the allowances leaves all that's typed in
-  every style.
+  that can't be solved for, names no loom of the mill's, or needs a weight first, as below. Locking,
+  adding, copying or removing a style leaves the others as they were, and editing a loom or the
+  allowances leaves all that's typed in every style.
+- **Opening a cell never gives a row a target that it wasn't showing.** While an open weight shows ?,
+  opening another cell in its row is turned down, unless the same change enters a weight.
 - **A style is accepted only within its own loom's limits,** and within the tolerance of its target
   unless the weight is open.
 - **A target beyond all that the limits allow is refused,** however close it is. That's all that they

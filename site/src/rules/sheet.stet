@@ -174,10 +174,11 @@ pub fn Sheet.change_style(edit self, id: Int, changes: [Change]) {
     }
   }
 
-  // It's only refused if the style refuses it, or if it names a loom that the mill doesn't have.
+  // It's only refused if its preview is, or if it names a loom that the mill doesn't have.
   claim fails == any before in old @styles {
     before.id == id
-      and not (before.accepts(changes) and @has_loom((old self).preview(before, changes).loom))
+      and not ((old self).accepts(before, changes)
+        and @has_loom((old self).preview(before, changes).loom))
   }
 
   at = @styles.find_where(style => style.id == id) else return
@@ -186,9 +187,19 @@ pub fn Sheet.change_style(edit self, id: Int, changes: [Change]) {
   @styles[at] = changed
 }
 
+// Whether the style accepts the changes, and they don't leave it without a target. They would if
+// they opened another cell while the open weight shows ?, and entered no weight.
+spec fn Sheet.accepts(self, style: Style, changes: [Change]) -> Bool {
+  style.accepts(changes)
+    and (enters(changes, :weight)
+      or not changes.any(change => change is :open(cell) and cell != :weight)
+      or not style.is_open(:weight)
+      or @plan(style).shown(:weight) is not none)
+}
+
 // What a style would be after the changes.
 pub fn Sheet.preview(self, style: Style, changes: [Change]) -> Style {
-  claim succeeds == style.accepts(changes)
+  claim succeeds == @accepts(style, changes)
   claim if succeeds { keeps_locks(style, result) and result.shows(changes) }
 
   // In a style that's on one of the looms, as all of the sheet's are, every cell that isn't typed
@@ -210,6 +221,11 @@ pub fn Sheet.preview(self, style: Style, changes: [Change]) -> Style {
     }
   }
 
+  // Unless a weight is entered, the target is the weight that the row showed.
+  claim if succeeds and @has_loom(style.loom) and not enters(changes, :weight) {
+    result.is_open(:weight) or @plan(style).shown(:weight) == result.entry(:weight)
+  }
+
   var settled = copy style
 
   // When another cell is opened, the one that was open keeps the number that it showed.
@@ -217,7 +233,16 @@ pub fn Sheet.preview(self, style: Style, changes: [Change]) -> Style {
     if @plan(style).shown(cell) is some(entry) { settled.enter(entry) }
   }
 
-  settled.changed(changes)
+  changed = settled.changed(changes)
+
+  // A weight that's still open showed ?. The target behind it may be one that nobody asked for.
+  if settled.is_open(:weight)
+      and changes.any(change => change is :open(cell) and cell != :weight)
+      and not changes.any(change => change is :enter(:weight(_))) {
+    fail Refusal.needs_weight
+  }
+
+  changed
 }
 
 pub fn Sheet.set_locked(edit self, id: Int, cell: Cell, is_locked: Bool) {

@@ -1,6 +1,7 @@
 import ./cell { Entry, Number }
 import ./order { yarn_order }
 import ./run { runs_of }
+import ./weight { Weight }
 
 fn with_one_style() -> (Sheet, Int) {
   var sheet = Sheet(Loom { id: 1, name: "Test", reed: 260 })
@@ -20,6 +21,28 @@ test "a value that's entered in the open cell wins over its answer" {
   loop_height = Entry.number(Number { measure: :loop_height, steps: 500 })
   sheet.change_style(id, [:enter(loop_height), :open(:weight)])
   expect sheet.plans()[0].nearest_weight()?.steps == 513
+}
+
+const thirty_picks = Change.enter(:number(Number { measure: :picks, steps: 30 }))
+
+test "while the open weight shows ?, another cell opens only along with a weight" {
+  var (sheet, id) = with_one_style()
+  sheet.change_style(id, [:open(:weight), thirty_picks])
+  sheet.change_style(id, [:open(:weight)])
+  picks = Change.open(:measure(:picks))
+  expect sheet.change_style(id, [picks]) fails Refusal.needs_weight
+  expect sheet.change_style(id, [picks, thirty_picks]) fails Refusal.needs_weight
+  weight = Change.enter(:weight(Weight { steps: 534, unit: :gsm }))
+  sheet.change_style(id, each([weight, picks], [picks, weight]))
+  expect sheet.plans()[0].style.target.steps == 534 and sheet.styles[0].open == :measure(:picks)
+}
+
+test "any other open cell that shows ? goes back to its old value" {
+  var (sheet, id) = with_one_style()
+  sheet.change_style(id, [thirty_picks])
+  expect sheet.plans()[0].shown(:measure(:loop_height)) is none
+  sheet.change_style(id, [:open(:measure(:picks))])
+  expect sheet.styles[0].towel.loop_height == 5
 }
 
 test "a loom can't be removed from under a style, and nor can the last" {

@@ -27,7 +27,7 @@ pub type Style {
 pub Style is Json
 
 pub type Change = enter(Entry) | open(Cell)
-pub type Refusal = locked(Cell) | cannot_open(Cell) | two_open | no_such_loom
+pub type Refusal = locked(Cell) | cannot_open(Cell) | two_open | needs_weight | no_such_loom
 
 pub fn Style.new(id: Int, take name: Name, loom: Int) -> Style {
   target = Weight { steps: 500, unit: :gsm }

@@ -178,3 +178,11 @@ test "no other cell can be opened while the open weight shows ?" {
   expect shown(tab, "Hotel pool", "verdict") == "Makes 550 gsm"
   expect tab.has_text(css(".panels"), "Hotel pool")
 }
+
+test "one paste can give a weight that shows ? its target, and open another cell" {
+  tab = open_tab("/")
+  enter(tab, "Hotel pool", "picks", "30")
+  paste(tab, "Hotel pool", "weight", "550 gsm\t4800\t20/2\t20/2\t14/1\t11\t?")
+  expect ["weight", "picks"].map(field => shown(tab, "Hotel pool", field))
+    == ["550 gsm", "Solved: 16"]
+}

@@ -38,6 +38,7 @@ pub fn why(refusal: Refusal) -> Text {
     :locked(cell) => "{label(cell)} is locked."
     :cannot_open(cell) => "{label(cell)} can't be left open."
     :two_open => "Only one cell in a row can be left open."
+    :needs_weight => "Type a weight first, so that there's a target to solve for."
     :no_such_loom => "Choose one of the mill's looms."
   }
 }
