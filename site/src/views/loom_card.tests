@@ -1,5 +1,5 @@
 import test_tabs { BrowserTab, css, open_tab }
-import ../helpers { cell, enter }
+import ../helpers { cell, enter, shown }
 
 with test_tabs
 
@@ -53,4 +53,48 @@ test "a refused style says why, and has no settings" {
   tab.click("Borders and losses")
   enter(tab, "Harbor face", "border", "16.5")
   expect says(tab, "Harbor face").contains("leave no room for loops")
+}
+
+fn lock(tab: BrowserTab, style: Str, fields: [Str]) {
+  for field in fields {
+    tab.click(cell(style, field))
+    tab.press("f4")
+  }
+}
+
+test "a refused row with no open cell gives its own weight, and then the nearest" {
+  tab = open_tab("/")
+  enter(tab, "Harbor bath", "loop_height", "4")
+  expect says(tab, "Harbor bath")
+    == "Refused. As typed, it weighs 458 gsm. No cell is open. That's 8.4% under the target of "
+      + "500 gsm, and the tolerance is 3%. The nearest achievable weight is 500 gsm, with loop "
+      + "height 4.76 mm."
+  expect shown(tab, "Harbor bath", "verdict") == "Refused: weighs 458 gsm"
+  expect tab.texts(css(".fit-summary")) == List.filled(3, "Refused: weighs 458 gsm")
+
+  // Ground yarn 14/2 gives 497 gsm too, but comes later.
+  lock(tab, "Harbor bath", ["loop_height"])
+  expect says(tab, "Harbor bath")
+    .ends_with("The nearest achievable weight is 497 gsm, with pile yarn 14/1.")
+  lock(tab, "Harbor bath", ["picks", "ends", "pile", "ground", "weft"])
+  expect says(tab, "Harbor bath").ends_with("The nearest achievable weight is 458 gsm, as typed.")
+  tab.click(css(".remedies strong", text: "Accept the weight as typed"))
+  expect shown(tab, "Harbor bath", "weight") == "458 gsm"
+  expect shown(tab, "Harbor bath", "verdict") == "Makes 458 gsm"
+}
+
+test "the nearest weight may be far from the one as typed, and locks never change a verdict" {
+  tab = open_tab("/")
+  enter(tab, "Spa sheet", "loop_height", "7")
+  enter(tab, "Spa sheet", "weight", "1500 gsm")
+  expect shown(tab, "Spa sheet", "verdict") == "Refused: weighs 661 gsm"
+  expect says(tab, "Spa sheet")
+    .ends_with("The nearest achievable weight is 1,447 gsm, with pile yarn 6/1.")
+  expect tab.texts(css(".fit-summary"))
+    == ["Refused: weighs 661 gsm", "Refused: loop height past limit", "Refused: weighs 661 gsm"]
+  enter(tab, "Spa sheet", "weight", "675 gsm")
+  expect shown(tab, "Spa sheet", "verdict") == "Makes 661 gsm"
+  lock(tab, "Spa sheet", ["loop_height", "picks", "ends", "pile", "ground", "weft"])
+  expect shown(tab, "Spa sheet", "loop_height") == "Locked: 7.00"
+  expect shown(tab, "Spa sheet", "verdict") == "Makes 661 gsm"
 }
