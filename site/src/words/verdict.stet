@@ -1,7 +1,8 @@
 // What the page says about a plan.
 import ../rules/cell { entry_in }
-import ../rules/limits { nearest_within_limits, past_limits }
+import ../rules/limits { past_limits }
 import ../rules/loom { Fault }
+import ../rules/nearest { nearest_achievable }
 import ../rules/plan { Plan }
 import ../rules/solver { Miss }
 import ../rules/towel { Measure, Towel }
@@ -68,15 +69,15 @@ fn obstacle(plan: Plan, fault: Fault) -> Text {
   match fault {
     :outside(measure) =>
       "{setting(plan.style.towel, measure)} is outside its limits of {hints.limits(plan, measure)}."
-        + nearest_instead(plan, measure)
+        + nearest_instead(plan)
     :no_terry => "The two borders take the whole length, and leave no room for loops."
     :too_wide => "Not even one towel fits between the selvages of its "
       + "{figures.tenths(plan.job.loom.reed.units)} cm reed."
   }
 }
 
-fn nearest_instead(plan: Plan, at_fault: Measure) -> Text {
-  towel = nearest_within_limits(plan.job, at_fault) else return ""
+fn nearest_instead(plan: Plan) -> Text {
+  towel = nearest_achievable(plan) else return ""
   moved = past_limits(plan.job)
     .map(measure => "{measure.label.lower_ascii()} {value_of(towel, measure)}")
     .join(" and ")

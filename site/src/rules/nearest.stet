@@ -1,0 +1,30 @@
+// The towel whose weight a refused style's card calls the nearest achievable.
+import ./limits { nearest_within_limits }
+import ./loom { settings }
+import ./plan { Plan }
+import ./towel { Towel, differ_only_in }
+
+must not panic
+
+// Whether the loom can weave the towel with just one unlocked setting changed from what's typed.
+spec fn is_one_setting_away(plan: Plan, towel: Towel) -> Bool {
+  plan.job.loom.can_weave(towel, plan.job.mill) and any setting in settings {
+    not plan.style.is_locked(:measure(setting)) and differ_only_in(towel, plan.job.towel, setting)
+  }
+}
+
+pub fn nearest_achievable(plan: Plan) -> Towel? {
+  claim if result is some(towel) { plan.job.loom.can_weave(towel, plan.job.mill) }
+
+  // With no cell open, no unlocked setting comes nearer.
+  claim if plan.style.open is :nothing and plan.made() is none and result is some(towel) {
+    every other: Towel {
+      if is_one_setting_away(plan, other) { plan.job.error(towel) <= plan.job.error(other) }
+    }
+  }
+
+  match plan.outcome {
+    :blocked(:outside(setting)) => nearest_within_limits(plan.job, setting)
+    else => plan.nearest()
+  }
+}
