@@ -75,6 +75,10 @@ These are **proved** for every input, by the claims in site/src/rules.
   than the towel that's shown. A style is otherwise refused only if nothing in the open cell is within
   the tolerance, or the loom can't weave its typed cells. Here and below, only a yarn's count is
   varied, and its plies stay as they were last typed.
+- **With no cell open, no unlocked setting comes nearer than the card's nearest weight,** comparing
+  weights as they're shown. If the loom can weave the row, that weight is the towel's as typed, or else
+  a nearer one that the loom can weave with one unlocked setting changed. That a tie goes to the first
+  of loop height, picks, ends, pile, ground and weft is only tested.
 - **A setting that's typed past a limit is refused,** and its nearest weight is that of a towel that
   the loom can weave. No value of that setting and of the open cell, taken together, comes nearer. The
   other typed cells are kept. It's missing only if the loom can weave no such towel.
@@ -106,7 +110,8 @@ locked. So is a file that has no ids left to give.
 
 - The tolerance, 3% at first, is for whole threads that can't hit a weight exactly, and for a row with
   no open cell. Such a row is accepted even with its loop height at a limit, so long as some other
-  setting, locked or not, could reach the target. Its nearest weight is its weight as typed.
+  setting, locked or not, could reach the target, so locking never changes a verdict. If it's refused,
+  its Result gives its weight as typed, and its card gives the nearest too.
 - If several typed settings are past a limit, only the first is searched for the nearest weight. The
   rest are brought back to their limits, as all are if the weight is open, and the card names each
   value. A towel that's too wide for the reed, or all border, has no nearest weight. Nor has one whose

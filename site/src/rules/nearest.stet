@@ -16,6 +16,14 @@ spec fn is_one_setting_away(plan: Plan, towel: Towel) -> Bool {
 pub fn nearest_achievable(plan: Plan) -> Towel? {
   claim if result is some(towel) { plan.job.loom.can_weave(towel, plan.job.mill) }
 
+  // A row that misses its target with no cell open always has one. It's the towel as typed, unless
+  // an unlocked setting comes nearer.
+  claim if plan.style.open is :nothing and plan.outcome is :missed(_, typed) {
+    result is some(towel)
+      and (towel == typed
+        or (is_one_setting_away(plan, towel) and plan.job.error(towel) < plan.job.error(typed)))
+  }
+
   // With no cell open, no unlocked setting comes nearer.
   claim if plan.style.open is :nothing and plan.made() is none and result is some(towel) {
     every other: Towel {
@@ -25,6 +33,19 @@ pub fn nearest_achievable(plan: Plan) -> Towel? {
 
   match plan.outcome {
     :blocked(:outside(setting)) => nearest_within_limits(plan.job, setting)
+    :missed(_, _) if plan.style.open is :nothing => nearest_by_one_setting(plan)
     else => plan.nearest()
   }
+}
+
+// A tie goes to the towel as typed, and then to the first of the settings.
+fn nearest_by_one_setting(plan: Plan) -> Towel {
+  var nearest = plan.job.towel
+  for setting in settings {
+    if plan.style.is_locked(:measure(setting)) { continue }
+    towel = plan.job.by_opening(setting) else continue
+    if plan.job.error(towel) < plan.job.error(nearest) { nearest = towel }
+  }
+
+  nearest
 }

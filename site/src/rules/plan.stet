@@ -28,7 +28,8 @@ pub fn Plan.made(self) -> Towel? {
   if @outcome is :made(towel) { towel } else { none }
 }
 
-// The towel that will be woven, or else the nearest to the target.
+// The towel that will be woven, or else the nearest that the open cell gives. With no cell open,
+// that's just the towel as typed, so see `nearest_achievable`.
 pub fn Plan.nearest(self) -> Towel? {
   // What goes to the loom has every locked value just as it was typed.
   claim if result is some(towel) {

@@ -8,7 +8,12 @@ import ./solver { Job }
 import ./style { Change, keeps_locks }
 import ./towel { Measure }
 
-pub type Idea = solve_for(Measure) | move_loom | accept_nearest | bring_within_limits
+pub type Idea =
+  | solve_for(Measure)
+  | move_loom
+  | accept_nearest
+  | accept_as_typed
+  | bring_within_limits
 
 // `plan` is what the style comes to after the changes.
 pub data Remedy { idea: Idea, changes: List<Change>, plan: Plan }
@@ -49,7 +54,8 @@ fn ideas(sheet: Sheet, refused: Plan) -> List<(Idea, List<Change>)> {
 
   for loom in sheet.looms { found.push((:move_loom, [:enter(:loom(loom.id))])) }
   if refused.nearest_weight() is some(weight) {
-    found.push((:accept_nearest, [:enter(:weight(weight))]))
+    idea: Idea = if refused.style.open is :nothing { :accept_as_typed } else { :accept_nearest }
+    found.push((idea, [:enter(:weight(weight))]))
   }
 
   found

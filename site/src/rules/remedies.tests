@@ -4,7 +4,7 @@ import ./weight { Unit, Weight }
 
 type Ordinary = Int where 1 <= it <= 3000
 
-test "a missed target can always be changed to the nearest weight, whichever cell is open" (
+test "a missed target can always be changed to the weight shown, whichever cell is open" (
   open: Measure?,
   steps: Ordinary,
   unit: Unit,
@@ -19,7 +19,8 @@ test "a missed target can always be changed to the nearest weight, whichever cel
 
   sheet.change_style(id, [choice, :enter(:weight(Weight { steps, unit }))])
   plan = sheet.plans()[0]
-  offers = remedies(sheet, plan).filter(remedy => remedy.idea is :accept_nearest)
+  idea: Idea = if open is none { :accept_as_typed } else { :accept_nearest }
+  offers = remedies(sheet, plan).filter(remedy => remedy.idea == idea)
   expect offers.map(remedy => some(remedy.plan.style.target))
     == if plan.made() is none { [plan.nearest_weight()] } else { [] }
 }

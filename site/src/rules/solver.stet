@@ -187,6 +187,18 @@ pub fn Job.solve(self) -> Outcome {
   :made(nearest)
 }
 
+// The towel that the solver would show if this measure were the open one.
+pub fn Job.by_opening(self, measure: Measure) -> Towel? {
+  spec opened = Job { ..self, open: :measure(measure) }
+  claim if result is some(towel) { opened.permits(towel) }
+  claim every other: Towel {
+    if opened.permits(other) { result is some(towel) and @error(towel) <= @error(other) }
+  }
+
+  outcome = Job { ..self, open: :measure(measure) }.solve()
+  if outcome is :made(towel) | :missed(_, towel) { towel } else { none }
+}
+
 // The open cell is given its easiest value first, so that the fault is one of the typed cells'.
 fn Job.fault(self) -> Fault {
   proved require every towel: Towel { not @permits(towel) }

@@ -23,6 +23,7 @@ fn title(remedy: Remedy) -> Text {
     :solve_for(measure) => "Solve for {measure.label.lower_ascii()}"
     :move_loom => "Move to {remedy.plan.job.loom.name}"
     :accept_nearest => "Accept the nearest weight"
+    :accept_as_typed => "Accept the weight as typed"
     :bring_within_limits => "Bring it within the limits"
   }
 }

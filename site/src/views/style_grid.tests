@@ -94,7 +94,7 @@ test "typing in the open cell closes it, and the row is then checked against its
   enter(tab, "Harbor bath", "loop_height", "5")
   expect shown(tab, "Harbor bath", "verdict") == "Makes 513 gsm"
   enter(tab, "Harbor bath", "loop_height", "6")
-  expect shown(tab, "Harbor bath", "verdict") == "Refused: nearest 568 gsm"
+  expect shown(tab, "Harbor bath", "verdict") == "Refused: weighs 568 gsm"
   expect shown(tab, "Harbor bath", "weight") == "500 gsm"
 }
 
@@ -118,7 +118,7 @@ test "a value goes in the open cell even if it's the answer that was showing" {
   tab = open_tab("/")
   paste(tab, "Hotel pool", "weight", "550 gsm\t4800\t16/1")
   expect shown(tab, "Hotel pool", "weight") == "550 gsm"
-  expect shown(tab, "Hotel pool", "verdict") == "Refused: nearest 405 gsm"
+  expect shown(tab, "Hotel pool", "verdict") == "Refused: weighs 405 gsm"
   enter(tab, "Harbor bath", "loop_height", "4.76")
   enter(tab, "Harbor bath", "weight", "510")
   expect shown(tab, "Harbor bath", "loop_height") == "4.76"

@@ -1,7 +1,6 @@
 // What the page says about a plan.
 import ../rules/cell { entry_in }
-import ../rules/limits { past_limits }
-import ../rules/loom { Fault }
+import ../rules/loom { Fault, settings }
 import ../rules/nearest { nearest_achievable }
 import ../rules/plan { Plan }
 import ../rules/solver { Miss }
@@ -13,6 +12,7 @@ import ./hints
 pub fn brief(plan: Plan) -> Text {
   match plan.outcome {
     :made(towel) => "Makes {weight_of(plan, towel)}"
+    :missed(_, towel) if plan.style.open is :nothing => "Refused: weighs {weight_of(plan, towel)}"
     :missed(_, towel) => "Refused: nearest {weight_of(plan, towel)}"
     :blocked(:outside(measure)) => "Refused: {measure.label.lower_ascii()} past limit"
     :blocked(:no_terry) => "Refused: all border"
@@ -26,6 +26,8 @@ pub fn headline(plan: Plan) -> Text {
       :measure(measure) => "{setting(towel, measure)} makes {weight_of(plan, towel)}."
       else => "As typed, it weighs {weight_of(plan, towel)}."
     }
+    :missed(_, towel) if plan.style.open is :nothing =>
+      "Refused. As typed, it weighs {weight_of(plan, towel)}."
     :missed(_, towel) => "Refused. The nearest achievable weight is {weight_of(plan, towel)}."
     :blocked(_) => "Refused. It can't be woven on {plan.job.loom.name} as typed."
   }
@@ -38,7 +40,8 @@ pub fn reason(plan: Plan) -> Text {
     :made(towel) => comparison(plan, towel)
     :missed(:off_target, towel) if plan.style.open is :measure(measure) =>
       "{setting(towel, measure)} comes closest. {comparison(plan, towel)}"
-    :missed(:off_target, towel) => "No cell is open. {comparison(plan, towel)}"
+    :missed(:off_target, towel) =>
+      "No cell is open. {comparison(plan, towel)}{nearest_instead(plan)}"
     :missed(miss, towel) => out_of_reach(plan, miss, towel)
     :blocked(fault) => obstacle(plan, fault)
   }
@@ -61,7 +64,8 @@ fn out_of_reach(plan: Plan, miss: Miss, towel: Towel) -> Text {
   target = figures.weight_text(plan.style.target)
   (side, end) = if miss == :too_heavy { ("heavier", "heaviest") } else { ("lighter", "lightest") }
   beyond = "{target} is {side} than {plan.job.loom.name} can make this towel"
-  :measure(measure) = plan.style.open else return "{beyond} by changing any one setting."
+  :measure(measure) =
+    plan.style.open else return "{beyond} by changing any one setting.{nearest_instead(plan)}"
   "{beyond}. {setting(towel, measure)} is the {end} it allows."
 }
 
@@ -76,12 +80,15 @@ fn obstacle(plan: Plan, fault: Fault) -> Text {
   }
 }
 
+// The nearest achievable weight, and the typed settings that would have to change for it.
 fn nearest_instead(plan: Plan) -> Text {
   towel = nearest_achievable(plan) else return ""
-  moved = past_limits(plan.job)
+  moved = settings
+    .filter(it => plan.style.open != :measure(it) and towel.get(it) != plan.style.towel.get(it))
     .map(measure => "{measure.label.lower_ascii()} {value_of(towel, measure)}")
-    .join(" and ")
-  " Within them, the nearest achievable weight is {weight_of(plan, towel)}, with {moved}."
+  lead = if plan.outcome is :blocked(_) { "Within them, the" } else { "The" }
+  how = if moved.is_empty() { "as typed" } else { "with {moved.join(" and ")}" }
+  " {lead} nearest achievable weight is {weight_of(plan, towel)}, {how}."
 }
 
 // A measure's value as a phrase that can begin a sentence, such as "Loop height 4.76 mm".

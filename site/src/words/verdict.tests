@@ -35,7 +35,8 @@ test "a setting past either limit is refused, with the weight at the limit neare
   (target, limit) = each(("100", lightest), ("2000", heaviest))
   refused = plan_with([(:weight, target), (:measure(measure), past)])
   at_limit = plan_with([(:weight, target), (:measure(measure), limit)])
-  nearest = brief(at_limit).strip_prefix("Refused: nearest ") else panic("it's within the limits")
+  start = if measure == :loop_height { "Refused: weighs " } else { "Refused: nearest " }
+  nearest = brief(at_limit).strip_prefix(start) else panic("it's within the limits")
   moved = "{measure.label.lower_ascii()} {value_of(at_limit.style.towel, measure)}"
   expect brief(refused) == "Refused: {measure.label.lower_ascii()} past limit"
   expect reason(refused).starts_with("{measure.label} {past}")
@@ -68,9 +69,10 @@ test "no weight is promised for a towel that's still too wide within the limits"
 // 18 picks give 513 gsm, which is 3.01% over 498.
 test "a miss is never written as if it were within the tolerance" {
   refused = plan_with([(:measure(:loop_height), "5"), (:weight, "498")])
-  expect headline(refused) == "Refused. The nearest achievable weight is 513 gsm."
+  expect headline(refused) == "Refused. As typed, it weighs 513 gsm."
   expect reason(refused)
-    == "No cell is open. That's 3.1% over the target of 498 gsm, and the tolerance is 3%."
+    == "No cell is open. That's 3.1% over the target of 498 gsm, and the tolerance is 3%. "
+      + "The nearest achievable weight is 498 gsm, with loop height 4.73 mm."
 }
 
 // The heaviest towel that the loom allows is 2,206.6 gsm.
@@ -80,7 +82,8 @@ test "a row with no open cell says when its target is past every limit" {
     (:measure(:ends), "15"), (:measure(:pile), "6"), (:measure(:ground), "6"),
     (:measure(:weft), "6"),
   ])
-  expect headline(refused) == "Refused. The nearest achievable weight is 2,207 gsm."
+  expect headline(refused) == "Refused. As typed, it weighs 2,207 gsm."
   expect reason(refused)
-    == "2,250 gsm is heavier than Test can make this towel by changing any one setting."
+    == "2,250 gsm is heavier than Test can make this towel by changing any one setting. "
+      + "The nearest achievable weight is 2,207 gsm, as typed."
 }
