@@ -98,3 +98,12 @@ test "the nearest weight may be far from the one as typed, and locks never chang
   expect shown(tab, "Spa sheet", "loop_height") == "Locked: 7.00"
   expect shown(tab, "Spa sheet", "verdict") == "Makes 661 gsm"
 }
+
+test "a card names one value for a setting that's past a limit" {
+  tab = open_tab("/")
+  enter(tab, "Harbor bath", "loop_height", "12")
+  expect says(tab, "Harbor bath")
+    .ends_with("the nearest achievable weight is 500 gsm, with loop height 4.76 mm.")
+  expect tab.texts(css(".remedies small")) == ["Loop height 4.76 mm makes 500 gsm."]
+  expect not tab.screen().contains("4.77")
+}
