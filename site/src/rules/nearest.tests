@@ -42,3 +42,11 @@ test "the nearest is the first of the best that clearing a cell gives, or else t
 
   expect nearest_achievable(plan) == best
 }
+
+test "for a setting that's past a limit, the nearest is what clearing its cell gives" (gsm: Gsm) {
+  setting = each(settings)
+  sheet = typed_in(bath_towel.having(setting, each(setting.low, setting.high)), gsm)
+  plan = sheet.plans()[0]
+  expect plan.outcome == :blocked(:outside(setting))
+  expect nearest_achievable(plan) is some(towel) and by_clearing(sheet, setting) == towel
+}
