@@ -112,10 +112,11 @@ locked. So is a file that has no ids left to give.
   no open cell. Such a row is accepted even with its loop height at a limit, so long as some other
   setting, locked or not, could reach the target, so locking never changes a verdict. If it's refused,
   its Result gives its weight as typed, and its card gives the nearest too.
-- If several typed settings are past a limit, only the first is searched for the nearest weight. The
-  rest are brought back to their limits, as all are if the weight is open, and the card names each
-  value. A towel that's too wide for the reed, or all border, has no nearest weight. Nor has one whose
-  yarn, at its plies, would need a count above 100.
+- With no cell open and one setting past a limit, the card names the value that opening that setting
+  gives. If several are past a limit, only the first is searched for the nearest weight. The rest are
+  brought back to their limits, as all are if the weight is open, and the card names each value. A
+  towel that's too wide for the reed, or all border, has no nearest weight. Nor has one whose yarn, at
+  its plies, would need a count above 100.
 - Entering an open cell's own answer closes it. But a solved cell that's copied from the grid, and
   pasted on an open cell with the very same answer, leaves that open.
 - Two looms can't be given names that differ only in case or in spare spaces.

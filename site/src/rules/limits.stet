@@ -74,6 +74,9 @@ pub fn nearest_within_limits(job: Job, setting: Measure) -> Towel? {
   // There's always one to show, unless the loom can weave none of them.
   claim (result is none) == (every towel: Towel { not is_within_reach(job, setting, towel) })
 
+  // The card offers to solve for this setting too, and mustn't name two values for one weight.
+  if job.open is :nothing and past_limits(job) == [setting] { return job.by_opening(setting) }
+
   corrected = within_limits(job)
   limit = corrected.get(setting)
   (least, most) = if job.open is :weight {
