@@ -1,5 +1,5 @@
 import test_tabs { BrowserTab, css, open_tab }
-import ../helpers { cell, enter, shown }
+import ../helpers { cell, clear, column, enter, shown }
 
 with test_tabs
 
@@ -55,7 +55,7 @@ test "a refused style says why, and has no settings" {
   expect says(tab, "Harbor face").contains("leave no room for loops")
 }
 
-fn lock(tab: BrowserTab, style: Str, fields: [Str]) {
+fn toggle_locks(tab: BrowserTab, style: Str, fields: [Str]) {
   for field in fields {
     tab.click(cell(style, field))
     tab.press("f4")
@@ -73,10 +73,10 @@ test "a refused row with no open cell gives its own weight, and then the nearest
   expect tab.texts(css(".fit-summary")) == List.filled(3, "Refused: weighs 458 gsm")
 
   // Ground yarn 14/2 gives 497 gsm too, but comes later.
-  lock(tab, "Harbor bath", ["loop_height"])
+  toggle_locks(tab, "Harbor bath", ["loop_height"])
   expect says(tab, "Harbor bath")
     .ends_with("The nearest achievable weight is 497 gsm, with pile yarn 14/1.")
-  lock(tab, "Harbor bath", ["picks", "ends", "pile", "ground", "weft"])
+  toggle_locks(tab, "Harbor bath", ["picks", "ends", "pile", "ground", "weft"])
   expect says(tab, "Harbor bath").ends_with("The nearest achievable weight is 458 gsm, as typed.")
   tab.click(css(".remedies strong", text: "Accept the weight as typed"))
   expect shown(tab, "Harbor bath", "weight") == "458 gsm"
@@ -94,7 +94,7 @@ test "the nearest weight may be far from the one as typed, and locks never chang
     == ["Refused: weighs 661 gsm", "Refused: loop height past limit", "Refused: weighs 661 gsm"]
   enter(tab, "Spa sheet", "weight", "675 gsm")
   expect shown(tab, "Spa sheet", "verdict") == "Makes 661 gsm"
-  lock(tab, "Spa sheet", ["loop_height", "picks", "ends", "pile", "ground", "weft"])
+  toggle_locks(tab, "Spa sheet", ["loop_height", "picks", "ends", "pile", "ground", "weft"])
   expect shown(tab, "Spa sheet", "loop_height") == "Locked: 7.00"
   expect shown(tab, "Spa sheet", "verdict") == "Makes 661 gsm"
 }
@@ -106,4 +106,25 @@ test "a card names one value for a setting that's past a limit" {
     .ends_with("the nearest achievable weight is 500 gsm, with loop height 4.76 mm.")
   expect tab.texts(css(".remedies small")) == ["Loop height 4.76 mm makes 500 gsm."]
   expect not tab.screen().contains("4.77")
+}
+
+test "gsm can't set a size, but a towel's weight can" {
+  tab = open_tab("/")
+  toggle_locks(tab, "Harbor bath", ["width"])
+  clear(tab, "Harbor bath", "width")
+
+  // A saved worksheet is judged in the same way.
+  tab.reload()
+  expect shown(tab, "Harbor bath", "width") == "Solved: ?"
+  expect shown(tab, "Harbor bath", "verdict") == "Refused: gsm can't set a size"
+  expect says(tab, "Harbor bath")
+    == "Refused. Gsm can't set a size. Type the width, or give the weight in g or lb/doz."
+  expect tab.texts(css(".fit-summary")) == List.filled(3, "Refused: gsm can't set a size")
+  expect not tab.has_text(css(".loom-card"), "nearest") and tab.count(css(".chart")) == 0
+  expect column(tab, "warp")[..3] == ["", "A", "A"]
+  tab.click("Yarn order")
+  expect tab.texts(css(".left-out")) == ["Refused, and so left out: Harbor bath, Spa sheet."]
+  enter(tab, "Harbor bath", "weight", "560 g")
+  expect shown(tab, "Harbor bath", "width") == "Solved: 80.2"
+  expect shown(tab, "Harbor bath", "verdict") == "Makes 560 g"
 }
