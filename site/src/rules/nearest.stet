@@ -1,7 +1,7 @@
 // The towel whose weight a refused style's card calls the nearest achievable.
 import ./limits { nearest_within_limits }
 import ./loom { settings }
-import ./plan { Plan }
+import ./plan { Plan, has_no_size_from_gsm }
 import ./towel { Towel, differ_only_in }
 
 must not panic
@@ -15,6 +15,7 @@ spec fn is_one_setting_away(plan: Plan, towel: Towel) -> Bool {
 
 pub fn nearest_achievable(plan: Plan) -> Towel? {
   claim if result is some(towel) { plan.job.loom.can_weave(towel, plan.job.mill) }
+  claim if result is some(towel) { has_no_size_from_gsm(plan.style, towel) }
 
   // A row that misses its target with no cell open always has one. It's the towel as typed, unless
   // an unlocked setting comes nearer.

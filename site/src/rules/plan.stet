@@ -13,6 +13,13 @@ pub type Plan { pub readonly style: Style, pub readonly job: Job, pub readonly o
   claim @job.towel == @style.towel and @job.open == @style.open and @job.target == @style.target
   claim if @outcome is :made(towel) | :missed(_, towel) { @job.permits(towel) }
   claim @outcome == @job.solve()
+  claim if @outcome is :made(towel) | :missed(_, towel) { has_no_size_from_gsm(@style, towel) }
+
+// Gsm hardly depends on a towel's size, so with a target in gsm the size is always the one typed.
+pub spec fn has_no_size_from_gsm(style: Style, towel: Towel) -> Bool {
+  style.target.unit != :gsm
+    or (towel.width == style.towel.width and towel.length == style.towel.length)
+}
 
 pub fn Plan.new(take style: Style, take loom: Loom, mill: Allowances) -> Plan {
   claim result.style == style and result.job.loom == loom and result.job.mill == mill
