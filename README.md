@@ -20,7 +20,8 @@ It's written in Stet, whose pages are experimental. It has been tried only in Ch
    `490 g` or `13 lb/doz`, a size `70` (cm) or `27 in`, and a yarn `16/1` or `20/2`.
 3. One cell in a row is **open**, and the page solves for it. That starts as the loop height. Clear
    any other size, yarn, setting or loss to open that instead, or the weight to see what the settings
-   give. Typing in the open cell closes it, and the row is then only checked against its target.
+   give. A size needs the weight in g or lb/doz. Typing in the open cell closes it, and the row is
+   then only checked against its target.
 4. **Lock** (F4) the cells that are agreed.
 5. Read the **Loom card** of the row that you're in, the **Yarn order** and the **Shared warps**. A
    refused style's card offers the changes that would make it.
@@ -70,6 +71,9 @@ These are **proved** for every input, by the claims in site/src/rules.
   opening another cell in its row is turned down, unless the same change enters a weight.
 - **A style is accepted only within its own loom's limits,** and within the tolerance of its target
   unless the weight is open.
+- **Gsm never sets a size.** A row with its width or length open and its target in gsm is refused,
+  before any other reason, and has no size and no nearest weight. The next three rules are about all
+  other rows.
 - **A target beyond all that the limits allow is refused,** however close it is. That's all that they
   allow in the open cell or, if there's none, in any one setting. Nothing in the open cell comes nearer
   than the towel that's shown. A style is otherwise refused only if nothing in the open cell is within

@@ -61,6 +61,8 @@ spec fn is_within_reach(job: Job, setting: Measure, towel: Towel) -> Bool {
 // The towel that's nearest to the target, with `setting` anywhere within its limits and the open
 // cell solved again. Any other setting that's past a limit is brought back to it.
 pub fn nearest_within_limits(job: Job, setting: Measure) -> Towel? {
+  proved require not job.asks_size_from_gsm()
+
   // The weight that's shown can be achieved: the loom can weave this very towel.
   claim if result is some(towel) { is_within_reach(job, setting, towel) }
 

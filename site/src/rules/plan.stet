@@ -18,7 +18,8 @@ pub type Plan { pub readonly style: Style, pub readonly job: Job, pub readonly o
 // Gsm hardly depends on a towel's size, so with a target in gsm the size is always the one typed.
 pub spec fn has_no_size_from_gsm(style: Style, towel: Towel) -> Bool {
   style.target.unit != :gsm
-    or (towel.width == style.towel.width and towel.length == style.towel.length)
+    or (towel.get(:width) == style.towel.get(:width)
+      and towel.get(:length) == style.towel.get(:length))
 }
 
 pub fn Plan.new(take style: Style, take loom: Loom, mill: Allowances) -> Plan {

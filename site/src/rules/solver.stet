@@ -20,12 +20,17 @@ pub data Job { towel: Towel, target: Weight, open: Open, loom: Loom, mill: Allow
 // the tolerance of it.
 pub type Miss = too_heavy | too_light | off_target
 
-pub type Outcome = made(Towel) | missed(miss: Miss, nearest: Towel) | blocked(Fault)
+pub type Outcome = made(Towel) | missed(miss: Miss, nearest: Towel) | blocked(Fault) | size_from_gsm
+
+// Gsm hardly depends on a towel's size, so any width or length that it gave would be made up.
+pub fn Job.asks_size_from_gsm(self) -> Bool {
+  @open is :measure(:width | :length) and @target.unit == :gsm
+}
 
 // Whether a towel is one that the solver may choose: the loom can weave it, and only the open cell
-// differs from what was typed.
+// differs from what was typed. It may choose none for a size from gsm.
 pub spec fn Job.permits(self, towel: Towel) -> Bool {
-  @loom.can_weave(towel, @mill) and match @open {
+  not @asks_size_from_gsm() and @loom.can_weave(towel, @mill) and match @open {
     :measure(measure) => differ_only_in(towel, @towel, measure)
     else => towel == @towel
   }
@@ -75,6 +80,7 @@ pub fn Job.choices(self) -> List<Towel> {
     if @permits(towel) { result.has(towel) }
   }
 
+  if @asks_size_from_gsm() { return [] }
   :measure(measure) = @open else {
     return if @loom.fault(@towel, @mill) is none { [@towel] } else { [] }
   }
@@ -130,11 +136,12 @@ pub fn Job.solve(self) -> Outcome {
   }
 
   // A target is refused for the reason that's given.
-  claim (result is :blocked(_)) == (every towel: Towel { not @permits(towel) })
+  claim (result is :size_from_gsm) == (@open is :measure(:width | :length) and @target.unit == :gsm)
+  claim (result is :blocked(_) | :size_from_gsm) == (every towel: Towel { not @permits(towel) })
   claim if result is :blocked(:outside(measure)) { @loom.is_past_limit(measure, @towel) }
   claim every measure: Measure {
     if @loom.is_past_limit(measure, @towel) and @open != :measure(measure) {
-      result is :blocked(:outside(_))
+      result is :blocked(:outside(_)) | :size_from_gsm
     }
   }
 
@@ -154,7 +161,7 @@ pub fn Job.solve(self) -> Outcome {
     (miss == :off_target) == not @is_within_tolerance(@towel)
   }
 
-  claim if result is not :blocked(_)
+  claim if result is :made(_) | :missed(_, _)
       and (@open is :measure(_) or (@open is :nothing and @is_within_tolerance(@towel))) {
     (result is :missed(:too_heavy, _)) == (every towel: Towel {
       if @can_reach(towel) { @weight_of(towel) < @target.steps }
@@ -164,6 +171,7 @@ pub fn Job.solve(self) -> Outcome {
       })
   }
 
+  if @asks_size_from_gsm() { return :size_from_gsm }
   choices = @choices()
 
   // Solving for one cell can't mend another. Saying so here keeps the proof quick.
@@ -201,7 +209,7 @@ pub fn Job.by_opening(self, measure: Measure) -> Towel? {
 
 // The open cell is given its easiest value first, so that the fault is one of the typed cells'.
 fn Job.fault(self) -> Fault {
-  proved require every towel: Towel { not @permits(towel) }
+  proved require not @asks_size_from_gsm() and every towel: Towel { not @permits(towel) }
 
   var easiest = @towel
   if @open is :measure(measure) {

@@ -59,6 +59,11 @@ test "the open cell's old value is never blamed" {
 test "a towel's own weight leads back to it" (measure: Measure, unit: Unit) {
   steps = shown_weight(bath_towel, unit, Allowances {})
   asked = job(:measure(measure), Steps.of(steps) else panic("it's an ordinary weight"), unit: unit)
+  if measure is :width | :length and unit == :gsm {
+    expect asked.solve() == :size_from_gsm
+    return
+  }
+
   :made(found) = asked.solve() else panic("the towel itself is an answer")
   expect asked.weight_of(found) == steps
 }

@@ -16,7 +16,8 @@ pub view Help(on.close) {
       <li>
         <strong>"Leave one cell open."</strong>
         " Clear any size, yarn, setting or loss with Delete, and the page finds the value that "
-        "comes nearest to the weight. Clear the weight to see what the settings give."
+        "comes nearest to the weight. A size needs the weight in g or lb/doz, since gsm can't set "
+        "one. Clear the weight to see what the settings give."
       </li>
       <li>
         <strong>"Lock what's agreed,"</strong>

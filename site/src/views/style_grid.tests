@@ -129,6 +129,9 @@ test "whichever cell is open, it closes on just what's typed or pasted in it" {
   tab = open_tab("/")
   tab.click("All columns")
   tab.click("Add style")
+
+  // An open size has no answer in gsm.
+  enter(tab, "Style 7", "weight", "490 g")
   is_pasted = each(false, true)
   for field in Measure.all.map(measure => "{measure.name}") + ["weight"] {
     clear(tab, "Style 7", field)

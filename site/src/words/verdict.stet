@@ -17,6 +17,7 @@ pub fn brief(plan: Plan) -> Text {
     :blocked(:outside(measure)) => "Refused: {measure.label.lower_ascii()} past limit"
     :blocked(:no_terry) => "Refused: all border"
     :blocked(:too_wide) => "Refused: too wide"
+    :size_from_gsm => "Refused: gsm can't set a size"
   }
 }
 
@@ -30,6 +31,7 @@ pub fn headline(plan: Plan) -> Text {
       "Refused. As typed, it weighs {weight_of(plan, towel)}."
     :missed(_, towel) => "Refused. The nearest achievable weight is {weight_of(plan, towel)}."
     :blocked(_) => "Refused. It can't be woven on {plan.job.loom.name} as typed."
+    :size_from_gsm => "Refused. Gsm can't set a size."
   }
 }
 
@@ -44,6 +46,10 @@ pub fn reason(plan: Plan) -> Text {
       "No cell is open. {comparison(plan, towel)}{nearest_instead(plan)}"
     :missed(miss, towel) => out_of_reach(plan, miss, towel)
     :blocked(fault) => obstacle(plan, fault)
+    :size_from_gsm => {
+      size = if plan.style.open is :measure(:width) { "width" } else { "length" }
+      "Type the {size}, or give the weight in g or lb/doz."
+    }
   }
 }
 

@@ -87,3 +87,12 @@ test "a row with no open cell says when its target is past every limit" {
     == "2,250 gsm is heavier than Test can make this towel by changing any one setting. "
       + "The nearest achievable weight is 2,207 gsm, as typed."
 }
+
+test "a size from gsm is refused before any other reason" {
+  (size, name) = each((Measure.width, "width"), (Measure.length, "length"))
+  other = each((Cell.measure(:picks), "30"), (Cell.measure(:width), "300"), (Cell.weight, "9000"))
+  refused = plan_with([other, (:measure(size), "")])
+  expect brief(refused) == "Refused: gsm can't set a size"
+  expect reason(refused) == "Type the {name}, or give the weight in g or lb/doz."
+  expect refused.shown(:measure(size)) is none and nearest_achievable(refused) is none
+}
