@@ -189,3 +189,15 @@ test "one paste can give a weight that shows ? its target, and open another cell
   expect ["weight", "picks"].map(field => shown(tab, "Hotel pool", field))
     == ["550 gsm", "Solved: 16"]
 }
+
+test "the largest count of pieces shows whole, locked or not" {
+  tab = open_tab("/")
+  tab.resize(each(390, 1280), 800)
+  enter(tab, "Harbor hand", "quantity", "10000000")
+  tab.click(cell("Harbor hand", "quantity"))
+  for expected in ["10,000,000", "Locked: 10,000,000"] {
+    expect shown(tab, "Harbor hand", "quantity") == expected
+    expect not tab.overflows_horizontally(css(".styles td:has(.field-quantity)"))
+    tab.press("f4")
+  }
+}
