@@ -1,4 +1,5 @@
 import test_tabs { css, open_tab }
+import ./helpers { cell, paste, shown }
 
 with test_tabs
 
@@ -18,6 +19,35 @@ test "a laptop shows the construction, or the losses, with no scrolling sideways
     tab.click(columns)
     expect not tab.overflows_horizontally(css(".styles .sheet"))
   }
+}
+
+test "no figure is cut off in any table, however long it is" {
+  set_time_limit(120s)
+  tab = open_tab("/")
+  tab.resize(each(390, 1280), 800)
+  tab.click("All columns")
+
+  // These two share a warp, and take as much yarn as the loom allows.
+  heaviest = "?\t10000000\t6/1\t6/1\t6/1\t15\t22\t0\t30\t1.5\t30\t8\t7\t1\t7"
+  paste(tab, "Harbor bath", "weight", "{heaviest}\n{heaviest}")
+
+  // This one has the longest value in every cell, each with a lock beside it.
+  tab.click("Add style")
+  longest = ["299.9", "299.9", "9999.99 lb/doz", "10000000", "100/4", "100/4", "100/4", "40", "40"]
+  paste(tab, "Style 7", "width", (longest + List.filled(7, "29.9") + ["15"]).join("\t"))
+  tab.click(cell("Style 7", "width"))
+  tab.press("shift+end")
+  tab.press("f4")
+  expect shown(tab, "Style 7", "loop_height") == "Locked: 15.00"
+  expect shown(tab, "Harbor hand", "warp") == "A"
+  tab.click(cell("Harbor bath", "name"))
+  for report in ["Yarn order", "Shared warps", "Looms and allowances", "Loom card"] {
+    tab.click(report)
+    expect not tab.overflows_horizontally(css(".reports td.numeric"))
+    expect not tab.overflows_horizontally(css("html"))
+  }
+
+  expect not tab.overflows_horizontally(css(".styles td.numeric"))
 }
 
 test "nothing that's clicked or typed at random breaks the page" {
