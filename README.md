@@ -141,4 +141,5 @@ holds the state.
 Of Stet's parts it uses the look, data_table and its grid, undo, tabs, menus, dialog, toasts, shortcuts,
 uploads and icons. It leaves tooltips, since a line under the grid explains the current cell to the
 keyboard and to touch as well, and panes, since the grid and the reports scroll and print as one
-page. The tables don't sort, so that a row never moves while it's typed in.
+page. The tables don't sort, so that a row never moves while it's typed in. A column grows to fit its
+figures, and its table scrolls sideways if it has to.

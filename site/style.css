@@ -80,6 +80,13 @@ main {
 .sheet :is(th, td):first-child { padding-inline-start: 12px }
 .sheet :is(th, td):last-child { border-inline-end: 0 }
 
+/* A column grows to fit its figures, so that none is cut off. Names don't widen theirs. */
+:is(.sheet, .report) .table-fixed { table-layout: auto }
+:is(.sheet, .report) .table-fixed th { min-width: var(--width) }
+:is(.sheet, .report) .table-fixed td { max-width: 0 }
+:is(.sheet, .report) .table-fixed td:is(.numeric, :has(.field-verdict)) { max-width: none }
+.sheet td.numeric input { field-sizing: content; min-width: max-content; padding-inline: 0 }
+
 /* A heading's second line is its unit. */
 :is(.sheet, .report) th {
   height: auto;

@@ -193,7 +193,10 @@ test "one paste can give a weight that shows ? its target, and open another cell
 test "the largest count of pieces shows whole, locked or not" {
   tab = open_tab("/")
   tab.resize(each(390, 1280), 800)
-  enter(tab, "Harbor hand", "quantity", "10000000")
+  tab.double_click(cell("Harbor hand", "quantity"))
+  tab.type(css(".styles td input"), "10000000")
+  expect not tab.overflows_horizontally(css(".styles td input"))
+  tab.press("enter")
   tab.click(cell("Harbor hand", "quantity"))
   for expected in ["10,000,000", "Locked: 10,000,000"] {
     expect shown(tab, "Harbor hand", "quantity") == expected

@@ -17,7 +17,7 @@ const order_columns = [
 ]
 
 const run_columns = [
-  plain("name", "Style", width: 130),
+  plain("name", "Style", width: 110),
   figure("woven", "Woven\npieces", width: 80),
   figure("pile", "Pile\nkg", width: 84),
   figure("ground", "Ground\nkg", width: 84),
