@@ -27,7 +27,7 @@ It's written in Stet, whose pages are experimental. It has been tried only in Ch
    refused style's card offers the changes that would make it.
 
 Undo takes back the last 200 changes, until a reload or a change in another tab. Save and Open
-keep the worksheet in a file.
+keep the worksheet in a file. New and Open ask first if they'd change a worksheet that has any styles.
 
 ## How a towel is worked out
 
@@ -102,7 +102,8 @@ fetch them. These are **only tested:**
 
 - The table's own formulas and constants, against a plain version and figures worked out separately.
 - Reading what's typed or pasted, which cell and row it's meant for, and that the grid passes it on.
-- Undo, saving, files, and edits from two tabs. Recovery from a crash has only been tried by hand.
+- Undo, saving, files, the question before New or Open, and edits from two tabs. Recovery from a crash
+  has only been tried by hand.
 - The pile ratio, the sizes at each stage, and which styles can come off the same beams.
 - All that the page draws and says, including the order's kilograms, its totals and the CSV.
 

@@ -1,3 +1,4 @@
+import widgets/dialog
 import widgets/shortcuts { Command }
 import widgets/toasts
 import ./rules/sheet { Sheet }
@@ -35,6 +36,9 @@ view Page() {
     </main>
     <toasts.ToastList/>
   </div>
+
+  // This is outside the page, so that the keys for Undo don't change the sheet behind a question.
+  <dialog.ConfirmDialog/>
 }
 
 fn run(shortcut: Shortcut) {

@@ -3,6 +3,7 @@ import browser
 import icons { Icon }
 import json
 import uploads
+import widgets/dialog
 import widgets/menus
 import widgets/toasts
 import ../rules/sheet { Sheet, read_file }
@@ -28,9 +29,7 @@ pub view Masthead() {
       <menus.Menu class="ghost">
         view label() { <Icon name={icons.file_plus}/><span>"New"</span> }
         <menus.MenuItem on.click={clear_styles()}>"No styles, with these looms"</menus.MenuItem>
-        <menus.MenuItem on.click={replace_with(sample_sheet(), "This is the sample.")}>
-          "The sample worksheet"
-        </menus.MenuItem>
+        <menus.MenuItem on.click={open_sample()}>"The sample worksheet"</menus.MenuItem>
       </menus.Menu>
       <uploads.FileButton
         class="ghost"
@@ -54,16 +53,45 @@ pub view Masthead() {
   if @shows_help { <Help on.close={@shows_help = false}/> }
 }
 
+// Asks first if any styles would be lost, since Undo doesn't outlast a reload.
+fn may_replace_with(sheet: Sheet) -> Bool {
+  current = worksheet.draft()
+  if current.styles.is_empty() or sheet == current { return true }
+  styles = current.styles.size.with_noun("style", "styles")
+  await dialog.confirm(
+    "Replace this worksheet?",
+    detail: "It has {styles}. Undo can bring it back, but not after a reload.",
+    accept: "Replace",
+    is_destructive: true,
+  )
+}
+
 fn replace_with(sheet: Sheet, news: Str) {
   if sheet == worksheet.draft() { return toasts.show(news) }
   worksheet.save(sheet)
   toasts.show("{news} Undo brings back what was here.")
 }
 
-fn clear_styles() {
+fn without_styles() -> Sheet {
   var sheet = worksheet.draft()
   for id in sheet.styles.map(style => style.id) { sheet.remove_style(id) }
-  replace_with(sheet, "The styles are cleared.")
+  sheet
+}
+
+action clear_styles() {
+  skip if running
+
+  if not await may_replace_with(without_styles()) { return }
+
+  // Another tab may have changed the looms while the question was up.
+  replace_with(without_styles(), "The styles are cleared.")
+}
+
+action open_sample() {
+  skip if running
+
+  sheet = sample_sheet()
+  if await may_replace_with(sheet) { replace_with(sheet, "This is the sample.") }
 }
 
 fn save_file() {
@@ -75,7 +103,7 @@ action open_file(file: File) {
 
   text = await Files.read_text(file)
   if read_file(text else "") is some(sheet) {
-    replace_with(sheet, "Opened {Files.name(file)}.")
+    if await may_replace_with(sheet) { replace_with(sheet, "Opened {Files.name(file)}.") }
   } else {
     toasts.show("{Files.name(file)} isn't a worksheet that this page can read.", kind: :error)
   }

@@ -1,4 +1,4 @@
-import test_tabs { css, open_tab }
+import test_tabs { BrowserTab, css, open_tab }
 import ../helpers { column, enter, shown }
 
 with test_tabs
@@ -10,6 +10,7 @@ test "a saved file opens in another browser, locks and all" {
   other = open_tab("/", browser: "other")
   other.add_file("mill.json", "application/json", tab.downloads()[0].body)
   other.type(css("input[type=file]"), "mill.json")
+  other.click("Replace")
   expect shown(other, "Harbor bath", "loop_height") == "Solved: 5.00"
   expect shown(other, "Harbor bath", "width") == "Locked: 70"
   other.click("Undo")
@@ -21,13 +22,14 @@ test "a file that isn't a worksheet changes nothing" {
   tab.add_file("notes.json", "application/json", `{"styles": []}`.bytes)
   tab.type(css("input[type=file]"), "notes.json")
   expect tab.has_text(css(".toasts"), "notes.json isn't a worksheet")
-  expect column(tab, "name").size == 6 and tab.is_disabled("Undo")
+  expect column(tab, "name").size == 6 and tab.is_disabled("Undo") and not tab.is_visible("Replace")
 }
 
 test "a new worksheet keeps the looms, and every report can show it" {
   tab = open_tab("/")
   tab.click("New")
   tab.click("No styles, with these looms")
+  tab.click("Replace")
   for (report, words) in [
     ("Loom card", "Add a style"),
     ("Yarn order", "There's nothing to order."),
@@ -41,6 +43,70 @@ test "a new worksheet keeps the looms, and every report can show it" {
   tab.click("New")
   tab.click("The sample worksheet")
   expect column(tab, "name").size == 6
+}
+
+fn choose_new(tab: BrowserTab, choice: Str) {
+  tab.click("New")
+  tab.click(choice)
+}
+
+test "New asks before it replaces any styles, and Cancel or Escape changes nothing" {
+  tab = open_tab("/")
+  widths = column(tab, "width")
+  choose_new(tab, "No styles, with these looms")
+  expect tab.has_text(css("dialog"), "It has 6 styles.")
+  if each(true, false) { tab.click("Cancel") } else { tab.press("escape") }
+  expect column(tab, "width") == widths and widths.count(it => it.starts_with("Locked")) == 6
+  expect tab.is_disabled("Undo") and not tab.is_visible("Replace")
+  choose_new(tab, "No styles, with these looms")
+  tab.click("Replace")
+  expect column(tab, "name").is_empty()
+
+  // There are no styles to lose, and then nothing would change.
+  for _ in 0..2 {
+    choose_new(tab, "The sample worksheet")
+    expect column(tab, "width") == widths and not tab.is_visible("Replace")
+  }
+}
+
+test "the keys for Undo do nothing behind the question, and work once it's answered" {
+  tab = open_tab("/")
+  tab.click("Add style")
+  choose_new(tab, "The sample worksheet")
+  tab.press("ctrl+z")
+  expect tab.has_text(css("dialog"), "It has 7 styles.") and column(tab, "name").size == 7
+  tab.click("Replace")
+  expect column(tab, "name").size == 6
+  tab.press("ctrl+z")
+  expect column(tab, "name").size == 7
+}
+
+test "Open asks if the file would change the worksheet, and Undo brings that back" {
+  tab = open_tab("/")
+  tab.click("Save")
+  tab.add_file("mill.json", "application/json", tab.downloads()[0].body)
+  tab.type(css("input[type=file]"), "mill.json")
+  expect tab.has_text(css(".toasts"), "Opened mill.json.") and not tab.is_visible("Replace")
+  enter(tab, "Harbor bath", "name", "Quay bath")
+  for (answer, name) in [("Cancel", "Quay bath"), ("Replace", "Harbor bath")] {
+    tab.type(css("input[type=file]"), "mill.json")
+    expect tab.has_text(css("dialog"), "It has 6 styles.")
+    tab.click(answer)
+    expect column(tab, "name")[0] == name
+  }
+
+  tab.click("Undo")
+  expect column(tab, "name")[0] == "Quay bath"
+}
+
+test "a loom that another tab adds while New is asking is kept" {
+  tab = open_tab("/")
+  choose_new(tab, "No styles, with these looms")
+  other = open_tab("/")
+  other.click("Looms and allowances")
+  other.click("Add loom")
+  tab.click("Replace")
+  expect column(other, "name").is_empty() and other.has_text(css(".reports"), "Loom 4")
 }
 
 test "Help opens and closes" {
