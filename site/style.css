@@ -120,6 +120,7 @@ main {
 .cell.field-verdict { color: var(--made-text); font-size: .8125rem }
 .cell.refused:is(.open, .at-fault, .field-verdict) { color: var(--refused-text) }
 
+.false-news [role=status] { visibility: hidden }
 .under-grid {
   display: flex;
   flex-wrap: wrap;

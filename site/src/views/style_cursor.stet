@@ -13,6 +13,11 @@ import ./style_columns { ColumnSet, columns_for }
 
 pub var column_set = ColumnSet.construction
 
+var was_turned_down = false
+
+// The grid says "Changed 1 cell" of any edit that it passes on, even one that's then turned down.
+pub live has_false_news = @was_turned_down and @cursor.news.starts_with("Changed")
+
 live rows = worksheet.plans.map(plan => row_for(plan, worksheet.warps))
 live shown_columns = columns_for(@column_set, worksheet.sheet.looms)
 
@@ -64,10 +69,12 @@ fn enter(typed: [grid.Edit<StyleRow>]) {
   var sheet = worksheet.draft()
   for row in typed {
     edits.enter_row(edit sheet, row.after, row.fields) catch e {
+      @was_turned_down = true
       return toasts.show("{edits.why(e)} Nothing was changed.", kind: :error)
     }
   }
 
+  @was_turned_down = false
   worksheet.save(sheet)
 }
 

@@ -11,7 +11,12 @@ import ./style_cursor
 import ./style_toolbar { StyleToolbar }
 
 pub view StyleGrid() {
-  <section class="styles" aria-label="Styles" on.keydown={lock_on_f4(event)}>
+  <section
+    class="styles"
+    class.false-news={style_cursor.has_false_news}
+    aria-label="Styles"
+    on.keydown={lock_on_f4(event)}
+  >
     <StyleToolbar/>
     <grid.Grid
       table={style_cursor.table}

@@ -204,3 +204,12 @@ test "the largest count of pieces shows whole, locked or not" {
     tab.press("f4")
   }
 }
+
+test "the grid doesn't say that it changed a cell when that was turned down" {
+  tab = open_tab("/")
+  enter(tab, "Hotel pool", "picks", "30")
+  clear(tab, "Hotel pool", "picks")
+  expect not tab.is_visible("Changed 1 cell")
+  clear(tab, "Harbor bath", "picks")
+  expect tab.is_visible("Changed 1 cell")
+}
