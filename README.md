@@ -62,11 +62,11 @@ These are **proved** for every input, by the claims in site/src/rules.
   Undo, Open and New replace the whole worksheet, and are outside this proof, as any later code that
   did so would be.
 - **What's entered goes in, and nothing else changes,** but that a cell that stops being open keeps
-  the answer that it showed. If it showed ?, it goes back to the value that it had before it was
-  opened. A change is turned down whole, and only if it touches a locked cell, opens two cells or one
-  that can't be solved for, names no loom of the mill's, or needs a weight first, as below. Locking,
-  adding, copying or removing a style leaves the others as they were, and editing a loom or the
-  allowances leaves all that's typed in every style.
+  the answer that it showed. Any but the weight that showed ? goes back to the value that it had before
+  it was opened. A change is turned down whole, and only if it touches a locked cell, opens two cells
+  or one that can't be solved for, names no loom of the mill's, or needs a weight first, as below.
+  Locking, adding, copying or removing a style leaves the others as they were, and editing a loom or
+  the allowances leaves all that's typed in every style.
 - **Opening a cell never gives a row a target that it wasn't showing.** While an open weight shows ?,
   opening another cell in its row is turned down, unless the same change enters a weight.
 - **A style is accepted only within its own loom's limits,** and within the tolerance of its target
@@ -114,14 +114,16 @@ locked. So is a file that has no ids left to give.
 ## Where the brief was silent
 
 - The tolerance, 3% at first, is for whole threads that can't hit a weight exactly, and for a row with
-  no open cell. Such a row is accepted even with its loop height at a limit, so long as some other
-  setting, locked or not, could reach the target, so locking never changes a verdict. If it's refused,
-  its Result gives its weight as typed, and its card gives the nearest too.
+  no open cell. Such a row is accepted even with its loop height at a limit, if any one setting could
+  reach the target. A locked one counts, so that locking never changes a verdict. If the row misses its
+  target, its Result gives its weight as typed, and its card gives the nearest too.
 - With no cell open and one setting past a limit, the card names the value that opening that setting
   gives. If several are past a limit, only the first is searched for the nearest weight. The rest are
   brought back to their limits, as all are if the weight is open, and the card names each value. A
   towel that's too wide for the reed, or all border, has no nearest weight. Nor has one whose yarn, at
   its plies, would need a count above 100.
+- A row that's refused because gsm can't set its size has no chart. Solving for a setting instead, from
+  its card or the grid, puts back the size that it had before that was opened.
 - Entering an open cell's own answer closes it. But a solved cell that's copied from the grid, and
   pasted on an open cell with the very same answer, leaves that open.
 - Two looms can't be given names that differ only in case or in spare spaces.

@@ -16,6 +16,10 @@ spec fn is_one_setting_away(plan: Plan, towel: Towel) -> Bool {
 pub fn nearest_achievable(plan: Plan) -> Towel? {
   claim if result is some(towel) { plan.job.loom.can_weave(towel, plan.job.mill) }
   claim if result is some(towel) { has_no_size_from_gsm(plan.style, towel) }
+  claim if plan.outcome is :size_from_gsm { result is none }
+  claim if plan.outcome is :blocked(:outside(setting)) {
+    result == nearest_within_limits(plan.job, setting)
+  }
 
   // A row that misses its target with no cell open always has one. It's the towel as typed, unless
   // an unlocked setting comes nearer.
