@@ -43,8 +43,34 @@ keep the worksheet in a file. New and Open ask first if they'd change a workshee
 | Finished weight | the three yarns at 840 yards × Ne ÷ plies to the pound, × (1 − washing loss) × (1 − hemming loss) |
 | Yarn to order | whole rows of towels, with their selvages and the weft across the lanes, plus waste |
 
-This is a model of three-pick terry in which borders have the terry's weft and picks. It hasn't been
-checked against woven towels, so correct the losses from a washed sample.
+This is a model of three-pick terry. It hasn't been checked against woven towels, so correct the
+losses from a washed sample.
+
+### Dobby borders
+
+**Border weft** and **Border picks** start as `same`, which follows the terry's weft or picks, solved
+or typed. Type in either, and the style has a dobby border. Typing `same`, clearing the cell or pasting
+an empty one brings that back. They're the buyer's design, so they're never open.
+
+| | |
+|-|-|
+| Each border's picks | border ÷ (1 − length shrinkage) × border picks per cm, rounded up |
+| Flat picks | two end hems ÷ (1 − length shrinkage) × picks per cm, rounded up. An odd one goes in the first hem |
+| The length off the loom | the terry and flat picks at the terry's picks per cm, and both borders' at their own |
+| Border yarn | a fourth yarn, weighed and ordered as the weft is, on lines of its own. A border of 0 cm has no line |
+
+Border picks must lie between the loom's fewest picks and its **Most border picks**, which is 60 at
+first, and never below its most picks. A border weft must be within the loom's yarn counts. Both hold
+even for a border of 0 cm, and `same` adds no limit. A refusal names the six settings first, then
+border picks, then border weft, then all border and too wide. The card's nearest weight takes each
+border cell at the limit that it passed, and solves the open cell. Older worksheets open with `same`
+and 60.
+
+These must always hold:
+
+- Every pick is weighed once and ordered once, as weft or as border weft.
+- A dobby border's picks are whole, and cover it after shrinkage with less than one to spare.
+- With both cells at `same`, no figure changes.
 
 ## The rules that it keeps
 
