@@ -12,7 +12,7 @@ pub view RemedyList(plan: Plan) {
   <div class="remedies" role="group" aria-label="Ways to make it">
     for remedy in @offered key title(remedy) {
       <button on.click={style_cursor.change_style(plan.style.id, remedy.changes)}>
-        <strong>{title(remedy)}</strong>" "<small>{verdict.headline(remedy.plan)}</small>
+        <strong>{title(remedy)}</strong>" "<small>{promise(remedy)}</small>
       </button>
     }
   </div>
@@ -26,4 +26,17 @@ fn title(remedy: Remedy) -> Text {
     :accept_as_typed => "Accept the weight as typed"
     :bring_within_limits => "Bring it within the limits"
   }
+}
+
+fn promise(remedy: Remedy) -> Text {
+  plan = remedy.plan
+
+  // This one changes what's typed, so its weight isn't the towel's as typed.
+  if remedy.idea is :bring_within_limits
+      and plan.style.open is not :measure(_)
+      and plan.made() is some(towel) {
+    return "Then it weighs {verdict.weight_of(plan, towel)}."
+  }
+
+  verdict.headline(plan)
 }

@@ -4,11 +4,12 @@ import ../helpers { cell, enter, shown }
 with test_tabs
 
 const titles = css(".remedies strong")
+const promises = css(".remedies small")
 
 test "each way out of a refusal does what it says" {
   tab = open_tab("/")
   tab.click(cell("Spa sheet", "name"))
-  offers = tab.texts(css(".remedies small"))
+  offers = tab.texts(promises)
   expect tab.texts(titles) == [
     "Solve for picks", "Solve for ends", "Solve for pile yarn", "Solve for ground yarn",
     "Solve for weft yarn", "Move to Rapier 340", "Accept the nearest weight",
@@ -48,6 +49,21 @@ test "a setting that's typed past a limit shows the nearest weight within it" {
 
   // The weight is open, so its old target mustn't be solved for.
   expect tab.texts(titles) == ["Bring it within the limits"]
+  expect tab.texts(promises) == ["Then it weighs 938 gsm."]
   tab.click(css(".remedies strong", text: "Bring it within the limits"))
   expect shown(tab, "Hotel pool", "loop_height") == "9.00"
+}
+
+test "a way out says \"as typed\" only if it leaves the towel as typed" {
+  tab = open_tab("/")
+  enter(tab, "Harbor bath", "weight", "620")
+  enter(tab, "Harbor bath", "loop_height", "7.1")
+  tab.click(cell("Harbor bath", "name"))
+  expect tab.texts(titles)
+    == ["Bring it within the limits", "Solve for loop height", "Move to Rapier 340"]
+  expect tab.texts(promises) == [
+    "Then it weighs 624 gsm.",
+    "Loop height 6.93 mm makes 620 gsm.",
+    "As typed, it weighs 629 gsm.",
+  ]
 }
