@@ -2,7 +2,7 @@
 import json { Json }
 import ./loom { Name }
 import ./solver { Open }
-import ./towel { Measure, Role, Towel, Yarn }
+import ./towel { Measure, Towel, Yarn }
 import ./weight { Weight }
 
 must not panic
@@ -16,13 +16,20 @@ pub type Quantity = Int where 0 <= it <= 10_000_000
 pub data Number { measure: Measure, steps: Int }
   where measure.low <= steps <= measure.high and measure is not :pile | :ground | :weft
 
+// The measures that are yarns.
+pub table YarnCell | measure: Measure {
+  pile             | :pile
+  ground           | :ground
+  weft             | :weft
+}
+
 // A value for one cell. A loom is known by its id.
 pub type Entry =
   | name(Name)
   | weight(Weight)
   | quantity(Quantity)
   | loom(Int)
-  | yarn(Role, Yarn)
+  | yarn(YarnCell, Yarn)
   | number(Number)
 
 pub fn Entry.cell(self) -> Cell {
@@ -31,7 +38,7 @@ pub fn Entry.cell(self) -> Cell {
     :weight(_) => :weight
     :quantity(_) => :quantity
     :loom(_) => :loom
-    :yarn(role, _) => :measure(role.measure)
+    :yarn(cell, _) => :measure(cell.measure)
     :number(number) => :measure(number.measure)
   }
 }

@@ -13,7 +13,7 @@ const grams_per_bag = 45_359
 // Yarn for the pile is spun softer than yarn for the ground, so each role is ordered apart.
 pub data Line { role: Role, yarn: Yarn, grams: Int }
 
-pub fn Line.is_for(self, run: Run) -> Bool { run.towel.yarn(@role) == @yarn }
+pub fn Line.is_for(self, run: Run) -> Bool { run.yarn(@role) == @yarn }
 
 pub fn Line.bags(self) -> Int {
   claim (result - 1) * 45_359 < @grams <= result * 45_359
@@ -25,7 +25,7 @@ pub fn Line.bags(self) -> Int {
 pub fn lines_for(role: Role, runs: [Run]) -> List<Line> {
   // Every run's yarn is on exactly one line, and each line is the sum of its runs.
   claim every run in runs {
-    any line in result { line.yarn == run.towel.yarn(role) }
+    run.yarn(role) is none or any line in result { run.yarn(role) == line.yarn }
   }
 
   claim every i, line in result {
@@ -34,13 +34,12 @@ pub fn lines_for(role: Role, runs: [Run]) -> List<Line> {
 
   // No line is for a yarn that no run uses.
   claim every line in result {
-    any run in runs { run.towel.yarn(role) == line.yarn }
+    any run in runs { run.yarn(role) == line.yarn }
   }
 
   claim every line in result {
     line.role == role
-      and line.grams
-        == runs.filter(run => run.towel.yarn(role) == line.yarn).sum(run => run.grams(role))
+      and line.grams == runs.filter(run => run.yarn(role) == line.yarn).sum(run => run.grams(role))
   }
 
   var lines = List<Line>()
@@ -48,12 +47,12 @@ pub fn lines_for(role: Role, runs: [Run]) -> List<Line> {
     invariant every line in lines {
       line.role == role
         and line.grams
-          == runs.filter(run => run.towel.yarn(role) == line.yarn).sum(run => run.grams(role))
+          == runs.filter(run => run.yarn(role) == line.yarn).sum(run => run.grams(role))
     }
 
-    yarn = first.towel.yarn(role)
+    yarn = first.yarn(role) else continue
     if lines.any(line => line.yarn == yarn) { continue }
-    grams = runs.filter(run => run.towel.yarn(role) == yarn).sum(run => run.grams(role))
+    grams = runs.filter(run => run.yarn(role) == yarn).sum(run => run.grams(role))
     lines.push(Line { role, yarn, grams })
   }
 
@@ -61,10 +60,11 @@ pub fn lines_for(role: Role, runs: [Run]) -> List<Line> {
 }
 
 pub fn yarn_order(runs: [Run]) -> List<Line> {
-  // Each of a run's three yarns is on exactly one line.
+  // Each of a run's yarns is on exactly one line.
   claim every run in runs {
     every role: Role {
-      any line in result { line.role == role and line.yarn == run.towel.yarn(role) }
+      run.yarn(role) is none
+        or any line in result { line.role == role and run.yarn(role) == line.yarn }
     }
   }
 
@@ -74,16 +74,19 @@ pub fn yarn_order(runs: [Run]) -> List<Line> {
 
   // Each line is for a yarn that some run uses, and is the sum of those runs.
   claim every line in result {
-    (any run in runs { run.towel.yarn(line.role) == line.yarn })
-      and line.grams == runs
-        .filter(run => run.towel.yarn(line.role) == line.yarn)
-        .sum(run => run.grams(line.role))
+    (any run in runs { run.yarn(line.role) == line.yarn })
+      and line.grams
+        == runs.filter(run => run.yarn(line.role) == line.yarn).sum(run => run.grams(line.role))
   }
 
   order = Role.all.flat_map(role => lines_for(role, runs))
 
-  // Spelling out the three uses keeps the proof quick.
-  prove order == lines_for(:pile, runs) + lines_for(:ground, runs) + lines_for(:weft, runs)
+  // Spelling out the four uses keeps the proof quick.
+  prove order
+    == lines_for(:pile, runs)
+      + lines_for(:ground, runs)
+      + lines_for(:weft, runs)
+      + lines_for(:border_weft, runs)
   order
 }
 
@@ -101,7 +104,7 @@ pub proof fn no_buyer_is_left_short(sheet: Sheet) {
   spec order = yarn_order(runs_of(plans))
   claim every plan in plans {
     every role: Role {
-      if plan.outcome is :made(towel) {
+      if plan.outcome is :made(towel) and towel.has_yarn_for(role) {
         any line in order { line.role == role and line.yarn == towel.yarn(role) }
       }
     }

@@ -103,12 +103,13 @@ pub fn Run.ground_meters(self) -> Int {
 // The micrometers of one yarn in a row of towels, from one edge of the cloth to the other.
 spec fn Run.yarn_in_row(self, role: Role) -> Int {
   (threads, across) = (weave(@towel, @mill), @layout.across)
+  cloth = across * @layout.towel_width + (across - 1) * @layout.lane + 2 * @layout.selvage
   match role {
     :pile => across * threads.pile_ends * threads.pile_thread(@towel)
     :ground => (across * threads.ground_ends + 2 * (@layout.selvage * @towel.ends / 10))
       * threads.ground_thread(@towel, @mill)
-    :weft => threads.picks()
-      * (across * @layout.towel_width + (across - 1) * @layout.lane + 2 * @layout.selvage) * 1000
+    :weft => threads.weft_picks() * cloth * 1000
+    :border_weft => threads.border_weft_picks() * cloth * 1000
   }
 }
 
@@ -118,6 +119,11 @@ spec fn Run.goes_as_far(self, role: Role, grams: Int, micrometers: Int) -> Bool 
   waste = if role is :pile | :ground { @mill.warp_waste } else { @mill.weft_waste }
   grams * 1_000_000_000_000 * yarn.count * 1000
     >= micrometers * 590_541 * yarn.plies * (1000 + waste.units)
+}
+
+// The yarn that the run needs for one use, if it needs any.
+pub fn Run.yarn(self, role: Role) -> Yarn? {
+  if @towel.has_yarn_for(role) { @towel.yarn(role) } else { none }
 }
 
 // The grams of one yarn to buy for the run.
@@ -131,9 +137,10 @@ pub fn Run.grams(self, role: Role) -> Int {
   // Rounding adds less than 4 g to that, and a gram for each 400 rows.
   claim not @goes_as_far(role, result - 4 - @rows() / 400, @rows() * @yarn_in_row(role))
 
+  if not @towel.has_yarn_for(role) { return 0 }
   (rows, row) = (@rows(), @milligrams_in_row(role))
   woven = (rows * row).ceil_div(1000)
-  waste = if role == :weft { @mill.weft_waste } else { @mill.warp_waste }
+  waste = if role is :weft | :border_weft { @mill.weft_waste } else { @mill.warp_waste }
   grams = (woven * (whole + waste.units)).ceil_div(whole)
 
   spec yarn = @towel.yarn(role)
@@ -172,6 +179,7 @@ fn Run.millimeters_in_row(self, role: Role) -> Int {
   match role {
     :pile => (@pile_ends() * threads.pile_thread(@towel)).ceil_div(1000)
     :ground => (@ground_ends() * threads.ground_thread(@towel, @mill)).ceil_div(1000)
-    :weft => threads.picks() * @layout.used()
+    :weft => threads.weft_picks() * @layout.used()
+    :border_weft => threads.border_weft_picks() * @layout.used()
   }
 }

@@ -53,5 +53,11 @@ test "the last stage is the size that the buyer asked for" (towel: Towel, mill: 
 
   // Each of three divisions can drop a micrometer. At 5 to the centimeter, a thread is 2 mm.
   expect -3 <= hemmed.width - towel.width.units * 1000 < 2000
-  expect -3 <= hemmed.length - towel.length.units * 1000 < 4 * 2000
+  if towel.is_dobby() {
+    // Each border is rounded by itself, and is woven whole even if the two leave no terry.
+    length = max(towel.length.units, 2 * towel.border.units)
+    expect -4 <= hemmed.length - length * 1000 < 6 * 2000
+  } else {
+    expect -3 <= hemmed.length - towel.length.units * 1000 < 4 * 2000
+  }
 }

@@ -9,6 +9,7 @@ pub type Strip = Decimal(1) where 0 <= it <= 30, "must be from 0 to 30 cm"
 pub type Percent = Decimal(1) where 0 <= it <= 30, "must be from 0 to 30%"
 pub type LoopHeight = Decimal(2) where 1 <= it <= 15, "must be from 1 to 15 mm"
 pub type Density = Int where 5 <= it <= 40, "must be a whole number from 5 to 40"
+pub type BorderDensity = Int where 5 <= it <= 120, "must be a whole number from 5 to 120"
 pub type Count = Int where 4 <= it <= 100, "must be a whole number from 4 to 100"
 pub type Plies = Int where 1 <= it <= 4
 
@@ -18,10 +19,12 @@ pub data Yarn { count: Count, plies: Plies = 1 }
 pub Yarn is Json
 
 // The pile makes the loops, and the ground holds them. Both run lengthwise, and the weft crosses.
-pub table Role | label: Str    | measure: Measure {
-  pile         | "Pile warp"   | :pile
-  ground       | "Ground warp" | :ground
-  weft         | "Weft"        | :weft
+// A dobby border has a weft of its own.
+pub table Role | label: Str {
+  pile         | "Pile warp"
+  ground       | "Ground warp"
+  weft         | "Weft"
+  border_weft  | "Border weft"
 }
 
 // Lengths are in centimeters on the finished towel, and the loop's height is in millimeters.
@@ -38,6 +41,9 @@ pub data Towel {
   loop_height: LoopHeight,
   // There's a border and a hem at each end, and a hem down each side.
   border: Strip,
+  // Each of these is none where the border has the same as the terry.
+  border_weft: Yarn? = none,
+  border_picks: BorderDensity? = none,
   end_hem: Strip,
   side_hem: Strip,
   length_shrinkage: Percent,
@@ -75,8 +81,20 @@ pub fn Towel.yarn(self, role: Role) -> Yarn {
     :pile => @pile
     :ground => @ground
     :weft => @weft
+    :border_weft => @border_weft else @weft
   }
 }
+
+// Whether the borders are woven apart from the hems, and have their own line in the order.
+pub fn Towel.is_dobby(self) -> Bool { @border_weft is not none or @border_picks is not none }
+
+// A plain border is woven with the weft, and one of 0 cm isn't woven at all.
+pub fn Towel.has_yarn_for(self, role: Role) -> Bool {
+  role != :border_weft or (@is_dobby() and @border > 0)
+}
+
+// The picks in each centimeter of a border, as it leaves the loom.
+pub fn Towel.border_density(self) -> BorderDensity { @border_picks else @picks }
 
 pub fn Towel.get(self, measure: Measure) -> Int {
   claim measure.low <= result <= measure.high
@@ -104,6 +122,11 @@ pub fn Towel.get(self, measure: Measure) -> Int {
 pub spec fn differ_only_in(a: Towel, b: Towel, measure: Measure) -> Bool {
   (every other: Measure { other == measure or a.get(other) == b.get(other) })
     and (every role: Role { a.yarn(role).plies == b.yarn(role).plies })
+    and have_same_dobby(a, b)
+}
+
+pub spec fn have_same_dobby(a: Towel, b: Towel) -> Bool {
+  a.border_weft == b.border_weft and a.border_picks == b.border_picks
 }
 
 pub fn Towel.having(self, measure: Measure, steps: Int) -> Towel {

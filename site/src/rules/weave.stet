@@ -1,7 +1,7 @@
 // Works back from a finished towel to the threads on the loom, and forward again to its weight.
 // It's all in whole numbers, so that a claim about rounding means what it says.
 import ./allowances { Allowances, whole }
-import ./towel { Role, Towel, Yarn }
+import ./towel { BorderDensity, Role, Towel, Yarn }
 
 must not panic
 
@@ -14,13 +14,31 @@ const micrograms_per_meter = 590_541
 pub type Threads = Int where 0 <= it <= 60_000
 
 // One towel's threads.
-pub data Weave { ground_ends: Threads, pile_ends: Threads, loop_rows: Threads, flat_picks: Threads }
+pub data Weave {
+  ground_ends: Threads,
+  pile_ends: Threads,
+  loop_rows: Threads,
+  flat_picks: Threads,
+  // These are in each dobby border. A plain border's are among the flat picks.
+  border_picks: Threads,
+}
 
-pub fn Weave.picks(self) -> Int {
+pub fn Weave.terry_picks(self) -> Int { @loop_rows * picks_per_loop }
+
+pub fn Weave.weft_picks(self) -> Int {
   claim result == 3 * @loop_rows + @flat_picks
 
-  @loop_rows * picks_per_loop + @flat_picks
+  @terry_picks() + @flat_picks
 }
+
+pub fn Weave.border_weft_picks(self) -> Int {
+  claim result == 2 * @border_picks
+
+  2 * @border_picks
+}
+
+// Every pick in the towel, whatever its yarn.
+pub spec fn Weave.all_picks(self) -> Int { 3 * @loop_rows + @flat_picks + 2 * @border_picks }
 
 // The washed piece before its hems are turned, in millimeters.
 pub fn cut_width(towel: Towel) -> Int { towel.width.units + 2 * towel.side_hem.units }
@@ -40,6 +58,17 @@ spec fn picks_cover(picks: Int, millimeters: Int, towel: Towel) -> Bool {
   picks * 10 * (1000 - towel.length_shrinkage.units) >= millimeters * towel.picks * 1000
 }
 
+// The same for a border, at its own picks per centimeter if it has any.
+spec fn picks_cover_border(picks: Int, towel: Towel) -> Bool {
+  picks * 10 * (1000 - towel.length_shrinkage.units)
+    >= towel.border.units * (towel.border_picks else towel.picks) * 1000
+}
+
+// Whether both border cells are at "same".
+pub spec fn is_plain(towel: Towel) -> Bool {
+  towel.border_weft is none and towel.border_picks is none
+}
+
 fn ends_for(millimeters: Int, towel: Towel, mill: Allowances) -> Threads {
   require 0 <= millimeters <= 3600
 
@@ -47,10 +76,10 @@ fn ends_for(millimeters: Int, towel: Towel, mill: Allowances) -> Threads {
   (millimeters * towel.ends * whole * whole).ceil_div(10 * kept)
 }
 
-fn picks_for(millimeters: Int, towel: Towel) -> Threads {
+fn picks_for(millimeters: Int, density: BorderDensity, towel: Towel) -> Int {
   require 0 <= millimeters <= 3600
 
-  (millimeters * towel.picks * whole).ceil_div(10 * (whole - towel.length_shrinkage.units))
+  (millimeters * density * whole).ceil_div(10 * (whole - towel.length_shrinkage.units))
 }
 
 // Every count is rounded up to a whole thread.
@@ -59,11 +88,11 @@ pub fn weave(towel: Towel, mill: Allowances) -> Weave {
   spec full_width = towel.width.units + 2 * towel.side_hem.units
   spec full_length = towel.length.units + 2 * towel.end_hem.units
   claim ends_cover(result.ground_ends, full_width, towel, mill)
-  claim picks_cover(result.picks(), full_length, towel)
+  claim if is_plain(towel) { picks_cover(result.all_picks(), full_length, towel) }
 
   // Nor is it oversize by a whole end, or by more than a row of loops and a pick.
   claim not ends_cover(result.ground_ends - 1, full_width, towel, mill)
-  claim not picks_cover(result.picks() - 4, full_length, towel)
+  claim if is_plain(towel) { not picks_cover(result.all_picks() - 4, full_length, towel) }
 
   // The pile covers the finished width with less than an end to spare, and each pile end has a
   // ground end to hold it.
@@ -76,16 +105,36 @@ pub fn weave(towel: Towel, mill: Allowances) -> Weave {
   claim picks_cover(3 * result.loop_rows, between_borders, towel)
   claim not picks_cover(3 * (result.loop_rows - 1), between_borders, towel)
 
-  // The flat picks cover the borders and the end hems, with less than a pick to spare.
-  claim picks_cover(result.flat_picks, full_length - between_borders, towel)
-  claim not picks_cover(result.flat_picks - 1, full_length - between_borders, towel)
+  // The flat picks cover the end hems and any plain borders, with less than a pick to spare.
+  spec flat_length = if is_plain(towel) {
+    full_length - between_borders
+  } else {
+    2 * towel.end_hem.units
+  }
+
+  claim picks_cover(result.flat_picks, flat_length, towel)
+  claim not picks_cover(result.flat_picks - 1, flat_length, towel)
+
+  // A dobby border's picks cover it, with less than one to spare.
+  claim if is_plain(towel) {
+    result.border_picks == 0
+  } else {
+    picks_cover_border(result.border_picks, towel)
+      and not picks_cover_border(result.border_picks - 1, towel)
+  }
 
   terry = terry_length(towel)
+  flat = if towel.is_dobby() { 2 * towel.end_hem.units } else { cut_length(towel) - terry }
   Weave {
     ground_ends: ends_for(cut_width(towel), towel, mill),
     pile_ends: ends_for(towel.width.units, towel, mill),
-    loop_rows: picks_for(terry, towel).ceil_div(picks_per_loop),
-    flat_picks: picks_for(cut_length(towel) - terry, towel),
+    loop_rows: picks_for(terry, towel.picks, towel).ceil_div(picks_per_loop),
+    flat_picks: picks_for(flat, towel.picks, towel),
+    border_picks: if towel.is_dobby() {
+      picks_for(towel.border.units, towel.border_density(), towel)
+    } else {
+      0
+    },
   }
 }
 
@@ -106,9 +155,10 @@ pub spec fn is_rounded_down(number: Int, numerator: Int, denominator: Int) -> Bo
 
 // The next three are in micrometers. Greige is the cloth as it leaves the loom.
 pub fn Weave.greige_length(self, towel: Towel) -> Int {
-  claim is_rounded_down(result, @picks() * 10_000, towel.picks)
+  spec borders = 2 * @border_picks * 10_000 / (towel.border_picks else towel.picks)
+  claim is_rounded_down(result - borders, @weft_picks() * 10_000, towel.picks)
 
-  @picks() * 10_000 / towel.picks
+  @weft_picks() * 10_000 / towel.picks + @border_weft_picks() * 10_000 / towel.border_density()
 }
 
 pub fn Weave.ground_thread(self, towel: Towel, mill: Allowances) -> Int {
@@ -144,6 +194,7 @@ pub data Masses {
   pile: Milligrams,
   ground: Milligrams,
   weft: Milligrams,
+  border_weft: Milligrams,
   greige: Int,
   washed: Int,
   finished: Int,
@@ -154,6 +205,7 @@ pub fn Masses.of(self, role: Role) -> Milligrams {
     :pile => @pile
     :ground => @ground
     :weft => @weft
+    :border_weft => @border_weft
   }
 }
 
@@ -165,7 +217,8 @@ pub spec fn yarn_in_towel(towel: Towel, mill: Allowances, role: Role) -> Int {
   match role {
     :pile => threads.pile_ends * threads.pile_thread(towel) / 1000
     :ground => threads.ground_ends * threads.ground_thread(towel, mill) / 1000
-    :weft => threads.picks() * threads.ground_ends * 10 / towel.ends
+    :weft => threads.weft_picks() * threads.ground_ends * 10 / towel.ends
+    :border_weft => threads.border_weft_picks() * threads.ground_ends * 10 / towel.ends
   }
 }
 
@@ -176,7 +229,7 @@ pub fn masses(towel: Towel, mill: Allowances) -> Masses {
 
   // No stage adds weight.
   claim 0 <= result.finished <= result.washed <= result.greige
-  claim result.greige == result.pile + result.ground + result.weft
+  claim result.greige == result.pile + result.ground + result.weft + result.border_weft
 
   // Each loss comes off once, and off what the stage before it left.
   claim is_rounded_down(result.washed, result.greige * (1000 - towel.washing_loss.units), 1000)
@@ -186,9 +239,14 @@ pub fn masses(towel: Towel, mill: Allowances) -> Masses {
   pile = milligrams_of(towel.pile, threads.pile_ends * threads.pile_thread(towel) / 1000)
   ground =
     milligrams_of(towel.ground, threads.ground_ends * threads.ground_thread(towel, mill) / 1000)
-  weft = milligrams_of(towel.weft, threads.picks() * threads.ground_ends * 10 / towel.ends)
-  greige = pile + ground + weft
+  weft = milligrams_of(towel.weft, threads.weft_picks() * threads.ground_ends * 10 / towel.ends)
+  border_weft = milligrams_of(
+    towel.yarn(:border_weft),
+    threads.border_weft_picks() * threads.ground_ends * 10 / towel.ends,
+  )
+
+  greige = pile + ground + weft + border_weft
   washed = greige * (whole - towel.washing_loss.units) / whole
   finished = washed * (whole - towel.hemming_loss.units) / whole
-  Masses { pile, ground, weft, greige, washed, finished }
+  Masses { pile, ground, weft, border_weft, greige, washed, finished }
 }

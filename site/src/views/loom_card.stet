@@ -59,13 +59,12 @@ view Settings(plan: Plan, towel: Towel) {
       <Figure label="Pile ends">{@threads.pile_ends.with_commas()}</Figure>
       <Figure label="Ground ends">{@threads.ground_ends.with_commas()}</Figure>
       <Figure label="Terry + flat picks">
-        "{(@threads.picks() - @threads.flat_picks).with_commas()} + "
-        "{@threads.flat_picks.with_commas()}"
+        "{@threads.terry_picks().with_commas()} + {@threads.flat_picks.with_commas()}"
       </Figure>
     </dl>
     <h4>"Yarn in one towel, before washing"</h4>
     <dl class="figures">
-      for role in Role.all {
+      for role in [Role.pile, :ground, :weft] {
         <Figure label="{role.label} {figures.yarn_text(towel.yarn(role))}">
           "{figures.grams(masses(towel, plan.job.mill).of(role))} g"
         </Figure>

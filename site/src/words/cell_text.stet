@@ -1,9 +1,9 @@
 // Reads what's typed in a cell, and writes it back.
 import unicode
-import ../rules/cell { Cell, Entry, Number, Quantity }
+import ../rules/cell { Cell, Entry, Number, Quantity, YarnCell }
 import ../rules/loom { Loom, Name }
 import ../rules/style { Change }
-import ../rules/towel { Count, Measure, Plies, Role, Yarn }
+import ../rules/towel { Count, Measure, Plies, Yarn }
 import ../rules/weight { Steps, Unit, Weight }
 import ./figures
 
@@ -47,14 +47,16 @@ fn read_entry(cell: Cell, typed: Str, unit: Unit, looms: [Loom]) -> Entry? {
     :weight => Entry.weight(try read_weight(text, unit))
     :quantity => Entry.quantity(try Quantity.of(try read_steps(text, 0)))
     :loom => Entry.loom((try looms.first_where(loom => loom.name == typed)).id)
-    :measure(measure) => match role_of(measure) {
-      some(role) => Entry.yarn(role, try read_yarn(text))
+    :measure(measure) => match yarn_cell(measure) {
+      some(it) => Entry.yarn(it, try read_yarn(text))
       none => Entry.number(try read_number(measure, text))
     }
   }
 }
 
-fn role_of(measure: Measure) -> Role? { Role.all.first_where(role => role.measure == measure) }
+fn yarn_cell(measure: Measure) -> YarnCell? {
+  YarnCell.all.first_where(it => it.measure == measure)
+}
 
 // Splits "27.5 In" into "27.5" and "in".
 fn split_unit(text: Str) -> (Str, Text) {

@@ -3,7 +3,7 @@ part of order
 
 proof fn runs_cover_plans(plans: [Plan], role: Role, yarn: Yarn) {
   claim if runs_of(plans) returns runs {
-    runs.filter(run => run.towel.yarn(role) == yarn).sum(run => run.grams(role)) * 1000
+    runs.filter(run => run.yarn(role) == yarn).sum(run => run.grams(role)) * 1000
       >= plans.sum(plan => promised(plan, role, yarn))
   }
 

@@ -58,8 +58,9 @@ proof fn row_holds_its_towels(run: Run, role: Role) {
       // The ground has the selvages to spare.
       shares_fit(across, each, threads.ground_ends, thread, selvage_ends)
     }
-    :weft => {
-      (width, picks) = (run.layout.towel_width, threads.picks())
+    :weft | :border_weft => {
+      width = run.layout.towel_width
+      picks = if role == :weft { threads.weft_picks() } else { threads.border_weft_picks() }
       prove picks * threads.ground_ends * 10 <= picks * width * run.towel.ends
       prove each <= picks * width
       spare = (across - 1) * run.layout.lane + 2 * run.layout.selvage
