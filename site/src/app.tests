@@ -12,10 +12,10 @@ test "every report fits a phone" {
   }
 }
 
-test "a laptop shows the construction, or the losses, with no scrolling sideways" {
+test "a laptop shows the construction, the borders or the losses, with no scrolling sideways" {
   tab = open_tab("/")
   tab.resize(1280, 800)
-  for columns in ["Borders and losses", "Construction"] {
+  for columns in ["Borders", "Losses", "Construction"] {
     tab.click(columns)
     expect not tab.overflows_horizontally(css(".styles .sheet"))
   }
@@ -28,13 +28,14 @@ test "no figure is cut off in any table, however long it is" {
   tab.click("All columns")
 
   // These two share a warp, and take as much yarn as the loom allows.
-  heaviest = "?\t10000000\t6/1\t6/1\t6/1\t15\t22\t0\t30\t1.5\t30\t8\t7\t1\t7"
+  heaviest = "?\t10000000\t6/1\t6/1\t6/1\t15\t22\t0\tsame\tsame\t30\t1.5\t30\t8\t7\t1\t7"
   paste(tab, "Harbor bath", "weight", "{heaviest}\n{heaviest}")
 
   // This one has the longest value in every cell, each with a lock beside it.
   tab.click("Add style")
   longest = ["299.9", "299.9", "9999.99 lb/doz", "10000000", "100/4", "100/4", "100/4", "40", "40"]
-  paste(tab, "Style 7", "width", (longest + List.filled(7, "29.9") + ["15"]).join("\t"))
+  rest = ["29.9", "100/4", "120"] + List.filled(6, "29.9") + ["15"]
+  paste(tab, "Style 7", "width", (longest + rest).join("\t"))
   tab.click(cell("Style 7", "width"))
   tab.press("shift+end")
   tab.press("f4")

@@ -1,5 +1,5 @@
 // Steps that the page's tests share.
-import test_tabs { BrowserTab, css, in_row }
+import test_tabs { BrowserTab, css, in_row, open_tab }
 
 // One cell of the styles grid.
 pub fn cell(style: Str, field: Str) -> Text { in_row(style, css(".field-{field}")) }
@@ -24,6 +24,22 @@ pub fn clear(tab: BrowserTab, style: Str, field: Str) {
 pub fn paste(tab: BrowserTab, style: Str, field: Str, text: Str) {
   tab.click(cell(style, field))
   tab.paste(css(".styles [role=grid]"), text)
+}
+
+// The sample, with every column showing.
+pub fn open_all_columns() -> BrowserTab {
+  tab = open_tab("/")
+  tab.click("All columns")
+  tab
+}
+
+pub fn give_border(tab: BrowserTab, style: Str, weft: Str, picks: Str) {
+  enter(tab, style, "border_weft", weft)
+  enter(tab, style, "border_picks", picks)
+}
+
+pub fn shown_in(tab: BrowserTab, style: Str, fields: [Str]) -> List<Text> {
+  fields.map(field => shown(tab, style, field))
 }
 
 // The text of each row of the table that's inside `selector`.

@@ -2,12 +2,12 @@
 import json { Json }
 import ./loom { Name }
 import ./solver { Open }
-import ./towel { Measure, Towel, Yarn }
+import ./towel { BorderDensity, Dobby, Measure, Towel, Yarn }
 import ./weight { Weight }
 
 must not panic
 
-pub type Cell = name | weight | quantity | loom | measure(Measure)
+pub type Cell = name | weight | quantity | loom | measure(Measure) | dobby(Dobby)
 pub Cell is Json
 
 pub type Quantity = Int where 0 <= it <= 10_000_000
@@ -23,7 +23,7 @@ pub table YarnCell | measure: Measure {
   weft             | :weft
 }
 
-// A value for one cell. A loom is known by its id.
+// A value for one cell. A loom is known by its id, and a border cell's none is "same".
 pub type Entry =
   | name(Name)
   | weight(Weight)
@@ -31,6 +31,8 @@ pub type Entry =
   | loom(Int)
   | yarn(YarnCell, Yarn)
   | number(Number)
+  | border_weft(Yarn?)
+  | border_picks(BorderDensity?)
 
 pub fn Entry.cell(self) -> Cell {
   match self {
@@ -40,6 +42,8 @@ pub fn Entry.cell(self) -> Cell {
     :loom(_) => :loom
     :yarn(cell, _) => :measure(cell.measure)
     :number(number) => :measure(number.measure)
+    :border_weft(_) => :dobby(:border_weft)
+    :border_picks(_) => :dobby(:border_picks)
   }
 }
 
@@ -54,9 +58,18 @@ pub fn entry_in(towel: Towel, measure: Measure) -> Entry {
   }
 }
 
-// Only the weight and what it depends on can be solved for.
+pub fn dobby_entry_in(towel: Towel, dobby: Dobby) -> Entry {
+  claim result.cell() == :dobby(dobby)
+
+  match dobby {
+    :border_weft => :border_weft(towel.border_weft)
+    :border_picks => :border_picks(towel.border_picks)
+  }
+}
+
+// Only the weight and the measures can be solved for.
 pub fn Cell.as_open(self) -> Open? {
-  claim (result is none) == (self is :name | :quantity | :loom)
+  claim (result is none) == (self is :name | :quantity | :loom | :dobby(_))
 
   match self {
     :weight => Open.weight

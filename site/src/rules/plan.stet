@@ -4,7 +4,7 @@ import ./cell { Cell, Entry, entry_in }
 import ./loom { Layout, Loom }
 import ./solver { Job, Outcome }
 import ./style { Style }
-import ./towel { Towel }
+import ./towel { Towel, have_same_dobby }
 import ./weight { Steps, Weight }
 
 must not panic
@@ -45,6 +45,9 @@ pub fn Plan.nearest(self) -> Towel? {
       if cell is :measure(measure) { entry_in(towel, measure) == @style.entry(cell) }
     }
   }
+
+  // Nothing varies a border's weft or picks to reach a weight, whether or not they're locked.
+  claim if result is some(towel) { have_same_dobby(towel, @style.towel) }
 
   if @outcome is :made(towel) | :missed(_, towel) { towel } else { none }
 }

@@ -1,6 +1,6 @@
 // One row of the worksheet. Only this file can change a style, so its locks hold everywhere.
 import json { Json }
-import ./cell { Cell, Entry, Quantity, cell_of, entry_in }
+import ./cell { Cell, Entry, Quantity, cell_of, dobby_entry_in, entry_in }
 import ./loom { Name }
 import ./solver { Open }
 import ./towel { Towel, bath_towel }
@@ -47,6 +47,7 @@ pub fn Style.entry(self, cell: Cell) -> Entry {
     :quantity => :quantity(@quantity)
     :loom => :loom(@loom)
     :measure(measure) => entry_in(@towel, measure)
+    :dobby(dobby) => dobby_entry_in(@towel, dobby)
   }
 }
 
@@ -80,6 +81,8 @@ pub fn Style.enter(edit self, entry: Entry) {
     :yarn(:ground, yarn) => @towel.ground = yarn
     :yarn(:weft, yarn) => @towel.weft = yarn
     :number(number) => @towel = @towel.having(number.measure, number.steps)
+    :border_weft(yarn) => @towel.border_weft = yarn
+    :border_picks(picks) => @towel.border_picks = picks
   }
 
   if @is_open(entry.cell()) { @open = :nothing }

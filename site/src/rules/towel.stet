@@ -76,6 +76,14 @@ pub table Measure  | label: Str         | unit: Str | places: Int | low: Int | h
 
 pub Measure is Json
 
+// A dobby border's two cells. They're the buyer's design, so neither is a Measure to solve for.
+pub table Dobby | label: Str {
+  border_picks  | "Border picks"
+  border_weft   | "Border weft"
+}
+
+pub Dobby is Json
+
 pub fn Towel.yarn(self, role: Role) -> Yarn {
   match role {
     :pile => @pile

@@ -10,8 +10,8 @@ pub view Help(on.close) {
       </li>
       <li>
         <strong>"Type each style in a row."</strong>
-        " Its borders, hems, shrinkage and weight losses are under Borders and losses. You can "
-        "paste a block from a spreadsheet over rows that are there."
+        " Its borders and hems are under Borders, and its shrinkage and weight losses under Losses. "
+        "You can paste a block from a spreadsheet over rows that are there."
       </li>
       <li>
         <strong>"Leave one cell open."</strong>

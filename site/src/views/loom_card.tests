@@ -50,7 +50,7 @@ test "a refused style says why, and has no settings" {
   expect tab.count(css(".settings")) == 0
   enter(tab, "Harbor bath", "weight", "300")
   expect says(tab, "Harbor bath").contains("402 gsm. 300 gsm is lighter than")
-  tab.click("Borders and losses")
+  tab.click("Borders")
   enter(tab, "Harbor face", "border", "16.5")
   expect says(tab, "Harbor face").contains("leave no room for loops")
 }

@@ -7,7 +7,8 @@ import ./columns { figure, plain }
 // All the columns don't fit on a screen at once.
 pub table ColumnSet | label: Str {
   construction      | "Construction"
-  losses            | "Borders and losses"
+  borders           | "Borders"
+  losses            | "Losses"
   everything        | "All columns"
 }
 
@@ -19,25 +20,36 @@ pub fn columns_for(set: ColumnSet, looms: [Loom]) -> List<Column> {
     weight,
   ]
   construction = [figure("quantity", "Pieces", width: 78)][..] + yarns_and_threads.map(measured)
-  losses = borders_and_losses.map(measured)
+  borders: List<Column> = [
+    measured(:border),
+    border_weft,
+    border_picks,
+    measured(:end_hem),
+    measured(:side_hem),
+  ]
+  losses = shrinkages_and_losses.map(measured)
   options = looms.map(loom => FilterOption { value: loom.name, label: loom.name })
   loom: List<Column> = [Column { ..plain("loom", "Loom", width: 100), options }, across, warp]
 
   match set {
     :construction => size + construction + [measured(:loop_height)] + loom + [verdict]
+    :borders => size + borders + [measured(:loop_height), verdict]
     :losses => size + losses + [measured(:loop_height), verdict]
-    :everything => size + construction + losses + [measured(:loop_height)] + loom + [verdict]
+    :everything =>
+      size + construction + borders + losses + [measured(:loop_height)] + loom + [verdict]
   }
 }
 
 const yarns_and_threads: List<Measure> = [:pile, :ground, :weft, :ends, :picks]
 
-const borders_and_losses: List<Measure> = [
-  :border, :end_hem, :side_hem, :length_shrinkage, :width_shrinkage, :washing_loss, :hemming_loss,
+const shrinkages_and_losses: List<Measure> = [
+  :length_shrinkage, :width_shrinkage, :washing_loss, :hemming_loss,
 ]
 
 // The style sheet shows a heading's second line as its unit.
 const weight = figure("weight", "Weight\ngsm, g or lb/doz", width: 112)
+const border_weft = figure("border_weft", "Border weft\nNe", width: 94)
+const border_picks = figure("border_picks", "Border picks\nper cm", width: 100)
 const across = figure("across", "Across\ntowels", width: 62)
 const warp = plain("warp", "Warp\nshared", width: 56)
 const verdict = plain("verdict", "Result", width: 192)

@@ -78,6 +78,18 @@ fn enter(typed: [grid.Edit<StyleRow>]) {
   worksheet.save(sheet)
 }
 
+// Some spreadsheets copy one empty cell as no text at all, which the grid ignores. On a border's
+// cells it means "same".
+pub fn paste_empty_cell(event: TextEvent) {
+  if not event.text.is_empty() or not event.files.is_empty() or event.in_text_field { return }
+  block = @cursor.block else return
+  for column in block.left..=block.right {
+    if cell_in(column) is not some(:dobby(_)) { return }
+  }
+
+  @cursor.paste(TextEvent { ..event, text: "\n" })
+}
+
 pub fn add_style() {
   var sheet = worksheet.draft()
   id = sheet.add_style()

@@ -16,6 +16,7 @@ pub view StyleGrid() {
     class.false-news={style_cursor.has_false_news}
     aria-label="Styles"
     on.keydown={lock_on_f4(event)}
+    on.paste={style_cursor.paste_empty_cell(event)}
   >
     <StyleToolbar/>
     <grid.Grid

@@ -1,5 +1,7 @@
 import test_tabs { css, open_tab }
-import ../helpers { cell, clear, column, enter, paste, shown }
+import ../helpers {
+  cell, clear, column, enter, give_border, open_all_columns, paste, shown, shown_in,
+}
 import ../rules/towel { Measure }
 
 with test_tabs
@@ -41,11 +43,14 @@ test "clearing a cell leaves it open, and the last open cell keeps its answer" {
   expect shown(tab, "Harbor bath", "picks") == "Solved: 20"
 }
 
-test "the losses have columns of their own, and a greater one needs higher loops" {
+test "the borders and the losses have columns of their own, and a greater loss needs higher loops" {
   tab = open_tab("/")
-  tab.click("Borders and losses")
+  tab.click("Borders")
   expect tab.texts(css(".styles tbody tr", showing: "Harbor hand"))
-    == ["Harbor hand Locked: 50 Locked: 90 500 gsm 4 2.5 1.5 6 8 7 1 Solved: 4.71 Makes 500 gsm"]
+    == ["Harbor hand Locked: 50 Locked: 90 500 gsm 4 same same 2.5 1.5 Solved: 4.71 Makes 500 gsm"]
+  tab.click("Losses")
+  expect tab.texts(css(".styles tbody tr", showing: "Harbor hand"))
+    == ["Harbor hand Locked: 50 Locked: 90 500 gsm 6 8 7 1 Solved: 4.71 Makes 500 gsm"]
   enter(tab, "Harbor bath", "washing_loss", "10%")
   expect shown(tab, "Harbor bath", "loop_height") == "Solved: 5.06"
 }
@@ -102,8 +107,8 @@ test "every column shows its own cell" {
   tab = open_tab("/")
   tab.click("All columns")
   expect tab.texts(css(".styles tbody tr", showing: "Harbor hand")) == [
-    "Harbor hand Locked: 50 Locked: 90 500 gsm 18,000 16/1 20/2 14/1 12 18 4 2.5 1.5 6 8 7 1 "
-      + "Solved: 4.71 Air-jet 260 4 A Makes 500 gsm",
+    "Harbor hand Locked: 50 Locked: 90 500 gsm 18,000 16/1 20/2 14/1 12 18 4 same same 2.5 1.5 "
+      + "6 8 7 1 Solved: 4.71 Air-jet 260 4 A Makes 500 gsm",
   ]
 }
 
@@ -212,4 +217,78 @@ test "the grid doesn't say that it changed a cell when that was turned down" {
   expect not tab.is_visible("Changed 1 cell")
   clear(tab, "Harbor bath", "picks")
   expect tab.is_visible("Changed 1 cell")
+}
+
+const border_cells: List<Str> = ["border_weft", "border_picks"]
+
+test "a dobby border is weighed, and leaves the layout and the warp mark alone" {
+  tab = open_all_columns()
+  give_border(tab, "Harbor bath", "20/2", "50")
+  expect shown_in(tab, "Harbor bath", ["loop_height", "verdict", "across", "warp"])
+    == ["Solved: 4.43", "Makes 500 gsm", "3", "A"]
+  give_border(tab, "Harbor hand", "20/2", "50")
+  expect shown(tab, "Harbor hand", "loop_height") == "Solved: 4.28"
+  enter(tab, "Harbor bath", "loop_height", "4.76")
+  expect shown(tab, "Harbor bath", "verdict") == "Refused: weighs 518 gsm"
+  tab.click(cell("Harbor bath", "name"))
+  expect tab.has_text(css(".verdict > p"), "weight is 500 gsm, with loop height 4.43 mm.")
+}
+
+test "a border's cell goes back to same by any route, and the open cell stays open" {
+  set_time_limit(120s)
+  tab = open_all_columns()
+  tab.click(cell("Harbor bath", "border_picks"))
+  tab.press("ctrl+c")
+  copied = tab.copied() else panic("it was just copied")
+  for (route, text) in [
+    ("delete", ""), ("undo", ""), ("type", "same"), ("type", ""), ("paste", copied[..]),
+    ("paste", "\r\n"), ("paste", ""),
+  ] {
+    enter(tab, "Harbor hand", "border_picks", "40")
+    expect shown(tab, "Harbor hand", "loop_height") == "Solved: 4.53"
+    match route {
+      "delete" => clear(tab, "Harbor hand", "border_picks")
+      "type" => enter(tab, "Harbor hand", "border_picks", text)
+      "paste" => paste(tab, "Harbor hand", "border_picks", text)
+      else => tab.click("Undo")
+    }
+
+    expect shown_in(tab, "Harbor hand", ["border_picks", "loop_height"]) == ["same", "Solved: 4.71"]
+  }
+}
+
+test "a paste with no text leaves a locked border's cell, and any other cell, as it was" {
+  tab = open_all_columns()
+  enter(tab, "Harbor hand", "border_picks", "40")
+  tab.click(cell("Harbor hand", "border_picks"))
+  tab.press("f4")
+  for field in ["border_picks", "border"] { paste(tab, "Harbor hand", field, "") }
+  expect shown_in(tab, "Harbor hand", ["border_picks", "border"]) == ["Locked: 40", "4"]
+}
+
+test "two empty cells can be pasted on a border, with the weight still open" {
+  tab = open_all_columns()
+  give_border(tab, "Hotel pool", "20/2", "50")
+  expect shown(tab, "Hotel pool", "weight") == "Solved: 550 gsm"
+  enter(tab, "Hotel pool", "border", "8")
+  expect shown(tab, "Hotel pool", "weight") == "Solved: 546 gsm"
+  paste(tab, "Hotel pool", "border_weft", each("\t", "\t\r\n"))
+  expect shown_in(tab, "Hotel pool", border_cells + ["weight"])
+    == ["same", "same", "Solved: 522 gsm"]
+}
+
+test "a border's cells can't be solved for, and its picks are a whole number from 5 to 120" {
+  tab = open_all_columns()
+  give_border(tab, "Harbor bath", "20/2", "50")
+  for field in border_cells {
+    tab.click(cell("Harbor bath", field))
+    expect tab.is_disabled("Solve for this cell")
+  }
+
+  for typed in ["4", "121", "45.5"] {
+    enter(tab, "Harbor bath", "border_picks", typed)
+    expect tab.has_text(css(".styles"), "or a whole number from 5 to 120")
+    tab.press("escape")
+    expect shown(tab, "Harbor bath", "border_picks") == "50"
+  }
 }

@@ -3,12 +3,15 @@ import unicode
 import ../rules/cell { Cell, Entry, Number, Quantity, YarnCell }
 import ../rules/loom { Loom, Name }
 import ../rules/style { Change }
-import ../rules/towel { Count, Measure, Plies, Yarn }
+import ../rules/towel { BorderDensity, Count, Measure, Plies, Yarn }
 import ../rules/weight { Steps, Unit, Weight }
 import ./figures
 
 // What an open cell shows while it has no answer.
 pub const unknown = "?"
+
+// What a border's cell shows while it follows the terry.
+const same = "same"
 
 pub fn label(cell: Cell) -> Str {
   match cell {
@@ -17,6 +20,7 @@ pub fn label(cell: Cell) -> Str {
     :quantity => "Pieces"
     :loom => "Loom"
     :measure(measure) => measure.label
+    :dobby(dobby) => dobby.label
   }
 }
 
@@ -28,10 +32,13 @@ pub fn write(entry: Entry, looms: [Loom]) -> Text {
     :loom(id) => looms.first_where(loom => loom.id == id)?.name else ""
     :yarn(_, yarn) => figures.yarn_text(yarn)
     :number(number) => figures.number(number.measure, number.steps)
+    :border_weft(yarn) => yarn.map(figures.yarn_text) else same
+    :border_picks(picks) => picks.map(it => "{it}") else same
   }
 }
 
-// A blank leaves the cell open. A weight that's typed without a unit is in `unit`.
+// A blank leaves the cell open, or in a border's cell means "same". A weight that's typed without a
+// unit is in `unit`.
 pub fn read(cell: Cell, typed: Str, unit: Unit, looms: [Loom]) -> Change? {
   if cell.as_open() is not none and (typed.is_blank() or typed.trim() == unknown) {
     return Change.open(cell)
@@ -51,8 +58,14 @@ fn read_entry(cell: Cell, typed: Str, unit: Unit, looms: [Loom]) -> Entry? {
       some(it) => Entry.yarn(it, try read_yarn(text))
       none => Entry.number(try read_number(measure, text))
     }
+    :dobby(:border_weft) if means_same(text) => Entry.border_weft(none)
+    :dobby(:border_weft) => Entry.border_weft(try read_yarn(text))
+    :dobby(:border_picks) if means_same(text) => Entry.border_picks(none)
+    :dobby(:border_picks) => Entry.border_picks(try read_border_picks(text))
   }
 }
+
+fn means_same(text: Str) -> Bool { text.is_empty() or text.equals_no_case_ascii(same) }
 
 fn yarn_cell(measure: Measure) -> YarnCell? {
   YarnCell.all.first_where(it => it.measure == measure)
@@ -91,6 +104,12 @@ fn read_number(measure: Measure, text: Str) -> Number? {
   }
 
   if measure.low <= steps <= measure.high { Number { measure, steps } } else { none }
+}
+
+fn read_border_picks(text: Str) -> BorderDensity? {
+  (digits, unit) = split_unit(text)
+  if unit is not "" | "per cm" { return none }
+  BorderDensity.of(try read_steps(digits, 0))
 }
 
 // A single yarn may also be written "16" or "16s".

@@ -1,5 +1,5 @@
-import ../rules/cell { entry_in }
-import ../rules/towel { Towel }
+import ../rules/cell { dobby_entry_in, entry_in }
+import ../rules/towel { Dobby, Towel }
 
 fn retyped(cell: Cell, typed: Str) -> Text? {
   change = try read(cell, typed, :gsm, [])
@@ -33,12 +33,24 @@ test "yarns, weights and pieces are read as a mill writes them" {
   expect retyped(:quantity, "1,20,000") == "120,000"
 }
 
+test "a border's cell takes a value or \"same\", and is never left open" {
+  (weft, picks) = (Cell.dobby(:border_weft), Cell.dobby(:border_picks))
+  for typed in ["same", " Same ", "", "\u{a0}"] {
+    expect retyped(weft, typed) == "same" and retyped(picks, typed) == "same"
+  }
+
+  expect retyped(weft, "10s") == "10/1" and retyped(weft, "?") is none
+  expect retyped(picks, "5") == "5" and retyped(picks, "120 per cm") == "120"
+  for typed in ["4", "121", "45.5", "?", "50 cm", "20/2"] { expect retyped(picks, typed) is none }
+}
+
 test "what a cell shows reads back as the same value" (
   towel: Towel,
   measure: Measure,
+  dobby: Dobby,
   weight: Weight,
 ) {
-  for entry in [entry_in(towel, measure), Entry.weight(weight)] {
+  for entry in [entry_in(towel, measure), dobby_entry_in(towel, dobby), Entry.weight(weight)] {
     expect read(entry.cell(), write(entry, []), :gsm, []) == :enter(entry)
   }
 }

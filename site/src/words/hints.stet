@@ -2,7 +2,7 @@
 import ../rules/cell { Cell }
 import ../rules/loom { settings }
 import ../rules/plan { Plan }
-import ../rules/towel { Measure }
+import ../rules/towel { Dobby, Measure }
 import ./figures
 
 pub fn hint(plan: Plan, cell: Cell) -> Text {
@@ -14,6 +14,7 @@ pub fn hint(plan: Plan, cell: Cell) -> Text {
     :measure(measure) if settings.has(measure) =>
       "{meaning(measure)} {plan.job.loom.name} allows {limits(plan, measure)}."
     :measure(measure) => meaning(measure)
+    :dobby(dobby) => dobby_meaning(dobby)
   }
 }
 
@@ -37,4 +38,9 @@ table meaning(measure: Measure) -> Str {
   :width_shrinkage  => "How much narrower the cloth comes out of washing and dyeing."
   :washing_loss     => "The weight that washes out, as sizing, wax and lint."
   :hemming_loss     => "The weight that's trimmed off in cutting and hemming."
+}
+
+table dobby_meaning(dobby: Dobby) -> Str {
+  :border_weft  => "A dobby border's own yarn. Clear it for the same as the terry's."
+  :border_picks => "A dobby border's picks in each centimeter. Clear it for the same as the terry's."
 }

@@ -4,7 +4,7 @@ import fields
 import ../rules/cell { Cell }
 import ../rules/loom { Name }
 import ../rules/plan { Plan }
-import ../rules/towel { Measure }
+import ../rules/towel { Dobby, Measure }
 import ../rules/run { run_of }
 import ../rules/warps { Warp, mark }
 import ../rules/weight { Unit }
@@ -28,6 +28,13 @@ type YarnText = Text
   where reads(:measure(:pile), it),
     "must be a count from 4 to 100 with up to 4 plies, such as 16/1 or 20/2"
 
+type BorderYarnText = Text
+  where reads(:dobby(:border_weft), it),
+    "must be \"same\", or a count from 4 to 100 with up to 4 plies, such as 20/2"
+
+type BorderDensityText = Text
+  where reads(:dobby(:border_picks), it), "must be \"same\", or a whole number from 5 to 120"
+
 fn reads(cell: Cell, text: Str, unit: Unit = :gsm) -> Bool {
   cell_text.read(cell, text, unit, []) is not none
 }
@@ -47,6 +54,8 @@ pub data StyleRow {
   picks: DensityText,
   loop_height: LoopText,
   border: StripText,
+  border_weft: BorderYarnText,
+  border_picks: BorderDensityText,
   end_hem: StripText,
   side_hem: StripText,
   length_shrinkage: LossText,
@@ -101,6 +110,8 @@ pub fn row_for(plan: Plan, shared: [Warp]) -> StyleRow {
     picks: shown(plan, :measure(:picks)),
     loop_height: shown(plan, :measure(:loop_height)),
     border: shown(plan, :measure(:border)),
+    border_weft: shown(plan, :dobby(:border_weft)),
+    border_picks: shown(plan, :dobby(:border_picks)),
     end_hem: shown(plan, :measure(:end_hem)),
     side_hem: shown(plan, :measure(:side_hem)),
     length_shrinkage: shown(plan, :measure(:length_shrinkage)),
@@ -131,6 +142,7 @@ fn field_for(cell: Cell) -> Text {
     :quantity => "quantity"
     :loom => "loom"
     :measure(measure) => measure.name
+    :dobby(dobby) => dobby.name
   }
 }
 
@@ -141,6 +153,7 @@ pub fn cell_for(field: Str) -> Cell? {
     "weight" => Cell.weight
     "quantity" => Cell.quantity
     "loom" => Cell.loom
+    _ if Dobby.from_name(field) is some(dobby) => Cell.dobby(dobby)
     else => Cell.measure(try Measure.from_name(field))
   }
 }
