@@ -127,7 +127,7 @@ view AllowanceFields(mill: Allowances) {
         share={mill.weft_waste}
         on.change={allow(Allowances { ..newest_allowances(), weft_waste: value })}
       >
-        "Added to the order of weft yarn."
+        "Added to the order of weft and border yarn."
       </PercentField>
       <PercentField
         label="Weight tolerance"

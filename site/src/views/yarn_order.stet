@@ -18,10 +18,11 @@ const order_columns = [
 
 const run_columns = [
   plain("name", "Style", width: 110),
-  figure("woven", "Woven\npieces", width: 80),
-  figure("pile", "Pile\nkg", width: 84),
-  figure("ground", "Ground\nkg", width: 84),
-  figure("weft", "Weft\nkg", width: 84),
+  figure("woven", "Woven\npieces", width: 70),
+  figure("pile", "Pile\nkg", width: 70),
+  figure("ground", "Ground\nkg", width: 70),
+  figure("weft", "Weft\nkg", width: 70),
+  figure("border", "Border\nkg", width: 70),
 ]
 
 pub view YarnOrder() {

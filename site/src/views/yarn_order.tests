@@ -1,6 +1,6 @@
 import csv
 import test_tabs { css, open_tab }
-import ../helpers { enter, paste, rows_of }
+import ../helpers { clear, enter, give_border, open_all_columns, paste, rows_of, shown, shown_in }
 
 with test_tabs
 
@@ -16,7 +16,7 @@ test "the order adds up each yarn over the styles, and leaves out the one that's
     "20/2 Ground warp 4,135.7 92 {everything}",
     "14/1 Weft 4,108.5 91 {everything}",
   ]
-  expect rows_of(tab, ".by-style")[0] == "Harbor bath 12,000 4,145.0 1,239.8 1,227.8"
+  expect rows_of(tab, ".by-style")[0] == "Harbor bath 12,000 4,145.0 1,239.8 1,227.8 –"
 }
 
 test "the order follows the grid, and a part row is woven whole" {
@@ -25,7 +25,7 @@ test "the order follows the grid, and a part row is woven whole" {
   enter(tab, "Spa sheet", "weight", "600")
   expect tab.count(css(".left-out")) == 0 and rows_of(tab, ".by-style").size == 6
   enter(tab, "Harbor bath", "quantity", "100")
-  expect rows_of(tab, ".by-style")[0] == "Harbor bath 102 35.3 10.6 10.5"
+  expect rows_of(tab, ".by-style")[0] == "Harbor bath 102 35.3 10.6 10.5 –"
 }
 
 test "the order can be downloaded for a spreadsheet" {
@@ -45,4 +45,56 @@ test "the heaviest towel that a loom allows can be ordered ten million times" {
   tab.click("Yarn order")
   expect rows_of(tab, ".by-style").last() is some(row)
     and row.starts_with("Style 7 10,000,000 232,341")
+}
+
+const sample_order = "Order 23,867.0 kg, in 528 bags"
+
+test "the borders' yarn has a line for each yarn, after the wefts, in the total and the CSV" {
+  tab = open_all_columns()
+  tab.click("Yarn order")
+  give_border(tab, "Harbor bath", "20/2", "50")
+  expect rows_of(tab, ".order")[4..] == ["20/2 Border weft 329.2 8 Harbor bath"]
+  give_border(tab, "Harbor hand", "20/2", "50")
+  enter(tab, "Hotel bath", "border_weft", "10/1")
+  expect rows_of(tab, ".order")[4..]
+    == ["20/2 Border weft 617.7 14 Harbor bath, Harbor hand", "10/1 Border weft 70.8 2 Hotel bath"]
+
+  // In exact fractions the first line is 7,513.494 kg, and each of its 14,500 rows is rounded up.
+  expect rows_of(tab, ".order")[0].starts_with("16/1 Pile warp 7,513.6 ")
+  expect tab.texts(css(".order h3")) == ["Order 23,894.9 kg, in 529 bags"]
+  tab.click("Download as CSV")
+  expect csv.rows(tab.downloads()[0].text(), ',')[5]
+    == ["Ne 20/2", "Border weft", "617.7", "14", "Harbor bath, Harbor hand"]
+}
+
+test "a border of the terry's own yarn is still ordered apart, until it's the same again" {
+  tab = open_all_columns()
+  tab.click("Yarn order")
+  enter(tab, "Harbor hand", "border_picks", "40")
+  expect rows_of(tab, ".by-style")[1].ends_with(" 806.8 165.5")
+  expect rows_of(tab, ".order")[3].starts_with("14/1 Weft ")
+  expect rows_of(tab, ".order")[4..] == ["14/1 Border weft 165.5 4 Harbor hand"]
+  clear(tab, "Harbor hand", "border_picks")
+  expect tab.texts(css(".order h3")) == [sample_order]
+}
+
+test "a border of 0 cm adds no line, and isn't named on another style's" {
+  tab = open_all_columns()
+  tab.click("Yarn order")
+  before = rows_of(tab, ".panels")
+  give_border(tab, "Hotel pool", "20/2", "50")
+  expect rows_of(tab, ".panels") == before and tab.texts(css(".order h3")) == [sample_order]
+  give_border(tab, "Harbor bath", "20/2", "50")
+  expect rows_of(tab, ".order")[4..] == ["20/2 Border weft 329.2 8 Harbor bath"]
+}
+
+test "no border weft is ordered for a style that's refused" {
+  tab = open_all_columns()
+  tab.click("Yarn order")
+  give_border(tab, "Spa sheet", "20/2", "60")
+  expect shown(tab, "Spa sheet", "verdict") == "Refused: nearest 687 gsm"
+  expect not tab.has_text(css(".order table"), "Border weft")
+  enter(tab, "Spa sheet", "border_weft", "12/2")
+  expect shown_in(tab, "Spa sheet", ["loop_height", "verdict"]) == ["Solved: 6.86", "Makes 700 gsm"]
+  expect tab.has_text(css(".order table"), "Border weft")
 }
