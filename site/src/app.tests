@@ -12,12 +12,20 @@ test "every report fits a phone" {
   }
 }
 
-test "a laptop shows the construction, the borders or the losses, with no scrolling sideways" {
+test "a laptop shows each set of columns, the looms and the yarn by style with no scrolling sideways" {
   tab = open_tab("/")
   tab.resize(1280, 800)
   for columns in ["Borders", "Losses", "Construction"] {
     tab.click(columns)
     expect not tab.overflows_horizontally(css(".styles .sheet"))
+  }
+
+  for (report, table) in [
+    ("Looms and allowances", ".looms .sheet"),
+    ("Yarn order", ".by-style .report"),
+  ] {
+    tab.click(report)
+    expect not tab.overflows_horizontally(css(table))
   }
 }
 

@@ -2,7 +2,7 @@
 import fields
 import json { Json }
 import ./allowances { Allowances }
-import ./towel { Count, Density, LoopHeight, Measure, Strip, Towel, Yarn }
+import ./towel { BorderDensity, Count, Density, Dobby, LoopHeight, Measure, Strip, Towel, Yarn }
 import ./weave { reed_width, terry_length }
 
 must not panic
@@ -22,6 +22,7 @@ pub data Loom {
   highest_loop: LoopHeight = 7,
   fewest_picks: Density = 12,
   most_picks: Density = 22,
+  most_border_picks: BorderDensity = 60,
   fewest_ends: Density = 10,
   most_ends: Density = 15,
   coarsest: Count = 6,
@@ -29,6 +30,7 @@ pub data Loom {
 }
   where lowest_loop <= highest_loop, "The lowest loop can't be above the highest.",
     fewest_picks <= most_picks, "The fewest picks can't be more than the most.",
+    most_picks <= most_border_picks, "The most border picks can't be fewer than the most picks.",
     fewest_ends <= most_ends, "The fewest ends can't be more than the most.",
     coarsest <= finest, "The coarsest count can't be above the finest."
 
@@ -49,6 +51,14 @@ pub fn Loom.limits(self, measure: Measure, towel: Towel) -> (Int, Int) {
     :ground => @counts_for(towel.ground)
     :weft => @counts_for(towel.weft)
     else => (measure.low, measure.high)
+  }
+}
+
+// The same for one of a dobby border's cells.
+pub fn Loom.dobby_limits(self, dobby: Dobby, towel: Towel) -> (Int, Int) {
+  match dobby {
+    :border_picks => (@fewest_picks, @most_border_picks)
+    :border_weft => @counts_for(towel.yarn(:border_weft))
   }
 }
 
@@ -114,7 +124,7 @@ pub fn Loom.lay_out(self, towel: Towel, mill: Allowances) -> Layout? {
 }
 
 // Why a towel can't be woven, whatever it would weigh.
-pub type Fault = outside(Measure) | no_terry | too_wide
+pub type Fault = outside(Measure) | dobby_outside(Dobby) | no_terry | too_wide
 
 // The machine limits, spelled out apart from the code that tests them.
 pub spec fn Loom.is_past_limit(self, measure: Measure, towel: Towel) -> Bool {
@@ -129,6 +139,15 @@ pub spec fn Loom.is_past_limit(self, measure: Measure, towel: Towel) -> Bool {
   }
 }
 
+// "same" adds no limit, and a typed value has one even if the border is 0 cm.
+pub spec fn Loom.is_past_dobby_limit(self, dobby: Dobby, towel: Towel) -> Bool {
+  match dobby {
+    :border_picks =>
+      towel.border_picks is some(picks) and not (@fewest_picks <= picks <= @most_border_picks)
+    :border_weft => towel.border_weft is some(yarn) and not @takes(yarn)
+  }
+}
+
 spec fn Loom.takes(self, yarn: Yarn) -> Bool {
   @coarsest * yarn.plies <= yarn.count <= @finest * yarn.plies
 }
@@ -140,6 +159,8 @@ pub spec fn Loom.can_weave(self, towel: Towel, mill: Allowances) -> Bool {
     and @takes(towel.pile)
     and @takes(towel.ground)
     and @takes(towel.weft)
+    and not @is_past_dobby_limit(:border_picks, towel)
+    and not @is_past_dobby_limit(:border_weft, towel)
     and 2 * towel.border.units < towel.length.units
     and @has_room_for(1, reed_width(towel, mill))
 }
@@ -149,12 +170,19 @@ pub fn Loom.allows(self, measure: Measure, towel: Towel) -> Bool {
   least <= towel.get(measure) <= most
 }
 
+pub fn Loom.allows_dobby(self, dobby: Dobby, towel: Towel) -> Bool {
+  typed = towel.get_dobby(dobby) else return true
+  (least, most) = @dobby_limits(dobby, towel)
+  least <= typed <= most
+}
+
 pub fn Loom.fault(self, towel: Towel, mill: Allowances) -> Fault? {
   claim (result is none) == @can_weave(towel, mill)
 
   // The fault that's named is a real one, and a setting that's past a limit comes first.
   claim match result {
     some(:outside(measure)) => @is_past_limit(measure, towel)
+    some(:dobby_outside(dobby)) => @is_past_dobby_limit(dobby, towel)
     some(:no_terry) => 2 * towel.border.units >= towel.length.units
     some(:too_wide) => not @has_room_for(1, reed_width(towel, mill))
     none => true
@@ -164,8 +192,21 @@ pub fn Loom.fault(self, towel: Towel, mill: Allowances) -> Fault? {
     if @is_past_limit(measure, towel) { result is some(:outside(_)) }
   }
 
+  // After the settings come the border's picks, and then its weft.
+  claim if result is not some(:outside(_)) {
+    if @is_past_dobby_limit(:border_picks, towel) {
+      result == :dobby_outside(:border_picks)
+    } else if @is_past_dobby_limit(:border_weft, towel) {
+      result == :dobby_outside(:border_weft)
+    }
+  }
+
   if settings.first_where(measure => not @allows(measure, towel)) is some(measure) {
     return :outside(measure)
+  }
+
+  if Dobby.all.first_where(dobby => not @allows_dobby(dobby, towel)) is some(dobby) {
+    return :dobby_outside(dobby)
   }
 
   if terry_length(towel) == 0 { return :no_terry }

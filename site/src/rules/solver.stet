@@ -5,7 +5,7 @@
 import json { Json }
 import ./allowances { Allowances, whole }
 import ./loom { Fault, Loom, settings }
-import ./towel { Measure, Towel, differ_only_in }
+import ./towel { Dobby, Measure, Towel, differ_only_in }
 import ./weight { Weight, fine_weight, parts, shown_weight }
 
 must not panic
@@ -142,6 +142,13 @@ pub fn Job.solve(self) -> Outcome {
   claim every measure: Measure {
     if @loom.is_past_limit(measure, @towel) and @open != :measure(measure) {
       result is :blocked(:outside(_)) | :size_from_gsm
+    }
+  }
+
+  claim if result is :blocked(:dobby_outside(dobby)) { @loom.is_past_dobby_limit(dobby, @towel) }
+  claim every dobby: Dobby {
+    if @loom.is_past_dobby_limit(dobby, @towel) {
+      result is :blocked(:outside(_) | :dobby_outside(_)) | :size_from_gsm
     }
   }
 

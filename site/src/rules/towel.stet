@@ -77,9 +77,9 @@ pub table Measure  | label: Str         | unit: Str | places: Int | low: Int | h
 pub Measure is Json
 
 // A dobby border's two cells. They're the buyer's design, so neither is a Measure to solve for.
-pub table Dobby | label: Str {
-  border_picks  | "Border picks"
-  border_weft   | "Border weft"
+pub table Dobby | label: Str     | unit: Str {
+  border_picks  | "Border picks" | "per cm"
+  border_weft   | "Border weft"  | "Ne"
 }
 
 pub Dobby is Json
@@ -123,6 +123,14 @@ pub fn Towel.get(self, measure: Measure) -> Int {
     :width_shrinkage => @width_shrinkage.units
     :washing_loss => @washing_loss.units
     :hemming_loss => @hemming_loss.units
+  }
+}
+
+// The number in one of the border's cells, which is none for "same". A yarn's is its count.
+pub fn Towel.get_dobby(self, dobby: Dobby) -> Int? {
+  match dobby {
+    :border_picks => try @border_picks
+    :border_weft => (try @border_weft).count
   }
 }
 

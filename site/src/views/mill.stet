@@ -12,18 +12,19 @@ import ../worksheet
 import ./columns { figure, plain }
 
 const loom_columns = [
-  plain("name", "Loom", width: 150),
-  figure("reed", "Reed width\ncm", width: 96),
-  figure("selvage", "Selvage\ncm each side", width: 92),
-  figure("lane", "Lane\ncm between", width: 88),
-  figure("lowest_loop", "Lowest loop\nmm", width: 100),
+  plain("name", "Loom", width: 120),
+  figure("reed", "Reed width\ncm", width: 90),
+  figure("selvage", "Selvage\ncm each side", width: 90),
+  figure("lane", "Lane\ncm between", width: 86),
+  figure("lowest_loop", "Lowest loop\nmm", width: 96),
   figure("highest_loop", "Highest loop\nmm", width: 100),
-  figure("fewest_picks", "Min picks\nper cm", width: 86),
-  figure("most_picks", "Max picks\nper cm", width: 86),
-  figure("fewest_ends", "Min ends\nper cm", width: 86),
-  figure("most_ends", "Max ends\nper cm", width: 86),
+  figure("fewest_picks", "Min picks\nper cm", width: 80),
+  figure("most_picks", "Max picks\nper cm", width: 82),
+  figure("most_border_picks", "Most border\npicks per cm", width: 96),
+  figure("fewest_ends", "Min ends\nper cm", width: 78),
+  figure("most_ends", "Max ends\nper cm", width: 80),
   figure("coarsest", "Coarsest yarn\nNe ÷ plies", width: 108),
-  figure("finest", "Finest yarn\nNe ÷ plies", width: 96),
+  figure("finest", "Finest yarn\nNe ÷ plies", width: 90),
 ]
 
 pub view Mill() {

@@ -1,5 +1,5 @@
 import test_tabs { BrowserTab, css, open_tab }
-import ../helpers { cell, column, enter, paste, rows_of, shown }
+import ../helpers { cell, column, enter, give_border, paste, rows_of, shown, shown_in }
 
 with test_tabs
 
@@ -25,7 +25,7 @@ fn allow_for(tab: BrowserTab, label: Str, text: Str) {
 
 test "a loom's width and limits decide its styles' layouts and refusals" {
   tab = open_mill()
-  expect rows_of(tab, ".looms")[1] == "Rapier 220 220.0 2.0 1.0 3.00 6.00 12 20 10 15 6 24"
+  expect rows_of(tab, ".looms")[1] == "Rapier 220 220.0 2.0 1.0 3.00 6.00 12 20 60 10 15 6 24"
   set_loom(tab, 0, 5, "8")
   expect shown(tab, "Spa sheet", "loop_height") == "Solved: 7.66"
   set_loom(tab, 0, 1, "256.7")
@@ -91,7 +91,7 @@ test "a limit that another tab sets while a loom is being typed in isn't put bac
   tab.type(css(".looms td input"), "0.5")
   set_loom(open_mill(), 0, 5, "6.5")
   tab.press("enter")
-  expect rows_of(tab, ".looms")[0] == "Air-jet 260 260.0 2.0 0.5 3.00 6.50 12 22 10 15 6 24"
+  expect rows_of(tab, ".looms")[0] == "Air-jet 260 260.0 2.0 0.5 3.00 6.50 12 22 60 10 15 6 24"
 }
 
 // Changes what's saved, as another tab does in the instant before this one hears of it.
@@ -106,7 +106,7 @@ test "a limit that another tab saved an instant ago isn't put back" {
   set_loom(tab, 0, 7, "37")
   save_unheard(tab, `"most_picks":37`, `"most_picks":17`)
   set_loom(tab, 0, 3, "0.5")
-  expect rows_of(tab, ".looms")[0] == "Air-jet 260 260.0 2.0 0.5 3.00 7.00 12 17 10 15 6 24"
+  expect rows_of(tab, ".looms")[0] == "Air-jet 260 260.0 2.0 0.5 3.00 7.00 12 17 60 10 15 6 24"
   expect shown(tab, "Harbor bath", "verdict") == "Refused: picks past limit"
 }
 
@@ -125,7 +125,7 @@ test "limits can't be made to cross from two tabs" {
   set_loom(open_mill(), 0, 5, "5")
   tab.press("enter")
   expect tab.has_text(css(".toasts"), "That crosses a limit set in another tab.")
-  expect rows_of(tab, ".looms")[0] == "Air-jet 260 260.0 2.0 1.0 3.00 5.00 12 22 10 15 6 24"
+  expect rows_of(tab, ".looms")[0] == "Air-jet 260 260.0 2.0 1.0 3.00 5.00 12 22 60 10 15 6 24"
 }
 
 test "a loom can't be renamed while a locked cell shows its name" {
@@ -153,4 +153,24 @@ test "two looms can't have names that read the same, and stray spaces aren't par
   set_loom(tab, 0, 0, " Shed  1 ")
   paste(tab, "Hotel pool", "loom", "Shed 1")
   expect shown(tab, "Hotel pool", "loom") == "Shed 1"
+}
+
+test "a loom's most border picks decide a border's refusal, and are never below its most picks" {
+  tab = open_mill()
+  tab.click("Borders")
+  give_border(tab, "Harbor bath", "20/2", "70")
+  expect shown(tab, "Harbor bath", "verdict") == "Refused: border picks past limit"
+  expect tab.texts(css(".at-fault")) == ["70"]
+  set_loom(tab, 0, 8, "70")
+  expect shown_in(tab, "Harbor bath", ["loop_height", "verdict"])
+    == ["Solved: 4.25", "Makes 500 gsm"]
+  tab.click(cell("Harbor bath", "border_picks"))
+  expect tab.has_text(css(".hint"), "Air-jet 260 allows 12 to 70 per cm.")
+  for (typed, why) in [("21", "can't be fewer than the most picks."), ("121", "from 5 to 120")] {
+    set_loom(tab, 0, 8, typed)
+    expect tab.has_text(css(".looms"), why)
+    tab.press("escape")
+  }
+
+  expect rows_of(tab, ".looms")[0] == "Air-jet 260 260.0 2.0 1.0 3.00 7.00 12 22 70 10 15 6 24"
 }

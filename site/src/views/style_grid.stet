@@ -2,6 +2,8 @@
 import icons { Icon }
 import extra/data_table/grid
 import widgets/shortcuts
+import ../rules/cell { Cell }
+import ../rules/plan { Plan }
 import ../words/cell_text
 import ../words/hints
 import ../words/style_row { StyleRow, cell_for, warp_mark }
@@ -62,7 +64,7 @@ view StyleCell(row: StyleRow, field: Text) {
   <span
     class="cell field-{field}"
     class.open={is_open}
-    class.at-fault={plan.outcome is :blocked(:outside(measure)) and field == measure.name}
+    class.at-fault={cell is some(it) and is_at_fault(plan, it)}
     class.refused={plan.made() is none}
   >
     if row.locked.has(field) {
@@ -75,4 +77,12 @@ view StyleCell(row: StyleRow, field: Text) {
       {text}
     }
   </span>
+}
+
+fn is_at_fault(plan: Plan, cell: Cell) -> Bool {
+  match plan.outcome {
+    :blocked(:outside(measure)) => cell == :measure(measure)
+    :blocked(:dobby_outside(dobby)) => cell == :dobby(dobby)
+    else => false
+  }
 }

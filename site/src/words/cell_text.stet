@@ -3,7 +3,7 @@ import unicode
 import ../rules/cell { Cell, Entry, Number, Quantity, YarnCell }
 import ../rules/loom { Loom, Name }
 import ../rules/style { Change }
-import ../rules/towel { BorderDensity, Count, Measure, Plies, Yarn }
+import ../rules/towel { BorderDensity, Count, Dobby, Measure, Plies, Yarn }
 import ../rules/weight { Steps, Unit, Weight }
 import ./figures
 
@@ -108,7 +108,7 @@ fn read_number(measure: Measure, text: Str) -> Number? {
 
 fn read_border_picks(text: Str) -> BorderDensity? {
   (digits, unit) = split_unit(text)
-  if unit is not "" | "per cm" { return none }
+  if not unit.is_empty() and unit != Dobby.border_picks.unit { return none }
   BorderDensity.of(try read_steps(digits, 0))
 }
 

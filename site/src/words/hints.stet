@@ -14,13 +14,19 @@ pub fn hint(plan: Plan, cell: Cell) -> Text {
     :measure(measure) if settings.has(measure) =>
       "{meaning(measure)} {plan.job.loom.name} allows {limits(plan, measure)}."
     :measure(measure) => meaning(measure)
-    :dobby(dobby) => dobby_meaning(dobby)
+    :dobby(dobby) =>
+      "{dobby_meaning(dobby)} {plan.job.loom.name} allows {dobby_limits(plan, dobby)}."
   }
 }
 
 pub fn limits(plan: Plan, measure: Measure) -> Text {
   (least, most) = plan.job.loom.limits(measure, plan.style.towel)
   "{figures.number(measure, least)} to {figures.number_with_unit(measure, most)}"
+}
+
+pub fn dobby_limits(plan: Plan, dobby: Dobby) -> Text {
+  (least, most) = plan.job.loom.dobby_limits(dobby, plan.style.towel)
+  "{least} to {most} {dobby.unit}"
 }
 
 table meaning(measure: Measure) -> Str {

@@ -23,7 +23,16 @@ pub fn total_kilograms(lines: [Line]) -> Text {
   figures.fixed(lines.sum(line => line.grams.ceil_div(100)), 1)
 }
 
-pub data RunRow { id: Int, name: Text, woven: Text, pile: Text, ground: Text, weft: Text, border: Text }
+pub data RunRow {
+  id: Int,
+  name: Text,
+  woven: Text,
+  pile: Text,
+  ground: Text,
+  weft: Text,
+  border: Text,
+}
+
 pub RunRow is fields.Fields
 
 pub fn run_row(run: Run) -> RunRow {
@@ -34,7 +43,11 @@ pub fn run_row(run: Run) -> RunRow {
     pile: figures.kilograms(run.grams(:pile)),
     ground: figures.kilograms(run.grams(:ground)),
     weft: figures.kilograms(run.grams(:weft)),
-    border: if run.yarn(:border_weft) is none { "–" } else { figures.kilograms(run.grams(:border_weft)) },
+    border: if run.yarn(:border_weft) is none {
+      "–"
+    } else {
+      figures.kilograms(run.grams(:border_weft))
+    },
   }
 }
 

@@ -4,7 +4,7 @@ import ../rules/loom { Fault, settings }
 import ../rules/nearest { nearest_achievable }
 import ../rules/plan { Plan }
 import ../rules/solver { Miss }
-import ../rules/towel { Measure, Towel }
+import ../rules/towel { Dobby, Measure, Towel }
 import ./figures
 import ./hints
 
@@ -15,6 +15,7 @@ pub fn brief(plan: Plan) -> Text {
     :missed(_, towel) if plan.style.open is :nothing => "Refused: weighs {weight_of(plan, towel)}"
     :missed(_, towel) => "Refused: nearest {weight_of(plan, towel)}"
     :blocked(:outside(measure)) => "Refused: {measure.label.lower_ascii()} past limit"
+    :blocked(:dobby_outside(dobby)) => "Refused: {dobby.label.lower_ascii()} past limit"
     :blocked(:no_terry) => "Refused: all border"
     :blocked(:too_wide) => "Refused: too wide"
     :size_from_gsm => "Refused: gsm can't set a size"
@@ -80,6 +81,9 @@ fn obstacle(plan: Plan, fault: Fault) -> Text {
     :outside(measure) =>
       "{setting(plan.style.towel, measure)} is outside its limits of {hints.limits(plan, measure)}."
         + nearest_instead(plan)
+    :dobby_outside(dobby) =>
+      "{dobby.label} {dobby_value(plan.style.towel, dobby)} is outside its limits of "
+        + "{hints.dobby_limits(plan, dobby)}.{nearest_instead(plan)}"
     :no_terry => "The two borders take the whole length, and leave no room for loops."
     :too_wide => "Not even one towel fits between the selvages of its "
       + "{figures.tenths(plan.job.loom.reed.units)} cm reed."
@@ -105,6 +109,13 @@ pub fn setting(towel: Towel, measure: Measure) -> Text {
 pub fn value_of(towel: Towel, measure: Measure) -> Text {
   if entry_in(towel, measure) is :yarn(_, yarn) { return figures.yarn_text(yarn) }
   figures.number_with_unit(measure, towel.get(measure))
+}
+
+fn dobby_value(towel: Towel, dobby: Dobby) -> Text {
+  match dobby {
+    :border_picks => "{towel.border_density()} {dobby.unit}"
+    :border_weft => figures.yarn_text(towel.yarn(:border_weft))
+  }
 }
 
 pub fn weight_of(plan: Plan, towel: Towel) -> Text {

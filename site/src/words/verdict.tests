@@ -96,3 +96,32 @@ test "a size from gsm is refused before any other reason" {
   expect reason(refused) == "Type the {name}, or give the weight in g or lb/doz."
   expect refused.shown(:measure(size)) is none and nearest_achievable(refused) is none
 }
+
+const border_weft = Cell.dobby(:border_weft)
+const border_picks = Cell.dobby(:border_picks)
+
+test "a border's cell may be at either limit and no further, even if the border is 0 cm" {
+  (cell, at_limit, past) = each(
+    (border_picks, "12", "11"),
+    (border_picks, "60", "61"),
+    (border_weft, "12/2", "11/2"),
+    (border_weft, "24/1", "25/1"),
+  )
+
+  border = (Cell.measure(:border), each("0", "5"))
+  expect brief(plan_with([border, (cell, at_limit)])) == "Makes 500 gsm"
+  expect brief(plan_with([border, (cell, past)]))
+    == "Refused: {cell_text.label(cell).lower_ascii()} past limit"
+}
+
+test "a setting is named first, then border picks, then border weft, then the size" {
+  faults = [
+    (Cell.measure(:weft), "30/1"), (border_picks, "70"), (border_weft, "30/1"),
+    (Cell.measure(:length), "10"), (Cell.measure(:width), "250"),
+  ]
+
+  expect List.filled_by(5, first => brief(plan_with(faults[first..]))) == [
+    "Refused: weft yarn past limit", "Refused: border picks past limit",
+    "Refused: border weft past limit", "Refused: all border", "Refused: too wide",
+  ]
+}
