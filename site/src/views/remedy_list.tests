@@ -1,5 +1,5 @@
 import test_tabs { css, open_tab }
-import ../helpers { cell, enter, shown }
+import ../helpers { cell, clear, enter, give_border, open_all_columns, shown, shown_in }
 
 with test_tabs
 
@@ -66,4 +66,47 @@ test "a way out says \"as typed\" only if it leaves the towel as typed" {
     "Loop height 6.93 mm makes 620 gsm.",
     "As typed, it weighs 629 gsm.",
   ]
+}
+
+const bring_within = css(".remedies strong", text: "Bring it within the limits")
+
+test "border picks are brought to their limit, unless they're locked" {
+  tab = open_all_columns()
+  give_border(tab, "Harbor bath", "20/2", "70")
+  tab.click(cell("Harbor bath", "border_picks"))
+  expect tab.has_text(css(".verdict > p"), "weight is 500 gsm, with border picks 60 per cm.")
+  tab.click(bring_within)
+  expect shown_in(tab, "Harbor bath", ["border_picks", "loop_height"]) == ["60", "Solved: 4.34"]
+  tab.click("Undo")
+  tab.click(cell("Harbor bath", "border_picks"))
+  tab.click("Lock")
+  expect tab.count(titles) == 0
+  clear(tab, "Harbor bath", "border_picks")
+  expect shown(tab, "Harbor bath", "border_picks") == "Locked: 70"
+}
+
+test "a border weft is brought to its limit" {
+  tab = open_all_columns()
+  give_border(tab, "Harbor bath", "30/1", "50")
+  expect shown(tab, "Harbor bath", "verdict") == "Refused: border weft past limit"
+  tab.click(cell("Harbor bath", "border_weft"))
+  tab.click(bring_within)
+  expect shown_in(tab, "Harbor bath", ["border_weft", "border_picks", "loop_height"])
+    == ["24/1", "50", "Solved: 4.69"]
+  enter(tab, "Harbor bath", "border_picks", "11")
+  expect shown(tab, "Harbor bath", "verdict") == "Refused: border picks past limit"
+}
+
+test "with the weight open, one way out brings back the border and any setting too" {
+  tab = open_all_columns()
+  enter(tab, "Hotel pool", "border", "8")
+  give_border(tab, "Hotel pool", "20/2", "90")
+  tab.click(cell("Hotel pool", "name"))
+  expect shown(tab, "Hotel pool", "weight") == "Solved: ?"
+  expect tab.texts(promises) == ["Then it weighs 552 gsm."]
+  enter(tab, "Hotel pool", "picks", "30")
+  tab.click(cell("Hotel pool", "name"))
+  expect tab.has_text(css(".verdict > p"), "with picks 24 per cm and border picks 60 per cm.")
+  tab.click(bring_within)
+  expect shown_in(tab, "Hotel pool", ["picks", "border_picks"]) == ["24", "60"]
 }

@@ -1,5 +1,6 @@
 // What the page says about a plan.
 import ../rules/cell { entry_in }
+import ../rules/limits { past_dobby_limits }
 import ../rules/loom { Fault, settings }
 import ../rules/nearest { nearest_achievable }
 import ../rules/plan { Plan }
@@ -90,12 +91,14 @@ fn obstacle(plan: Plan, fault: Fault) -> Text {
   }
 }
 
-// The nearest achievable weight, and the typed settings that would have to change for it.
+// The nearest achievable weight, and the typed cells that would have to change for it.
 fn nearest_instead(plan: Plan) -> Text {
   towel = nearest_achievable(plan) else return ""
-  moved = settings
+  moved_settings = settings
     .filter(it => plan.style.open != :measure(it) and towel.get(it) != plan.style.towel.get(it))
     .map(measure => "{measure.label.lower_ascii()} {value_of(towel, measure)}")
+  moved = moved_settings + past_dobby_limits(plan.job)
+    .map(dobby => "{dobby.label.lower_ascii()} {dobby_value(towel, dobby)}")
   lead = if plan.outcome is :blocked(_) { "Within them, the" } else { "The" }
   how = if moved.is_empty() { "as typed" } else { "with {moved.join(" and ")}" }
   " {lead} nearest achievable weight is {weight_of(plan, towel)}, {how}."

@@ -125,3 +125,32 @@ test "a setting is named first, then border picks, then border weft, then the si
     "Refused: border weft past limit", "Refused: all border", "Refused: too wide",
   ]
 }
+
+test "the nearest weight takes each border cell at the limit that it passed, and names it" {
+  expect reason(plan_with([(border_weft, "30/1"), (border_picks, "11")]))
+    == "Border picks 11 per cm is outside its limits of 12 to 60 per cm. Within them, the nearest "
+      + "achievable weight is 500 gsm, with border picks 12 per cm and border weft 24/1."
+
+  // The target is out of reach, and the border isn't varied for it.
+  refused = plan_with([(:weight, "2000"), (border_weft, "50/2")])
+  nearest = brief(plan_with([(:weight, "2000"), (border_weft, "48/2")]))
+      .strip_prefix("Refused: nearest ")
+    else panic("it's within the limits")
+  expect reason(refused)
+    == "Border weft 50/2 is outside its limits of 12 to 48 Ne. Within them, the nearest achievable "
+      + "weight is {nearest}, with border weft 48/2."
+}
+
+// With 20/2 at 60 picks per cm, loops of 4.34 mm give 500 gsm.
+test "with no cell open, a border past a limit still gets the nearest that one setting gives" {
+  border = [(border_weft, "20/2"), (border_picks, "70")]
+  expect reason(plan_with(border + [(:measure(:loop_height), "4.34")]))
+    .ends_with("is 500 gsm, with border picks 60 per cm.")
+  expect reason(plan_with(border + [(:measure(:loop_height), each("6", "12"))]))
+    .ends_with("is 500 gsm, with loop height 4.34 mm and border picks 60 per cm.")
+}
+
+test "no weight is promised for a border past a limit on a towel that's too wide as well" {
+  expect reason(plan_with([(border_picks, "70"), (:measure(:width), "250")]))
+    == "Border picks 70 per cm is outside its limits of 12 to 60 per cm."
+}
