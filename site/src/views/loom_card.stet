@@ -1,11 +1,13 @@
 // Everything about the style that the cursor is in.
 import icons { Icon }
+import ../rules/allowances { Allowances }
 import ../rules/plan { Plan }
 import ../rules/towel { Measure, Role, Towel }
 import ../rules/weave { masses, pile_ratio, weave }
 import ../rules/weight { Unit, shown_weight }
 import ../words/figures
 import ../words/verdict
+import ./band_strip { BandStrip }
 import ./loom_fits { LoomFits }
 import ./loop_section { LoopSection }
 import ./remedy_list { RemedyList }
@@ -28,6 +30,9 @@ pub view LoomCard(plan: Plan) {
         <LoopSection towel={towel}/>
       }
       <WeightChart plan={plan}/>
+      if plan.made() is some(towel) and towel.is_dobby() {
+        <BandStrip towel={towel} mill={plan.job.mill}/>
+      }
       <LoomFits plan={plan}/>
       if plan.made() is some(towel) { <StageTable towel={towel} mill={plan.job.mill}/> }
     </div>
@@ -65,11 +70,17 @@ view Settings(plan: Plan, towel: Towel) {
     <h4>"Yarn in one towel, before washing"</h4>
     <dl class="figures">
       for role in [Role.pile, :ground, :weft] {
-        <Figure label="{role.label} {figures.yarn_text(towel.yarn(role))}">
-          "{figures.grams(masses(towel, plan.job.mill).of(role))} g"
-        </Figure>
+        <YarnFigure towel={towel} mill={plan.job.mill} role={role}/>
       }
     </dl>
+    if towel.is_dobby() {
+      <h4>"The two dobby borders"</h4>
+      <dl class="figures dobby">
+        <Figure label="Picks in each">{@threads.border_picks.with_commas()}</Figure>
+        <Figure label="Picks per cm">"{towel.border_density()}"</Figure>
+        <YarnFigure towel={towel} mill={plan.job.mill} role={:border_weft}/>
+      </dl>
+    }
     <h4>"Finished weight"</h4>
     <dl class="figures">
       for unit in Unit.all {
@@ -79,6 +90,12 @@ view Settings(plan: Plan, towel: Towel) {
       }
     </dl>
   </section>
+}
+
+view YarnFigure(towel: Towel, mill: Allowances, role: Role) {
+  <Figure label="{role.label} {figures.yarn_text(towel.yarn(role))}">
+    "{figures.grams(masses(towel, mill).of(role))} g"
+  </Figure>
 }
 
 view Figure(label: Str, children: view()) {

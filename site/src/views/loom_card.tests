@@ -1,5 +1,5 @@
 import test_tabs { BrowserTab, css, open_tab }
-import ../helpers { cell, clear, column, enter, shown }
+import ../helpers { cell, clear, column, enter, give_border, open_all_columns, shown }
 
 with test_tabs
 
@@ -16,6 +16,21 @@ test "the card has the settings of the style that the cursor is in" {
   expect tab.texts(css(".settings dd")).join(" | ")
     == "4.50 mm | 6.10 : 1 | 11 × 17 | 864 | 902 | 2,337 + 236 | 434.9 g | 87.1 g | 89.0 g | "
       + "598 gsm | 562.6 g | 14.88 lb/doz"
+}
+
+test "a dobby border's picks and yarn are on the card, and in its stages and chart" {
+  tab = open_all_columns()
+  give_border(tab, "Harbor bath", "20/2", "50")
+  tab.click(cell("Harbor bath", "name"))
+  expect tab.texts(css(".settings dd"))[5..12].join(" | ")
+    == "2,490 + 96 | 315.9 g | 98.7 g | 91.2 g | 266 | 50 | 26.3 g"
+  expect tab.texts(css(".dobby dt")).last() == "Border weft 20/2"
+  expect tab.texts(css(".stages tbody tr:has(td.numeric)"))[1].ends_with("79.4 154.3 532.0")
+  expect tab.texts(css(".chart .end-weight")) == ["421 gsm", "642 gsm"]
+  enter(tab, "Harbor hand", "border_picks", "40")
+  tab.click(cell("Harbor hand", "name"))
+  expect tab.texts(css(".dobby dd"))[..2] == ["171", "40"]
+  expect tab.texts(css(".dobby dt")).last() == "Border weft 14/1"
 }
 
 test "the stages shrink from the reed to the size that was asked for" {
