@@ -1,6 +1,6 @@
 import json
-import test_tabs { TabStorageArea, css, open_blank_tab, open_tab, role }
-import ./helpers { cell, column, enter, paste, shown }
+import test_tabs { BrowserTab, TabStorageArea, css, open_blank_tab, open_tab, role }
+import ./helpers { cell, column, enter, give_border, open_all_columns, paste, rows_of, shown }
 
 with test_tabs
 
@@ -89,4 +89,55 @@ test "with the browser's storage full, the page says so and keeps the changes fo
   expect tab.screen().contains("Your changes couldn't be saved on this device.")
   tab.click("Save")
   expect [":777", ":888"].all(it => tab.downloads()[0].text().replace(" ", "").contains(it))
+}
+
+// The sample, as the page saved it before it had dobby borders.
+const older_sample: [u8] = embed "golden/sample_before_borders.json"
+
+fn open_file(tab: BrowserTab, body: [u8]) {
+  tab.add_file("mill.json", "application/json", body)
+  tab.type(css("input[type=file]"), "mill.json")
+  tab.click("Replace")
+}
+
+test "an older worksheet opens with same and 60, from a file or from the browser" {
+  tab = open_all_columns()
+  give_border(tab, "Harbor bath", "20/2", "50")
+  if each(true, false) {
+    open_file(tab, older_sample)
+  } else {
+    tab.store(:unsent, "worksheet", older_sample.utf8_lossy())
+    tab.reload()
+    tab.click("All columns")
+  }
+
+  expect column(tab, "border_weft") + column(tab, "border_picks") == List.filled(12, "same")
+  tab.click("Looms and allowances")
+  expect rows_of(tab, ".looms").count(row => row.ends_with(" 60 10 15 6 24")) == 3
+  tab.click("Yarn order")
+  expect tab.texts(css(".order h3")) == ["Order 23,867.0 kg, in 528 bags"]
+  expect not tab.has_text(css("main"), "couldn't be read")
+}
+
+test "the sample is just what it was before there were dobby borders" {
+  expect json.try_decode<Sheet>(older_sample.utf8_lossy()) == sample_sheet()
+}
+
+test "a border and its locks are duplicated, and outlast a reload, and Save and Open" {
+  tab = open_all_columns()
+  give_border(tab, "Harbor bath", "20/2", "50")
+  tab.click(cell("Harbor bath", "border_weft"))
+  tab.press("shift+right")
+  tab.click("Lock")
+  tab.click("Duplicate")
+  tab.reload()
+  tab.click("Save")
+  other = open_tab("/", browser: "other")
+  open_file(other, tab.downloads()[0].body)
+  for it in [tab, other] {
+    it.click("Borders")
+    expect column(it, "border_weft")[..3] == ["Locked: 20/2", "Locked: 20/2", "same"]
+    expect column(it, "border_picks")[..3] == ["Locked: 50", "Locked: 50", "same"]
+    expect column(it, "loop_height")[..2] == ["Solved: 4.43", "Solved: 4.43"]
+  }
 }
