@@ -15,9 +15,9 @@ pub view Help(on.close) {
       </li>
       <li>
         <strong>"Leave one cell open."</strong>
-        " Clear any size, yarn, setting or loss with Delete, and the page finds the value that "
-        "comes nearest to the weight. A size needs the weight in g or lb/doz, since gsm can't set "
-        "one. Clear the weight to see what the settings give."
+        " Clear any size, terry yarn, setting or loss with Delete, and the page finds the value "
+        "that comes nearest to the weight. A size needs the weight in g or lb/doz, since gsm can't "
+        "set one. Clear the weight to see what the settings give."
       </li>
       <li>
         <strong>"Lock what's agreed,"</strong>
@@ -30,10 +30,22 @@ pub view Help(on.close) {
       "The hems are added to the finished size, and that's grown by the washing shrinkage and the "
       "loom's draw-in. Ends and picks are then rounded up to whole threads. It's three-pick terry, "
       "with a pile end for each ground end except in the side hems, and each loop takes twice its "
-      "height in yarn. Borders and hems have the same picks as the terry. The three yarns are "
-      "added up, and the washing and hemming losses come off."
+      "height in yarn. Hems and plain borders have the same weft and picks as the terry. The yarns "
+      "are added up, and the washing and hemming losses come off."
     </p>
     <p>"Weave and wash a sample before a bulk run, and correct the losses from what it weighs."</p>
+    <h3>"Dobby borders"</h3>
+    <p>
+      "A dobby border has its own weft, beaten closer than the terry. Under Borders, type its yarn "
+      "in Border weft, its picks per cm in Border picks, or both. A cell that reads \"same\" follows "
+      "the terry, and clearing it brings that back. They're the buyer's design, so the page never "
+      "solves for them."
+    </p>
+    <p>
+      "Each border is rounded up to whole picks, and its yarn is weighed and ordered apart, as "
+      "Border weft. Its picks must lie between the loom's Min picks and its Most border picks, and "
+      "its yarn within the loom's counts. The loom card shows what's woven along one towel."
+    </p>
     <p class="muted">"The worksheet stays in this browser. Save makes a file to keep or send."</p>
     <footer><button class="primary" on.click={on.close()}>"Close"</button></footer>
   </dialog.Dialog>

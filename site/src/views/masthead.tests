@@ -112,7 +112,7 @@ test "a loom that another tab adds while New is asking is kept" {
 test "Help opens and closes" {
   tab = open_tab("/")
   tab.click("Help")
-  expect tab.is_visible("How a towel is weighed")
+  expect tab.is_visible("How a towel is weighed") and tab.is_visible("Dobby borders")
   tab.click("Close")
   expect not tab.is_visible("How a towel is weighed")
 }
