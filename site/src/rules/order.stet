@@ -3,7 +3,7 @@ import ./plan { Plan }
 import ./run { Run, runs_of }
 import ./sheet { Sheet }
 import ./towel { Role, Yarn }
-import ./weave { masses }
+import ./weave { masses, weave }
 
 part proofs/order
 
@@ -104,10 +104,13 @@ pub proof fn no_buyer_is_left_short(sheet: Sheet) {
   spec order = yarn_order(runs_of(plans))
   claim every plan in plans {
     every role: Role {
-      if plan.outcome is :made(towel) and towel.has_yarn_for(role) {
+      if plan.outcome is :made(towel)
+          and (role != :border_weft or weave(towel, plan.job.mill).border_picks > 0) {
         any line in order { line.role == role and line.yarn == towel.yarn(role) }
       }
     }
+  } by {
+    if plan.outcome is :made(_) { accepted_has_a_run(plans, plan) }
   }
 
   claim every line in order {

@@ -123,6 +123,9 @@ spec fn Run.goes_as_far(self, role: Role, grams: Int, micrometers: Int) -> Bool 
 
 // The yarn that the run needs for one use, if it needs any.
 pub fn Run.yarn(self, role: Role) -> Yarn? {
+  claim (result is none) == (role == :border_weft and weave(@towel, @mill).border_picks == 0)
+  claim if result is some(yarn) { yarn == @towel.yarn(role) }
+
   if @towel.has_yarn_for(role) { @towel.yarn(role) } else { none }
 }
 
@@ -133,6 +136,9 @@ pub fn Run.grams(self, role: Role) -> Int {
 
   // There's enough for every row that's woven, with its selvages, its lanes and the waste.
   claim @goes_as_far(role, result, @rows() * @yarn_in_row(role))
+
+  // Nothing is bought for a use that has no line in the order.
+  claim if @yarn(role) is none { result == 0 }
 
   // Rounding adds less than 4 g to that, and a gram for each 400 rows.
   claim not @goes_as_far(role, result - 4 - @rows() / 400, @rows() * @yarn_in_row(role))
@@ -150,6 +156,14 @@ pub fn Run.grams(self, role: Role) -> Int {
   spec each = masses(@towel, @mill).of(role)
   prove @quantity * each <= rows * @layout.across * each
   grams
+}
+
+// Every pick crosses the whole cloth, and is ordered once, as weft or as border weft. `grams`
+// claims that what's bought is these lengths and their waste, but for rounding.
+pub proof fn every_pick_is_ordered_once(run: Run) {
+  spec all = weave(run.towel, run.mill).all_picks() * run.layout.used() * 1000
+  claim run.yarn_in_row(:weft) + run.yarn_in_row(:border_weft) == all
+  claim if run.yarn(:border_weft) is none { run.yarn_in_row(:weft) == all }
 }
 
 // It's never under the exact weight, since what's dropped here would be dropped from every row.

@@ -146,6 +146,10 @@ pub fn Job.solve(self) -> Outcome {
   }
 
   claim if result is :blocked(:dobby_outside(dobby)) { @loom.is_past_dobby_limit(dobby, @towel) }
+  claim if result is :blocked(:dobby_outside(:border_weft)) {
+    not @loom.is_past_dobby_limit(:border_picks, @towel)
+  }
+
   claim every dobby: Dobby {
     if @loom.is_past_dobby_limit(dobby, @towel) {
       result is :blocked(:outside(_) | :dobby_outside(_)) | :size_from_gsm

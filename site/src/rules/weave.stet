@@ -31,11 +31,7 @@ pub fn Weave.weft_picks(self) -> Int {
   @terry_picks() + @flat_picks
 }
 
-pub fn Weave.border_weft_picks(self) -> Int {
-  claim result == 2 * @border_picks
-
-  2 * @border_picks
-}
+pub fn Weave.border_weft_picks(self) -> Int { 2 * @border_picks }
 
 // Every pick in the towel, whatever its yarn.
 pub spec fn Weave.all_picks(self) -> Int { 3 * @loop_rows + @flat_picks + 2 * @border_picks }
@@ -227,6 +223,9 @@ pub fn masses(towel: Towel, mill: Allowances) -> Masses {
     result.of(role) == milligrams_of(towel.yarn(role), yarn_in_towel(towel, mill, role))
   }
 
+  // With both border cells at "same", every pick is weighed as weft.
+  claim if is_plain(towel) { result.border_weft == 0 }
+
   // No stage adds weight.
   claim 0 <= result.finished <= result.washed <= result.greige
   claim result.greige == result.pile + result.ground + result.weft + result.border_weft
@@ -249,4 +248,19 @@ pub fn masses(towel: Towel, mill: Allowances) -> Masses {
   washed = greige * (whole - towel.washing_loss.units) / whole
   finished = washed * (whole - towel.hemming_loss.units) / whole
   Masses { pile, ground, weft, border_weft, greige, washed, finished }
+}
+
+// Every pick is as wide as any other, and is weighed once: a dobby border's as its own yarn, and
+// the rest as the weft.
+pub proof fn every_pick_is_weighed_once(towel: Towel, mill: Allowances) {
+  spec (threads, mass) = (weave(towel, mill), masses(towel, mill))
+  spec in_borders = 2 * threads.border_picks
+  claim mass.weft == milligrams_of(
+    towel.weft,
+    (threads.all_picks() - in_borders) * threads.ground_ends * 10 / towel.ends,
+  )
+  claim mass.border_weft == milligrams_of(
+    towel.border_weft else towel.weft,
+    in_borders * threads.ground_ends * 10 / towel.ends,
+  )
 }

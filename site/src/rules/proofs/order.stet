@@ -11,3 +11,12 @@ proof fn runs_cover_plans(plans: [Plan], role: Role, yarn: Yarn) {
   prove accepted.sum(plan => promised(plan, role, yarn))
     == plans.sum(plan => promised(plan, role, yarn))
 }
+
+proof fn accepted_has_a_run(plans: [Plan], plan: Plan) {
+  require plans.has(plan), plan.outcome is :made(_)
+  claim if runs_of(plans) returns runs {
+    any run in runs {
+      plan.outcome == :made(run.towel) and run.mill == plan.job.mill
+    }
+  }
+}
