@@ -82,6 +82,11 @@ pub fn Run.ground_ends(self) -> Int {
   claim result * 10 <= (@layout.reed - (@layout.across - 1) * @layout.lane) * @towel.ends
   claim result >= @pile_ends()
 
+  // Each towel's ends fit its own room. Saying so keeps the proof quick.
+  prove @layout.across * weave(@towel, @mill).ground_ends * 10
+    <= @layout.across * @layout.towel_width * @towel.ends
+  prove (@layout.across * @layout.towel_width + 2 * @layout.selvage) * @towel.ends
+    <= (@layout.reed - (@layout.across - 1) * @layout.lane) * @towel.ends
   @layout.across * weave(@towel, @mill).ground_ends + @selvage_ends()
 }
 

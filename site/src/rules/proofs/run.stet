@@ -62,6 +62,8 @@ proof fn row_holds_its_towels(run: Run, role: Role) {
       width = run.layout.towel_width
       picks = if role == :weft { threads.weft_picks() } else { threads.border_weft_picks() }
       prove picks * threads.ground_ends * 10 <= picks * width * run.towel.ends
+
+      // So a towel's yarn is no longer than its picks across its room in the reed.
       prove each <= picks * width
       spare = (across - 1) * run.layout.lane + 2 * run.layout.selvage
 
