@@ -38,6 +38,7 @@ test "no figure is cut off in any table, however long it is" {
   // These two share a warp, and take as much yarn as the loom allows.
   heaviest = "?\t10000000\t6/1\t6/1\t6/1\t15\t22\t0\tsame\tsame\t30\t1.5\t30\t8\t7\t1\t7"
   paste(tab, "Harbor bath", "weight", "{heaviest}\n{heaviest}")
+  paste(tab, "Harbor hand", "border", "30\t6/1\t60")
 
   // This one has the longest value in every cell, each with a lock beside it.
   tab.click("Add style")

@@ -272,6 +272,8 @@ test "two empty cells can be pasted on a border, with the weight still open" {
   expect shown(tab, "Hotel pool", "weight") == "Solved: 550 gsm"
   enter(tab, "Hotel pool", "border", "8")
   expect shown(tab, "Hotel pool", "weight") == "Solved: 546 gsm"
+  enter(tab, "Hotel pool", "border_picks", "90")
+  expect shown(tab, "Hotel pool", "weight") == "Solved: ?"
   paste(tab, "Hotel pool", "border_weft", each("\t", "\t\r\n"))
   expect shown_in(tab, "Hotel pool", border_cells + ["weight"])
     == ["same", "same", "Solved: 522 gsm"]
