@@ -19,9 +19,9 @@ It's written in Stet, whose pages are experimental. It has been tried only in Ch
 2. Type a style in each row, or paste over rows from a spreadsheet. A weight can be `500 gsm`,
    `490 g` or `13 lb/doz`, a size `70` (cm) or `27 in`, and a yarn `16/1` or `20/2`.
 3. One cell in a row is **open**, and the page solves for it. That starts as the loop height. Clear
-   any other size, yarn, setting or loss to open that instead, or the weight to see what the settings
-   give. A size needs the weight in g or lb/doz. Typing in the open cell closes it, and the row is
-   then only checked against its target.
+   any other size, terry yarn, setting or loss to open that instead, or the weight to see what the
+   settings give. A size needs the weight in g or lb/doz. Typing in the open cell closes it, and the
+   row is then only checked against its target.
 4. **Lock** (F4) the cells that are agreed.
 5. Read the **Loom card** of the row that you're in, the **Yarn order** and the **Shared warps**. A
    refused style's card offers the changes that would make it.
@@ -40,7 +40,7 @@ keep the worksheet in a file. New and Open ask first if they'd change a workshee
 | A ground thread | the length off the loom × (1 + take-up) |
 | A pile thread | the length off the loom + twice the loop height for each row of loops |
 | A pick | the towel's width in the reed |
-| Finished weight | the three yarns at 840 yards × Ne ÷ plies to the pound, × (1 − washing loss) × (1 − hemming loss) |
+| Finished weight | the yarns at 840 yards × Ne ÷ plies to the pound, × (1 − washing loss) × (1 − hemming loss) |
 | Yarn to order | whole rows of towels, with their selvages and the weft across the lanes, plus waste |
 
 This is a model of three-pick terry. It hasn't been checked against woven towels, so correct the
@@ -66,19 +66,20 @@ border picks, then border weft, then all border and too wide. The card's nearest
 border cell at the limit that it passed, and solves the open cell. Older worksheets open with `same`
 and 60.
 
-These must always hold:
-
-- Every pick is weighed once and ordered once, as weft or as border weft.
-- A dobby border's picks are whole, and cover it after shrinkage with less than one to spare.
-- With both cells at `same`, no figure changes.
-
 ## The rules that it keeps
 
 These are **proved** for every input, by the claims in site/src/rules.
 
 - **Thread counts and towels across are whole numbers.** After shrinkage, the ground ends cover the
   width and its hems, the pile ends the width, the rows of loops the length between the borders, and
-  the flat picks the borders and end hems. Each has less than one to spare.
+  the flat picks the end hems and any plain borders. A dobby border's own picks cover it. Each has less
+  than one to spare.
+- **Every pick is weighed once and ordered once,** as weft or as border weft. The card's strip has
+  each pick once too.
+- **With both border cells at `same`, nothing is added:** the threads, lengths and weights are those of
+  the first table, and there's no border limit and no border line. That the figures are the very ones
+  that the page gave before it had these cells is only tested, on the sample.
+- **Nothing varies a border's weft or picks to reach a weight,** and neither cell can be opened.
 - **The layout never exceeds the loom's width,** with its selvages and lanes, and one more towel
   wouldn't fit. It's the layout of the towel as solved, on the style's own loom, and the ends on its
   beams fit the reed.
@@ -111,26 +112,31 @@ These are **proved** for every input, by the claims in site/src/rules.
   of loop height, picks, ends, pile, ground and weft is only tested.
 - **A setting that's typed past a limit is refused,** and its nearest weight is that of a towel that
   the loom can weave. No value of that setting and of the open cell, taken together, comes nearer. The
-  other typed cells are kept. It's missing only if the loom can weave no such towel.
+  other typed cells are kept, or brought to a limit that they passed. It's missing only if the loom can
+  weave no such towel.
+- **A border cell that's past a limit is refused,** after any setting, and picks before weft. Its
+  nearest weight has it at that limit. If no setting is past one too, nothing in the open cell comes
+  nearer from there or, with none open, in any one unlocked setting.
 - **A way out that's offered** ends the refusal, keeps the locks, and gives the result that it shows.
   That any is offered is only tested.
 - **The order has enough yarn** for every piece of each accepted style: for whole rows, with the
   selvages, the weft across the lanes, and the waste. Rounding adds less than 4 g to a style's yarn,
   and a gram for each 400 rows. Each yarn of each accepted style is on one line for its use, and that
-  line is the sum of its styles. Nothing is ordered for a refused style.
+  line is the sum of its styles. Nothing is ordered for a refused style, or for a border of 0 cm.
 - **Two accepted styles have the same warp mark exactly when** they have the same pile yarn, ground
   yarn and ends per cm.
-- **Weights follow the table above,** in gsm, grams and lb/doz. Along the way, a thread is rounded
-  down to a micrometer, a towel's yarn to a millimeter, and its weight to a milligram.
+- **Weights follow the tables above,** in gsm, grams and lb/doz. Along the way, a thread is rounded
+  down to a micrometer, as is its part in the dobby borders, a towel's yarn to a millimeter, and its
+  weight to a milligram.
 
 The proofs stop at numbers, and don't cover the text that's made from them or the page's calls that
 fetch them. These are **only tested:**
 
-- The table's own formulas and constants, against a plain version and figures worked out separately.
+- The tables' own formulas and constants, against a plain version and figures worked out separately.
 - Reading what's typed or pasted, which cell and row it's meant for, and that the grid passes it on.
 - Undo, saving, files, the question before New or Open, and edits from two tabs. Recovery from a crash
   has only been tried by hand.
-- The pile ratio, the sizes at each stage, and which styles can come off the same beams.
+- The pile ratio, the sizes at each stage and in the strip, and which styles can come off the same beams.
 - All that the page draws and says, including the order's kilograms, its totals and the CSV.
 
 A worksheet that's read from a file or from the browser is **checked as it's read.** It's refused if a
@@ -148,6 +154,12 @@ locked. So is a file that has no ids left to give.
   brought back to their limits, as all are if the weight is open, and the card names each value. A
   towel that's too wide for the reed, or all border, has no nearest weight. Nor has one whose yarn, at
   its plies, would need a count above 100.
+- With no cell open and only a border cell past a limit, there's nothing to solve. The card takes that
+  cell at its limit, and then the one unlocked setting that comes nearest, and names both. It does so
+  even if the border cell is locked. "Bring it within the limits" moves only what's past a limit, and
+  like any way out is offered only if that ends the refusal.
+- The strip is only for a style with a dobby border, and leaves out a part that has no picks. By style
+  shows – for a style that has no border weft. A new loom copies the last one's most border picks.
 - A row that's refused because gsm can't set its size has no chart. Solving for a setting instead, from
   its card or the grid, puts back the size that it had before that was opened.
 - Entering an open cell's own answer closes it. But a solved cell that's copied from the grid, and
@@ -167,8 +179,9 @@ site/src/rules has the arithmetic and its claims, with their lemmas in its folde
 site/src/words turns that into text and back, and site/src/views draws it. site/src/worksheet.stet
 holds the state.
 
-Of Stet's parts it uses the look, data_table and its grid, undo, tabs, menus, dialog, toasts, shortcuts,
-uploads and icons. It leaves tooltips, since a line under the grid explains the current cell to the
-keyboard and to touch as well, and panes, since the grid and the reports scroll and print as one
-page. The tables don't sort, so that a row never moves while it's typed in. A column grows to fit its
-figures, and its table scrolls sideways if it has to.
+Of Stet's parts it uses the look, data_table and its grid, undo, tabs, menus, dialog, toasts,
+shortcuts, uploads and icons. It leaves tooltips, since a line under the grid explains the current cell
+to the keyboard and to touch as well, and panes, since the grid and the reports scroll and print as one
+page. The strip is a drawing with a key, and not a table. The tables don't sort, so that a row never
+moves while it's typed in. A column grows to fit its figures, and its table scrolls sideways if it has
+to.
