@@ -25,9 +25,11 @@ It's written in Stet, whose pages are experimental. It has been tried only in Ch
 4. **Lock** (F4) the cells that are agreed.
 5. Read the **Loom card** of the row that you're in, the **Yarn order** and the **Shared warps**. A
    refused style's card offers the changes that would make it.
+6. Under Yarn order, type the yarn that's **In stock**, and the order gives what's left to buy.
 
 Undo takes back the last 200 changes, until a reload or a change in another tab. Save and Open
-keep the worksheet in a file. New and Open ask first if they'd change a worksheet that has any styles.
+keep the worksheet in a file. New and Open ask first if they'd change a worksheet that has any styles
+or stock.
 
 ## How a towel is worked out
 
@@ -41,7 +43,7 @@ keep the worksheet in a file. New and Open ask first if they'd change a workshee
 | A pile thread | the length off the loom + twice the loop height for each row of loops |
 | A pick | the towel's width in the reed |
 | Finished weight | the yarns at 840 yards × Ne ÷ plies to the pound, × (1 − washing loss) × (1 − hemming loss) |
-| Yarn to order | whole rows of towels, with their selvages and the weft across the lanes, plus waste |
+| Yarn needed | whole rows of towels, with their selvages and the weft across the lanes, plus waste |
 
 This is a model of three-pick terry. It hasn't been checked against woven towels, so correct the
 losses from a washed sample.
@@ -65,6 +67,23 @@ even for a border of 0 cm, and `same` adds no limit. A refusal names the six set
 border picks, then border weft, then all border and too wide. The card's nearest weight takes each
 border cell at the limit that it passed, and solves the open cell. Older worksheets open with `same`
 and 60.
+
+### Yarn in stock
+
+**In stock** has a field for each yarn that's in the order or has any stock, by count and then plies.
+It takes 0 to 1,000,000 kg, with one decimal at most, and clearing it gives 0. Anything else is turned
+down with a reason.
+
+| | |
+|-|-|
+| Needed | the yarn for the line's styles, rounded up to 0.1 kg |
+| From stock | Needed, or all that the lines above have left of that yarn's stock, if that's less |
+| Order | Needed − From stock |
+| Bags | the grams that the styles need − From stock, in bags of 100 lb, rounded up, and never below 0 |
+
+The totals and the CSV give what's left to buy, and a line that's all from stock stays, at 0. Stock is
+saved, opened and undone with the worksheet, and stays when its yarn leaves the order. The sample, a
+new worksheet and older ones have none.
 
 ## The rules that it keeps
 
@@ -145,6 +164,9 @@ locked. So is a file that has no ids left to give.
 
 ## Where the brief was silent
 
+- **A yarn that's on several lines has one stock, which goes to them from the top:** pile, ground, weft
+  and then border weft. The sample's 20/2 is both pile and ground. The page doesn't know what a lot was
+  spun for, and doesn't share it out to save a bag.
 - The tolerance, 3% at first, is for whole threads that can't hit a weight exactly, and for a row with
   no open cell. Such a row is accepted even with its loop height at a limit, if any one setting could
   reach the target. A locked one counts, so that locking never changes a verdict. If the row misses its
@@ -160,6 +182,8 @@ locked. So is a file that has no ids left to give.
   like any way out is offered only if that ends the refusal.
 - The strip is only for a style with a dobby border, and leaves out a part that has no picks. By style
   shows – for a style that has no border weft. A new loom copies the last one's most border picks.
+- The card's small towel has its borders, plain or dobby, at the ends of the hemmed towel. The hems are
+  turned under there, and show in the outlines beyond it.
 - A row that's refused because gsm can't set its size has no chart. Solving for a setting instead, from
   its card or the grid, puts back the size that it had before that was opened.
 - Entering an open cell's own answer closes it. But a solved cell that's copied from the grid, and
