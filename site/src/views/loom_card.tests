@@ -46,6 +46,26 @@ test "the stages shrink from the reed to the size that was asked for" {
   expect tab.count(css(`.outlines .border[width="700"][height="50"]`)) == 2
 }
 
+// Where a part of the small towel begins and ends along its length.
+fn extent_of(tab: BrowserTab, part: Str) -> (Int, Int) {
+  [top, height] = ["y", "height"].filter_map(name => {
+    (try tab.attribute(css(".outlines {part}"), name)).to_int()
+  }) else panic("a rect has both")
+
+  (top, top + height)
+}
+
+test "the small towel has its borders next to the hems, with no loops outside them" {
+  tab = open_all_columns()
+  enter(tab, "Harbor hand", "border_weft", "12/1")
+  for (style, border) in [("Harbor bath", 50), ("Harbor hand", 40), ("Hotel bath", 40)] {
+    tab.click(cell(style, "name"))
+    (start, end) = extent_of(tab, ".stage-hemmed")
+    expect extent_of(tab, ".stage-hemmed + .border") == (start, start + border)
+    expect extent_of(tab, ".border + .border") == (end - border, end)
+  }
+}
+
 test "the card says how near a style comes to its target" {
   tab = open_tab("/")
   expect says(tab, "Harbor bath") == "Loop height 4.76 mm makes 500 gsm. That's the target."

@@ -4,7 +4,6 @@ import extra/data_table
 import ../rules/allowances { Allowances }
 import ../rules/stages { Stage, Step, stages }
 import ../rules/towel { Towel }
-import ../rules/weave { terry_length }
 import ../words/figures { percent }
 import ./columns { figure, plain }
 
@@ -57,6 +56,7 @@ fn loss_before(step: Step, towel: Towel, mill: Allowances) -> Text {
 view Outlines(stages: [Stage], towel: Towel) {
   live width = stages[0].width / 1000
   live length = stages[0].length / 1000
+  live hemmed = stages[3].length / 1000
 
   <svg
     class="outlines"
@@ -74,11 +74,11 @@ view Outlines(stages: [Stage], towel: Towel) {
         height={along}
       />
     }
-    // Each border is drawn a little way in from its end, where it's usually woven.
+    // Each border lies next to its hem, which is turned under at the end of the hemmed towel.
     for side in [-1, 1] {
       (across, border) = (towel.width.units, towel.border.units)
-      middle = side * (terry_length(towel) * 2 / 5 + border / 2)
-      <rect class="border" x={-across / 2} y={middle - border / 2} width={across} height={border}/>
+      top = if side < 0 { -@hemmed / 2 } else { -@hemmed / 2 + @hemmed - border }
+      <rect class="border" x={-across / 2} y={top} width={across} height={border}/>
     }
   </svg>
 }
