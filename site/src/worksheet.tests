@@ -123,6 +123,13 @@ test "the sample is just what it was before there were dobby borders" {
   expect json.try_decode<Sheet>(older_sample.utf8_lossy()) == sample_sheet()
 }
 
+// The sample, as the page saved it before it had stock.
+const sample_before_stock: [u8] = embed "golden/sample_before_stock.json"
+
+test "the sample has no stock, and is just what it was before there was any" {
+  expect json.try_decode<Sheet>(sample_before_stock.utf8_lossy()) == sample_sheet()
+}
+
 test "a border and its locks are duplicated, and outlast a reload, and Save and Open" {
   tab = open_all_columns()
   give_border(tab, "Harbor bath", "20/2", "50")

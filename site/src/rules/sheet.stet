@@ -1,16 +1,19 @@
-// The whole worksheet: its styles, the mill's looms and the allowances.
+// The whole worksheet: its styles, the mill's looms, the allowances and the yarn in stock.
 import json { Json }
 import unicode { name_key }
 import ./allowances { Allowances }
 import ./cell { Cell, Entry, cell_of }
 import ./loom { Loom, Name }
 import ./plan { Plan }
+import ./stock { Kilograms, Stock }
 import ./style { Change, Refusal, Style, enters, keeps_locks, sets_lock }
+import ./towel { Yarn }
 
 pub type Sheet {
   pub readonly styles: List<Style>,
   pub readonly looms: List<Loom>,
   pub readonly mill: Allowances,
+  pub readonly stock: Stock = Stock(),
   next_id: Int,
 }
   claim @looms.size > 0
@@ -35,6 +38,8 @@ pub type Sheet {
   claim every method except [set_locked, remove_style] { keeps_every_lock(old self, self) }
   // Only a change to a style opens a cell or sets a target, so its claims cover every route.
   claim every method except [change_style] { keeps_targets(old self, self) }
+  // No edit of a style, a loom or the allowances uses up any stock, or drops it.
+  claim every method except [set_stock] { @stock == old @stock }
   // A removed style's id is never given to another.
   claim every method { @next_id >= old @next_id }
 
@@ -263,6 +268,16 @@ pub fn Sheet.set_allowances(edit self, mill: Allowances) {
   claim @mill == mill and @styles == old @styles and @looms == old @looms
 
   @mill = mill
+}
+
+pub fn Sheet.set_stock(edit self, yarn: Yarn, kilograms: Kilograms) {
+  claim every it: Yarn {
+    @stock.of(it) == if it == yarn { kilograms } else { (old @stock).of(it) }
+  }
+
+  claim identical(self, Sheet { ..old self, stock: @stock })
+
+  @stock.set(yarn, kilograms)
 }
 
 // The new loom starts with the last one's limits.

@@ -72,6 +72,29 @@ test "a saved sheet reads back, unless it's been made to break a rule" {
   }
 }
 
+test "stock that's been cleared leaves no trace, and the order of typing doesn't matter" {
+  (empty, _) = with_one_style()
+  (single, double) = (Yarn { count: 10 }, Yarn { count: 20, plies: 2 })
+  var first = copy empty, second = copy empty
+  for yarn in [single, double] { first.set_stock(yarn, 5) }
+  for yarn in [double, single] { second.set_stock(yarn, 5) }
+  expect first == second
+  first.set_stock(single, 0)
+  expect first.stock.of(single) == 0 and first.stock.of(double) == 5
+  first.set_stock(double, 0)
+  expect first == empty
+}
+
+test "a file isn't read if its stock is out of range, or has a yarn twice" {
+  var (sheet, _) = with_one_style()
+  sheet.set_stock(Yarn { count: 33 }, 123.4)
+  sheet.set_stock(Yarn { count: 44 }, 1_000_000)
+  saved = json.encode(sheet)
+  expect read_file(saved) == sheet
+  for bad in ["-5", "12.34", "1000000.1"] { expect read_file(saved.replace("123.4", bad)) is none }
+  expect read_file(saved.replace(`"count":44`, `"count":33`)) is none
+}
+
 test "no two looms have the same name" {
   var sheet = Sheet(Loom { id: 1, name: "Loom 2", reed: 260 })
   sheet.add_loom()
@@ -84,10 +107,12 @@ test "whatever is entered and locked is still there once it's saved and read" (
   locks: List<Cell>,
   loom: Loom,
   mill: Allowances,
+  stock: List<(Yarn, Kilograms)>,
 ) {
   var (sheet, id) = with_one_style()
   sheet.change_loom(Loom { ..loom, id: 1 })
   sheet.set_allowances(mill)
+  for (yarn, kilograms) in stock { sheet.set_stock(yarn, kilograms) }
   for change in changes {
     sheet.change_style(id, [change]) catch _ { continue }
   }
@@ -97,7 +122,8 @@ test "whatever is entered and locked is still there once it's saved and read" (
 }
 
 test "whatever number is put in a file, it's either refused or can be worked on" {
-  (saved, _) = with_one_style()
+  var (saved, _) = with_one_style()
+  saved.set_stock(Yarn { count: 16 }, 100.5)
   lines = json.pretty(json.encode(saved)).lines()
   at = each(0..lines.size)
   (label, some(value)) = lines[at].cut(':') else return
