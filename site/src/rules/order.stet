@@ -1,4 +1,4 @@
-// The yarn to buy for all of the runs together.
+// The yarn that's needed for all of the runs together.
 import ./plan { Plan }
 import ./run { Run, runs_of }
 import ./sheet { Sheet }
@@ -11,9 +11,16 @@ part proofs/order
 const grams_per_bag = 45_359
 
 // Yarn for the pile is spun softer than yarn for the ground, so each role is ordered apart.
-pub data Line { role: Role, yarn: Yarn, grams: Int }
+pub data Line { role: Role, yarn: Yarn, grams: Int } where grams >= 0
 
 pub fn Line.is_for(self, run: Run) -> Bool { run.yarn(@role) == @yarn }
+
+// The line as it's shown, in tenths of a kilogram.
+pub fn Line.tenths(self) -> Int {
+  claim (result - 1) * 100 < @grams <= result * 100
+
+  @grams.ceil_div(100)
+}
 
 pub fn Line.bags(self) -> Int {
   claim (result - 1) * 45_359 < @grams <= result * 45_359
