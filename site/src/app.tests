@@ -12,7 +12,7 @@ test "every report fits a phone" {
   }
 }
 
-test "a laptop shows each set of columns, the looms and the yarn by style with no scrolling sideways" {
+test "a laptop shows each set of columns, the looms and the yarn order with no scrolling sideways" {
   tab = open_tab("/")
   tab.resize(1280, 800)
   for columns in ["Borders", "Losses", "Construction"] {
@@ -22,6 +22,7 @@ test "a laptop shows each set of columns, the looms and the yarn by style with n
 
   for (report, table) in [
     ("Looms and allowances", ".looms .sheet"),
+    ("Yarn order", ".order .report"),
     ("Yarn order", ".by-style .report"),
   ] {
     tab.click(report)

@@ -3,17 +3,20 @@ import browser
 import icons { Icon }
 import extra/data_table
 import ../rules/order { yarn_order }
+import ../rules/purchase { take_off_stock }
 import ../words/figures { percent }
 import ../words/order_rows { order_csv, order_row, run_row, total_kilograms }
 import ../worksheet
 import ./columns { figure, plain }
 
 const order_columns = [
-  plain("yarn", "Yarn\nNe", width: 70),
-  plain("role", "Use", width: 116),
-  figure("kilograms", "Order\nkg", width: 96),
-  figure("bags", "Bags\n100 lb", width: 70),
-  plain("styles", "For", width: 240),
+  plain("yarn", "Yarn\nNe", width: 56),
+  plain("role", "Use", width: 104),
+  figure("needed", "Needed\nkg", width: 74),
+  figure("from_stock", "From stock\nkg", width: 90),
+  figure("kilograms", "Order\nkg", width: 74),
+  figure("bags", "Bags\n100 lb", width: 56),
+  plain("styles", "For", width: 190),
 ]
 
 const run_columns = [
@@ -27,7 +30,9 @@ const run_columns = [
 
 pub view YarnOrder() {
   live lines = yarn_order(worksheet.runs)
-  live rows = @lines.map(line => order_row(line, worksheet.runs))
+  live purchases = take_off_stock(@lines, worksheet.sheet.stock)
+  live to_buy = @purchases.map(purchase => purchase.to_buy())
+  live rows = @purchases.map(purchase => order_row(purchase, worksheet.runs))
   live order =
     data_table.table(@rows, row => "{row.role} {row.yarn}", order_columns, is_paged: false)
   live run_rows = worksheet.runs.map(run => run_row(run))
@@ -38,8 +43,8 @@ pub view YarnOrder() {
     <section class="panel order">
       <header>
         <h3>
-          "Order {total_kilograms(@lines)} kg, "
-          "in {@lines.sum(line => line.bags()).with_noun("bag", "bags")}"
+          "Order {total_kilograms(@to_buy)} kg, "
+          "in {@to_buy.sum(line => line.bags()).with_noun("bag", "bags")}"
         </h3>
         <button
           disabled={@rows.is_empty()}
@@ -56,7 +61,7 @@ pub view YarnOrder() {
         cards={false}
       />
       <p class="note">
-        "This includes the selvages, the weft across the lanes, and waste of "
+        "Needed includes the selvages, the weft across the lanes, and waste of "
         "{percent(worksheet.sheet.mill.warp_waste)} on the warps and "
         "{percent(worksheet.sheet.mill.weft_waste)} on the weft."
       </p>

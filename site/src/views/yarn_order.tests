@@ -11,10 +11,10 @@ test "the order adds up each yarn over the styles, and leaves out the one that's
   expect tab.texts(css(".order h3")) == ["Order 23,867.0 kg, in 528 bags"]
   everything = "Harbor bath, Harbor hand, Harbor face, Hotel bath, Hotel pool"
   expect rows_of(tab, ".order") == [
-    "16/1 Pile warp 7,965.8 176 Harbor bath, Harbor hand, Harbor face",
-    "20/2 Pile warp 7,657.0 169 Hotel bath, Hotel pool",
-    "20/2 Ground warp 4,135.7 92 {everything}",
-    "14/1 Weft 4,108.5 91 {everything}",
+    "16/1 Pile warp 7,965.8 0.0 7,965.8 176 Harbor bath, Harbor hand, Harbor face",
+    "20/2 Pile warp 7,657.0 0.0 7,657.0 169 Hotel bath, Hotel pool",
+    "20/2 Ground warp 4,135.7 0.0 4,135.7 92 {everything}",
+    "14/1 Weft 4,108.5 0.0 4,108.5 91 {everything}",
   ]
   expect rows_of(tab, ".by-style")[0] == "Harbor bath 12,000 4,145.0 1,239.8 1,227.8 –"
 }
@@ -53,14 +53,16 @@ test "the borders' yarn has a line for each yarn, after the wefts, in the total 
   tab = open_all_columns()
   tab.click("Yarn order")
   give_border(tab, "Harbor bath", "20/2", "50")
-  expect rows_of(tab, ".order")[4..] == ["20/2 Border weft 329.2 8 Harbor bath"]
+  expect rows_of(tab, ".order")[4..] == ["20/2 Border weft 329.2 0.0 329.2 8 Harbor bath"]
   give_border(tab, "Harbor hand", "20/2", "50")
   enter(tab, "Hotel bath", "border_weft", "10/1")
-  expect rows_of(tab, ".order")[4..]
-    == ["20/2 Border weft 617.7 14 Harbor bath, Harbor hand", "10/1 Border weft 70.8 2 Hotel bath"]
+  expect rows_of(tab, ".order")[4..] == [
+    "20/2 Border weft 617.7 0.0 617.7 14 Harbor bath, Harbor hand",
+    "10/1 Border weft 70.8 0.0 70.8 2 Hotel bath",
+  ]
 
   // In exact fractions the first line is 7,513.494 kg, and each of its 14,500 rows is rounded up.
-  expect rows_of(tab, ".order")[0].starts_with("16/1 Pile warp 7,513.6 ")
+  expect rows_of(tab, ".order")[0].starts_with("16/1 Pile warp 7,513.6 0.0 7,513.6 ")
   expect tab.texts(css(".order h3")) == ["Order 23,894.9 kg, in 529 bags"]
   tab.click("Download as CSV")
   expect csv.rows(tab.downloads()[0].text(), ',')[5]
@@ -73,7 +75,7 @@ test "a border of the terry's own yarn is still ordered apart, until it's the sa
   enter(tab, "Harbor hand", "border_picks", "40")
   expect rows_of(tab, ".by-style")[1].ends_with(" 806.8 165.5")
   expect rows_of(tab, ".order")[3].starts_with("14/1 Weft ")
-  expect rows_of(tab, ".order")[4..] == ["14/1 Border weft 165.5 4 Harbor hand"]
+  expect rows_of(tab, ".order")[4..] == ["14/1 Border weft 165.5 0.0 165.5 4 Harbor hand"]
   clear(tab, "Harbor hand", "border_picks")
   expect tab.texts(css(".order h3")) == [sample_order]
 }
@@ -85,7 +87,7 @@ test "a border of 0 cm adds no line, and isn't named on another style's" {
   give_border(tab, "Hotel pool", "20/2", "50")
   expect rows_of(tab, ".panels") == before and tab.texts(css(".order h3")) == [sample_order]
   give_border(tab, "Harbor bath", "20/2", "50")
-  expect rows_of(tab, ".order")[4..] == ["20/2 Border weft 329.2 8 Harbor bath"]
+  expect rows_of(tab, ".order")[4..] == ["20/2 Border weft 329.2 0.0 329.2 8 Harbor bath"]
 }
 
 test "no border weft is ordered for a style that's refused" {

@@ -2,26 +2,38 @@
 import csv
 import fields
 import ../rules/order { Line }
+import ../rules/purchase { Purchase }
 import ../rules/run { Run }
 import ./figures
 
-pub data OrderRow { yarn: Text, role: Text, styles: Text, kilograms: Text, bags: Text }
+// The kilograms and the bags are what's left to buy.
+pub data OrderRow {
+  yarn: Text,
+  role: Text,
+  styles: Text,
+  needed: Text,
+  from_stock: Text,
+  kilograms: Text,
+  bags: Text,
+}
+
 pub OrderRow is fields.Fields
 
-pub fn order_row(line: Line, runs: [Run]) -> OrderRow {
+pub fn order_row(purchase: Purchase, runs: [Run]) -> OrderRow {
+  line = purchase.to_buy()
   OrderRow {
     yarn: figures.yarn_text(line.yarn),
     role: line.role.label,
     styles: runs.filter(run => line.is_for(run)).map(run => run.name).join(", "),
-    kilograms: figures.kilograms(line.grams),
+    needed: figures.fixed(purchase.needed.tenths(), 1),
+    from_stock: figures.fixed(purchase.from_stock, 1),
+    kilograms: figures.fixed(line.tenths(), 1),
     bags: line.bags().with_commas(),
   }
 }
 
 // Each line is rounded up first, so that the total is the sum of the lines as they're shown.
-pub fn total_kilograms(lines: [Line]) -> Text {
-  figures.fixed(lines.sum(line => line.grams.ceil_div(100)), 1)
-}
+pub fn total_kilograms(lines: [Line]) -> Text { figures.fixed(lines.sum(line => line.tenths()), 1) }
 
 pub data RunRow {
   id: Int,
