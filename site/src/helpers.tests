@@ -46,3 +46,17 @@ pub fn shown_in(tab: BrowserTab, style: Str, fields: [Str]) -> List<Text> {
 pub fn rows_of(tab: BrowserTab, selector: Str) -> List<Text> {
   tab.texts(css("{selector} tbody tr:has(td.numeric)"))
 }
+
+pub fn stock_field(yarn: Str) -> Text { "{yarn} in stock, in kg" }
+
+pub fn type_stock(tab: BrowserTab, yarn: Str, text: Str) {
+  tab.type(stock_field(yarn), text)
+  tab.press("enter")
+}
+
+// Each yarn under In stock, with what its field holds.
+pub fn stock_of(tab: BrowserTab) -> List<Text> {
+  tab.texts(css(".stock .yarn")).map(yarn => "{yarn}: {tab.value(stock_field(yarn))}")
+}
+
+pub fn order_total(tab: BrowserTab) -> Text { tab.texts(css(".order h3")).join("|") }

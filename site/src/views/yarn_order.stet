@@ -8,6 +8,7 @@ import ../words/figures { percent }
 import ../words/order_rows { order_csv, order_row, run_row, total_kilograms }
 import ../worksheet
 import ./columns { figure, plain }
+import ./in_stock { InStock }
 
 const order_columns = [
   plain("yarn", "Yarn\nNe", width: 56),
@@ -40,6 +41,7 @@ pub view YarnOrder() {
 
   <LeftOut/>
   <div class="panels">
+    <InStock ordered={@lines.map(line => line.yarn)}/>
     <section class="panel order">
       <header>
         <h3>

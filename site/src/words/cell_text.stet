@@ -2,6 +2,7 @@
 import unicode
 import ../rules/cell { Cell, Entry, Number, Quantity, YarnCell }
 import ../rules/loom { Loom, Name }
+import ../rules/stock { Kilograms, most_kilograms }
 import ../rules/style { Change }
 import ../rules/towel { BorderDensity, Count, Dobby, Measure, Plies, Yarn }
 import ../rules/weight { Steps, Unit, Weight }
@@ -110,6 +111,17 @@ fn read_border_picks(text: Str) -> BorderDensity? {
   (digits, unit) = split_unit(text)
   if not unit.is_empty() and unit != Dobby.border_picks.unit { return none }
   BorderDensity.of(try read_steps(digits, 0))
+}
+
+// A blank field of stock is 0.
+pub fn read_stock(typed: Str) -> Kilograms? {
+  text = unicode.trim(typed)
+  tenths = if text.is_empty() { 0 } else { try read_steps(text, 1) }
+  if tenths <= most_kilograms * 10 { Kilograms.units(tenths) } else { none }
+}
+
+pub fn write_stock(kilograms: Kilograms) -> Text {
+  figures.tenths(kilograms.units).replace(",", "")
 }
 
 // A single yarn may also be written "16" or "16s".

@@ -44,6 +44,20 @@ test "a border's cell takes a value or \"same\", and is never left open" {
   for typed in ["4", "121", "45.5", "?", "50 cm", "20/2"] { expect retyped(picks, typed) is none }
 }
 
+test "stock is from 0 to 1,000,000 kg, and is never rounded to one decimal" {
+  expect ["", " ", "0", ".5", " 4108.4 ", "2000.0", "1,20,000", "1,000,000"].filter_map(read_stock)
+      .map(write_stock)
+    == ["0", "0", "0", "0.5", "4108.4", "2000", "120000", "1000000"]
+  for typed in ["-5", "12.34", "0.01", "1000000.1", "lots", "12,5", "1e3", ".", "9".repeat(30)] {
+    expect read_stock(typed) is none
+  }
+}
+
+test "a field of stock reads back as the same value" (kilograms: Kilograms, typed: Text) {
+  expect read_stock(write_stock(kilograms)) == kilograms
+  _ = read_stock(typed)
+}
+
 test "what a cell shows reads back as the same value" (
   towel: Towel,
   measure: Measure,
