@@ -1,6 +1,7 @@
 import json
 import test_tabs { BrowserTab, TabStorageArea, css, open_blank_tab, open_tab, role }
 import ./helpers { cell, column, enter, give_border, open_all_columns, paste, rows_of, shown }
+import ./helpers { order_total, stock_field, stock_of, type_stock }
 
 with test_tabs
 
@@ -128,6 +129,37 @@ const sample_before_stock: [u8] = embed "golden/sample_before_stock.json"
 
 test "the sample has no stock, and is just what it was before there was any" {
   expect json.try_decode<Sheet>(sample_before_stock.utf8_lossy()) == sample_sheet()
+}
+
+test "stock outlasts a reload, and Save, New and Open, and an older file has none" {
+  stocked = "Order 21,867.0 kg, in 484 bags"
+  tab = open_tab("/")
+  tab.click("Yarn order")
+  type_stock(tab, "16/1", "2000")
+  tab.reload()
+  tab.click("Yarn order")
+  expect order_total(tab) == stocked
+  for step in ["Save", "New", "No styles, with these looms", "Replace"] { tab.click(step) }
+  tab.add_file("stocked.json", "application/json", tab.downloads()[0].body)
+  tab.type(css("input[type=file]"), "stocked.json")
+  expect order_total(tab) == stocked and stock_of(tab) == ["14/1: 0", "16/1: 2000", "20/2: 0"]
+  open_file(tab, sample_before_stock)
+  expect stock_of(tab) == ["14/1: 0", "16/1: 0", "20/2: 0"]
+  expect order_total(tab) == "Order 23,867.0 kg, in 528 bags"
+}
+
+test "stock that another tab enters meanwhile is kept, even if this one hasn't heard of it" {
+  first = open_tab("/")
+  second = open_tab("/")
+  for tab in [first, second] { tab.click("Yarn order") }
+  first.type(stock_field("16/1"), "2000")
+  type_stock(second, "14/1", "777")
+  first.press("enter")
+  expect stock_of(second) == ["14/1: 777", "16/1: 2000", "20/2: 0"]
+  text = first.stored(:unsent, "worksheet") else panic("it was just saved")
+  first.store(:unsent, "worksheet", text.replace("777", "888"), is_heard: false)
+  type_stock(first, "20/2", "5")
+  expect stock_of(first) == ["14/1: 888", "16/1: 2000", "20/2: 5"]
 }
 
 test "a border and its locks are duplicated, and outlast a reload, and Save and Open" {

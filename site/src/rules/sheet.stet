@@ -39,7 +39,7 @@ pub type Sheet {
   // Only a change to a style opens a cell or sets a target, so its claims cover every route.
   claim every method except [change_style] { keeps_targets(old self, self) }
   // No edit of a style, a loom or the allowances uses up any stock, or drops it.
-  claim every method except [set_stock] { @stock == old @stock }
+  claim every method except [set_stock, clear_stock] { @stock == old @stock }
   // A removed style's id is never given to another.
   claim every method { @next_id >= old @next_id }
 
@@ -278,6 +278,13 @@ pub fn Sheet.set_stock(edit self, yarn: Yarn, kilograms: Kilograms) {
   claim identical(self, Sheet { ..old self, stock: @stock })
 
   @stock.set(yarn, kilograms)
+}
+
+pub fn Sheet.clear_stock(edit self) {
+  claim every yarn: Yarn { @stock.of(yarn) == 0 }
+  claim identical(self, Sheet { ..old self, stock: @stock })
+
+  @stock = Stock()
 }
 
 // The new loom starts with the last one's limits.

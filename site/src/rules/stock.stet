@@ -20,6 +20,12 @@ pub fn Stock.new() -> Stock {
 
 pub fn Stock.of(self, yarn: Yarn) -> Kilograms { @held.get(yarn) else 0 }
 
+pub fn Stock.is_empty(self) -> Bool {
+  claim result == every yarn: Yarn { @of(yarn) == 0 }
+
+  @held.is_empty()
+}
+
 pub fn Stock.set(edit self, yarn: Yarn, kilograms: Kilograms) {
   claim every it: Yarn {
     @of(it) == if it == yarn { kilograms } else { (old self).of(it) }

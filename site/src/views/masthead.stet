@@ -53,14 +53,19 @@ pub view Masthead() {
   if @shows_help { <Help on.close={@shows_help = false}/> }
 }
 
-// Asks first if any styles would be lost, since Undo doesn't outlast a reload.
+// Asks first if any styles or stock would be lost, since Undo doesn't outlast a reload.
 fn may_replace_with(sheet: Sheet) -> Bool {
   current = worksheet.draft()
-  if current.styles.is_empty() or sheet == current { return true }
-  styles = current.styles.size.with_noun("style", "styles")
+  var at_stake = List<Text>()
+  if not current.styles.is_empty() {
+    at_stake.push(current.styles.size.with_noun("style", "styles"))
+  }
+
+  if not current.stock.is_empty() { at_stake.push("yarn in stock") }
+  if at_stake.is_empty() or sheet == current { return true }
   await dialog.confirm(
     "Replace this worksheet?",
-    detail: "It has {styles}. Undo can bring it back, but not after a reload.",
+    detail: "It has {at_stake.join(" and ")}. Undo can bring it back, but not after a reload.",
     accept: "Replace",
     is_destructive: true,
   )
@@ -72,19 +77,22 @@ fn replace_with(sheet: Sheet, news: Str) {
   toasts.show("{news} Undo brings back what was here.")
 }
 
-fn without_styles() -> Sheet {
+// A new worksheet keeps only the looms and the allowances.
+fn emptied() -> Sheet {
   var sheet = worksheet.draft()
   for id in sheet.styles.map(style => style.id) { sheet.remove_style(id) }
+  sheet.clear_stock()
   sheet
 }
 
 action clear_styles() {
   skip if running
 
-  if not await may_replace_with(without_styles()) { return }
+  if not await may_replace_with(emptied()) { return }
 
   // Another tab may have changed the looms while the question was up.
-  replace_with(without_styles(), "The styles are cleared.")
+  cleared = if worksheet.draft().stock.is_empty() { "styles" } else { "styles and the stock" }
+  replace_with(emptied(), "The {cleared} are cleared.")
 }
 
 action open_sample() {

@@ -1,5 +1,5 @@
 import test_tabs { BrowserTab, css, open_tab }
-import ../helpers { column, enter, shown }
+import ../helpers { cell, column, enter, order_total, shown, stock_of, type_stock }
 
 with test_tabs
 
@@ -66,6 +66,37 @@ test "New asks before it replaces any styles, and Cancel or Escape changes nothi
   for _ in 0..2 {
     choose_new(tab, "The sample worksheet")
     expect column(tab, "width") == widths and not tab.is_visible("Replace")
+  }
+}
+
+test "a new worksheet has no stock, and nor has the sample" {
+  tab = open_tab("/")
+  tab.click("Yarn order")
+  type_stock(tab, "16/1", "2000")
+  choose_new(tab, "No styles, with these looms")
+  expect tab.has_text(css("dialog"), "It has 6 styles and yarn in stock.")
+  tab.click("Replace")
+  expect stock_of(tab).is_empty() and order_total(tab) == "Order 0.0 kg, in 0 bags"
+  expect tab.has_text(css(".toasts"), "The styles and the stock are cleared.")
+  tab.click("Undo")
+  expect stock_of(tab) == ["14/1: 0", "16/1: 2000", "20/2: 0"]
+  choose_new(tab, "The sample worksheet")
+  tab.click("Replace")
+  expect stock_of(tab) == ["14/1: 0", "16/1: 0", "20/2: 0"]
+}
+
+test "stock outlasts every style, and New still asks before it goes" {
+  tab = open_tab("/")
+  tab.click("Yarn order")
+  type_stock(tab, "16/1", "2000")
+  tab.click(cell("Harbor bath", "name"))
+  for _ in 0..6 { tab.click("Remove") }
+  expect column(tab, "name").is_empty()
+  for choice in ["No styles, with these looms", "The sample worksheet"] {
+    choose_new(tab, choice)
+    expect tab.has_text(css("dialog"), "It has yarn in stock.")
+    tab.click("Cancel")
+    expect stock_of(tab) == ["16/1: 2000"]
   }
 }
 
