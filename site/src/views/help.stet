@@ -46,6 +46,19 @@ pub view Help(on.close) {
       "Border weft. Its picks must lie between the loom's Min picks and its Most border picks, and "
       "its yarn within the loom's counts. The loom card shows what's woven along one towel."
     </p>
+    <h3>"Yarn in stock"</h3>
+    <p>
+      "Under Yarn order, type the kilograms that the mill has of each yarn in In stock, up to "
+      "1,000,000 and with one decimal at most. Stock is used before anything is bought. Each line "
+      "gives what's Needed, what comes From stock, and the Order that's left. The bags, the totals "
+      "and the CSV count only what's left to buy."
+    </p>
+    <p>
+      "A yarn that's on several lines has one stock, which goes to them from the top: pile, ground, "
+      "weft and then border weft. Stock is saved and undone with the worksheet, and a new one has "
+      "none. It stays when its yarn leaves the order, and only typing changes it, so correct it "
+      "after a run."
+    </p>
     <p class="muted">"The worksheet stays in this browser. Save makes a file to keep or send."</p>
     <footer><button class="primary" on.click={on.close()}>"Close"</button></footer>
   </dialog.Dialog>
