@@ -3,6 +3,7 @@ import widgets/shortcuts { Command }
 import widgets/toasts
 import ./rules/sheet { Sheet }
 import ./sample
+import ./views/in_stock
 import ./views/masthead { Masthead }
 import ./views/reports { Reports }
 import ./views/style_cursor
@@ -11,6 +12,10 @@ import ./worksheet
 
 // Only Lock and F4 set or clear a lock, so no other handler can unlock a cell to change it.
 claim never uses Sheet.set_locked except [style_cursor.toggle_locks, sample.sample_sheet]
+
+// Only typing in its field sets a yarn's stock, and only New clears it.
+claim never uses Sheet.set_stock except [in_stock.enter_stock]
+claim never uses Sheet.clear_stock except [masthead.emptied]
 
 type Shortcut = undo | redo
 

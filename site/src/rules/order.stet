@@ -60,6 +60,9 @@ pub fn lines_for(role: Role, runs: [Run]) -> List<Line> {
     yarn = first.yarn(role) else continue
     if lines.any(line => line.yarn == yarn) { continue }
     grams = runs.filter(run => run.yarn(role) == yarn).sum(run => run.grams(role))
+
+    // No line is ever below 0, so its type's test can't fail.
+    prove grams >= 0
     lines.push(Line { role, yarn, grams })
   }
 

@@ -3,6 +3,8 @@ import ./order { Line }
 import ./stock { Stock }
 import ./towel { Yarn }
 
+part proofs/purchase
+
 // Stock is taken in tenths of a kilogram, so that the figures add up as they're shown.
 pub type Purchase { pub readonly needed: Line, pub readonly from_stock: Int }
   claim 0 <= @from_stock <= @needed.tenths()
@@ -17,19 +19,26 @@ pub fn Purchase.to_buy(self) -> Line {
   claim result.grams + @from_stock * 100 >= @needed.grams
   claim result.grams == 0 or result.grams + @from_stock * 100 == @needed.grams
 
-  Line { ..@needed, grams: max(0, @needed.grams - @from_stock * 100) }
+  grams = if @from_stock == @needed.tenths() { 0 } else { @needed.grams - @from_stock * 100 }
+  Line { ..@needed, grams }
 }
 
 spec fn taken(purchases: [Purchase], yarn: Yarn) -> Int {
   purchases.sum(it => if it.needed.yarn == yarn { it.from_stock } else { 0 })
 }
 
+spec fn wanted(purchases: [Purchase], yarn: Yarn) -> Int {
+  purchases.sum(it => if it.needed.yarn == yarn { it.needed.tenths() } else { 0 })
+}
+
 // A yarn may be on a line for each of its uses. They share its stock, from the top down.
 pub fn take_off_stock(lines: [Line], stock: Stock) -> List<Purchase> {
   claim result.size == lines.size and every i, it in result { it.needed == lines[i] }
 
-  // No kilogram of stock is counted twice, or for another yarn.
-  claim every yarn: Yarn { taken(result, yarn) <= stock.of(yarn).units }
+  // No stock is counted twice or for another yarn, and none that's needed is left on the shelf.
+  claim every yarn: Yarn {
+    taken(result, yarn) == min(stock.of(yarn).units, wanted(result, yarn))
+  }
 
   // A line buys nothing unless it and those above it have used up its yarn's stock.
   claim every i, it in result {
@@ -50,4 +59,18 @@ pub fn take_off_stock(lines: [Line], stock: Stock) -> List<Purchase> {
   }
 
   purchases
+}
+
+// Over all of a yarn's lines, what's bought and what's in the store are enough together, and the
+// order as it's shown is just what the store lacks.
+pub proof fn order_makes_up_the_stock(lines: [Line], stock: Stock, yarn: Yarn) {
+  spec purchases = take_off_stock(lines, stock)
+  spec own = purchases.filter(it => it.needed.yarn == yarn)
+  spec held = stock.of(yarn).units
+  claim own.sum(it => it.to_buy().grams) + held * 100 >= own.sum(it => it.needed.grams)
+  claim own.sum(it => it.to_buy().tenths()) == max(0, own.sum(it => it.needed.tenths()) - held)
+
+  prove own.sum(it => it.from_stock) == taken(purchases, yarn)
+  prove own.sum(it => it.needed.tenths()) == wanted(purchases, yarn)
+  lines_add_up(own)
 }

@@ -117,6 +117,11 @@ pub fn Sheet.plans(self) -> List<Plan> {
   @styles.map(style => @plan(style))
 }
 
+// Every card, and every figure in By style, is worked out from the plans.
+pub proof fn stock_changes_no_plan(sheet: Sheet, stock: Stock) {
+  claim Sheet { ..sheet, stock }.plans() == sheet.plans()
+}
+
 // Returns the new style's id.
 pub fn Sheet.add_style(edit self) -> Int {
   claim @styles.size == (old @styles).size + 1 and @styles[..@styles.size - 1] == old @styles

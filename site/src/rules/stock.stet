@@ -43,6 +43,10 @@ pub fn Stock.ledger(self, ordered: [Yarn]) -> List<Yarn> {
 
   var yarns = @held.keys()
   for yarn in ordered {
+    invariant every i, it in yarns {
+      every j in 0..i { yarns[j] != it }
+    }
+
     if not yarns.has(yarn) { yarns.push(yarn) }
   }
 

@@ -78,7 +78,7 @@ fn replace_with(sheet: Sheet, news: Str) {
 }
 
 // A new worksheet keeps only the looms and the allowances.
-fn emptied() -> Sheet {
+pub fn emptied() -> Sheet {
   var sheet = worksheet.draft()
   for id in sheet.styles.map(style => style.id) { sheet.remove_style(id) }
   sheet.clear_stock()
