@@ -1,6 +1,6 @@
 // What's left to buy, once the stock has been taken off the order.
 import ./order { Line }
-import ./stock { Stock }
+import ./stock { Kilograms, Stock }
 import ./towel { Yarn }
 
 part proofs/purchase
@@ -51,11 +51,16 @@ pub fn take_off_stock(lines: [Line], stock: Stock) -> List<Purchase> {
     if stock.of(it.needed.yarn) == 0 { it.from_stock == 0 }
   }
 
-  var purchases = List<Purchase>()
+  var purchases = List<Purchase>(), shelf = copy stock
   for needed in lines {
-    used = purchases.sum(it => if it.needed.yarn == needed.yarn { it.from_stock } else { 0 })
-    left = stock.of(needed.yarn).units - used
-    purchases.push(Purchase { needed, from_stock: min(left, needed.tenths()) })
+    invariant every yarn: Yarn {
+      taken(purchases, yarn) + shelf.of(yarn).units == stock.of(yarn).units
+    }
+
+    left = shelf.of(needed.yarn).units
+    from_stock = min(left, needed.tenths())
+    shelf.set(needed.yarn, Kilograms.units(left - from_stock))
+    purchases.push(Purchase { needed, from_stock })
   }
 
   purchases
