@@ -1,5 +1,4 @@
 import widgets/dialog
-import widgets/shortcuts { Command }
 import widgets/toasts
 import ./rules/sheet { Sheet }
 import ./sample
@@ -8,6 +7,7 @@ import ./views/masthead { Masthead }
 import ./views/reports { Reports }
 import ./views/style_cursor
 import ./views/style_grid { StyleGrid }
+import ./views/undo_keys
 import ./worksheet
 
 // Only Lock and F4 set or clear a lock, so no other handler can unlock a cell to change it.
@@ -17,18 +17,8 @@ claim never uses Sheet.set_locked except [style_cursor.toggle_locks, sample.samp
 claim never uses Sheet.set_stock except [in_stock.enter_stock]
 claim never uses Sheet.clear_stock except [masthead.emptied]
 
-type Shortcut = undo | redo
-
-const commands = [
-  Command { id: Shortcut.undo, label: "Undo", keys: "mod+z" },
-  Command { id: Shortcut.redo, label: "Redo", keys: "mod+shift+z" },
-  Command { id: Shortcut.redo, label: "Redo", keys: "mod+y" },
-]
-
 view Page() {
-  var listener = shortcuts.Listener()
-
-  <div class="page" on.keydown={if @listener.press(event, commands) is some(id) { run(id) }}>
+  <div class="page" on.keydown={undo_keys.press(event)}>
     <Masthead/>
     <main>
       if worksheet.was_unreadable {
@@ -44,11 +34,4 @@ view Page() {
 
   // This is outside the page, so that the keys for Undo don't change the sheet behind a question.
   <dialog.ConfirmDialog/>
-}
-
-fn run(shortcut: Shortcut) {
-  match shortcut {
-    :undo => worksheet.undo()
-    :redo => worksheet.redo()
-  }
 }

@@ -4,6 +4,7 @@ import ../rules/towel { Yarn }
 import ../words/cell_text { read_stock, write_stock }
 import ../words/figures { yarn_text }
 import ../worksheet
+import ./undo_keys
 
 pub view InStock(ordered: [Yarn]) {
   live yarns = worksheet.sheet.stock.ledger(ordered)
@@ -12,14 +13,16 @@ pub view InStock(ordered: [Yarn]) {
     <h3>"In stock"</h3>
     <div class="fields">
       for yarn in @yarns key yarn_text(yarn) {
+        saved = write_stock(worksheet.sheet.stock.of(yarn))
         <label>
           <span class="yarn">{yarn_text(yarn)}</span>
           <span class="input">
             <input
               inputmode="decimal"
               aria-label="{yarn_text(yarn)} in stock, in kg"
-              value={write_stock(worksheet.sheet.stock.of(yarn))}
+              value={saved}
               on.change={enter_stock(yarn, value)}
+              on.keydown={if value == saved { undo_keys.press_in_saved_field(event) }}
             />
             <span>"kg"</span>
           </span>

@@ -62,6 +62,24 @@ test "the stock that's used follows the grid, and Undo takes back each entry who
   expect stock_of(tab)[1] == "16/1: 6000"
 }
 
+test "the keys for Undo work from a field once it's entered, and not while it's being typed in" {
+  tab = open_order()
+  for typed in ["2000", "6000", "7000"] { type_stock(tab, "16/1", typed) }
+  for (keys, held, total) in [
+    ("ctrl+z", "6000", "17,867.0"),
+    ("ctrl+z", "2000", "21,867.0"),
+    ("ctrl+y", "6000", "17,867.0"),
+    ("ctrl+shift+z", "7000", "16,867.0"),
+  ] {
+    tab.press(keys)
+    expect stock_of(tab)[1] == "16/1: {held}" and order_total(tab).starts_with("Order {total} kg")
+  }
+
+  tab.type(stock_field("16/1"), "12")
+  tab.press("ctrl+z")
+  expect order_total(tab).starts_with("Order 16,867.0 kg")
+}
+
 test "a yarn keeps its stock and its field when it leaves the order, until that's cleared" {
   tab = open_order()
   give_border(tab, "Harbor bath", "10/1", "50")
