@@ -138,10 +138,21 @@ These are **proved** for every input, by the claims in site/src/rules.
   nearer from there or, with none open, in any one unlocked setting.
 - **A way out that's offered** ends the refusal, keeps the locks, and gives the result that it shows.
   That any is offered is only tested.
-- **The order has enough yarn** for every piece of each accepted style: for whole rows, with the
+- **What's needed is enough yarn** for every piece of each accepted style: for whole rows, with the
   selvages, the weft across the lanes, and the waste. Rounding adds less than 4 g to a style's yarn,
   and a gram for each 400 rows. Each yarn of each accepted style is on one line for its use, and that
   line is the sum of its styles. Nothing is ordered for a refused style, or for a border of 0 cm.
+- **Stock is used before anything is bought, and only once.** A line buys nothing until it and the
+  lines above have used up its yarn's stock. Over all of a yarn's lines, the order is what's needed
+  less the stock, or 0, and the two together are never short. On each line, From stock and Order add
+  up to Needed, in tenths of a kilogram. None of the three is below 0, and nor are the bags, which are
+  the fewest that hold what's left to buy. A yarn with no stock is ordered just as it's needed.
+- **Only typing in its field sets a yarn's stock,** and only New clears it. No edit of a style, a loom
+  or the allowances changes it. Undo, Open and the sample replace the whole worksheet, as above.
+- **Stock changes no style, and nothing that's solved for one.** That the card and By style show the
+  same with it is only tested.
+- **In stock lists just the yarns that it's given from the order, and those with stock,** once each, by
+  count and then plies.
 - **Two accepted styles have the same warp mark exactly when** they have the same pile yarn, ground
   yarn and ends per cm.
 - **Weights follow the tables above,** in gsm, grams and lb/doz. Along the way, a thread is rounded
@@ -156,17 +167,19 @@ fetch them. These are **only tested:**
 - Undo, saving, files, the question before New or Open, and edits from two tabs. Recovery from a crash
   has only been tried by hand.
 - The pile ratio, the sizes at each stage and in the strip, and which styles can come off the same beams.
-- All that the page draws and says, including the order's kilograms, its totals and the CSV.
+- All that the page draws and says, including the small towel, the order's totals and the CSV.
 
 A worksheet that's read from a file or from the browser is **checked as it's read.** It's refused if a
 value is out of range, a loom's limits cross, an id repeats, a style has no loom, or its open cell is
-locked. So is a file that has no ids left to give.
+locked, or if its stock lists a yarn twice or at 0. So is a file that has no ids left to give.
 
 ## Where the brief was silent
 
 - **A yarn that's on several lines has one stock, which goes to them from the top:** pile, ground, weft
   and then border weft. The sample's 20/2 is both pile and ground. The page doesn't know what a lot was
   spun for, and doesn't share it out to save a bag.
+- Stock goes in at Enter or on leaving its field, as one step for Undo. Commas may group its digits, as
+  in the grid. Both kinds of New clear it, even the one that keeps the looms.
 - The tolerance, 3% at first, is for whole threads that can't hit a weight exactly, and for a row with
   no open cell. Such a row is accepted even with its loop height at a limit, if any one setting could
   reach the target. A locked one counts, so that locking never changes a verdict. If the row misses its
@@ -206,6 +219,6 @@ holds the state.
 Of Stet's parts it uses the look, data_table and its grid, undo, tabs, menus, dialog, toasts,
 shortcuts, uploads and icons. It leaves tooltips, since a line under the grid explains the current cell
 to the keyboard and to touch as well, and panes, since the grid and the reports scroll and print as one
-page. The strip is a drawing with a key, and not a table. The tables don't sort, so that a row never
-moves while it's typed in. A column grows to fit its figures, and its table scrolls sideways if it has
-to.
+page. The strip is a drawing with a key, and In stock is a row of fields, so neither is a table. The
+tables don't sort, so that a row never moves while it's typed in. A column grows to fit its figures, and
+its table scrolls sideways if it has to.
