@@ -87,87 +87,113 @@ new worksheet and older ones have none.
 
 ## The rules that it keeps
 
-These are **proved** for every input, by the claims in site/src/rules.
+These are **proved** for every input, by the claims in site/src/rules and site/src/app.stet. The proofs
+are about the numbers and the edits, and not the page that shows them. What's only tested comes last.
+
+### Threads and weights
 
 - **Thread counts and towels across are whole numbers.** After shrinkage, the ground ends cover the
-  width and its hems, the pile ends the width, the rows of loops the length between the borders, and
-  the flat picks the end hems and any plain borders. A dobby border's own picks cover it. Each has less
-  than one to spare.
+  width and its hems, and the pile ends cover the width. The rows of loops cover the length between the
+  borders, and the flat picks cover the end hems and any plain borders. A dobby border's own picks cover
+  it. Each has less than one to spare.
+- **The layout never exceeds the loom's width,** with its selvages and lanes, and one more towel
+  wouldn't fit. That's for the towel as solved, on the style's own loom. The ends on its beams fit the
+  reed too.
+- **Weights follow the tables above,** in gsm, grams and lb/doz. Along the way, a thread is rounded down
+  to a micrometer, a towel's yarn to a millimeter, and its weight to a milligram.
 - **Every pick is weighed once and ordered once,** as weft or as border weft. The card's strip has
   each pick once too.
-- **With both border cells at `same`, nothing is added:** the threads, lengths and weights are those of
-  the first table, and there's no border limit and no border line. That the figures are the very ones
-  that the page gave before it had these cells is only tested, on the sample.
-- **Nothing varies a border's weft or picks to reach a weight,** and neither cell can be opened.
-- **The layout never exceeds the loom's width,** with its selvages and lanes, and one more towel
-  wouldn't fit. It's the layout of the towel as solved, on the style's own loom, and the ends on its
-  beams fit the reed.
-- **Locked cells never change.** No edit of a style, a loom or the allowances alters one, and that
-  covers any edit that's added later. Only the code behind Lock and F4 can unlock a cell, by a claim in
-  site/src/app.stet. A locked cell is never the open one, and the solver changes only the open cell.
-  Undo, Open and New replace the whole worksheet, and are outside this proof, as any later code that
-  did so would be.
-- **What's entered goes in, and nothing else changes,** but that a cell that stops being open keeps
-  the answer that it showed. Any but the weight that showed ? goes back to the value that it had before
-  it was opened. A change is turned down whole, and only if it touches a locked cell, opens two cells
-  or one that can't be solved for, names no loom of the mill's, or needs a weight first, as below.
-  Locking, adding, copying or removing a style leaves the others as they were, and editing a loom or
-  the allowances leaves all that's typed in every style.
-- **Opening a cell never gives a row a target that it wasn't showing.** While an open weight shows ?,
-  opening another cell in its row is turned down, unless the same change enters a weight.
+- **With both border cells at `same`, nothing is added.** The towel is that of the first table, with no
+  border limit and no border line in the order.
+- **A typed border weft or border picks is never varied to reach a weight,** and neither cell can be
+  opened. One at `same` still follows the terry's weft or picks as they're solved, even if it's locked.
+- **Two accepted styles have the same warp mark exactly when** they have the same pile yarn, ground
+  yarn and ends per cm.
+
+### Editing
+
+Undo, Open and New replace the whole worksheet, so they can change locked cells and the stock.
+
+- **Locked cells never change.** No edit of a style, a loom or the allowances alters one, and only the
+  code behind Lock and F4 unlocks one. A locked cell is never the open one, and the solver changes only
+  the open cell.
+- **What's entered goes in, and no other typed cell changes.** Nor does locking, adding, copying or
+  removing a style change another, or editing a loom or the allowances change what's typed in any.
+- **When another cell is opened, the one that was open keeps the answer that it showed.** If it showed ?,
+  it goes back to the value that it had before it was opened.
+- **Opening a cell never gives a row a target that it wasn't showing.** So while an open weight shows ?,
+  no other cell in its row can be opened, unless the same change enters a weight.
+- **A change to a style is taken whole or not at all.** It's turned down only if it touches a locked
+  cell, opens two cells or one that can't be solved for, names a loom that the mill doesn't have, or
+  needs a weight first.
+- **No edit of a style, a loom or the allowances changes the stock.** Only the code behind the In stock
+  fields sets it, one yarn at a time, and only the code behind New clears it all.
+
+### Accepting and refusing
+
+The six settings are loop height, picks, ends, and the pile, ground and weft yarns. Weights are compared
+with the target as they're shown, so 660.6 gsm counts as 661. When a yarn is varied, its count
+changes and its plies don't.
+
 - **A style is accepted only within its own loom's limits,** and within the tolerance of its target
   unless the weight is open.
 - **Gsm never sets a size.** A row with its width or length open and its target in gsm is refused,
-  before any other reason, and has no size and no nearest weight. The next three rules are about all
-  other rows.
-- **A target beyond all that the limits allow is refused,** however close it is. That's all that they
-  allow in the open cell or, if there's none, in any one setting. Nothing in the open cell comes nearer
-  than the towel that's shown. A style is otherwise refused only if nothing in the open cell is within
-  the tolerance, or the loom can't weave its typed cells. Here and below, only a yarn's count is
-  varied, and its plies stay as they were last typed.
-- **With no cell open, no unlocked setting comes nearer than the card's nearest weight,** comparing
-  weights as they're shown. If the loom can weave the row, that weight is the towel's as typed, or else
-  a nearer one that the loom can weave with one unlocked setting changed. That a tie goes to the first
-  of loop height, picks, ends, pile, ground and weft is only tested.
-- **A setting that's typed past a limit is refused,** and its nearest weight is that of a towel that
-  the loom can weave. No value of that setting and of the open cell, taken together, comes nearer. The
-  other typed cells are kept, or brought to a limit that they passed. It's missing only if the loom can
-  weave no such towel.
-- **A border cell that's past a limit is refused,** after any setting, and picks before weft. Its
-  nearest weight has it at that limit. If no setting is past one too, nothing in the open cell comes
-  nearer from there or, with none open, in any one unlocked setting.
+  before any other reason, and has no size and no nearest weight. The rules below are about other rows.
+- **A target that's out of the loom's reach is refused,** however close it is. The reach is all that the
+  limits allow in the open cell or, if there's none, in any one setting, locked or not.
+- **A setting or a border cell that's typed past a limit is refused.** A setting is named first, then
+  border picks, and then border weft.
+- **Nothing else is refused,** unless the loom can't weave the typed cells, or nothing in the open cell
+  is within the tolerance. With no cell open, it's the towel as typed that must be within it.
 - **A way out that's offered** ends the refusal, keeps the locks, and gives the result that it shows.
-  That any is offered is only tested.
+
+### The nearest weight
+
+**The nearest weight is always that of a towel that the loom can weave.** It's the nearest that the cells
+below can give, and changing others may come nearer still. With the weight open there's no target, so a
+cell that's past a limit is just taken at that limit.
+
+| In a row with | Nothing comes nearer by changing |
+|-|-|
+| a cell open, and nothing past a limit | the open cell |
+| no cell open, and nothing past a limit | any one unlocked setting |
+| a setting past a limit | the setting that's named, even if it's locked, together with any open cell |
+| only a border cell past a limit | the open cell or, if there's none, any one unlocked setting |
+
+Any other cell that's past a limit is taken at that limit, and no other value of it is tried. So with two
+settings past their limits, the loom may be able to come much nearer than the card says. There's no
+nearest weight only if the loom still can't weave the towel, as when it's too wide.
+
+### The order
+
 - **What's needed is enough yarn** for every piece of each accepted style: for whole rows, with the
-  selvages, the weft across the lanes, and the waste. Rounding adds less than 4 g to a style's yarn,
-  and a gram for each 400 rows. Each yarn of each accepted style is on one line for its use, and that
-  line is the sum of its styles. Nothing is ordered for a refused style, or for a border of 0 cm.
+  selvages, the weft across the lanes, and the waste. Rounding adds less than 4 g to each of a style's
+  yarns, and a gram for each 400 rows.
+- **Each yarn of each accepted style is on one line for its use,** and that line is the sum of its
+  styles. Nothing is ordered for a refused style, or for a border of 0 cm.
 - **Stock is used before anything is bought, and only once.** A line buys nothing until it and the
   lines above have used up its yarn's stock. Over all of a yarn's lines, the order is what's needed
-  less the stock, or 0, and the two together are never short. On each line, From stock and Order add
-  up to Needed, in tenths of a kilogram. None of the three is below 0, and nor are the bags, which are
-  the fewest that hold what's left to buy. A yarn with no stock is ordered just as it's needed.
-- **Only typing in its field sets a yarn's stock,** and only New clears it. No edit of a style, a loom
-  or the allowances changes it. Undo, Open and the sample replace the whole worksheet, as above.
-- **Stock changes no style, and nothing that's solved for one.** That the card and By style show the
-  same with it is only tested.
-- **In stock lists just the yarns that it's given from the order, and those with stock,** once each, by
-  count and then plies.
-- **Two accepted styles have the same warp mark exactly when** they have the same pile yarn, ground
-  yarn and ends per cm.
-- **Weights follow the tables above,** in gsm, grams and lb/doz. Along the way, a thread is rounded
-  down to a micrometer, as is its part in the dobby borders, a towel's yarn to a millimeter, and its
-  weight to a milligram.
+  less the stock, or 0 if the stock covers it. A yarn with no stock is ordered just as it's needed.
+- **From stock and Order add up to Needed** on each line, and none is below 0. The bags are the fewest
+  that hold what's left to buy.
+- **Stock changes no style, and nothing that's solved for one.**
+- **In stock lists each yarn that's in the order or has stock,** and no other. Each comes once, by count
+  and then plies.
 
-The proofs stop at numbers, and don't cover the text that's made from them or the page's calls that
-fetch them. These are **only tested:**
+### What's only tested
 
-- The tables' own formulas and constants, against a plain version and figures worked out separately.
-- Reading what's typed or pasted, which cell and row it's meant for, and that the grid passes it on.
+- That the page hands the right styles, yarns and stock to the proved rules, and that each key, button
+  and field runs the right one.
+- All that the page draws and says, including the small towel, the order's totals and the CSV, and that
+  stock changes nothing on the card or in By style.
+- Reading what's typed or pasted, and which cell and row it's meant for.
 - Undo, saving, files, the question before New or Open, and edits from two tabs. Recovery from a crash
   has only been tried by hand.
+- That the tables' own formulas and constants are right, against a plain version and figures worked out
+  separately, and that the sample's figures are what they were before dobby borders.
+- That "too wide" or "all border" is the right reason for a refusal, and that any way out is offered.
+- That a tie for the nearest weight goes to the first of the six settings, in the order above.
 - The pile ratio, the sizes at each stage and in the strip, and which styles can come off the same beams.
-- All that the page draws and says, including the small towel, the order's totals and the CSV.
 
 A worksheet that's read from a file or from the browser is **checked as it's read.** It's refused if a
 value is out of range, a loom's limits cross, an id repeats, a style has no loom, or its open cell is
