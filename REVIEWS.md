@@ -56,3 +56,61 @@ The README or a ticket allows each of these, but each could hurt a planner.
 5. **Locking a border cell at `same` doesn't fix the border.** Give Hotel bath border weft 10/1, lock its
    Border picks, and type 17 lb/doz. The cell still reads `same`, but the border goes from 17 picks per
    cm to 20. Is that what a planner who locks it expects?
+
+## 2027-01-09, at 9565480 (a second look)
+
+Two more bugs. The first puts a style on the wrong loom with no warning. The code hasn't changed since
+the review above, so its bugs and questions still stand. Each case starts from the sample.
+
+### What was tried
+
+The built page, in Chromium, where the review above didn't look.
+
+- The keyboard alone, blocks of cells, double clicks, and buttons pressed in the middle of an edit.
+  About 3,600 random keys, clicks and pastes gave no panic, and the reloads among them lost nothing.
+- 180 random styles, with any cell open. For the 77 that were accepted, the loom card, the stages and
+  the beams agreed with a model written from the README. On the rest, 133 ways out each gave the weight
+  that they promised, kept the locks, and could be undone.
+- Printing Yarn order and Shared warps for 200 styles, and scrolling them. No row was lost.
+- A full browser store and a damaged one, which both gave a warning. Older files, a file with a byte
+  order mark, German, Urdu and Arabic locales, and a phone's width.
+- The nearest weight's longest search, with the length open and the loop height past a limit. It took
+  under a second, even with loops of 1 to 12 mm allowed.
+
+### Bugs, worst first
+
+**1. Typing a loom's name over a Loom cell can choose another loom.**
+
+- Input: click Harbor face's Loom cell once, type `Rapier 340` a key at a time, and press Enter or Tab.
+- Right answer: Rapier 340, with 7 across. That's the loom's exact name, and the page says "Type over
+  any cell". It gives that if the name is pasted, or if Enter is pressed before the typing.
+- What it did: it put the style on **Air-jet 260**, with 6 across, and gave no warning. The same
+  happened with `Rapier 220`, and at 50 to 400 ms a key, so neither Rapier can be chosen this way.
+- The verdict and the order then follow the wrong loom. Press Spa sheet's "Move to Rapier 340", and
+  type `Rapier 340` over its Loom cell. It's refused again, and the order falls from 27,406.0 kg to
+  23,867.0 kg.
+
+**2. A paste that's turned down in the table of looms is also reported as made.**
+
+- Input: under Looms and allowances, click Air-jet 260's name, and paste the two cells `Rapier 220`
+  and `300`.
+- Right answer: only that nothing was changed, since the name is taken.
+- What it did: it rightly changed nothing, and a toast said so. But the line under the table read
+  "Changed 2 cells".
+
+### For the owner to decide
+
+1. **A way out can fix a loss at 0% without saying so.** Under Losses, clear Harbor bath's Wash loss.
+   Under Construction, type 560 gsm, which is refused, and press "Solve for loop height". The card says
+   that 5.14 mm makes 560 gsm, "That's the target". But the wash loss has stayed at the 0% of the refused
+   answer, in a column that isn't showing. At the 7% that it had, the towel weighs 521 gsm. The README
+   allows this, since a cell keeps the answer that it showed. Should a loss go back to what was typed
+   when its answer was refused, or should the offer name it?
+2. **Ctrl+Z in an allowance's field changes the field, and not the worksheet.** Type 12 in Warp take-up,
+   and press Enter and then Ctrl+Z. The field reads 8.0, but Harbor bath's loop height stays at 4.70, and
+   not 4.76, until the field is left. A reload before then brings back 12. Should the keys undo the
+   worksheet there, as they do in a stock field?
+3. **Names that begin alike can't be told apart in the grid.** Rename the Rapiers `Vamatex Rapier 220`
+   and `Vamatex Rapier 340`, and both read "Vamatex R…". `Harbor Collection bath, white` and
+   `Harbor Collection bath, navy` both read "Harbor Collec…". That's so even at 1920 px, where Result
+   takes all the spare room. The card and the printout give them whole. Should names get that room?
