@@ -16,6 +16,18 @@ pub fn enter(tab: BrowserTab, style: Str, field: Str, text: Str) {
   tab.press("enter")
 }
 
+// Types a key at a time, wherever the focus is.
+pub fn press_keys(tab: BrowserTab, text: Str) {
+  for key in text.chars { tab.press(if key == ' ' { "space" } else { "{key}" }) }
+}
+
+// Clicks a cell once, and types over it.
+pub fn type_over(tab: BrowserTab, style: Str, field: Str, text: Str, last_key: Str = "enter") {
+  tab.click(cell(style, field))
+  press_keys(tab, text)
+  tab.press(last_key)
+}
+
 pub fn clear(tab: BrowserTab, style: Str, field: Str) {
   tab.click(cell(style, field))
   tab.press("delete")

@@ -1,6 +1,7 @@
 import test_tabs { css, open_tab }
 import ../helpers {
-  cell, clear, column, enter, give_border, open_all_columns, paste, shown, shown_in,
+  cell, clear, column, enter, give_border, open_all_columns, order_total, paste, shown, shown_in,
+  type_over,
 }
 import ../rules/towel { Measure }
 
@@ -293,4 +294,26 @@ test "a border's cells can't be solved for, and its picks are a whole number fro
     tab.press("escape")
     expect shown(tab, "Harbor bath", "border_picks") == "50"
   }
+}
+
+test "typing a loom's name over a Loom cell chooses that loom, and other text chooses none" {
+  tab = open_tab("/")
+  type_over(tab, "Harbor face", "loom", "Rapier 340")
+  expect shown_in(tab, "Harbor face", ["loom", "across"]) == ["Rapier 340", "7"]
+  type_over(tab, "Harbor bath", "loom", "rapier 220", last_key: "tab")
+  expect shown_in(tab, "Harbor bath", ["loom", "across"]) == ["Rapier 220", "2"]
+  type_over(tab, "Hotel bath", "loom", "Rapier 9")
+  expect shown(tab, "Hotel bath", "loom") == "Rapier 340"
+}
+
+test "typing the loom that a style is on leaves the style and the order as they were" {
+  tab = open_tab("/")
+  tab.click(cell("Spa sheet", "name"))
+  tab.click(css(".remedies strong", text: "Move to Rapier 340"))
+  tab.click("Yarn order")
+  expect order_total(tab).starts_with("Order 27,406.0 kg")
+  type_over(tab, "Spa sheet", "loom", "Rapier 340")
+  expect shown_in(tab, "Spa sheet", ["loom", "across", "loop_height"])
+    == ["Rapier 340", "2", "Solved: 7.66"]
+  expect order_total(tab).starts_with("Order 27,406.0 kg")
 }
