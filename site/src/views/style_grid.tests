@@ -1,7 +1,8 @@
 import test_tabs { css, open_tab }
+import unicode
 import ../helpers {
   cell, clear, column, enter, give_border, open_all_columns, order_total, paste, shown, shown_in,
-  type_over,
+  press_keys, type_over,
 }
 import ../rules/towel { Measure }
 
@@ -316,4 +317,28 @@ test "typing the loom that a style is on leaves the style and the order as they 
   expect shown_in(tab, "Spa sheet", ["loom", "across", "loop_height"])
     == ["Rapier 340", "2", "Solved: 7.66"]
   expect order_total(tab).starts_with("Order 27,406.0 kg")
+}
+
+// Each short name begins a longer one, which may come before it in the list or after it.
+const alike_looms: List<Str> = ["Air 26", "Air 2", "1", "12", "2", "Métier"]
+
+test "however a Loom cell is typed in, its style only goes to the loom that's named" {
+  set_time_limit(120s)
+  tab = open_tab("/")
+  tab.click("Looms and allowances")
+  for _ in 0..3 { tab.click("Add loom") }
+  tab.click(css(".looms td", text: "Air-jet 260"))
+  tab.paste(css(".looms [role=grid]"), alike_looms.join("\n"))
+  (opening, last_key) =
+    each(("click", "enter"), ("click", "tab"), ("enter", "tab"), ("double click", "enter"))
+  var loom = "Air 2"
+  for typed in alike_looms + ["AIR 26", "Air 29", "air 2", "MÉTIER", "Air", "21", "x"] {
+    target = cell("Harbor face", "loom")
+    if opening == "double click" { tab.double_click(target) } else { tab.click(target) }
+    if opening == "enter" { tab.press("enter") }
+    press_keys(tab, typed)
+    tab.press(last_key)
+    loom = alike_looms.first_where(name => unicode.lower(name) == unicode.lower(typed)) else loom
+    expect column(tab, "loom") == ["Air 26", "Air 26", loom, "1", "1", "Air 26"]
+  }
 }
