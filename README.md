@@ -17,7 +17,8 @@ It's written in Stet, whose pages are experimental. It has been tried only in Ch
 1. Enter the mill's looms and their limits under **Looms and allowances**. Those in the sample, and
    its shrinkages, are only examples.
 2. Type a style in each row, or paste over rows from a spreadsheet. A weight can be `500 gsm`,
-   `490 g` or `13 lb/doz`, a size `70` (cm) or `27 in`, and a yarn `16/1` or `20/2`.
+   `490 g` or `13 lb/doz`, a size `70` (cm) or `27 in`, and a yarn `16/1` or `20/2`. Type or paste a loom's
+   whole name, in any case, or pick it from its cell's list. Other text is turned down.
 3. One cell in a row is **open**, and the page solves for it. That starts as the loop height. Clear
    any other size, terry yarn, setting or loss to open that instead, or the weight to see what the
    settings give. A size needs the weight in g or lb/doz. Typing in the open cell closes it, and the
@@ -243,7 +244,8 @@ site/src/words turns that into text and back, and site/src/views draws it. site/
 holds the state.
 
 Of Stet's parts it uses the look, data_table and its grid, undo, tabs, menus, dialog, toasts,
-shortcuts, uploads and icons. It leaves tooltips, since a line under the grid explains the current cell
+shortcuts, combobox, uploads and icons. A Loom cell has the combobox in place of the grid's select,
+which can't take a typed name. It leaves tooltips, since a line under the grid explains the current cell
 to the keyboard and to touch as well, and panes, since the grid and the reports scroll and print as one
 page. The strip is a drawing with a key, and In stock is a row of fields, so neither is a table. The
 tables don't sort, so that a row never moves while it's typed in. A column grows to fit its figures, and

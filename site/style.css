@@ -86,6 +86,7 @@ main {
 :is(.sheet, .report) .table-fixed td { max-width: 0 }
 :is(.sheet, .report) .table-fixed td:is(.numeric, :has(.field-verdict)) { max-width: none }
 .sheet td.numeric input { field-sizing: content; min-width: max-content; padding-inline: 0 }
+.sheet td input[role=combobox] { padding-inline: 0 }
 
 /* A heading's second line is its unit. */
 :is(.sheet, .report) th {

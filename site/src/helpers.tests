@@ -12,13 +12,15 @@ pub fn column(tab: BrowserTab, field: Str) -> List<Text> { tab.texts(css(".field
 
 pub fn enter(tab: BrowserTab, style: Str, field: Str, text: Str) {
   tab.double_click(cell(style, field))
-  tab.type(css(".styles td :is(input, select)"), text)
+  tab.type(css(".styles td input"), text)
   tab.press("enter")
 }
 
 // Types a key at a time, wherever the focus is.
 pub fn press_keys(tab: BrowserTab, text: Str) {
-  for key in text.chars { tab.press(if key == ' ' { "space" } else { "{key}" }) }
+  for key in text.chars {
+    tab.press(if key == ' ' { "space" } else { "{key}" })
+  }
 }
 
 // Clicks a cell once, and types over it.

@@ -1,6 +1,5 @@
 // The grid's columns.
-import extra/data_table { Column, FilterOption, Width }
-import ../rules/loom { Loom }
+import extra/data_table { Column, Width }
 import ../rules/towel { Measure }
 import ./columns { figure, plain }
 
@@ -12,7 +11,7 @@ pub table ColumnSet | label: Str {
   everything        | "All columns"
 }
 
-pub fn columns_for(set: ColumnSet, looms: [Loom]) -> List<Column> {
+pub fn columns_for(set: ColumnSet) -> List<Column> {
   size: List<Column> = [
     plain("name", "Style", width: 130),
     measured(:width),
@@ -28,8 +27,7 @@ pub fn columns_for(set: ColumnSet, looms: [Loom]) -> List<Column> {
     measured(:side_hem),
   ]
   losses = shrinkages_and_losses.map(measured)
-  options = looms.map(loom => FilterOption { value: loom.name, label: loom.name })
-  loom: List<Column> = [Column { ..plain("loom", "Loom", width: 100), options }, across, warp]
+  loom: List<Column> = [plain("loom", "Loom", width: 100), across, warp]
 
   match set {
     :construction => size + construction + [measured(:loop_height)] + loom + [verdict]

@@ -19,7 +19,7 @@ var was_turned_down = false
 pub live has_false_news = @was_turned_down and @cursor.news.starts_with("Changed")
 
 live rows = worksheet.plans.map(plan => row_for(plan, worksheet.warps))
-live shown_columns = columns_for(@column_set, worksheet.sheet.looms)
+live shown_columns = columns_for(@column_set)
 
 pub live table = data_table.table(@rows, row => "{row.id}", @shown_columns, is_paged: false)
 
@@ -70,7 +70,8 @@ fn enter(typed: [grid.Edit<StyleRow>]) {
   for row in typed {
     edits.enter_row(edit sheet, row.after, row.fields) catch e {
       @was_turned_down = true
-      return toasts.show("{edits.why(e)} Nothing was changed.", kind: :error)
+      why = if e is :no_such_loom { "No loom is called {row.after.loom}." } else { edits.why(e) }
+      return toasts.show("{why} Nothing was changed.", kind: :error)
     }
   }
 

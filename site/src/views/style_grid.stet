@@ -8,6 +8,7 @@ import ../words/cell_text
 import ../words/hints
 import ../words/style_row { StyleRow, cell_for, warp_mark }
 import ../worksheet
+import ./loom_editor { LoomEditor }
 import ./shared_warps { WarpMark }
 import ./style_cursor
 import ./style_toolbar { StyleToolbar }
@@ -28,6 +29,7 @@ pub view StyleGrid() {
       empty="There are no styles yet. Press Add style to begin."
       class="sheet pin-first"
       cell={StyleCell}
+      editor={StyleEditor}
     />
     <Hint/>
   </section>
@@ -77,6 +79,14 @@ view StyleCell(row: StyleRow, field: Text) {
       {text}
     }
   </span>
+}
+
+view StyleEditor(editing: grid.Editing<StyleRow>) {
+  if editing.column.field == "loom" {
+    <LoomEditor current={editing.record.loom} first_text={editing.text}/>
+  } else {
+    <grid.Editor cursor={style_cursor.cursor} editing={editing}/>
+  }
 }
 
 fn is_at_fault(plan: Plan, cell: Cell) -> Bool {

@@ -1,4 +1,4 @@
-import test_tabs { css, open_tab }
+import test_tabs { css, open_tab, role }
 import unicode
 import ../helpers {
   cell, clear, column, enter, give_border, open_all_columns, order_total, paste, shown, shown_in,
@@ -305,6 +305,7 @@ test "typing a loom's name over a Loom cell chooses that loom, and other text ch
   expect shown_in(tab, "Harbor bath", ["loom", "across"]) == ["Rapier 220", "2"]
   type_over(tab, "Hotel bath", "loom", "Rapier 9")
   expect shown(tab, "Hotel bath", "loom") == "Rapier 340"
+  expect tab.has_text(css(".toasts"), "No loom is called Rapier 9. Nothing was changed.")
 }
 
 test "typing the loom that a style is on leaves the style and the order as they were" {
@@ -340,5 +341,24 @@ test "however a Loom cell is typed in, its style only goes to the loom that's na
     tab.press(last_key)
     loom = alike_looms.first_where(name => unicode.lower(name) == unicode.lower(typed)) else loom
     expect column(tab, "loom") == ["Air 26", "Air 26", loom, "1", "1", "Air 26"]
+  }
+}
+
+test "a loom can be picked from the list or pasted, and looking at the list changes nothing" {
+  tab = open_tab("/")
+  tab.double_click(cell("Harbor face", "loom"))
+  expect tab.texts(role(:option)) == ["Air-jet 260", "Rapier 220", "Rapier 340"]
+  tab.hover(role(:option, "Rapier 340"))
+  tab.press("enter")
+  type_over(tab, "Harbor face", "loom", "Rapier 340", last_key: "escape")
+  expect shown(tab, "Harbor face", "loom") == "Rapier 220" and tab.is_disabled("Undo")
+  tab.double_click(cell("Harbor face", "loom"))
+  tab.click(role(:option, "Air-jet 260"))
+  expect shown(tab, "Harbor face", "loom") == "Air-jet 260"
+  for key in ["r", "down", "down", "enter"] { tab.press(key) }
+  expect shown(tab, "Harbor face", "loom") == "Rapier 340"
+  for pasted in ["rapier 220", "Rapier"] {
+    paste(tab, "Harbor face", "loom", pasted)
+    expect shown(tab, "Harbor face", "loom") == "Rapier 220"
   }
 }

@@ -2,6 +2,7 @@
 import unicode
 import ../rules/cell { Cell, Entry, Number, Quantity, YarnCell }
 import ../rules/loom { Loom, Name }
+import ../rules/loom_names { loom_named }
 import ../rules/stock { Kilograms, most_kilograms }
 import ../rules/style { Change }
 import ../rules/towel { BorderDensity, Count, Dobby, Measure, Plies, Yarn }
@@ -54,7 +55,7 @@ fn read_entry(cell: Cell, typed: Str, unit: Unit, looms: [Loom]) -> Entry? {
     :name => Entry.name(try Name.of(typed.trim()))
     :weight => Entry.weight(try read_weight(text, unit))
     :quantity => Entry.quantity(try Quantity.of(try read_steps(text, 0)))
-    :loom => Entry.loom((try looms.first_where(loom => loom.name == typed)).id)
+    :loom => Entry.loom((try loom_named(looms, typed)).id)
     :measure(measure) => match yarn_cell(measure) {
       some(it) => Entry.yarn(it, try read_yarn(text))
       none => Entry.number(try read_number(measure, text))

@@ -129,10 +129,12 @@ pub fn row_for(plan: Plan, shared: [Warp]) -> StyleRow {
 pub fn warp_mark(plan: Plan, shared: [Warp]) -> Size? { mark(try run_of(plan), shared) }
 
 // The grid only reports a cell whose text has changed. An answer has a space in front, so that to
-// type or paste that very number is a change too, and closes the cell.
+// type or paste that very number is a change too, and closes the cell. So has a loom's name of one
+// character, so that its editor can tell it from the first key of another name.
 fn shown(plan: Plan, cell: Cell) -> Text {
   text = cell_text.write(plan.shown(cell) else return cell_text.unknown, [plan.job.loom])
-  if plan.style.is_open(cell) { " {text}" } else { text }
+  is_one_key = cell == :loom and text.char_count() == 1
+  if plan.style.is_open(cell) or is_one_key { " {text}" } else { text }
 }
 
 fn field_for(cell: Cell) -> Text {

@@ -9,7 +9,8 @@ test "the row's checks pass whatever a style holds" (changes: List<Change>, loom
     style = style.changed([change]) catch _ { continue }
   }
 
-  expect row_for(Plan(style, loom, Allowances {}), []).loom == loom.name
+  space = if loom.name.char_count() == 1 { " " } else { "" }
+  expect row_for(Plan(style, loom, Allowances {}), []).loom == "{space}{loom.name}"
 }
 
 test "each cell has a field of the row" (cell: Cell) {
