@@ -110,3 +110,23 @@ test "with the weight open, one way out brings back the border and any setting t
   tab.click(bring_within)
   expect shown_in(tab, "Hotel pool", ["picks", "border_picks"]) == ["24", "60"]
 }
+
+test "a way out puts back a loss whose answer was refused, and promises what it then gives" {
+  tab = open_all_columns()
+  clear(tab, "Harbor bath", "washing_loss")
+  enter(tab, "Harbor bath", "weight", "560")
+  expect shown_in(tab, "Harbor bath", ["washing_loss", "verdict"])
+    == ["Solved: 0", "Refused: nearest 537 gsm"]
+  tab.click(cell("Harbor bath", "name"))
+  expect tab.texts(promises)[0] == "Loop height 5.85 mm makes 560 gsm."
+  tab.click(css(".remedies strong", text: "Solve for loop height"))
+  expect shown_in(tab, "Harbor bath", ["washing_loss", "loop_height"]) == ["7", "Solved: 5.85"]
+}
+
+test "a way out keeps a setting's answer, even though it was refused" {
+  tab = open_tab("/")
+  tab.click(cell("Spa sheet", "name"))
+  tab.click(css(".remedies strong", text: "Solve for picks"))
+  expect shown_in(tab, "Spa sheet", ["loop_height", "picks", "verdict"])
+    == ["7.00", "Solved: 19", "Makes 689 gsm"]
+}

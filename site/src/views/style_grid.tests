@@ -362,3 +362,26 @@ test "a loom can be picked from the list or pasted, and looking at the list chan
     expect shown(tab, "Harbor face", "loom") == "Rapier 220"
   }
 }
+
+test "clearing another cell puts back a size whose answer was refused" {
+  tab = open_tab("/")
+  tab.click(cell("Harbor face", "length"))
+  tab.click("Unlock")
+  clear(tab, "Harbor face", "length")
+  enter(tab, "Harbor face", "weight", "15 g")
+  expect shown_in(tab, "Harbor face", ["length", "verdict"])
+    == ["Solved: 10", "Refused: nearest 19.1 g"]
+  clear(tab, "Harbor face", "loop_height")
+  expect shown_in(tab, "Harbor face", ["length", "loop_height", "verdict"])
+    == ["33", "Solved: 3.00", "Refused: nearest 49.2 g"]
+}
+
+test "clearing another cell keeps a loss whose answer was accepted" {
+  tab = open_all_columns()
+  clear(tab, "Harbor bath", "washing_loss")
+  enter(tab, "Harbor bath", "weight", "520")
+  expect shown_in(tab, "Harbor bath", ["washing_loss", "verdict"])
+    == ["Solved: 3.2", "Makes 520 gsm"]
+  clear(tab, "Harbor bath", "loop_height")
+  expect shown(tab, "Harbor bath", "washing_loss") == "3.2"
+}
