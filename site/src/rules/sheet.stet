@@ -7,7 +7,7 @@ import ./loom { Loom, Name }
 import ./plan { Plan }
 import ./stock { Kilograms, Stock }
 import ./style { Change, Refusal, Style, enters, keeps_locks, sets_lock }
-import ./towel { Yarn }
+import ./towel { Measure, Yarn }
 
 pub type Sheet {
   pub readonly styles: List<Style>,
@@ -36,8 +36,8 @@ pub type Sheet {
   claim every method { keeps_locked_names(old self, self) }
   // Only unlocking takes a lock away, and only removing takes a style away.
   claim every method except [set_locked, remove_style] { keeps_every_lock(old self, self) }
-  // Only a change to a style opens a cell or sets a target, so its claims cover every route.
-  claim every method except [change_style] { keeps_targets(old self, self) }
+  // Only a change to a style opens a cell or sets a value, so its claims cover every route.
+  claim every method except [change_style] { keeps_cells(old self, self) }
   // No edit of a style, a loom or the allowances uses up any stock, or drops it.
   claim every method except [set_stock, clear_stock] { @stock == old @stock }
   // A removed style's id is never given to another.
@@ -67,10 +67,11 @@ spec fn keeps_every_lock(before: Sheet, after: Sheet) -> Bool {
   }
 }
 
-spec fn keeps_targets(before: Sheet, after: Sheet) -> Bool {
+spec fn keeps_cells(before: Sheet, after: Sheet) -> Bool {
   every was in before.styles {
     every now in after.styles {
-      now.id != was.id or (now.open == was.open and now.target == was.target)
+      now.id != was.id
+        or (now.open == was.open and now.target == was.target and now.towel == was.towel)
     }
   }
 }
@@ -184,6 +185,21 @@ pub fn Sheet.change_style(edit self, id: Int, changes: [Change]) {
     }
   }
 
+  // A size, flat border, hem, shrinkage or loss that isn't typed in can only change by keeping an
+  // accepted answer as it closes. So behind an open one is the value from before it was opened.
+  claim every i, before in old @styles {
+    every measure: Measure {
+      cell = Cell.measure(measure)
+      if is_size_or_loss(cell)
+          and not enters(changes, cell)
+          and @styles[i].entry(cell) != before.entry(cell) {
+        before.is_open(cell)
+          and not @styles[i].is_open(cell)
+          and (old self).plan(before).outcome is :made(_)
+      }
+    }
+  }
+
   // It's only refused if its preview is, or if it names a loom that the mill doesn't have.
   claim fails == any before in old @styles {
     before.id == id
@@ -195,6 +211,13 @@ pub fn Sheet.change_style(edit self, id: Int, changes: [Change]) {
   changed = @preview(@styles[at], changes)
   if not @looms.any(loom => loom.id == changed.loom) { fail Refusal.no_such_loom }
   @styles[at] = changed
+}
+
+spec fn is_size_or_loss(cell: Cell) -> Bool {
+  cell is :measure(
+    :width | :length | :border | :end_hem | :side_hem | :length_shrinkage | :width_shrinkage
+      | :washing_loss | :hemming_loss
+  )
 }
 
 // Whether the style accepts the changes, and they don't leave it without a target. They would if
