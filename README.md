@@ -122,6 +122,8 @@ Undo, Open and New replace the whole worksheet, so they can change locked cells 
   removing a style change another, or editing a loom or the allowances change what's typed in any.
 - **When another cell is opened, the one that was open keeps the answer that it showed.** If it showed ?,
   it goes back to the value that it had before it was opened.
+- **But a refused answer never stays in a size, flat border, hem, shrinkage or loss.** In a refused row,
+  such a cell goes back too, and only the six settings keep their answers.
 - **Opening a cell never gives a row a target that it wasn't showing.** So while an open weight shows ?,
   no other cell in its row can be opened, unless the same change enters a weight.
 - **A change to a style is taken whole or not at all.** It's turned down only if it touches a locked
@@ -224,8 +226,9 @@ locked, or if its stock lists a yarn twice or at 0. So is a file that has no ids
   shows – for a style that has no border weft. A new loom copies the last one's most border picks.
 - The card's small towel has its borders, plain or dobby, at the ends of the hemmed towel. The hems are
   turned under there, and show in the outlines beyond it.
-- A row that's refused because gsm can't set its size has no chart. Solving for a setting instead, from
-  its card or the grid, puts back the size that it had before that was opened.
+- A row that's refused because gsm can't set its size has no chart.
+- Clearing a size, flat border, hem, shrinkage or loss that's already open doesn't change the value
+  that it would go back to.
 - Entering an open cell's own answer closes it. But a solved cell that's copied from the grid, and
   pasted on an open cell with the very same answer, leaves that open.
 - Two looms can't be given names that differ only in case or in spare spaces.

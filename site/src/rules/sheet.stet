@@ -3,7 +3,7 @@ import json { Json }
 import unicode { name_key }
 import ./allowances { Allowances }
 import ./cell { Cell, Entry, cell_of }
-import ./loom { Loom, Name }
+import ./loom { Loom, Name, settings }
 import ./plan { Plan }
 import ./stock { Kilograms, Stock }
 import ./style { Change, Refusal, Style, enters, keeps_locks, sets_lock }
@@ -236,11 +236,14 @@ pub fn Sheet.preview(self, style: Style, changes: [Change]) -> Style {
   claim if succeeds { keeps_locks(style, result) and result.shows(changes) }
 
   // In a style that's on one of the looms, as all of the sheet's are, every cell that isn't typed
-  // in keeps its value. For one that stops being open, that's the answer that it showed.
+  // in keeps its value. For one that stops being open, that's the answer that it showed, unless
+  // it's a size or a loss in a refused row.
   claim every cell: Cell {
+    is_put_back =
+      is_size_or_loss(cell) and (@plan(style).made() is none or changes.has(:open(cell)))
     if succeeds and @has_loom(style.loom) and not enters(changes, cell) {
       result.entry(cell)
-        == if changes.any(change => change is :open(_)) {
+        == if changes.any(change => change is :open(_)) and not is_put_back {
           @plan(style).shown(cell) else style.entry(cell)
         } else {
           style.entry(cell)
@@ -261,9 +264,10 @@ pub fn Sheet.preview(self, style: Style, changes: [Change]) -> Style {
 
   var settled = copy style
 
-  // When another cell is opened, the one that was open keeps the number that it showed.
+  // When another cell is opened, the one that was open may keep the number that it showed.
   if changes.any(change => change is :open(_)) and cell_of(style.open) is some(cell) {
-    if @plan(style).shown(cell) is some(entry) { settled.enter(entry) }
+    plan = @plan(style)
+    if keeps_answer(plan, changes) and plan.shown(cell) is some(entry) { settled.enter(entry) }
   }
 
   changed = settled.changed(changes)
@@ -276,6 +280,13 @@ pub fn Sheet.preview(self, style: Style, changes: [Change]) -> Style {
   }
 
   changed
+}
+
+// A setting's answer is one that the loom can be set to, even in a refused row. A size or a loss
+// isn't the planner's to choose, so it keeps only an accepted answer, and only once it closes.
+fn keeps_answer(plan: Plan, changes: [Change]) -> Bool {
+  :measure(measure) = plan.style.open else return true
+  settings.has(measure) or (plan.made() is not none and not changes.has(:open(:measure(measure))))
 }
 
 pub fn Sheet.set_locked(edit self, id: Int, cell: Cell, is_locked: Bool) {

@@ -45,6 +45,20 @@ test "any other open cell that shows ? goes back to its old value" {
   expect sheet.styles[0].towel.loop_height == 5
 }
 
+test "a loss goes back to what it was before it was opened, however often it's cleared" {
+  var (sheet, id) = with_one_style()
+  loss = Change.open(:measure(:washing_loss))
+  for (steps, is_made) in [(540, true), (600, false)] {
+    sheet.change_style(id, [:enter(:number(Number { measure: :loop_height, steps: 500 })), loss])
+    sheet.change_style(id, [:enter(:weight(Weight { steps, unit: :gsm }))])
+    expect (sheet.plans()[0].made() is not none) == is_made
+    sheet.change_style(id, [loss])
+  }
+
+  sheet.change_style(id, [:open(each(Cell.weight, Cell.measure(:picks)))])
+  expect sheet.styles[0].towel.washing_loss == 7
+}
+
 test "a loom can't be removed from under a style, and nor can the last" {
   var (sheet, id) = with_one_style()
   sheet.add_loom()

@@ -161,6 +161,11 @@ pub fn Style.changed(self, changes: [Change]) -> Style {
     }
   }
 
+  // If one is opened, no other is left open.
+  claim if succeeds and changes.any(change => change is :open(_)) {
+    every cell: Cell { not result.is_open(cell) or changes.has(:open(cell)) }
+  }
+
   if changes.count(change => change is :open(_)) > 1 { fail Refusal.two_open }
   var style = self
   for change in changes {

@@ -17,7 +17,8 @@ pub view Help(on.close) {
         <strong>"Leave one cell open."</strong>
         " Clear any size, terry yarn, setting or loss with Delete, and the page finds the value "
         "that comes nearest to the weight. A size needs the weight in g or lb/doz, since gsm can't "
-        "set one. Clear the weight to see what the settings give."
+        "set one. Clear the weight to see what the settings give. If you open another cell in a "
+        "refused row, an open size, border, hem, shrinkage or loss goes back to what it was."
       </li>
       <li>
         <strong>"Lock what's agreed,"</strong>
