@@ -1,5 +1,5 @@
-import test_tabs { css, open_tab }
-import ./helpers { cell, paste, shown }
+import test_tabs { BrowserTab, css, open_tab }
+import ./helpers { cell, column, paste, shown }
 
 with test_tabs
 
@@ -59,6 +59,31 @@ test "no figure is cut off in any table, however long it is" {
   }
 
   expect not tab.overflows_horizontally(css(".styles td.numeric"))
+}
+
+// The pixels between the margins of Letter and of A4, in landscape.
+const letter = 980
+const a4 = 1047
+
+fn print_on(tab: BrowserTab, paper: Int) {
+  tab.resize(paper, 740)
+  tab.set_printing(true)
+}
+
+fn is_on_paper(tab: BrowserTab, target: Str, paper: Int) -> Bool {
+  tab.bounding_boxes(target).all(box => box.x >= 0.0 and box.x + box.width <= F64(paper))
+}
+
+test "All columns prints every heading, and each style's Warp and Result" {
+  tab = open_tab("/")
+  tab.click("All columns")
+  (headings, results) = (tab.texts(css(".styles th")), column(tab, "verdict"))
+  paper = each(letter, a4)
+  print_on(tab, paper)
+  expect headings.size == 24 and headings.all(it => tab.texts(css(".styles th")).has(it))
+  expect column(tab, "verdict") == results and results[5] == "Refused: nearest 661 gsm"
+  expect column(tab, "warp") == ["A", "A", "A", "B", "B", ""]
+  expect is_on_paper(tab, css(".styles :is(th, .field-warp, .field-verdict)"), paper)
 }
 
 test "nothing that's clicked or typed at random breaks the page" {
