@@ -30,10 +30,7 @@ test "a laptop shows each set of columns, the looms and the yarn order with no s
   }
 }
 
-test "no figure is cut off in any table, however long it is" {
-  set_time_limit(120s)
-  tab = open_tab("/")
-  tab.resize(each(390, 1280), 800)
+fn enter_longest_figures(tab: BrowserTab) {
   tab.click("All columns")
 
   // These two share a warp, and take as much yarn as the loom allows.
@@ -52,6 +49,13 @@ test "no figure is cut off in any table, however long it is" {
   expect shown(tab, "Style 7", "loop_height") == "Locked: 15.00"
   expect shown(tab, "Harbor hand", "warp") == "A"
   tab.click(cell("Harbor bath", "name"))
+}
+
+test "no figure is cut off in any table, however long it is" {
+  set_time_limit(120s)
+  tab = open_tab("/")
+  tab.resize(each(390, 1280), 800)
+  enter_longest_figures(tab)
   for report in ["Yarn order", "Shared warps", "Looms and allowances", "Loom card"] {
     tab.click(report)
     expect not tab.overflows_horizontally(css(".reports td.numeric"))
@@ -84,6 +88,39 @@ test "All columns prints every heading, and each style's Warp and Result" {
   expect column(tab, "verdict") == results and results[5] == "Refused: nearest 661 gsm"
   expect column(tab, "warp") == ["A", "A", "A", "B", "B", ""]
   expect is_on_paper(tab, css(".styles :is(th, .field-warp, .field-verdict)"), paper)
+}
+
+// Every heading and cell that shows, in no particular order.
+fn table_texts(tab: BrowserTab) -> Set<Text> { Set.of(tab.texts(css("th, td"))) }
+
+test "whatever a table shows reaches the paper whole, with the longest names and figures" {
+  set_time_limit(120s)
+  tab = open_tab("/")
+  enter_longest_figures(tab)
+  name = each("W".repeat(119), "Harbor Collection bath, ".repeat(5)[..119])
+  paste(tab, "Harbor bath", "name", "{name}1\n{name}2")
+  tab.click("Looms and allowances")
+  tab.click(css(".looms td", text: "Air-jet 260"))
+  tab.paste(css(".looms [role=grid]"), "{name}3")
+  for (columns, report) in [
+    ("All columns", "Loom card"),
+    ("Construction", "Yarn order"),
+    ("Borders", "Shared warps"),
+    ("Losses", "Looms and allowances"),
+  ] {
+    tab.click(columns)
+    tab.click(report)
+    on_screen = table_texts(tab)
+    print_on(tab, letter)
+    expect table_texts(tab) == on_screen
+    expect is_on_paper(tab, css("th, td"), letter)
+    expect not tab.overflows_horizontally(css("html, .data-table, th, td"))
+
+    // Nothing is shrunk to fit, and no name is squeezed into a thread.
+    expect tab.bounding_boxes(css(".styles .cell:not(:empty)")).all(box => box.height >= 10.0)
+    expect tab.bounding_boxes(css("td:has(.field-name, .field-loom)")).all(box => box.width >= 60.0)
+    tab.set_printing(false)
+  }
 }
 
 test "nothing that's clicked or typed at random breaks the page" {
