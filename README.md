@@ -28,6 +28,9 @@ It's written in Stet, whose pages are experimental. It has been tried only in Ch
    refused style's card offers the changes that would make it.
 6. Under Yarn order, type the yarn that's **In stock**, and the order gives what's left to buy.
 
+**Print** gives the chosen columns and the report that's showing, on A4 or Letter in landscape. Long
+names wrap, and All columns goes on in a second table, which repeats each style's name.
+
 Undo takes back the last 200 changes, until a reload or a change in another tab. Save and Open
 keep the worksheet in a file. New and Open ask first if they'd change a worksheet that has any styles
 or stock.
@@ -190,6 +193,8 @@ nearest weight only if the loom still can't weave the towel, as when it's too wi
 - All that the page draws and says, including the small towel, the order's totals and the CSV, and that
   stock changes nothing on the card or in By style.
 - Reading what's typed or pasted, and which cell and row it's meant for.
+- That every table fits the paper. That a long worksheet's rows all reach a real printout has only been
+  tried by hand, with 500 styles.
 - Undo, saving, files, the question before New or Open, and edits from two tabs. Recovery from a crash
   has only been tried by hand.
 - That the tables' own formulas and constants are right, against a plain version and figures worked out

@@ -218,6 +218,11 @@ main {
   .panel { padding: 12px }
 }
 
+@media screen {
+  /* With display: none, a long table wouldn't draw its rows for the printer. */
+  .sheet.printed { height: 0; min-height: 0; border: 0; overflow: hidden; visibility: hidden }
+}
+
 @media print {
   .masthead { padding: 0; background: none; color: inherit }
   .masthead::after, .masthead p, .actions, .toolbar, .under-grid, .remedies, [role=tablist], .panel button {
@@ -227,7 +232,20 @@ main {
   body { zoom: .8 }
   main { padding: 8px 0 }
   .sheet { max-height: none }
-  .panel { break-inside: avoid }
+  .split-on-paper > :not(.printed) { display: none }
+  .printed + .printed { margin-top: 12px }
+  .printed + .printed th { width: auto }
+  /* Paper can't scroll, so figures take only the room that they need, and names wrap in the rest. */
+  main { overflow-wrap: anywhere }
+  :is(th, td.numeric, .field-verdict) { overflow-wrap: normal }
+  :is(.sheet, .report) :is(th, td) { padding-inline: 5px }
+  :is(.sheet, .report) .table-fixed th.numeric { min-width: 0 }
+  /* By style goes under the order if their figures don't fit side by side. */
+  .panels:has(.by-style) { display: flex; flex-wrap: wrap }
+  .panel.stock { width: 100% }
+  .panel.order { flex: 7; min-width: min-content }
+  .panel.by-style { flex: 5; min-width: min-content }
+  .panel, .sheet tr { break-inside: avoid }
 }
 
 @page { size: landscape; margin: 10mm }

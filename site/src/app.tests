@@ -1,5 +1,7 @@
+import json
 import test_tabs { BrowserTab, css, open_tab }
 import ./helpers { cell, column, paste, shown }
+import ./sample { sample_sheet }
 
 with test_tabs
 
@@ -88,6 +90,17 @@ test "All columns prints every heading, and each style's Warp and Result" {
   expect column(tab, "verdict") == results and results[5] == "Refused: nearest 661 gsm"
   expect column(tab, "warp") == ["A", "A", "A", "B", "B", ""]
   expect is_on_paper(tab, css(".styles :is(th, .field-warp, .field-verdict)"), paper)
+}
+
+test "both printed tables have every style, though the screen draws only those in view" {
+  var sheet = sample_sheet()
+  for _ in 0..100 { _ = sheet.add_style() }
+  tab = open_tab("/")
+  tab.store(:unsent, "worksheet", json.encode(sheet))
+  tab.click("All columns")
+  print_on(tab, a4)
+  names: List<Text> = sheet.styles.map(style => style.name)
+  expect column(tab, "name") == names + names
 }
 
 // Every heading and cell that shows, in no particular order.

@@ -12,21 +12,8 @@ pub table ColumnSet | label: Str {
 }
 
 pub fn columns_for(set: ColumnSet) -> List<Column> {
-  size: List<Column> = [
-    plain("name", "Style", width: 130),
-    measured(:width),
-    measured(:length),
-    weight,
-  ]
+  size: List<Column> = [name, measured(:width), measured(:length), weight]
   construction = [figure("quantity", "Pieces", width: 78)][..] + yarns_and_threads.map(measured)
-  borders: List<Column> = [
-    measured(:border),
-    border_weft,
-    border_picks,
-    measured(:end_hem),
-    measured(:side_hem),
-  ]
-  losses = shrinkages_and_losses.map(measured)
   loom: List<Column> = [plain("loom", "Loom", width: 100), across, warp]
 
   match set {
@@ -38,11 +25,27 @@ pub fn columns_for(set: ColumnSet) -> List<Column> {
   }
 }
 
+// All the columns don't fit across the paper either, so they're printed as two tables.
+pub const first_on_paper = columns_for(:construction)
+pub const second_on_paper: List<Column> = [name][..] + borders + losses
+
+const borders: List<Column> = [
+  measured(:border),
+  border_weft,
+  border_picks,
+  measured(:end_hem),
+  measured(:side_hem),
+]
+
+const losses: List<Column> = shrinkages_and_losses.map(measured)
+
 const yarns_and_threads: List<Measure> = [:pile, :ground, :weft, :ends, :picks]
 
 const shrinkages_and_losses: List<Measure> = [
   :length_shrinkage, :width_shrinkage, :washing_loss, :hemming_loss,
 ]
+
+const name = plain("name", "Style", width: 130)
 
 // The style sheet shows a heading's second line as its unit.
 const weight = figure("weight", "Weight\ngsm, g or lb/doz", width: 112)

@@ -1,5 +1,6 @@
 // The grid of styles.
 import icons { Icon }
+import extra/data_table { Column }
 import extra/data_table/grid
 import widgets/shortcuts
 import ../rules/cell { Cell }
@@ -10,12 +11,16 @@ import ../words/style_row { StyleRow, cell_for, warp_mark }
 import ../worksheet
 import ./loom_editor { LoomEditor }
 import ./shared_warps { WarpMark }
+import ./style_columns { first_on_paper, second_on_paper }
 import ./style_cursor
 import ./style_toolbar { StyleToolbar }
 
 pub view StyleGrid() {
+  live is_split_on_paper = style_cursor.column_set == :everything and not worksheet.plans.is_empty()
+
   <section
     class="styles"
+    class.split-on-paper={@is_split_on_paper}
     class.false-news={style_cursor.has_false_news}
     aria-label="Styles"
     on.keydown={lock_on_f4(event)}
@@ -31,6 +36,10 @@ pub view StyleGrid() {
       cell={StyleCell}
       editor={StyleEditor}
     />
+    if @is_split_on_paper {
+      <PrintedTable label="Construction" columns={first_on_paper}/>
+      <PrintedTable label="Borders and losses" columns={second_on_paper}/>
+    }
     <Hint/>
   </section>
 }
@@ -40,6 +49,19 @@ fn lock_on_f4(event: KeyEvent) {
   if shortcuts.keys_of(event) != "f4" or style_cursor.cursor.editing is not none { return }
   event.prevent_default()
   style_cursor.toggle_locks()
+}
+
+view PrintedTable(label: Str, columns: [Column]) {
+  live table =
+    data_table.table(style_cursor.table.records, row => "{row.id}", columns, is_paged: false)
+
+  <data_table.Table
+    table={@table}
+    label={label}
+    class="sheet printed"
+    cards={false}
+    cell={StyleCell}
+  />
 }
 
 view Hint() {
