@@ -74,3 +74,17 @@ pub fn stock_of(tab: BrowserTab) -> List<Text> {
 }
 
 pub fn order_total(tab: BrowserTab) -> Text { tab.texts(css(".order h3")).join("|") }
+
+// One cell of the table of looms. Rows and columns count from 0.
+pub fn loom_cell(row: Int, place: Int) -> Text { css(`.looms td[id$="-` + "{row}-{place}" + `"]`) }
+
+pub fn set_loom(tab: BrowserTab, row: Int, place: Int, text: Str) {
+  tab.double_click(loom_cell(row, place))
+  tab.type(css(".looms td input"), text)
+  tab.press("enter")
+}
+
+pub fn allow_for(tab: BrowserTab, label: Str, text: Str) {
+  tab.type(label, text)
+  tab.press("enter")
+}

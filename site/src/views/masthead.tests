@@ -1,5 +1,7 @@
 import test_tabs { BrowserTab, css, open_tab }
-import ../helpers { cell, column, enter, order_total, shown, stock_of, type_stock }
+import ../helpers {
+  cell, column, enter, order_total, rows_of, set_loom, shown, stock_of, type_stock,
+}
 
 with test_tabs
 
@@ -66,6 +68,21 @@ test "New asks before it replaces any styles, and Cancel or Escape changes nothi
   for _ in 0..2 {
     choose_new(tab, "The sample worksheet")
     expect column(tab, "width") == widths and not tab.is_visible("Replace")
+  }
+}
+
+test "New asks before it changes the looms, even with no styles or stock" {
+  tab = open_tab("/")
+  tab.click("Looms and allowances")
+  set_loom(tab, 0, 1, "190")
+  choose_new(tab, "No styles, with these looms")
+  expect not tab.has_text(css("dialog"), "looms")
+  tab.click("Replace")
+  for (answer, reed) in [("Cancel", "190.0"), ("Replace", "260.0")] {
+    choose_new(tab, "The sample worksheet")
+    expect tab.has_text(css("dialog"), "The looms would change.")
+    tab.click(answer)
+    expect rows_of(tab, ".looms")[0].starts_with("Air-jet 260 {reed} ")
   }
 }
 

@@ -1,5 +1,5 @@
 import test_tabs { BrowserTab, css, open_tab }
-import ../helpers { cell, column, enter, give_border, paste, rows_of, shown, shown_in }
+import ../helpers { allow_for, cell, column, enter, give_border, loom_cell, paste, rows_of, set_loom, shown, shown_in }
 
 with test_tabs
 
@@ -7,20 +7,6 @@ fn open_mill() -> BrowserTab {
   tab = open_tab("/")
   tab.click("Looms and allowances")
   tab
-}
-
-// Rows and columns count from 0.
-fn loom_cell(row: Int, place: Int) -> Text { css(`.looms td[id$="-` + "{row}-{place}" + `"]`) }
-
-fn set_loom(tab: BrowserTab, row: Int, place: Int, text: Str) {
-  tab.double_click(loom_cell(row, place))
-  tab.type(css(".looms td input"), text)
-  tab.press("enter")
-}
-
-fn allow_for(tab: BrowserTab, label: Str, text: Str) {
-  tab.type(label, text)
-  tab.press("enter")
 }
 
 test "a loom's width and limits decide its styles' layouts and refusals" {
