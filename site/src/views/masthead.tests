@@ -1,6 +1,7 @@
 import test_tabs { BrowserTab, css, open_tab }
 import ../helpers {
-  cell, column, enter, order_total, rows_of, set_loom, shown, stock_of, type_stock,
+  allow_for, cell, column, enter, loom_cell, order_total, rows_of, set_loom, shown, stock_of,
+  type_stock,
 }
 
 with test_tabs
@@ -84,6 +85,51 @@ test "New asks before it changes the looms, even with no styles or stock" {
     tab.click(answer)
     expect rows_of(tab, ".looms")[0].starts_with("Air-jet 260 {reed} ")
   }
+}
+
+// Both New and Open ask, and name just what they'd change.
+fn expect_question(tab: BrowserTab, words: Str) {
+  for is_open in [false, true] {
+    if is_open {
+      tab.type(css("input[type=file]"), "empty.json")
+    } else {
+      choose_new(tab, "The sample worksheet")
+    }
+
+    expect tab.texts(css("dialog p")) == ["{words} Undo can bring it back, but not after a reload."]
+    tab.click("Cancel")
+  }
+}
+
+test "no change to a loom or an allowance is replaced without a question that names it" {
+  set_time_limit(120s)
+  tab = open_tab("/")
+  for step in ["New", "No styles, with these looms", "Replace", "Save", "Looms and allowances"] {
+    tab.click(step)
+  }
+
+  tab.add_file("empty.json", "application/json", tab.downloads()[0].body)
+  for place, text in [
+    "RAPIER 340", "341", "3", "2", "4", "8", "13", "23", "59", "11", "14", "7", "23",
+  ] {
+    set_loom(tab, 2, place, text)
+    expect_question(tab, "The looms would change.")
+    tab.click("Undo")
+  }
+
+  for label in ["Warp take-up", "Draw-in", "Warp waste", "Weft waste", "Weight tolerance"] {
+    allow_for(tab, label, "9")
+    expect_question(tab, "The allowances would change.")
+    tab.click("Undo")
+  }
+
+  tab.click(loom_cell(2, 0))
+  tab.click("Remove Rapier 340")
+  expect_question(tab, "The looms would change.")
+  for _ in 0..2 { tab.click("Add loom") }
+  allow_for(tab, "Draw-in", "9")
+  tab.click("Add style")
+  expect_question(tab, "It has 1 style. The looms and the allowances would change.")
 }
 
 test "a new worksheet has no stock, and nor has the sample" {
