@@ -33,7 +33,7 @@ names wrap, and All columns goes on in a second table, which repeats each style'
 
 Undo takes back the last 200 changes, until a reload or a change in another tab. Save and Open
 keep the worksheet in a file. New and Open ask first if they'd change a worksheet that has any styles
-or stock.
+or stock. They also ask, and say so, whenever they'd change the looms or the allowances.
 
 ## How a towel is worked out
 

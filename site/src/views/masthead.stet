@@ -6,6 +6,7 @@ import uploads
 import widgets/dialog
 import widgets/menus
 import widgets/toasts
+import ../rules/loom { Loom }
 import ../rules/sheet { Sheet, read_file }
 import ../sample { sample_sheet }
 import ../worksheet
@@ -53,23 +54,35 @@ pub view Masthead() {
   if @shows_help { <Help on.close={@shows_help = false}/> }
 }
 
-// Asks first if any styles or stock would be lost, since Undo doesn't outlast a reload.
+// Asks first if any of the planner's work would be lost, since Undo doesn't outlast a reload.
 fn may_replace_with(sheet: Sheet) -> Bool {
-  current = worksheet.draft()
-  var at_stake = List<Text>()
-  if not current.styles.is_empty() {
-    at_stake.push(current.styles.size.with_noun("style", "styles"))
-  }
-
-  if not current.stock.is_empty() { at_stake.push("yarn in stock") }
-  if at_stake.is_empty() or sheet == current { return true }
+  warnings = at_stake(worksheet.draft(), sheet)
+  if warnings.is_empty() { return true }
   await dialog.confirm(
     "Replace this worksheet?",
-    detail: "It has {at_stake.join(" and ")}. Undo can bring it back, but not after a reload.",
+    detail: "{warnings.join(" ")} Undo can bring it back, but not after a reload.",
     accept: "Replace",
     is_destructive: true,
   )
 }
+
+fn at_stake(current: Sheet, next: Sheet) -> List<Text> {
+  if next == current { return [] }
+  var held = List<Text>(), changed = List<Text>(), sentences = List<Text>()
+  if not current.styles.is_empty() { held.push(current.styles.size.with_noun("style", "styles")) }
+  if not current.stock.is_empty() { held.push("yarn in stock") }
+  if looms_as_shown(next) != looms_as_shown(current) { changed.push("looms") }
+  if next.mill != current.mill { changed.push("allowances") }
+  if not held.is_empty() { sentences.push("It has {held.join(" and ")}.") }
+  if not changed.is_empty() {
+    sentences.push("The {changed.join(" and the ")} would change.")
+  }
+
+  sentences
+}
+
+// The same looms may have other ids in a file.
+fn looms_as_shown(sheet: Sheet) -> List<Loom> { sheet.looms.map(loom => Loom { ..loom, id: 0 }) }
 
 fn replace_with(sheet: Sheet, news: Str) {
   if sheet == worksheet.draft() { return toasts.show(news) }

@@ -1,5 +1,7 @@
 import test_tabs { BrowserTab, css, open_tab }
-import ../helpers { allow_for, cell, column, enter, give_border, loom_cell, paste, rows_of, set_loom, shown, shown_in }
+import ../helpers {
+  allow_for, cell, column, enter, give_border, loom_cell, paste, rows_of, set_loom, shown, shown_in,
+}
 
 with test_tabs
 
