@@ -151,3 +151,19 @@ test "what's been typed counts in the CSV, even without Enter" {
   tab.type(stock_field("16/1"), "2000")
   expect csv_of(tab)[1] == "Ne 16/1|Pile warp|5965.8|132"
 }
+
+test "a stock with a stray comma is turned down, and one whose commas group its digits is taken" {
+  tab = open_order()
+  for typed in ["0,500", ",500"] {
+    expect not tab.has_text(css(".toasts"), "16/1")
+    type_stock(tab, "16/1", typed)
+    expect order_total(tab) == sample_order
+      and tab.has_text(css(".toasts"), "16/1 must be a number")
+    wait(6s)
+  }
+
+  type_stock(tab, "16/1", "1,500")
+  expect order_total(tab) == "Order 22,367.0 kg, in 495 bags"
+  type_stock(tab, "16/1", "1,20,000")
+  expect order_total(tab) == "Order 15,901.2 kg, in 352 bags"
+}

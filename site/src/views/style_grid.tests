@@ -385,3 +385,15 @@ test "clearing another cell keeps a loss whose answer was accepted" {
   clear(tab, "Harbor bath", "loop_height")
   expect shown(tab, "Harbor bath", "washing_loss") == "3.2"
 }
+
+test "pieces with a stray comma are turned down, typed or pasted" {
+  tab = open_tab("/")
+  for text in ["0,500", "1,2,000"] {
+    enter(tab, "Harbor hand", "quantity", text)
+    expect tab.has_text(css(".styles"), "must be a whole number")
+    tab.press("escape")
+    paste(tab, "Harbor hand", "quantity", text)
+    expect tab.has_text(css(".styles"), "In Harbor hand, Pieces: must be a whole number")
+    expect shown(tab, "Harbor hand", "quantity") == "18,000"
+  }
+}
