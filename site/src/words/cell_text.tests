@@ -53,6 +53,37 @@ test "stock is from 0 to 1,000,000 kg, and is never rounded to one decimal" {
   }
 }
 
+// Every way that commas may group digits in up to ten characters.
+const groupings: List<Str> = [
+  "#,###", "##,###", "###,###", "#,##,###", "##,##,###", "###,##,###", "#,###,###", "##,###,###",
+]
+
+test "a comma only groups digits, in every cell that takes a number and in stock" {
+  set_time_limit(120s)
+  cells: List<(Cell, Str)> = [
+    (:quantity, ""), (:weight, " gsm"), (:weight, ".5 g"), (:measure(:width), ""),
+    (:measure(:width), " in"), (:measure(:picks), ""), (:measure(:pile), "/1"),
+    (:dobby(:border_picks), ""),
+  ]
+
+  var texts: List<Text> = [""]
+  for _ in 0..10 {
+    texts = texts.flat_map(text => ["{text}0", "{text}1", "{text},"])
+    for text in texts {
+      digits = text.replace(",", "")
+      shape = text.replace("0", "#").replace("1", "#")
+      is_grouped = digits == text or (groupings.has(shape) and not text.starts_with("0"))
+      expect (text, read_steps(text, 0)) == (text, if is_grouped { digits.to_int() } else { none })
+      if text.size > 7 { continue }
+      expect read_stock(text) == if is_grouped { read_stock(digits) } else { none }
+      for (cell, unit) in cells {
+        expect retyped(cell, "{text}{unit}")
+          == if is_grouped { retyped(cell, "{digits}{unit}") } else { none }
+      }
+    }
+  }
+}
+
 test "a field of stock reads back as the same value" (kilograms: Kilograms, typed: Text) {
   expect read_stock(write_stock(kilograms)) == kilograms
   _ = read_stock(typed)
