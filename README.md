@@ -18,7 +18,8 @@ It's written in Stet, whose pages are experimental. It has been tried only in Ch
    its shrinkages, are only examples.
 2. Type a style in each row, or paste over rows from a spreadsheet. A weight can be `500 gsm`,
    `490 g` or `13 lb/doz`, a size `70` (cm) or `27 in`, and a yarn `16/1` or `20/2`. Type or paste a loom's
-   whole name, in any case, or pick it from its cell's list. Other text is turned down.
+   whole name, in any case, or pick it from its cell's list. Other text is turned down. Here and in
+   stock, commas may only group digits, as in `120,000` or `1,20,000`, so `0,500` is turned down too.
 3. One cell in a row is **open**, and the page solves for it. That starts as the loop height. Clear
    any other size, terry yarn, setting or loss to open that instead, or the weight to see what the
    settings give. A size needs the weight in g or lb/doz. Typing in the open cell closes it, and the
@@ -212,8 +213,8 @@ locked, or if its stock lists a yarn twice or at 0. So is a file that has no ids
 - **A yarn that's on several lines has one stock, which goes to them from the top:** pile, ground, weft
   and then border weft. The sample's 20/2 is both pile and ground. The page doesn't know what a lot was
   spun for, and doesn't share it out to save a bag.
-- Stock goes in at Enter or on leaving its field, as one step for Undo. Commas may group its digits, as
-  in the grid. Both kinds of New clear it, even the one that keeps the looms.
+- Stock goes in at Enter or on leaving its field, as one step for Undo. Both kinds of New clear it,
+  even the one that keeps the looms.
 - The tolerance, 3% at first, is for whole threads that can't hit a weight exactly, and for a row with
   no open cell. Such a row is accepted even with its loop height at a limit, if any one setting could
   reach the target. A locked one counts, so that locking never changes a verdict. If the row misses its

@@ -86,11 +86,19 @@ fn read_steps(text: Str, places: Int) -> Int? {
   (before, after) = text.cut('.')
   fraction = (after else "").pad_end(places, '0')
   if not fraction.bytes[places..].all(digit => digit == '0') { return none }
-
-  // A comma only groups digits, as in 120,000 or 1,20,000. So 70,5 isn't taken for 705.
-  if before.cut_last(',').1 is some(group) and group.size != 3 { return none }
+  if before.has(',') and not is_grouped(before) { return none }
   if text.is_empty() or text == "." { return none }
   "{before.replace(",", "")}{fraction.first_bytes(places)}".parse_digits(10)
+}
+
+// A comma only groups digits, as in 120,000 or 1,20,000. So 70,5 isn't taken for 705, nor 0,500 for
+// 500.
+fn is_grouped(digits: Str) -> Bool {
+  sizes = digits.split(',').list().map(group => group.size)
+  not digits.starts_with("0")
+    and sizes[0] is 1..=3
+    and sizes[1..].all(size => size is 2 | 3)
+    and sizes.last() == 3
 }
 
 fn read_number(measure: Measure, text: Str) -> Number? {
