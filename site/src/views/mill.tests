@@ -45,6 +45,14 @@ test "a loom can be added, and removed once no style is on it" {
   expect rows_of(tab, ".looms").size == 3 and shown(tab, "Harbor face", "across") == "7"
 }
 
+test "a new loom skips a name that another has in capitals" {
+  tab = open_mill()
+  set_loom(tab, 1, 0, "LOOM 4")
+  tab.click("Add loom")
+  expect tab.texts(css(".looms td[data-label=Loom]"))
+    == ["Air-jet 260", "LOOM 4", "Rapier 340", "Loom 5"]
+}
+
 test "each allowance changes what it says it does" {
   tab = open_mill()
   allow_for(tab, "Weight tolerance", "0.5")
@@ -133,7 +141,7 @@ test "a loom can't be renamed while a locked cell shows its name" {
 
 test "two looms can't have names that read the same, and stray spaces aren't part of a name" {
   tab = open_mill()
-  for name in ["Rapier 220 ", "Rapier  220", "\u{a0}Rapier 220", "RAPIER 220"] {
+  for name in ["Rapier 220 ", "Rapier  220", "\u{a0}Rapier 220", "Rapier\u{a0} 220", "RAPIER 220"] {
     set_loom(tab, 0, 0, name)
     expect shown(tab, "Harbor bath", "loom") == "Air-jet 260"
   }
