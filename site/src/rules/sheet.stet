@@ -4,6 +4,7 @@ import unicode { name_key }
 import ./allowances { Allowances }
 import ./cell { Cell, Entry, cell_of }
 import ./loom { Loom, Name, settings }
+import ./loom_names
 import ./plan { Plan }
 import ./stock { Kilograms, Stock }
 import ./style { Change, Refusal, Style, enters, keeps_locks, sets_lock }
@@ -34,6 +35,9 @@ pub type Sheet {
   claim every method { keeps_locked_values(old self, self) }
   // A Loom cell shows its loom's name, so a lock keeps that too.
   claim every method { keeps_locked_names(old self, self) }
+  // A name means one loom. An older worksheet may have two that are alike, but no edit makes them
+  // so.
+  claim every method { keeps_names_apart(old self, self) }
   // Only unlocking takes a lock away, and only removing takes a style away.
   claim every method except [set_locked, remove_style] { keeps_every_lock(old self, self) }
   // Only a change to a style opens a cell or sets a value, so its claims cover every route.
@@ -58,6 +62,15 @@ spec fn keeps_locked_names(before: Sheet, after: Sheet) -> Bool {
         every now in after.looms { now.id != was.id or now.name == was.name }
       }
     }
+  }
+}
+
+spec fn keeps_names_apart(before: Sheet, after: Sheet) -> Bool {
+  every loom in after.looms {
+    (any was in before.looms { was.id == loom.id and was.name == loom.name })
+      or every other in after.looms {
+        other.id == loom.id or loom_names.name_key(other.name) != loom_names.name_key(loom.name)
+      }
   }
 }
 
