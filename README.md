@@ -133,6 +133,9 @@ Undo, Open and New replace the whole worksheet, so they can change locked cells 
 - **A change to a style is taken whole or not at all.** It's turned down only if it touches a locked
   cell, opens two cells or one that can't be solved for, names a loom that the mill doesn't have, or
   needs a weight first.
+- **Adding or renaming a loom never gives it another's name,** even in another case or with spare spaces.
+  Looking up a name finds the loom that's spelled just so, or else the only one that's alike, and no
+  other. Which names count as alike is only tested.
 - **No edit of a style, a loom or the allowances changes the stock.** Only the code behind the In stock
   fields sets it, one yarn at a time, and only the code behind New clears it all.
 
@@ -237,7 +240,8 @@ locked, or if its stock lists a yarn twice or at 0. So is a file that has no ids
   that it would go back to.
 - Entering an open cell's own answer closes it. But a solved cell that's copied from the grid, and
   pasted on an open cell with the very same answer, leaves that open.
-- Two looms can't be given names that differ only in case or in spare spaces.
+- An older worksheet may have two looms whose names differ only in case or in spare spaces. It opens as
+  it is, and until one is renamed, each is only chosen by its exact spelling or from the list.
 - Of two towels that are equally near the target, one over and one under, the lighter is taken.
 - A lock guards a cell, and not its row. Removing the row, opening a file or starting anew takes it
   away, and Undo brings it back. A paste skips locked cells and says so. A locked Loom cell keeps its

@@ -1,10 +1,9 @@
 // The whole worksheet: its styles, the mill's looms, the allowances and the yarn in stock.
 import json { Json }
-import unicode { name_key }
 import ./allowances { Allowances }
 import ./cell { Cell, Entry, cell_of }
 import ./loom { Loom, Name, settings }
-import ./loom_names
+import ./loom_names { name_key }
 import ./plan { Plan }
 import ./stock { Kilograms, Stock }
 import ./style { Change, Refusal, Style, enters, keeps_locks, sets_lock }
@@ -69,7 +68,7 @@ spec fn keeps_names_apart(before: Sheet, after: Sheet) -> Bool {
   every loom in after.looms {
     (any was in before.looms { was.id == loom.id and was.name == loom.name })
       or every other in after.looms {
-        other.id == loom.id or loom_names.name_key(other.name) != loom_names.name_key(loom.name)
+        other.id == loom.id or name_key(other.name) != name_key(loom.name)
       }
   }
 }
@@ -345,7 +344,7 @@ pub fn Sheet.add_loom(edit self) {
   claim @styles == old @styles and @mill == old @mill
 
   var number = @looms.size + 1
-  while @looms.any(loom => loom.name == "Loom {number}") { number += 1 }
+  while @looms.any(loom => name_key(loom.name) == name_key("Loom {number}")) { number += 1 }
   name = Name.of("Loom {number}") else panic("that's a short name")
   @looms.push(Loom { ..@looms[@looms.size - 1], id: @next_id, name })
   @next_id += 1

@@ -116,6 +116,15 @@ test "no two looms have the same name" {
   expect sheet.change_loom(Loom { ..sheet.looms[1], name: "Loom 2" }) fails NameTaken { .. }
 }
 
+test "an older worksheet with two names that are alike still opens, and can be mended" {
+  var saved = Sheet(Loom { id: 1, name: "Test", reed: 260 })
+  saved.add_loom()
+  var sheet = read_file(json.encode(saved).replace("Test", "LOOM 2")) else panic("it has to open")
+  sheet.change_loom(Loom { ..sheet.looms[0], reed: 200 })
+  sheet.change_loom(Loom { ..sheet.looms[1], name: "Shed 2" })
+  expect sheet.looms.map(loom => "{loom.name}, {loom.reed}") == ["LOOM 2, 200.0", "Shed 2, 260.0"]
+}
+
 test "whatever is entered and locked is still there once it's saved and read" (
   changes: List<Change>,
   locks: List<Cell>,
