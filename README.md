@@ -250,6 +250,12 @@ locked, or if its stock lists a yarn twice or at 0. So is a file that has no ids
   can be woven off the very same beams.
 - Gsm is over the whole hemmed towel, and yarn comes in bags of 100 lb.
 
+## Known limits
+
+- The grid cuts long names short. The card and the printout give them whole.
+- Ctrl+Z in an allowance's field counts only once the field is left.
+- A paste that's turned down among the looms can also say "Changed", though nothing was.
+
 ## The code
 
 site/src/rules has the arithmetic and its claims, with their lemmas in its folder proofs.

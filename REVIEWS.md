@@ -1,5 +1,8 @@
 # Reviews
 
+Nothing below is still open. Each bug has been fixed, or is under Known limits in README.md. The owner
+has settled each question, and README.md gives the rules as they now stand.
+
 ## 2027-01-09, at f8b0255 (after yarn in stock)
 
 Two bugs, both small. Neither gives a wrong figure or loses any work. Each case starts from the sample.
