@@ -238,6 +238,7 @@ main {
   /* Paper can't scroll, so figures take only the room that they need, and names wrap in the rest. */
   main { overflow-wrap: anywhere }
   :is(th, td.numeric, .field-verdict) { overflow-wrap: normal }
+  .fit-summary { min-width: 40% }
   :is(.sheet, .report) :is(th, td) { padding-inline: 5px }
   :is(.sheet, .report) .table-fixed th.numeric { min-width: 0 }
   /* By style goes under the order if their figures don't fit side by side. */

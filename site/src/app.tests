@@ -109,12 +109,13 @@ fn table_texts(tab: BrowserTab) -> Set<Text> { Set.of(tab.texts(css("th, td"))) 
 test "whatever a table shows reaches the paper whole, with the longest names and figures" {
   set_time_limit(120s)
   tab = open_tab("/")
-  enter_longest_figures(tab)
   name = each("W".repeat(119), "Harbor Collection bath, ".repeat(5)[..119])
-  paste(tab, "Harbor bath", "name", "{name}1\n{name}2")
   tab.click("Looms and allowances")
   tab.click(css(".looms td", text: "Air-jet 260"))
   tab.paste(css(".looms [role=grid]"), "{name}3")
+  enter_longest_figures(tab)
+  paste(tab, "Harbor bath", "name", "{name}1\n{name}2")
+  expect column(tab, "name")[1] == "{name}2" and column(tab, "loom")[1] == "{name}3"
   for (columns, report) in [
     ("All columns", "Loom card"),
     ("Construction", "Yarn order"),
@@ -129,9 +130,10 @@ test "whatever a table shows reaches the paper whole, with the longest names and
     expect is_on_paper(tab, css("th, td"), letter)
     expect not tab.overflows_horizontally(css("html, .data-table, th, td"))
 
-    // Nothing is shrunk to fit, and no name is squeezed into a thread.
+    // Nothing is shrunk to fit, and no text is squeezed into a thread.
     expect tab.bounding_boxes(css(".styles .cell:not(:empty)")).all(box => box.height >= 10.0)
-    expect tab.bounding_boxes(css("td:has(.field-name, .field-loom)")).all(box => box.width >= 60.0)
+    expect tab.bounding_boxes(css("td:has(.field-name, .field-loom), .fit-summary"))
+      .all(box => box.width >= 60.0)
     tab.set_printing(false)
   }
 }
