@@ -255,6 +255,7 @@ locked, or if its stock lists a yarn twice or at 0. So is a file that has no ids
 - The grid cuts long names short. The card and the printout give them whole.
 - Ctrl+Z in an allowance's field counts only once the field is left.
 - A paste that's turned down among the looms can also say "Changed", though nothing was.
+- Replace doesn't ask again if another tab changes the looms while the question is up.
 
 ## The code
 
