@@ -1,11 +1,17 @@
 import ./allowances { Allowances }
+import ./helpers { test_loom }
 import ./solver { Open }
 import ./towel { bath_towel }
 import ./weight { Steps, Weight }
 
 fn asking(towel: Towel, gsm: Steps, open: Open = :measure(:loop_height)) -> Job {
-  loom = Loom { id: 1, name: "Test", reed: 260 }
-  Job { towel, target: Weight { steps: gsm, unit: :gsm }, open, loom, mill: Allowances {} }
+  Job {
+    towel,
+    target: Weight { steps: gsm, unit: :gsm },
+    open,
+    loom: test_loom,
+    mill: Allowances {},
+  }
 }
 
 test "every setting that's past a limit is brought back, from either side" {
@@ -25,7 +31,7 @@ test "the open cell is solved again, and stops at its own limit" {
 test "there's no nearest towel if it's too wide as well, or if no count suits its plies" {
   expect nearest_within_limits(asking(Towel { ..bath_towel, picks: 30, width: 250 }, 500), :picks)
     is none
-  fine_only = Loom { id: 1, name: "Test", reed: 260, coarsest: 30, finest: 40 }
+  fine_only = Loom { ..test_loom, coarsest: 30, finest: 40 }
   four_ply = asking(Towel { ..bath_towel, pile: Yarn { count: 100, plies: 4 } }, 500)
   expect nearest_within_limits(Job { ..four_ply, loom: fine_only }, :pile) is none
 }

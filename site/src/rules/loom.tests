@@ -1,7 +1,8 @@
+import ./helpers { test_loom }
 import ./towel { bath_towel }
 
 fn across_on(reed: Reed) -> Int? {
-  Loom { id: 1, name: "Test", reed }.lay_out(bath_towel, Allowances {})?.across
+  Loom { ..test_loom, reed }.lay_out(bath_towel, Allowances {})?.across
 }
 
 // A bath towel takes 83.6 cm of reed, each lane 1 cm and each selvage 2 cm.
@@ -11,19 +12,17 @@ test "a layout may fill the reed to the millimeter, and no further" {
 }
 
 test "the towels are in the middle of the reed, a lane apart" {
-  loom = Loom { id: 1, name: "Test", reed: 260 }
-  layout = loom.lay_out(bath_towel, Allowances {}) else panic("three fit")
+  layout = test_loom.lay_out(bath_towel, Allowances {}) else panic("three fit")
   expect layout.used() == 2568
   expect [0, 1, 2].map(index => layout.left_of(index)) == [36, 882, 1728]
 }
 
 test "a fault names what's wrong" {
-  loom = Loom { id: 1, name: "Test", reed: 260 }
   mill = Allowances {}
-  expect loom.fault(bath_towel, mill) is none
-  expect loom.fault(Towel { ..bath_towel, picks: 23 }, mill) == :outside(:picks)
-  expect loom.fault(Towel { ..bath_towel, length: 60, border: 30 }, mill) == :no_terry
-  expect loom.fault(Towel { ..bath_towel, width: 250 }, mill) == :too_wide
-  expect loom.fault(Towel { ..bath_towel, pile: Yarn { count: 30 } }, mill) == :outside(:pile)
-  expect loom.fault(Towel { ..bath_towel, pile: Yarn { count: 30, plies: 2 } }, mill) is none
+  expect test_loom.fault(bath_towel, mill) is none
+  expect test_loom.fault(Towel { ..bath_towel, picks: 23 }, mill) == :outside(:picks)
+  expect test_loom.fault(Towel { ..bath_towel, length: 60, border: 30 }, mill) == :no_terry
+  expect test_loom.fault(Towel { ..bath_towel, width: 250 }, mill) == :too_wide
+  expect test_loom.fault(Towel { ..bath_towel, pile: Yarn { count: 30 } }, mill) == :outside(:pile)
+  expect test_loom.fault(Towel { ..bath_towel, pile: Yarn { count: 30, plies: 2 } }, mill) is none
 }

@@ -1,5 +1,5 @@
 import ./cell { entry_in }
-import ./loom { Loom }
+import ./helpers { with_one_style }
 import ./sheet { Sheet }
 import ./towel { LoopHeight, Measure, bath_towel }
 import ./weight { Weight }
@@ -9,8 +9,7 @@ type Loop = LoopHeight where 3 <= it <= 7
 
 // A sheet with one style, which has no open cell.
 fn typed_in(towel: Towel, gsm: Gsm) -> Sheet {
-  var sheet = Sheet(Loom { id: 1, name: "Test", reed: 260 })
-  id = sheet.add_style()
+  var (sheet, id) = with_one_style()
   sheet.change_style(id, settings.map(setting => :enter(entry_in(towel, setting))))
   sheet.change_style(id, [:enter(:weight(Weight { steps: gsm, unit: :gsm }))])
   sheet

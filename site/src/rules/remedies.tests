@@ -1,5 +1,5 @@
 import ./cell { Cell }
-import ./loom { Loom }
+import ./helpers { with_one_style }
 import ./weight { Unit, Weight }
 
 type Ordinary = Int where 1 <= it <= 3000
@@ -9,8 +9,7 @@ test "a missed target can always be changed to the weight shown, whichever cell 
   steps: Ordinary,
   unit: Unit,
 ) {
-  var sheet = Sheet(Loom { id: 1, name: "Test", reed: 260 })
-  id = sheet.add_style()
+  var (sheet, id) = with_one_style()
   choice: Change = if open is some(measure) {
     :open(Cell.measure(measure))
   } else {

@@ -1,4 +1,5 @@
 import ./cell { Entry, Number }
+import ./helpers { test_loom }
 import ./loom { Loom }
 import ./style { Change, Style }
 import ./towel { Measure }
@@ -17,7 +18,7 @@ test "with no waste allowed, the order still reaches the last row" {
     :open(:weight),
   ])
 
-  loom = Loom { id: 1, name: "Test", reed: 220 }
+  loom = Loom { ..test_loom, reed: 220 }
   plan = Plan(face_cloth, loom, Allowances { warp_waste: 0, weft_waste: 0 })
   run = run_of(plan) else panic("it's within the limits")
   expect run.rows() == 6000 and run.layout.across == 5

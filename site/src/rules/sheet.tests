@@ -1,13 +1,8 @@
 import ./cell { Entry, Number }
+import ./helpers { test_loom, with_one_style }
 import ./order { yarn_order }
 import ./run { runs_of }
 import ./weight { Weight }
-
-fn with_one_style() -> (Sheet, Int) {
-  var sheet = Sheet(Loom { id: 1, name: "Test", reed: 260 })
-  id = sheet.add_style()
-  (sheet, id)
-}
 
 test "the cell that was open keeps its answer when another is opened" {
   var (sheet, id) = with_one_style()
@@ -110,14 +105,14 @@ test "a file isn't read if its stock is out of range, or has a yarn twice" {
 }
 
 test "no two looms have the same name" {
-  var sheet = Sheet(Loom { id: 1, name: "Loom 2", reed: 260 })
+  var sheet = Sheet(Loom { ..test_loom, name: "Loom 2" })
   sheet.add_loom()
   expect sheet.looms.map(loom => loom.name) == ["Loom 2", "Loom 3"]
   expect sheet.change_loom(Loom { ..sheet.looms[1], name: "Loom 2" }) fails NameTaken { .. }
 }
 
 test "an older worksheet with two names that are alike still opens, and can be mended" {
-  var saved = Sheet(Loom { id: 1, name: "Test", reed: 260 })
+  var saved = Sheet(test_loom)
   saved.add_loom()
   var sheet = read_file(json.encode(saved).replace("Test", "LOOM 2")) else panic("it has to open")
   sheet.change_loom(Loom { ..sheet.looms[0], reed: 200 })

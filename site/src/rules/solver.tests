@@ -1,9 +1,10 @@
+import ./helpers { test_loom }
 import ./towel { Yarn, bath_towel }
 import ./weight { Steps, Unit }
 
 fn job(open: Open, steps: Steps, unit: Unit = :gsm) -> Job {
-  loom = Loom { id: 1, name: "Test", reed: 260 }
-  Job { towel: bath_towel, target: Weight { steps, unit }, open, loom, mill: Allowances {} }
+  target = Weight { steps, unit }
+  Job { towel: bath_towel, target, open, loom: test_loom, mill: Allowances {} }
 }
 
 // By hand, the bath towel weighs 502.8 g with 5 mm loops, and each millimeter more adds 54.3 g.
@@ -79,9 +80,7 @@ test "of two towels that are equally near, it takes the one that's shown as the 
 // In exact fractions, this mill's loops of 3 to 7 mm give 569.7 to 924.1 gsm.
 test "closing the open cell doesn't let the tolerance excuse a target past every limit" {
   loom = Loom {
-    id: 1,
-    name: "Test",
-    reed: 260,
+    ..test_loom,
     fewest_picks: 18,
     most_picks: 18,
     fewest_ends: 12,

@@ -1,4 +1,5 @@
 import ../rules/allowances { Allowances }
+import ../rules/helpers { test_loom }
 import ../rules/loom { Loom }
 import ../rules/style { Change, Style }
 
@@ -29,13 +30,12 @@ test "each field of a row reads back as its own cell, and has that cell's lock" 
   }
 
   style.set_locked(lock, true)
-  loom = Loom { id: 1, name: "Test", reed: 260 }
-  plan = Plan(style, loom, Allowances {})
+  plan = Plan(style, test_loom, Allowances {})
   row = row_for(plan, [])
   for field in fields.values(row) {
     cell = cell_for(field.name) else continue
     expected = plan.shown(cell).map(entry => Change.enter(entry)) else Change.open(cell)
-    expect cell_text.read(cell, field.text, row.unit, [loom]) == expected
+    expect cell_text.read(cell, field.text, row.unit, [test_loom]) == expected
     expect row.locked.has(field.name) == style.is_locked(cell)
   }
 }

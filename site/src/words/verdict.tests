@@ -1,6 +1,6 @@
 import ../rules/allowances { Allowances }
 import ../rules/cell { Cell }
-import ../rules/loom { Loom }
+import ../rules/helpers { test_loom }
 import ../rules/style { Style }
 import ./cell_text
 
@@ -12,7 +12,7 @@ fn plan_with(cells: [(Cell, Str)]) -> Plan {
     style = style.changed([change])
   }
 
-  Plan(style, Loom { id: 1, name: "Test", reed: 260 }, Allowances {})
+  Plan(style, test_loom, Allowances {})
 }
 
 test "a setting past either limit is refused, with the weight at the limit nearer the target" {
