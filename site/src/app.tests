@@ -1,6 +1,6 @@
 import json
 import test_tabs { BrowserTab, css, open_tab }
-import ./helpers { cell, column, paste, shown }
+import ./helpers { cell, column, open_all_columns, paste, shown }
 import ./sample { sample_sheet }
 
 with test_tabs
@@ -81,8 +81,7 @@ fn is_on_paper(tab: BrowserTab, target: Str, paper: Int) -> Bool {
 }
 
 test "All columns prints every heading, and each style's Warp and Result" {
-  tab = open_tab("/")
-  tab.click("All columns")
+  tab = open_all_columns()
   (headings, results) = (tab.texts(css(".styles th")), column(tab, "verdict"))
   paper = each(letter, a4)
   print_on(tab, paper)

@@ -47,6 +47,13 @@ pub fn open_all_columns() -> BrowserTab {
   tab
 }
 
+// The sample, with its looms showing.
+pub fn open_mill() -> BrowserTab {
+  tab = open_tab("/")
+  tab.click("Looms and allowances")
+  tab
+}
+
 pub fn give_border(tab: BrowserTab, style: Str, weft: Str, picks: Str) {
   enter(tab, style, "border_weft", weft)
   enter(tab, style, "border_picks", picks)
@@ -75,6 +82,8 @@ pub fn stock_of(tab: BrowserTab) -> List<Text> {
 
 pub fn order_total(tab: BrowserTab) -> Text { tab.texts(css(".order h3")).join("|") }
 
+pub const sample_order = "Order 23,867.0 kg, in 528 bags"
+
 // One cell of the table of looms. Rows and columns count from 0.
 pub fn loom_cell(row: Int, place: Int) -> Text { css(`.looms td[id$="-` + "{row}-{place}" + `"]`) }
 
@@ -87,4 +96,33 @@ pub fn set_loom(tab: BrowserTab, row: Int, place: Int, text: Str) {
 pub fn allow_for(tab: BrowserTab, label: Str, text: Str) {
   tab.type(label, text)
   tab.press("enter")
+}
+
+pub fn choose_new(tab: BrowserTab, choice: Str) {
+  tab.click("New")
+  tab.click(choice)
+}
+
+// Gives Open a file, and leaves any question unanswered.
+pub fn choose_file(tab: BrowserTab, body: [u8], name: Str = "mill.json") {
+  tab.add_file(name, "application/json", body)
+  tab.type(css("input[type=file]"), name)
+}
+
+pub fn replace_with_file(tab: BrowserTab, body: [u8]) {
+  choose_file(tab, body)
+  tab.click("Replace")
+}
+
+// Presses Save, and returns the file.
+pub fn press_save(tab: BrowserTab) -> List<u8> {
+  tab.click("Save")
+  (tab.downloads().last() else panic("it was just downloaded")).body
+}
+
+// Changes what's saved, as another tab does in the instant before this one hears of it.
+pub fn save_unheard(tab: BrowserTab, before: Str, after: Str) {
+  text = tab.stored(:unsent, "worksheet") else panic("something has been saved")
+  expect text.contains(before)
+  tab.store(:unsent, "worksheet", text.replace(before, after), is_heard: false)
 }

@@ -1,7 +1,10 @@
 import json
 import test_tabs { BrowserTab, TabStorageArea, css, open_blank_tab, open_tab, role }
-import ./helpers { cell, column, enter, give_border, open_all_columns, paste, rows_of, shown }
-import ./helpers { order_total, stock_field, stock_of, type_stock }
+import ./helpers {
+  cell, choose_file, choose_new, column, enter, give_border, open_all_columns, order_total, paste,
+  press_save, replace_with_file, rows_of, sample_order, save_unheard, shown, stock_field, stock_of,
+  type_stock,
+}
 
 with test_tabs
 
@@ -27,8 +30,7 @@ test "two tabs build on each other's changes, and neither can undo the other's" 
 test "a change that another tab saved an instant ago isn't lost" {
   tab = open_tab("/")
   enter(tab, "Harbor bath", "quantity", "777")
-  text = tab.stored(:unsent, "worksheet") else panic("it was just saved")
-  tab.store(:unsent, "worksheet", text.replace(":777", ":888"), is_heard: false)
+  save_unheard(tab, ":777", ":888")
   enter(tab, "Harbor hand", "quantity", "200")
   expect column(tab, "quantity")[..2] == ["888", "200"]
   tab.click("Undo")
@@ -88,26 +90,20 @@ test "with the browser's storage full, the page says so and keeps the changes fo
   enter(tab, "Harbor bath", "quantity", "777")
   enter(tab, "Harbor hand", "quantity", "888")
   expect tab.screen().contains("Your changes couldn't be saved on this device.")
-  tab.click("Save")
-  expect [":777", ":888"].all(it => tab.downloads()[0].text().replace(" ", "").contains(it))
+  file = press_save(tab).utf8_lossy().replace(" ", "")
+  expect [":777", ":888"].all(it => file.contains(it))
 }
 
 // The sample, as the page saved it before it had dobby borders.
-const older_sample: [u8] = embed "golden/sample_before_borders.json"
-
-fn open_file(tab: BrowserTab, body: [u8]) {
-  tab.add_file("mill.json", "application/json", body)
-  tab.type(css("input[type=file]"), "mill.json")
-  tab.click("Replace")
-}
+const sample_before_borders: [u8] = embed "golden/sample_before_borders.json"
 
 test "an older worksheet opens with same and 60, from a file or from the browser" {
   tab = open_all_columns()
   give_border(tab, "Harbor bath", "20/2", "50")
   if each(true, false) {
-    open_file(tab, older_sample)
+    replace_with_file(tab, sample_before_borders)
   } else {
-    tab.store(:unsent, "worksheet", older_sample.utf8_lossy())
+    tab.store(:unsent, "worksheet", sample_before_borders.utf8_lossy())
     tab.reload()
     tab.click("All columns")
   }
@@ -116,12 +112,12 @@ test "an older worksheet opens with same and 60, from a file or from the browser
   tab.click("Looms and allowances")
   expect rows_of(tab, ".looms").count(row => row.ends_with(" 60 10 15 6 24")) == 3
   tab.click("Yarn order")
-  expect tab.texts(css(".order h3")) == ["Order 23,867.0 kg, in 528 bags"]
+  expect order_total(tab) == sample_order
   expect not tab.has_text(css("main"), "couldn't be read")
 }
 
 test "the sample is just what it was before there were dobby borders" {
-  expect json.try_decode<Sheet>(older_sample.utf8_lossy()) == sample_sheet()
+  expect json.try_decode<Sheet>(sample_before_borders.utf8_lossy()) == sample_sheet()
 }
 
 // The sample, as the page saved it before it had stock.
@@ -139,13 +135,14 @@ test "stock outlasts a reload, and Save, New and Open, and an older file has non
   tab.reload()
   tab.click("Yarn order")
   expect order_total(tab) == stocked
-  for step in ["Save", "New", "No styles, with these looms", "Replace"] { tab.click(step) }
-  tab.add_file("stocked.json", "application/json", tab.downloads()[0].body)
-  tab.type(css("input[type=file]"), "stocked.json")
+  file = press_save(tab)
+  choose_new(tab, "No styles, with these looms")
+  tab.click("Replace")
+  choose_file(tab, file)
   expect order_total(tab) == stocked and stock_of(tab) == ["14/1: 0", "16/1: 2000", "20/2: 0"]
-  open_file(tab, sample_before_stock)
+  replace_with_file(tab, sample_before_stock)
   expect stock_of(tab) == ["14/1: 0", "16/1: 0", "20/2: 0"]
-  expect order_total(tab) == "Order 23,867.0 kg, in 528 bags"
+  expect order_total(tab) == sample_order
 }
 
 test "stock that another tab enters meanwhile is kept, even if this one hasn't heard of it" {
@@ -156,8 +153,7 @@ test "stock that another tab enters meanwhile is kept, even if this one hasn't h
   type_stock(second, "14/1", "777")
   first.press("enter")
   expect stock_of(second) == ["14/1: 777", "16/1: 2000", "20/2: 0"]
-  text = first.stored(:unsent, "worksheet") else panic("it was just saved")
-  first.store(:unsent, "worksheet", text.replace("777", "888"), is_heard: false)
+  save_unheard(first, "777", "888")
   type_stock(first, "20/2", "5")
   expect stock_of(first) == ["14/1: 888", "16/1: 2000", "20/2: 5"]
 }
@@ -170,9 +166,9 @@ test "a border and its locks are duplicated, and outlast a reload, and Save and 
   tab.click("Lock")
   tab.click("Duplicate")
   tab.reload()
-  tab.click("Save")
+  file = press_save(tab)
   other = open_tab("/", browser: "other")
-  open_file(other, tab.downloads()[0].body)
+  replace_with_file(other, file)
   for it in [tab, other] {
     it.click("Borders")
     expect column(it, "border_weft")[..3] == ["Locked: 20/2", "Locked: 20/2", "same"]

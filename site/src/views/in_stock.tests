@@ -1,11 +1,11 @@
 import csv
 import test_tabs { BrowserTab, css, wait }
-import ../helpers { clear, enter, give_border, open_all_columns, order_total, rows_of }
-import ../helpers { stock_field, stock_of, type_stock }
+import ../helpers {
+  clear, enter, give_border, open_all_columns, order_total, rows_of, sample_order, stock_field,
+  stock_of, type_stock,
+}
 
 with test_tabs
-
-const sample_order = "Order 23,867.0 kg, in 528 bags"
 
 fn open_order() -> BrowserTab {
   tab = open_all_columns()

@@ -1,7 +1,7 @@
 import test_tabs { BrowserTab, css, open_tab }
 import ../helpers {
-  allow_for, cell, column, enter, loom_cell, order_total, rows_of, set_loom, shown, stock_of,
-  type_stock,
+  allow_for, cell, choose_file, choose_new, column, enter, loom_cell, open_mill, order_total,
+  press_save, replace_with_file, rows_of, set_loom, shown, stock_of, type_stock,
 }
 
 with test_tabs
@@ -9,11 +9,9 @@ with test_tabs
 test "a saved file opens in another browser, locks and all" {
   tab = open_tab("/")
   enter(tab, "Harbor bath", "weight", "513")
-  tab.click("Save")
+  file = press_save(tab)
   other = open_tab("/", browser: "other")
-  other.add_file("mill.json", "application/json", tab.downloads()[0].body)
-  other.type(css("input[type=file]"), "mill.json")
-  other.click("Replace")
+  replace_with_file(other, file)
   expect shown(other, "Harbor bath", "loop_height") == "Solved: 5.00"
   expect shown(other, "Harbor bath", "width") == "Locked: 70"
   other.click("Undo")
@@ -22,16 +20,14 @@ test "a saved file opens in another browser, locks and all" {
 
 test "a file that isn't a worksheet changes nothing" {
   tab = open_tab("/")
-  tab.add_file("notes.json", "application/json", `{"styles": []}`.bytes)
-  tab.type(css("input[type=file]"), "notes.json")
+  choose_file(tab, `{"styles": []}`, name: "notes.json")
   expect tab.has_text(css(".toasts"), "notes.json isn't a worksheet")
   expect column(tab, "name").size == 6 and tab.is_disabled("Undo") and not tab.is_visible("Replace")
 }
 
 test "a new worksheet keeps the looms, and every report can show it" {
   tab = open_tab("/")
-  tab.click("New")
-  tab.click("No styles, with these looms")
+  choose_new(tab, "No styles, with these looms")
   tab.click("Replace")
   for (report, words) in [
     ("Loom card", "Add a style"),
@@ -43,14 +39,8 @@ test "a new worksheet keeps the looms, and every report can show it" {
     expect tab.has_text(css(".reports"), words)
   }
 
-  tab.click("New")
-  tab.click("The sample worksheet")
+  choose_new(tab, "The sample worksheet")
   expect column(tab, "name").size == 6
-}
-
-fn choose_new(tab: BrowserTab, choice: Str) {
-  tab.click("New")
-  tab.click(choice)
 }
 
 test "New asks before it replaces any styles, and Cancel or Escape changes nothing" {
@@ -73,8 +63,7 @@ test "New asks before it replaces any styles, and Cancel or Escape changes nothi
 }
 
 test "New asks before it changes the looms, even with no styles or stock" {
-  tab = open_tab("/")
-  tab.click("Looms and allowances")
+  tab = open_mill()
   set_loom(tab, 0, 1, "190")
   choose_new(tab, "No styles, with these looms")
   expect not tab.has_text(css("dialog"), "looms")
@@ -88,14 +77,9 @@ test "New asks before it changes the looms, even with no styles or stock" {
 }
 
 // Both New and Open ask, and name just what they'd change.
-fn expect_question(tab: BrowserTab, words: Str) {
+fn expect_question(tab: BrowserTab, file: [u8], words: Str) {
   for is_open in [false, true] {
-    if is_open {
-      tab.type(css("input[type=file]"), "empty.json")
-    } else {
-      choose_new(tab, "The sample worksheet")
-    }
-
+    if is_open { choose_file(tab, file) } else { choose_new(tab, "The sample worksheet") }
     expect tab.texts(css("dialog p")) == ["{words} Undo can bring it back, but not after a reload."]
     tab.click("Cancel")
   }
@@ -103,33 +87,31 @@ fn expect_question(tab: BrowserTab, words: Str) {
 
 test "no change to a loom or an allowance is replaced without a question that names it" {
   set_time_limit(120s)
-  tab = open_tab("/")
-  for step in ["New", "No styles, with these looms", "Replace", "Save", "Looms and allowances"] {
-    tab.click(step)
-  }
-
-  tab.add_file("empty.json", "application/json", tab.downloads()[0].body)
+  tab = open_mill()
+  choose_new(tab, "No styles, with these looms")
+  tab.click("Replace")
+  empty = press_save(tab)
   for place, text in [
     "RAPIER 340", "341", "3", "2", "4", "8", "13", "23", "59", "11", "14", "7", "23",
   ] {
     set_loom(tab, 2, place, text)
-    expect_question(tab, "The looms would change.")
+    expect_question(tab, empty, "The looms would change.")
     tab.click("Undo")
   }
 
   for label in ["Warp take-up", "Draw-in", "Warp waste", "Weft waste", "Weight tolerance"] {
     allow_for(tab, label, "9")
-    expect_question(tab, "The allowances would change.")
+    expect_question(tab, empty, "The allowances would change.")
     tab.click("Undo")
   }
 
   tab.click(loom_cell(2, 0))
   tab.click("Remove Rapier 340")
-  expect_question(tab, "The looms would change.")
+  expect_question(tab, empty, "The looms would change.")
   for _ in 0..2 { tab.click("Add loom") }
   allow_for(tab, "Draw-in", "9")
   tab.click("Add style")
-  expect_question(tab, "It has 1 style. The looms and the allowances would change.")
+  expect_question(tab, empty, "It has 1 style. The looms and the allowances would change.")
 }
 
 test "a new worksheet has no stock, and nor has the sample" {
@@ -177,13 +159,12 @@ test "the keys for Undo do nothing behind the question, and work once it's answe
 
 test "Open asks if the file would change the worksheet, and Undo brings that back" {
   tab = open_tab("/")
-  tab.click("Save")
-  tab.add_file("mill.json", "application/json", tab.downloads()[0].body)
-  tab.type(css("input[type=file]"), "mill.json")
+  file = press_save(tab)
+  choose_file(tab, file)
   expect tab.has_text(css(".toasts"), "Opened mill.json.") and not tab.is_visible("Replace")
   enter(tab, "Harbor bath", "name", "Quay bath")
   for (answer, name) in [("Cancel", "Quay bath"), ("Replace", "Harbor bath")] {
-    tab.type(css("input[type=file]"), "mill.json")
+    choose_file(tab, file)
     expect tab.has_text(css("dialog"), "It has 6 styles.")
     tab.click(answer)
     expect column(tab, "name")[0] == name
@@ -214,10 +195,9 @@ test "Help opens and closes" {
 
 test "a file whose ids have run out isn't opened" {
   tab = open_tab("/")
-  tab.click("Save")
-  (start, _) = tab.downloads()[0].text().cut_text(`"next_id"`)
-  tab.add_file("mill.json", "application/json", "{start}\"next_id\": {Int.max_value()}\}".bytes)
-  tab.type(css("input[type=file]"), "mill.json")
+  file = press_save(tab).utf8_lossy()
+  (start, _) = file.cut_text(`"next_id"`)
+  choose_file(tab, "{start}\"next_id\": {Int.max_value()}\}")
   tab.click("Add style")
   expect tab.has_text(css(".toasts"), "mill.json isn't a worksheet")
   expect column(tab, "name").size == 7

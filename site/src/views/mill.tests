@@ -1,15 +1,10 @@
 import test_tabs { BrowserTab, css, open_tab }
 import ../helpers {
-  allow_for, cell, column, enter, give_border, loom_cell, paste, rows_of, set_loom, shown, shown_in,
+  allow_for, cell, column, enter, give_border, loom_cell, open_mill, paste, rows_of, save_unheard,
+  set_loom, shown, shown_in,
 }
 
 with test_tabs
-
-fn open_mill() -> BrowserTab {
-  tab = open_tab("/")
-  tab.click("Looms and allowances")
-  tab
-}
 
 test "a loom's width and limits decide its styles' layouts and refusals" {
   tab = open_mill()
@@ -88,13 +83,6 @@ test "a limit that another tab sets while a loom is being typed in isn't put bac
   set_loom(open_mill(), 0, 5, "6.5")
   tab.press("enter")
   expect rows_of(tab, ".looms")[0] == "Air-jet 260 260.0 2.0 0.5 3.00 6.50 12 22 60 10 15 6 24"
-}
-
-// Changes what's saved, as another tab does in the instant before this one hears of it.
-fn save_unheard(tab: BrowserTab, before: Str, after: Str) {
-  text = tab.stored(:unsent, "worksheet") else panic("something has been saved")
-  expect text.contains(before)
-  tab.store(:unsent, "worksheet", text.replace(before, after), is_heard: false)
 }
 
 test "a limit that another tab saved an instant ago isn't put back" {

@@ -1,5 +1,5 @@
 import test_tabs { css, open_tab }
-import ../helpers { cell, clear, column, enter, rows_of }
+import ../helpers { clear, column, enter, open_all_columns, rows_of }
 
 with test_tabs
 
@@ -37,8 +37,7 @@ test "each warp lists its beams, and which styles can be woven off the same ones
 }
 
 test "another loom, or another side hem, needs beams of its own" {
-  tab = open_tab("/")
-  tab.click("All columns")
+  tab = open_all_columns()
   tab.click("Shared warps")
   tab.click("Duplicate")
   enter(tab, "Harbor bath copy", "loom", "Rapier 340")
@@ -50,8 +49,7 @@ test "another loom, or another side hem, needs beams of its own" {
 }
 
 test "the same ground beam isn't enough, if the pile beam has other ends" {
-  tab = open_tab("/")
-  tab.click("All columns")
+  tab = open_all_columns()
   tab.click("Shared warps")
   tab.click("Add style")
   enter(tab, "Style 7", "side_hem", "1")

@@ -1,8 +1,8 @@
 import test_tabs { css, open_tab, role }
 import unicode
 import ../helpers {
-  cell, clear, column, enter, give_border, open_all_columns, order_total, paste, shown, shown_in,
-  press_keys, type_over,
+  cell, clear, column, enter, give_border, open_all_columns, open_mill, order_total, paste,
+  press_keys, shown, shown_in, type_over,
 }
 import ../rules/towel { Measure }
 
@@ -106,8 +106,7 @@ test "typing in the open cell closes it, and the row is then checked against its
 }
 
 test "every column shows its own cell" {
-  tab = open_tab("/")
-  tab.click("All columns")
+  tab = open_all_columns()
   expect tab.texts(css(".styles tbody tr", showing: "Harbor hand")) == [
     "Harbor hand Locked: 50 Locked: 90 500 gsm 18,000 16/1 20/2 14/1 12 18 4 same same 2.5 1.5 "
       + "6 8 7 1 Solved: 4.71 Air-jet 260 4 A Makes 500 gsm",
@@ -133,8 +132,7 @@ test "a value goes in the open cell even if it's the answer that was showing" {
 
 test "whichever cell is open, it closes on just what's typed or pasted in it" {
   set_time_limit(120s)
-  tab = open_tab("/")
-  tab.click("All columns")
+  tab = open_all_columns()
   tab.click("Add style")
 
   // An open size has no answer in gsm.
@@ -325,8 +323,7 @@ const alike_looms: List<Str> = ["Air 26", "Air 2", "1", "12", "2", "Métier"]
 
 test "however a Loom cell is typed in, its style only goes to the loom that's named" {
   set_time_limit(120s)
-  tab = open_tab("/")
-  tab.click("Looms and allowances")
+  tab = open_mill()
   for _ in 0..3 { tab.click("Add loom") }
   tab.click(css(".looms td", text: "Air-jet 260"))
   tab.paste(css(".looms [role=grid]"), alike_looms.join("\n"))

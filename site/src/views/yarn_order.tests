@@ -1,6 +1,9 @@
 import csv
 import test_tabs { css, open_tab }
-import ../helpers { clear, enter, give_border, open_all_columns, paste, rows_of, shown, shown_in }
+import ../helpers {
+  clear, enter, give_border, open_all_columns, order_total, paste, rows_of, sample_order, shown,
+  shown_in,
+}
 
 with test_tabs
 
@@ -8,7 +11,7 @@ test "the order adds up each yarn over the styles, and leaves out the one that's
   tab = open_tab("/")
   tab.click("Yarn order")
   expect tab.texts(css(".left-out")) == ["Refused, and so left out: Spa sheet."]
-  expect tab.texts(css(".order h3")) == ["Order 23,867.0 kg, in 528 bags"]
+  expect order_total(tab) == sample_order
   everything = "Harbor bath, Harbor hand, Harbor face, Hotel bath, Hotel pool"
   expect rows_of(tab, ".order") == [
     "16/1 Pile warp 7,965.8 0.0 7,965.8 176 Harbor bath, Harbor hand, Harbor face",
@@ -47,8 +50,6 @@ test "the heaviest towel that a loom allows can be ordered ten million times" {
     and row.starts_with("Style 7 10,000,000 232,341")
 }
 
-const sample_order = "Order 23,867.0 kg, in 528 bags"
-
 test "the borders' yarn has a line for each yarn, after the wefts, in the total and the CSV" {
   tab = open_all_columns()
   tab.click("Yarn order")
@@ -63,7 +64,7 @@ test "the borders' yarn has a line for each yarn, after the wefts, in the total 
 
   // In exact fractions the first line is 7,513.494 kg, and each of its 14,500 rows is rounded up.
   expect rows_of(tab, ".order")[0].starts_with("16/1 Pile warp 7,513.6 0.0 7,513.6 ")
-  expect tab.texts(css(".order h3")) == ["Order 23,894.9 kg, in 529 bags"]
+  expect order_total(tab) == "Order 23,894.9 kg, in 529 bags"
   tab.click("Download as CSV")
   expect csv.rows(tab.downloads()[0].text(), ',')[5]
     == ["Ne 20/2", "Border weft", "617.7", "14", "Harbor bath, Harbor hand"]
@@ -77,7 +78,7 @@ test "a border of the terry's own yarn is still ordered apart, until it's the sa
   expect rows_of(tab, ".order")[3].starts_with("14/1 Weft ")
   expect rows_of(tab, ".order")[4..] == ["14/1 Border weft 165.5 0.0 165.5 4 Harbor hand"]
   clear(tab, "Harbor hand", "border_picks")
-  expect tab.texts(css(".order h3")) == [sample_order]
+  expect order_total(tab) == sample_order
 }
 
 test "a border of 0 cm adds no line, and isn't named on another style's" {
@@ -85,7 +86,7 @@ test "a border of 0 cm adds no line, and isn't named on another style's" {
   tab.click("Yarn order")
   before = rows_of(tab, ".panels")
   give_border(tab, "Hotel pool", "20/2", "50")
-  expect rows_of(tab, ".panels") == before and tab.texts(css(".order h3")) == [sample_order]
+  expect rows_of(tab, ".panels") == before and order_total(tab) == sample_order
   give_border(tab, "Harbor bath", "20/2", "50")
   expect rows_of(tab, ".order")[4..] == ["20/2 Border weft 329.2 0.0 329.2 8 Harbor bath"]
 }
