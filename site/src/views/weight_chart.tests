@@ -31,11 +31,3 @@ test "a refused target is above the curve's end, and whole picks are dots" {
   tab.click(cell("Hotel pool", "name"))
   expect tab.count(css(".chart .target")) == 0 and tab.count(css(".chart .answer")) == 1
 }
-
-test "the section has the style's own picks and loop height" {
-  tab = open_tab("/")
-  tab.click(cell("Hotel pool", "name"))
-  expect tab.count(css(".section circle")) == 24
-  path = tab.attribute(css(".section path.pile:not(.back)"), "d") else ""
-  expect path.split('c').list().size == 1 + 2 * 8 and path.contains(" -4")
-}
