@@ -18,6 +18,24 @@ test "Undo takes back a whole paste, and Redo brings it back" {
   expect column(tab, "ends")[..2] == ["13", "14"] and tab.is_disabled("Redo")
 }
 
+test "Undo takes a lock off before it changes the cell, and brings back a removed row's locks" {
+  tab = open_tab("/")
+  enter(tab, "Harbor bath", "picks", "19")
+  tab.click(cell("Harbor bath", "picks"))
+  tab.click("Lock")
+  tab.click("Remove")
+  for expected in ["Locked: 19", "19", "18"] {
+    tab.click("Undo")
+    expect shown(tab, "Harbor bath", "picks") == expected
+  }
+
+  tab.click(cell("Harbor bath", "picks"))
+  for (keys, expected) in [("ctrl+shift+z", "19"), ("ctrl+y", "Locked: 19")] {
+    tab.press(keys)
+    expect shown(tab, "Harbor bath", "picks") == expected
+  }
+}
+
 test "two tabs build on each other's changes, and neither can undo the other's" {
   first = open_tab("/")
   second = open_tab("/")
@@ -37,6 +55,26 @@ test "a change that another tab saved an instant ago isn't lost" {
   expect column(tab, "quantity")[..2] == ["888", "18,000"] and tab.is_disabled("Undo")
 }
 
+test "stock that another tab enters meanwhile is kept, even if this one hasn't heard of it" {
+  first = open_tab("/")
+  second = open_tab("/")
+  for tab in [first, second] { tab.click("Yarn order") }
+  first.type(stock_field("16/1"), "2000")
+  type_stock(second, "14/1", "777")
+  first.press("enter")
+  expect stock_of(second) == ["14/1: 777", "16/1: 2000", "20/2: 0"]
+  save_unheard(first, "777", "888")
+  type_stock(first, "20/2", "5")
+  expect stock_of(first) == ["14/1: 888", "16/1: 2000", "20/2: 5"]
+}
+
+// A killed browser can lose a minute of any other area's saves.
+test "each change is saved where it outlasts a crash" {
+  tab = open_tab("/")
+  enter(tab, "Harbor bath", "quantity", "777")
+  expect tab.stored(:unsent, "worksheet") is some(text) and text.contains(":777")
+}
+
 test "a damaged save is reported, and the sample stands in" {
   tab = open_tab("/")
   tab.store(each(TabStorageArea.unsent, TabStorageArea.local), "worksheet", "damaged")
@@ -45,29 +83,47 @@ test "a damaged save is reported, and the sample stands in" {
   expect shown(tab, "Harbor bath", "width") == "Locked: 70"
 }
 
-test "Undo takes a lock off before it changes the cell, and brings back a removed row's locks" {
+test "with the browser's storage full, the page says so and keeps the changes for Save" {
   tab = open_tab("/")
-  enter(tab, "Harbor bath", "picks", "19")
-  tab.click(cell("Harbor bath", "picks"))
-  tab.click("Lock")
-  tab.click("Remove")
-  for expected in ["Locked: 19", "19", "18"] {
-    tab.click("Undo")
-    expect shown(tab, "Harbor bath", "picks") == expected
-  }
+  tab.set_storage_full(true)
+  enter(tab, "Harbor bath", "quantity", "777")
+  enter(tab, "Harbor hand", "quantity", "888")
+  expect tab.screen().contains("Your changes couldn't be saved on this device.")
+  file = press_save(tab).utf8_lossy().replace(" ", "")
+  expect [":777", ":888"].all(it => file.contains(it))
+}
 
-  tab.click(cell("Harbor bath", "picks"))
-  for (keys, expected) in [("ctrl+shift+z", "19"), ("ctrl+y", "Locked: 19")] {
-    tab.press(keys)
-    expect shown(tab, "Harbor bath", "picks") == expected
+test "a border and its locks are duplicated, and outlast a reload, and Save and Open" {
+  tab = open_all_columns()
+  give_border(tab, "Harbor bath", "20/2", "50")
+  tab.click(cell("Harbor bath", "border_weft"))
+  tab.press("shift+right")
+  tab.click("Lock")
+  tab.click("Duplicate")
+  tab.reload()
+  file = press_save(tab)
+  other = open_tab("/", browser: "other")
+  replace_with_file(other, file)
+  for it in [tab, other] {
+    it.click("Borders")
+    expect column(it, "border_weft")[..3] == ["Locked: 20/2", "Locked: 20/2", "same"]
+    expect column(it, "border_picks")[..3] == ["Locked: 50", "Locked: 50", "same"]
+    expect column(it, "loop_height")[..2] == ["Solved: 4.43", "Solved: 4.43"]
   }
 }
 
-// A killed browser can lose a minute of any other area's saves.
-test "each change is saved where it outlasts a crash" {
-  tab = open_tab("/")
-  enter(tab, "Harbor bath", "quantity", "777")
-  expect tab.stored(:unsent, "worksheet") is some(text) and text.contains(":777")
+// The sample, as the page saved it before it had dobby borders.
+const sample_before_borders: [u8] = embed "golden/sample_before_borders.json"
+
+// The sample, as the page saved it before it had stock.
+const sample_before_stock: [u8] = embed "golden/sample_before_stock.json"
+
+test "the sample is just what it was before there were dobby borders" {
+  expect json.try_decode<Sheet>(sample_before_borders.utf8_lossy()) == sample_sheet()
+}
+
+test "the sample has no stock, and is just what it was before there was any" {
+  expect json.try_decode<Sheet>(sample_before_stock.utf8_lossy()) == sample_sheet()
 }
 
 test "a sheet that an earlier version saved is opened, and its changes are kept" {
@@ -83,19 +139,6 @@ test "a sheet that an earlier version saved is opened, and its changes are kept"
   tab.reload()
   expect shown(tab, "Style 7", "quantity") == "777"
 }
-
-test "with the browser's storage full, the page says so and keeps the changes for Save" {
-  tab = open_tab("/")
-  tab.set_storage_full(true)
-  enter(tab, "Harbor bath", "quantity", "777")
-  enter(tab, "Harbor hand", "quantity", "888")
-  expect tab.screen().contains("Your changes couldn't be saved on this device.")
-  file = press_save(tab).utf8_lossy().replace(" ", "")
-  expect [":777", ":888"].all(it => file.contains(it))
-}
-
-// The sample, as the page saved it before it had dobby borders.
-const sample_before_borders: [u8] = embed "golden/sample_before_borders.json"
 
 test "an older worksheet opens with same and 60, from a file or from the browser" {
   tab = open_all_columns()
@@ -116,17 +159,6 @@ test "an older worksheet opens with same and 60, from a file or from the browser
   expect not tab.has_text(css("main"), "couldn't be read")
 }
 
-test "the sample is just what it was before there were dobby borders" {
-  expect json.try_decode<Sheet>(sample_before_borders.utf8_lossy()) == sample_sheet()
-}
-
-// The sample, as the page saved it before it had stock.
-const sample_before_stock: [u8] = embed "golden/sample_before_stock.json"
-
-test "the sample has no stock, and is just what it was before there was any" {
-  expect json.try_decode<Sheet>(sample_before_stock.utf8_lossy()) == sample_sheet()
-}
-
 test "stock outlasts a reload, and Save, New and Open, and an older file has none" {
   stocked = "Order 21,867.0 kg, in 484 bags"
   tab = open_tab("/")
@@ -143,36 +175,4 @@ test "stock outlasts a reload, and Save, New and Open, and an older file has non
   replace_with_file(tab, sample_before_stock)
   expect stock_of(tab) == ["14/1: 0", "16/1: 0", "20/2: 0"]
   expect order_total(tab) == sample_order
-}
-
-test "stock that another tab enters meanwhile is kept, even if this one hasn't heard of it" {
-  first = open_tab("/")
-  second = open_tab("/")
-  for tab in [first, second] { tab.click("Yarn order") }
-  first.type(stock_field("16/1"), "2000")
-  type_stock(second, "14/1", "777")
-  first.press("enter")
-  expect stock_of(second) == ["14/1: 777", "16/1: 2000", "20/2: 0"]
-  save_unheard(first, "777", "888")
-  type_stock(first, "20/2", "5")
-  expect stock_of(first) == ["14/1: 888", "16/1: 2000", "20/2: 5"]
-}
-
-test "a border and its locks are duplicated, and outlast a reload, and Save and Open" {
-  tab = open_all_columns()
-  give_border(tab, "Harbor bath", "20/2", "50")
-  tab.click(cell("Harbor bath", "border_weft"))
-  tab.press("shift+right")
-  tab.click("Lock")
-  tab.click("Duplicate")
-  tab.reload()
-  file = press_save(tab)
-  other = open_tab("/", browser: "other")
-  replace_with_file(other, file)
-  for it in [tab, other] {
-    it.click("Borders")
-    expect column(it, "border_weft")[..3] == ["Locked: 20/2", "Locked: 20/2", "same"]
-    expect column(it, "border_picks")[..3] == ["Locked: 50", "Locked: 50", "same"]
-    expect column(it, "loop_height")[..2] == ["Solved: 4.43", "Solved: 4.43"]
-  }
 }

@@ -46,6 +46,17 @@ test "a line that's all from stock stays, and one that's 100 g short takes a bag
   expect order_total(tab) == "Order 19,758.6 kg, in 438 bags"
 }
 
+test "a yarn that's both pile and ground has one stock, which the pile uses first" {
+  tab = open_order()
+  type_stock(tab, "20/2", "1000")
+  expect lines_of(tab)[1..3]
+    == ["20/2 Pile warp 7,657.0 1,000.0 6,657.0 147", "20/2 Ground warp 4,135.7 0.0 4,135.7 92"]
+  type_stock(tab, "20/2", "8,000")
+  expect lines_of(tab)[1..3]
+    == ["20/2 Pile warp 7,657.0 7,657.0 0.0 0", "20/2 Ground warp 4,135.7 343.0 3,792.7 84"]
+  expect order_total(tab) == "Order 15,867.0 kg, in 351 bags"
+}
+
 test "the stock that's used follows the grid, and Undo takes back each entry whole" {
   tab = open_order()
   type_stock(tab, "16/1", "6000")
@@ -116,15 +127,26 @@ test "what isn't a stock is turned down with a reason, and clearing a field give
   }
 }
 
-test "a yarn that's both pile and ground has one stock, which the pile uses first" {
+test "a stock with a stray comma is turned down, and one whose commas group its digits is taken" {
   tab = open_order()
-  type_stock(tab, "20/2", "1000")
-  expect lines_of(tab)[1..3]
-    == ["20/2 Pile warp 7,657.0 1,000.0 6,657.0 147", "20/2 Ground warp 4,135.7 0.0 4,135.7 92"]
-  type_stock(tab, "20/2", "8,000")
-  expect lines_of(tab)[1..3]
-    == ["20/2 Pile warp 7,657.0 7,657.0 0.0 0", "20/2 Ground warp 4,135.7 343.0 3,792.7 84"]
-  expect order_total(tab) == "Order 15,867.0 kg, in 351 bags"
+  for typed in ["0,500", ",500"] {
+    expect not tab.has_text(css(".toasts"), "16/1")
+    type_stock(tab, "16/1", typed)
+    expect order_total(tab) == sample_order
+      and tab.has_text(css(".toasts"), "16/1 must be a number")
+    wait(6s)
+  }
+
+  type_stock(tab, "16/1", "1,500")
+  expect order_total(tab) == "Order 22,367.0 kg, in 495 bags"
+  type_stock(tab, "16/1", "1,20,000")
+  expect order_total(tab) == "Order 15,901.2 kg, in 352 bags"
+}
+
+test "what's been typed counts in the CSV, even without Enter" {
+  tab = open_order()
+  tab.type(stock_field("16/1"), "2000")
+  expect csv_of(tab)[1] == "Ne 16/1|Pile warp|5965.8|132"
 }
 
 test "stock changes nothing in the grid, By style, the card or the shared warps" {
@@ -144,26 +166,4 @@ fn all_but_the_order(tab: BrowserTab) -> List<Text> {
 
   tab.click("Yarn order")
   texts
-}
-
-test "what's been typed counts in the CSV, even without Enter" {
-  tab = open_order()
-  tab.type(stock_field("16/1"), "2000")
-  expect csv_of(tab)[1] == "Ne 16/1|Pile warp|5965.8|132"
-}
-
-test "a stock with a stray comma is turned down, and one whose commas group its digits is taken" {
-  tab = open_order()
-  for typed in ["0,500", ",500"] {
-    expect not tab.has_text(css(".toasts"), "16/1")
-    type_stock(tab, "16/1", typed)
-    expect order_total(tab) == sample_order
-      and tab.has_text(css(".toasts"), "16/1 must be a number")
-    wait(6s)
-  }
-
-  type_stock(tab, "16/1", "1,500")
-  expect order_total(tab) == "Order 22,367.0 kg, in 495 bags"
-  type_stock(tab, "16/1", "1,20,000")
-  expect order_total(tab) == "Order 15,901.2 kg, in 352 bags"
 }

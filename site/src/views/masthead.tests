@@ -25,6 +25,33 @@ test "a file that isn't a worksheet changes nothing" {
   expect column(tab, "name").size == 6 and tab.is_disabled("Undo") and not tab.is_visible("Replace")
 }
 
+test "a file whose ids have run out isn't opened" {
+  tab = open_tab("/")
+  file = press_save(tab).utf8_lossy()
+  (start, _) = file.cut_text(`"next_id"`)
+  choose_file(tab, "{start}\"next_id\": {Int.max_value()}\}")
+  tab.click("Add style")
+  expect tab.has_text(css(".toasts"), "mill.json isn't a worksheet")
+  expect column(tab, "name").size == 7
+}
+
+test "Open asks if the file would change the worksheet, and Undo brings that back" {
+  tab = open_tab("/")
+  file = press_save(tab)
+  choose_file(tab, file)
+  expect tab.has_text(css(".toasts"), "Opened mill.json.") and not tab.is_visible("Replace")
+  enter(tab, "Harbor bath", "name", "Quay bath")
+  for (answer, name) in [("Cancel", "Quay bath"), ("Replace", "Harbor bath")] {
+    choose_file(tab, file)
+    expect tab.has_text(css("dialog"), "It has 6 styles.")
+    tab.click(answer)
+    expect column(tab, "name")[0] == name
+  }
+
+  tab.click("Undo")
+  expect column(tab, "name")[0] == "Quay bath"
+}
+
 test "a new worksheet keeps the looms, and every report can show it" {
   tab = open_tab("/")
   choose_new(tab, "No styles, with these looms")
@@ -43,6 +70,22 @@ test "a new worksheet keeps the looms, and every report can show it" {
   expect column(tab, "name").size == 6
 }
 
+test "a new worksheet has no stock, and nor has the sample" {
+  tab = open_tab("/")
+  tab.click("Yarn order")
+  type_stock(tab, "16/1", "2000")
+  choose_new(tab, "No styles, with these looms")
+  expect tab.has_text(css("dialog"), "It has 6 styles and yarn in stock.")
+  tab.click("Replace")
+  expect stock_of(tab).is_empty() and order_total(tab) == "Order 0.0 kg, in 0 bags"
+  expect tab.has_text(css(".toasts"), "The styles and the stock are cleared.")
+  tab.click("Undo")
+  expect stock_of(tab) == ["14/1: 0", "16/1: 2000", "20/2: 0"]
+  choose_new(tab, "The sample worksheet")
+  tab.click("Replace")
+  expect stock_of(tab) == ["14/1: 0", "16/1: 0", "20/2: 0"]
+}
+
 test "New asks before it replaces any styles, and Cancel or Escape changes nothing" {
   tab = open_tab("/")
   widths = column(tab, "width")
@@ -59,6 +102,21 @@ test "New asks before it replaces any styles, and Cancel or Escape changes nothi
   for _ in 0..2 {
     choose_new(tab, "The sample worksheet")
     expect column(tab, "width") == widths and not tab.is_visible("Replace")
+  }
+}
+
+test "stock outlasts every style, and New still asks before it goes" {
+  tab = open_tab("/")
+  tab.click("Yarn order")
+  type_stock(tab, "16/1", "2000")
+  tab.click(cell("Harbor bath", "name"))
+  for _ in 0..6 { tab.click("Remove") }
+  expect column(tab, "name").is_empty()
+  for choice in ["No styles, with these looms", "The sample worksheet"] {
+    choose_new(tab, choice)
+    expect tab.has_text(css("dialog"), "It has yarn in stock.")
+    tab.click("Cancel")
+    expect stock_of(tab) == ["16/1: 2000"]
   }
 }
 
@@ -114,37 +172,6 @@ test "no change to a loom or an allowance is replaced without a question that na
   expect_question(tab, empty, "It has 1 style. The looms and the allowances would change.")
 }
 
-test "a new worksheet has no stock, and nor has the sample" {
-  tab = open_tab("/")
-  tab.click("Yarn order")
-  type_stock(tab, "16/1", "2000")
-  choose_new(tab, "No styles, with these looms")
-  expect tab.has_text(css("dialog"), "It has 6 styles and yarn in stock.")
-  tab.click("Replace")
-  expect stock_of(tab).is_empty() and order_total(tab) == "Order 0.0 kg, in 0 bags"
-  expect tab.has_text(css(".toasts"), "The styles and the stock are cleared.")
-  tab.click("Undo")
-  expect stock_of(tab) == ["14/1: 0", "16/1: 2000", "20/2: 0"]
-  choose_new(tab, "The sample worksheet")
-  tab.click("Replace")
-  expect stock_of(tab) == ["14/1: 0", "16/1: 0", "20/2: 0"]
-}
-
-test "stock outlasts every style, and New still asks before it goes" {
-  tab = open_tab("/")
-  tab.click("Yarn order")
-  type_stock(tab, "16/1", "2000")
-  tab.click(cell("Harbor bath", "name"))
-  for _ in 0..6 { tab.click("Remove") }
-  expect column(tab, "name").is_empty()
-  for choice in ["No styles, with these looms", "The sample worksheet"] {
-    choose_new(tab, choice)
-    expect tab.has_text(css("dialog"), "It has yarn in stock.")
-    tab.click("Cancel")
-    expect stock_of(tab) == ["16/1: 2000"]
-  }
-}
-
 test "the keys for Undo do nothing behind the question, and work once it's answered" {
   tab = open_tab("/")
   tab.click("Add style")
@@ -155,23 +182,6 @@ test "the keys for Undo do nothing behind the question, and work once it's answe
   expect column(tab, "name").size == 6
   tab.press("ctrl+z")
   expect column(tab, "name").size == 7
-}
-
-test "Open asks if the file would change the worksheet, and Undo brings that back" {
-  tab = open_tab("/")
-  file = press_save(tab)
-  choose_file(tab, file)
-  expect tab.has_text(css(".toasts"), "Opened mill.json.") and not tab.is_visible("Replace")
-  enter(tab, "Harbor bath", "name", "Quay bath")
-  for (answer, name) in [("Cancel", "Quay bath"), ("Replace", "Harbor bath")] {
-    choose_file(tab, file)
-    expect tab.has_text(css("dialog"), "It has 6 styles.")
-    tab.click(answer)
-    expect column(tab, "name")[0] == name
-  }
-
-  tab.click("Undo")
-  expect column(tab, "name")[0] == "Quay bath"
 }
 
 test "a loom that another tab adds while New is asking is kept" {
@@ -191,14 +201,4 @@ test "Help opens and closes" {
   expect tab.is_visible("Yarn in stock")
   tab.click("Close")
   expect not tab.is_visible("How a towel is weighed")
-}
-
-test "a file whose ids have run out isn't opened" {
-  tab = open_tab("/")
-  file = press_save(tab).utf8_lossy()
-  (start, _) = file.cut_text(`"next_id"`)
-  choose_file(tab, "{start}\"next_id\": {Int.max_value()}\}")
-  tab.click("Add style")
-  expect tab.has_text(css(".toasts"), "mill.json isn't a worksheet")
-  expect column(tab, "name").size == 7
 }

@@ -29,6 +29,26 @@ test "limits can't cross, and two looms can't share a name" {
   expect column(tab, "loom")[..3] == ["Shed 1", "Shed 1", "Rapier 220"]
 }
 
+test "a loom's most border picks decide a border's refusal, and are never below its most picks" {
+  tab = open_mill()
+  tab.click("Borders")
+  give_border(tab, "Harbor bath", "20/2", "70")
+  expect shown(tab, "Harbor bath", "verdict") == "Refused: border picks past limit"
+  expect tab.texts(css(".at-fault")) == ["70"]
+  set_loom(tab, 0, 8, "70")
+  expect shown_in(tab, "Harbor bath", ["loop_height", "verdict"])
+    == ["Solved: 4.25", "Makes 500 gsm"]
+  tab.click(cell("Harbor bath", "border_picks"))
+  expect tab.has_text(css(".hint"), "Air-jet 260 allows 12 to 70 per cm.")
+  for (typed, why) in [("21", "can't be fewer than the most picks."), ("121", "from 5 to 120")] {
+    set_loom(tab, 0, 8, typed)
+    expect tab.has_text(css(".looms"), why)
+    tab.press("escape")
+  }
+
+  expect rows_of(tab, ".looms")[0] == "Air-jet 260 260.0 2.0 1.0 3.00 7.00 12 22 70 10 15 6 24"
+}
+
 test "a loom can be added, and removed once no style is on it" {
   tab = open_mill()
   tab.click("Add loom")
@@ -40,12 +60,46 @@ test "a loom can be added, and removed once no style is on it" {
   expect rows_of(tab, ".looms").size == 3 and shown(tab, "Harbor face", "across") == "7"
 }
 
+test "F4 among the looms doesn't lock a style's cell" {
+  tab = open_mill()
+  tab.click(loom_cell(0, 1))
+  tab.press("f4")
+  expect tab.is_disabled("Undo")
+}
+
 test "a new loom skips a name that another has in capitals" {
   tab = open_mill()
   set_loom(tab, 1, 0, "LOOM 4")
   tab.click("Add loom")
   expect tab.texts(css(".looms td[data-label=Loom]"))
     == ["Air-jet 260", "LOOM 4", "Rapier 340", "Loom 5"]
+}
+
+test "two looms can't have names that read the same, and stray spaces aren't part of a name" {
+  tab = open_mill()
+  for name in ["Rapier 220 ", "Rapier  220", "\u{a0}Rapier 220", "Rapier\u{a0} 220", "RAPIER 220"] {
+    set_loom(tab, 0, 0, name)
+    expect shown(tab, "Harbor bath", "loom") == "Air-jet 260"
+  }
+
+  set_loom(tab, 0, 0, " Shed  1 ")
+  paste(tab, "Hotel pool", "loom", "Shed 1")
+  expect shown(tab, "Hotel pool", "loom") == "Shed 1"
+}
+
+test "a loom can't be renamed while a locked cell shows its name" {
+  tab = open_mill()
+  tab.click(cell("Harbor hand", "loom"))
+  tab.click("Lock")
+  set_loom(tab, 0, 0, "Shed 1")
+  expect shown(tab, "Harbor hand", "loom") == "Locked: Air-jet 260"
+  expect tab.has_text(css(".toasts"), "Harbor hand is locked to Air-jet 260.")
+  set_loom(tab, 0, 1, "200")
+  expect shown(tab, "Harbor hand", "across") == "3"
+  tab.click(cell("Harbor hand", "loom"))
+  tab.click("Unlock")
+  set_loom(tab, 0, 0, "Shed 1")
+  expect shown(tab, "Harbor hand", "loom") == "Shed 1"
 }
 
 test "each allowance changes what it says it does" {
@@ -69,13 +123,6 @@ test "an allowance that's out of range isn't taken" {
   expect tab.value("Draw-in") == "5.0" and tab.is_disabled("Undo")
 }
 
-test "F4 among the looms doesn't lock a style's cell" {
-  tab = open_mill()
-  tab.click(loom_cell(0, 1))
-  tab.press("f4")
-  expect tab.is_disabled("Undo")
-}
-
 test "a limit that another tab sets while a loom is being typed in isn't put back" {
   tab = open_mill()
   tab.double_click(loom_cell(0, 3))
@@ -94,14 +141,6 @@ test "a limit that another tab saved an instant ago isn't put back" {
   expect shown(tab, "Harbor bath", "verdict") == "Refused: picks past limit"
 }
 
-test "an allowance that another tab saved an instant ago isn't put back" {
-  tab = open_mill()
-  allow_for(tab, "Warp waste", "12.3")
-  save_unheard(tab, "12.3", "14.5")
-  allow_for(tab, "Weft waste", "4.5")
-  expect tab.value("Warp waste") == "14.5" and tab.value("Weft waste") == "4.5"
-}
-
 test "limits can't be made to cross from two tabs" {
   tab = open_mill()
   tab.double_click(loom_cell(0, 4))
@@ -112,49 +151,10 @@ test "limits can't be made to cross from two tabs" {
   expect rows_of(tab, ".looms")[0] == "Air-jet 260 260.0 2.0 1.0 3.00 5.00 12 22 60 10 15 6 24"
 }
 
-test "a loom can't be renamed while a locked cell shows its name" {
+test "an allowance that another tab saved an instant ago isn't put back" {
   tab = open_mill()
-  tab.click(cell("Harbor hand", "loom"))
-  tab.click("Lock")
-  set_loom(tab, 0, 0, "Shed 1")
-  expect shown(tab, "Harbor hand", "loom") == "Locked: Air-jet 260"
-  expect tab.has_text(css(".toasts"), "Harbor hand is locked to Air-jet 260.")
-  set_loom(tab, 0, 1, "200")
-  expect shown(tab, "Harbor hand", "across") == "3"
-  tab.click(cell("Harbor hand", "loom"))
-  tab.click("Unlock")
-  set_loom(tab, 0, 0, "Shed 1")
-  expect shown(tab, "Harbor hand", "loom") == "Shed 1"
-}
-
-test "two looms can't have names that read the same, and stray spaces aren't part of a name" {
-  tab = open_mill()
-  for name in ["Rapier 220 ", "Rapier  220", "\u{a0}Rapier 220", "Rapier\u{a0} 220", "RAPIER 220"] {
-    set_loom(tab, 0, 0, name)
-    expect shown(tab, "Harbor bath", "loom") == "Air-jet 260"
-  }
-
-  set_loom(tab, 0, 0, " Shed  1 ")
-  paste(tab, "Hotel pool", "loom", "Shed 1")
-  expect shown(tab, "Hotel pool", "loom") == "Shed 1"
-}
-
-test "a loom's most border picks decide a border's refusal, and are never below its most picks" {
-  tab = open_mill()
-  tab.click("Borders")
-  give_border(tab, "Harbor bath", "20/2", "70")
-  expect shown(tab, "Harbor bath", "verdict") == "Refused: border picks past limit"
-  expect tab.texts(css(".at-fault")) == ["70"]
-  set_loom(tab, 0, 8, "70")
-  expect shown_in(tab, "Harbor bath", ["loop_height", "verdict"])
-    == ["Solved: 4.25", "Makes 500 gsm"]
-  tab.click(cell("Harbor bath", "border_picks"))
-  expect tab.has_text(css(".hint"), "Air-jet 260 allows 12 to 70 per cm.")
-  for (typed, why) in [("21", "can't be fewer than the most picks."), ("121", "from 5 to 120")] {
-    set_loom(tab, 0, 8, typed)
-    expect tab.has_text(css(".looms"), why)
-    tab.press("escape")
-  }
-
-  expect rows_of(tab, ".looms")[0] == "Air-jet 260 260.0 2.0 1.0 3.00 7.00 12 22 70 10 15 6 24"
+  allow_for(tab, "Warp waste", "12.3")
+  save_unheard(tab, "12.3", "14.5")
+  allow_for(tab, "Weft waste", "4.5")
+  expect tab.value("Warp waste") == "14.5" and tab.value("Weft waste") == "4.5"
 }

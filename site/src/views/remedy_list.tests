@@ -5,6 +5,7 @@ with test_tabs
 
 const titles = css(".remedies strong")
 const promises = css(".remedies small")
+const bring_within = css(".remedies strong", text: "Bring it within the limits")
 
 test "each way out of a refusal does what it says" {
   tab = open_tab("/")
@@ -22,6 +23,26 @@ test "each way out of a refusal does what it says" {
 
   expect offers[0] == "Picks 19 per cm makes 689 gsm."
   expect offers[6] == "Loop height 7.00 mm makes 661 gsm."
+}
+
+test "a way out keeps a setting's answer, even though it was refused" {
+  tab = open_tab("/")
+  tab.click(cell("Spa sheet", "name"))
+  tab.click(css(".remedies strong", text: "Solve for picks"))
+  expect shown_in(tab, "Spa sheet", ["loop_height", "picks", "verdict"])
+    == ["7.00", "Solved: 19", "Makes 689 gsm"]
+}
+
+test "a way out puts back a loss whose answer was refused, and promises what it then gives" {
+  tab = open_all_columns()
+  clear(tab, "Harbor bath", "washing_loss")
+  enter(tab, "Harbor bath", "weight", "560")
+  expect shown_in(tab, "Harbor bath", ["washing_loss", "verdict"])
+    == ["Solved: 0", "Refused: nearest 537 gsm"]
+  tab.click(cell("Harbor bath", "name"))
+  expect tab.texts(promises)[0] == "Loop height 5.85 mm makes 560 gsm."
+  tab.click(css(".remedies strong", text: "Solve for loop height"))
+  expect shown_in(tab, "Harbor bath", ["washing_loss", "loop_height"]) == ["7", "Solved: 5.85"]
 }
 
 test "nothing is offered that would change a locked cell" {
@@ -50,7 +71,7 @@ test "a setting that's typed past a limit shows the nearest weight within it" {
   // The weight is open, so its old target mustn't be solved for.
   expect tab.texts(titles) == ["Bring it within the limits"]
   expect tab.texts(promises) == ["Then it weighs 938 gsm."]
-  tab.click(css(".remedies strong", text: "Bring it within the limits"))
+  tab.click(bring_within)
   expect shown(tab, "Hotel pool", "loop_height") == "9.00"
 }
 
@@ -67,8 +88,6 @@ test "a way out says \"as typed\" only if it leaves the towel as typed" {
     "As typed, it weighs 629 gsm.",
   ]
 }
-
-const bring_within = css(".remedies strong", text: "Bring it within the limits")
 
 test "border picks are brought to their limit, unless they're locked" {
   tab = open_all_columns()
@@ -109,24 +128,4 @@ test "with the weight open, one way out brings back the border and any setting t
   expect tab.has_text(css(".verdict > p"), "with picks 24 per cm and border picks 60 per cm.")
   tab.click(bring_within)
   expect shown_in(tab, "Hotel pool", ["picks", "border_picks"]) == ["24", "60"]
-}
-
-test "a way out puts back a loss whose answer was refused, and promises what it then gives" {
-  tab = open_all_columns()
-  clear(tab, "Harbor bath", "washing_loss")
-  enter(tab, "Harbor bath", "weight", "560")
-  expect shown_in(tab, "Harbor bath", ["washing_loss", "verdict"])
-    == ["Solved: 0", "Refused: nearest 537 gsm"]
-  tab.click(cell("Harbor bath", "name"))
-  expect tab.texts(promises)[0] == "Loop height 5.85 mm makes 560 gsm."
-  tab.click(css(".remedies strong", text: "Solve for loop height"))
-  expect shown_in(tab, "Harbor bath", ["washing_loss", "loop_height"]) == ["7", "Solved: 5.85"]
-}
-
-test "a way out keeps a setting's answer, even though it was refused" {
-  tab = open_tab("/")
-  tab.click(cell("Spa sheet", "name"))
-  tab.click(css(".remedies strong", text: "Solve for picks"))
-  expect shown_in(tab, "Spa sheet", ["loop_height", "picks", "verdict"])
-    == ["7.00", "Solved: 19", "Makes 689 gsm"]
 }
