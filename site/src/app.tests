@@ -1,9 +1,27 @@
 import json
 import test_tabs { BrowserTab, css, open_tab }
-import ./helpers { cell, column, open_all_columns, paste, shown }
+import ./helpers {
+  cell, column, enter, open_all_columns, order_total, paste, rows_of, shown, shown_in,
+}
 import ./sample { sample_sheet }
 
 with test_tabs
+
+test "README's example goes from a buyer's size and weight to the loop height and the yarn" {
+  tab = open_tab("/")
+  tab.click("Add style")
+  for (field, typed) in [
+    ("width", "50"), ("length", "100"), ("weight", "450 gsm"), ("quantity", "10,000"),
+  ] {
+    enter(tab, "Style 7", field, typed)
+  }
+
+  expect shown_in(tab, "Style 7", ["loop_height", "across", "loom", "warp", "verdict"])
+    == ["Solved: 3.86", "4", "Air-jet 260", "A", "Makes 450 gsm"]
+  tab.click("Yarn order")
+  expect rows_of(tab, ".by-style").last() == "Style 7 10,000 1,451.5 543.7 540.9 –"
+  expect order_total(tab) == "Order 26,403.0 kg, in 584 bags"
+}
 
 test "every report fits a phone" {
   tab = open_tab("/")

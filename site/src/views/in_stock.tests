@@ -57,6 +57,15 @@ test "a yarn that's both pile and ground has one stock, which the pile uses firs
   expect order_total(tab) == "Order 15,867.0 kg, in 351 bags"
 }
 
+test "a line that needs nothing stays, and leaves its yarn's stock to the next" {
+  tab = open_order()
+  for style in ["Hotel bath", "Hotel pool"] { enter(tab, style, "quantity", "0") }
+  type_stock(tab, "20/2", "1000")
+  expect lines_of(tab)[1..3]
+    == ["20/2 Pile warp 0.0 0.0 0.0 0", "20/2 Ground warp 2,527.8 1,000.0 1,527.8 34"]
+  expect order_total(tab) == "Order 12,005.8 kg, in 266 bags"
+}
+
 test "the stock that's used follows the grid, and Undo takes back each entry whole" {
   tab = open_order()
   type_stock(tab, "16/1", "6000")

@@ -143,6 +143,20 @@ test "a card names one value for a setting that's past a limit" {
   expect not tab.screen().contains("4.77")
 }
 
+test "with two settings past their limits, the first is marked, and the card names both" {
+  tab = open_tab("/")
+  for (field, typed) in [("weight", "330 gsm"), ("picks", "30"), ("ends", "20")] {
+    enter(tab, "Harbor bath", field, typed)
+  }
+
+  expect shown(tab, "Harbor bath", "verdict") == "Refused: picks past limit"
+  expect tab.texts(css(".at-fault")) == ["30"]
+  expect says(tab, "Harbor bath").ends_with(
+    "Within them, the nearest achievable weight is 380 gsm, with picks 12 per cm and ends 15 per cm."
+  )
+  expect tab.count(css(".remedies")) == 0
+}
+
 test "gsm can't set a size, but a towel's weight can" {
   tab = open_tab("/")
   toggle_locks(tab, "Harbor bath", ["width"])

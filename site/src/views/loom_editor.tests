@@ -1,7 +1,7 @@
 import test_tabs { css, open_tab, role }
 import unicode
 import ../helpers {
-  cell, column, open_mill, order_total, paste, press_keys, shown, shown_in, type_over,
+  cell, clear, column, open_mill, order_total, paste, press_keys, shown, shown_in, type_over,
 }
 
 with test_tabs
@@ -69,4 +69,21 @@ test "a loom can be picked from the list or pasted, and looking at the list chan
     paste(tab, "Harbor face", "loom", pasted)
     expect shown(tab, "Harbor face", "loom") == "Rapier 220"
   }
+}
+
+test "a paste that names an unknown loom changes no row, and a Loom cell can't be cleared" {
+  tab = open_tab("/")
+  paste(tab, "Harbor bath", "loom", "Rapier 220\nNope")
+  expect tab.has_text(css(".toasts"), "No loom is called Nope. Nothing was changed.")
+  clear(tab, "Harbor face", "loom")
+  expect tab.has_text(css(".styles"), "Choose one of the mill's looms.")
+  expect column(tab, "loom")[..3] == ["Air-jet 260", "Air-jet 260", "Rapier 220"]
+}
+
+test "a name that's been typed is taken when another cell is clicked" {
+  tab = open_tab("/")
+  tab.click(cell("Harbor face", "loom"))
+  press_keys(tab, "Rapier 340")
+  tab.click(cell("Harbor bath", "name"))
+  expect shown(tab, "Harbor face", "loom") == "Rapier 340"
 }

@@ -1,7 +1,7 @@
 import test_tabs { BrowserTab, css, open_tab }
 import ../helpers {
-  allow_for, cell, column, enter, give_border, loom_cell, open_mill, paste, rows_of, save_unheard,
-  set_loom, shown, shown_in,
+  allow_for, cell, choose_new, column, enter, give_border, loom_cell, open_mill, paste, rows_of,
+  save_unheard, set_loom, shown, shown_in,
 }
 
 with test_tabs
@@ -58,6 +58,22 @@ test "a loom can be added, and removed once no style is on it" {
   enter(tab, "Harbor face", "loom", "Loom 4")
   tab.click("Remove Rapier 220")
   expect rows_of(tab, ".looms").size == 3 and shown(tab, "Harbor face", "across") == "7"
+}
+
+test "the last loom can't be removed, and a new style goes on it" {
+  tab = open_mill()
+  choose_new(tab, "No styles, with these looms")
+  tab.click("Replace")
+  for loom in ["Air-jet 260", "Rapier 220", "Rapier 340"] {
+    tab.click(loom_cell(0, 0))
+    tab.click("Remove {loom}")
+  }
+
+  expect tab.has_text(css(".toasts"), "The mill needs at least one loom.")
+  expect tab.texts(css(".looms td[data-label=Loom]")) == ["Rapier 340"]
+  tab.click("Add style")
+  expect shown_in(tab, "Style 1", ["loom", "across", "loop_height"])
+    == ["Rapier 340", "3", "Solved: 4.76"]
 }
 
 test "F4 among the looms doesn't lock a style's cell" {

@@ -47,6 +47,17 @@ test "clearing another cell puts back a size whose answer was refused" {
     == ["33", "Solved: 3.00", "Refused: nearest 49.2 g"]
 }
 
+test "clearing the weight puts back a flat border whose answer was refused" {
+  tab = open_all_columns()
+  fields: List<Str> = ["border", "loop_height", "weight", "verdict"]
+  clear(tab, "Harbor hand", "border")
+  enter(tab, "Harbor hand", "weight", "600")
+  expect shown_in(tab, "Harbor hand", fields)
+    == ["Solved: 0", "4.71", "600 gsm", "Refused: nearest 525 gsm"]
+  clear(tab, "Harbor hand", "weight")
+  expect shown_in(tab, "Harbor hand", fields) == ["4", "4.71", "Solved: 500 gsm", "Makes 500 gsm"]
+}
+
 test "no other cell can be opened while the open weight shows ?" {
   tab = open_tab("/")
   enter(tab, "Hotel pool", "picks", "30")

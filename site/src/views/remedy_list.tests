@@ -1,5 +1,7 @@
 import test_tabs { css, open_tab }
-import ../helpers { cell, clear, enter, give_border, open_all_columns, shown, shown_in }
+import ../helpers {
+  cell, clear, enter, give_border, open_all_columns, open_mill, set_loom, shown, shown_in,
+}
 
 with test_tabs
 
@@ -23,6 +25,17 @@ test "each way out of a refusal does what it says" {
 
   expect offers[0] == "Picks 19 per cm makes 689 gsm."
   expect offers[6] == "Loop height 7.00 mm makes 661 gsm."
+}
+
+test "a target that's too light can only be changed to the nearest weight" {
+  tab = open_tab("/")
+  enter(tab, "Harbor bath", "weight", "300")
+  tab.click(cell("Harbor bath", "name"))
+  expect tab.texts(titles) == ["Accept the nearest weight"]
+  expect tab.texts(promises) == ["Loop height 3.00 mm makes 402 gsm."]
+  tab.click(titles)
+  expect shown_in(tab, "Harbor bath", ["weight", "loop_height", "verdict"])
+    == ["402 gsm", "Solved: 3.00", "Makes 402 gsm"]
 }
 
 test "a way out keeps a setting's answer, even though it was refused" {
@@ -102,6 +115,18 @@ test "border picks are brought to their limit, unless they're locked" {
   expect tab.count(titles) == 0
   clear(tab, "Harbor bath", "border_picks")
   expect shown(tab, "Harbor bath", "border_picks") == "Locked: 70"
+}
+
+test "border picks that are past one loom's limit can move to a loom that allows them" {
+  tab = open_mill()
+  set_loom(tab, 2, 8, "80")
+  for step in ["Borders", "Loom card"] { tab.click(step) }
+  give_border(tab, "Harbor bath", "20/2", "70")
+  tab.click(cell("Harbor bath", "border_weft"))
+  expect tab.texts(css(".hint"))[0].ends_with("Air-jet 260 allows 12 to 48 Ne.")
+  expect tab.texts(titles) == ["Bring it within the limits", "Move to Rapier 340"]
+  expect tab.texts(promises)
+    == ["Loop height 4.34 mm makes 500 gsm.", "Loop height 4.25 mm makes 500 gsm."]
 }
 
 test "a border weft is brought to its limit" {
