@@ -27,7 +27,7 @@ pub fn bands(towel: Towel, mill: Allowances) -> [Band; 5] {
   claim 0 <= result[0].picks - result[4].picks <= 1
 
   counts = weave(towel, mill)
-  border = band_of(:border, counts.border_picks, towel)
+  border = band_of(:border, counts.picks_per_border, towel)
   [
     band_of(:hem, counts.flat_picks.ceil_div(2), towel),
     border,

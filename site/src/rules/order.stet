@@ -115,7 +115,7 @@ pub proof fn no_buyer_is_left_short(sheet: Sheet) {
   claim every plan in plans {
     every role: Role {
       if plan.outcome is :made(towel)
-          and (role != :border_weft or weave(towel, plan.job.mill).border_picks > 0) {
+          and (role != :border_weft or weave(towel, plan.job.mill).picks_per_border > 0) {
         any line in order { line.role == role and line.yarn == towel.yarn(role) }
       }
     }

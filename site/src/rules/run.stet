@@ -128,7 +128,7 @@ spec fn Run.goes_as_far(self, role: Role, grams: Int, micrometers: Int) -> Bool 
 
 // The yarn that the run needs for one use, if it needs any.
 pub fn Run.yarn(self, role: Role) -> Yarn? {
-  claim (result is none) == (role == :border_weft and weave(@towel, @mill).border_picks == 0)
+  claim (result is none) == (role == :border_weft and weave(@towel, @mill).picks_per_border == 0)
   claim if result is some(yarn) { yarn == @towel.yarn(role) }
 
   if @towel.has_yarn_for(role) { @towel.yarn(role) } else { none }

@@ -19,8 +19,8 @@ pub data Weave {
   pile_ends: Threads,
   loop_rows: Threads,
   flat_picks: Threads,
-  // These are in each dobby border. A plain border's are among the flat picks.
-  border_picks: Threads,
+  // Only a dobby border has these. A plain border's are among the flat picks.
+  picks_per_border: Threads,
 }
 
 pub fn Weave.terry_picks(self) -> Int { @loop_rows * picks_per_loop }
@@ -31,10 +31,10 @@ pub fn Weave.weft_picks(self) -> Int {
   @terry_picks() + @flat_picks
 }
 
-pub fn Weave.border_weft_picks(self) -> Int { 2 * @border_picks }
+pub fn Weave.border_weft_picks(self) -> Int { 2 * @picks_per_border }
 
 // Every pick in the towel, whatever its yarn.
-pub spec fn Weave.all_picks(self) -> Int { 3 * @loop_rows + @flat_picks + 2 * @border_picks }
+pub spec fn Weave.all_picks(self) -> Int { 3 * @loop_rows + @flat_picks + 2 * @picks_per_border }
 
 // The washed piece before its hems are turned, in millimeters.
 pub fn cut_width(towel: Towel) -> Int { towel.width.units + 2 * towel.side_hem.units }
@@ -113,10 +113,10 @@ pub fn weave(towel: Towel, mill: Allowances) -> Weave {
 
   // A dobby border's picks cover it, with less than one to spare.
   claim if is_plain(towel) {
-    result.border_picks == 0
+    result.picks_per_border == 0
   } else {
-    picks_cover_border(result.border_picks, towel)
-      and not picks_cover_border(result.border_picks - 1, towel)
+    picks_cover_border(result.picks_per_border, towel)
+      and not picks_cover_border(result.picks_per_border - 1, towel)
   }
 
   terry = terry_length(towel)
@@ -126,7 +126,7 @@ pub fn weave(towel: Towel, mill: Allowances) -> Weave {
     pile_ends: ends_for(towel.width.units, towel, mill),
     loop_rows: picks_for(terry, towel.picks, towel).ceil_div(picks_per_loop),
     flat_picks: picks_for(flat, towel.picks, towel),
-    border_picks: if towel.is_dobby() {
+    picks_per_border: if towel.is_dobby() {
       picks_for(towel.border.units, towel.border_density(), towel)
     } else {
       0
@@ -151,7 +151,7 @@ pub spec fn is_rounded_down(number: Int, numerator: Int, denominator: Int) -> Bo
 
 // The next three are in micrometers. Greige is the cloth as it leaves the loom.
 pub fn Weave.greige_length(self, towel: Towel) -> Int {
-  spec borders = 2 * @border_picks * 10_000 / (towel.border_picks else towel.picks)
+  spec borders = 2 * @picks_per_border * 10_000 / (towel.border_picks else towel.picks)
   claim is_rounded_down(result - borders, @weft_picks() * 10_000, towel.picks)
 
   @weft_picks() * 10_000 / towel.picks + @border_weft_picks() * 10_000 / towel.border_density()
@@ -254,7 +254,7 @@ pub fn masses(towel: Towel, mill: Allowances) -> Masses {
 // the rest as the weft.
 pub proof fn every_pick_is_weighed_once(towel: Towel, mill: Allowances) {
   spec (threads, mass) = (weave(towel, mill), masses(towel, mill))
-  spec in_borders = 2 * threads.border_picks
+  spec in_borders = 2 * threads.picks_per_border
   claim mass.weft == milligrams_of(
     towel.weft,
     (threads.all_picks() - in_borders) * threads.ground_ends * 10 / towel.ends,

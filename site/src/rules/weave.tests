@@ -8,7 +8,7 @@ test "a bath towel's threads allow for its hems, its washing and the loom's draw
     pile_ends: 962,
     loop_rows: 830,
     flat_picks: 288,
-    border_picks: 0,
+    picks_per_border: 0,
   }
 
   expect weave(bath_towel, Allowances {}) == expected
@@ -36,7 +36,7 @@ test "a dobby border has its own picks, and the flat picks cover only the hems" 
     pile_ends: 962,
     loop_rows: 830,
     flat_picks: 96,
-    border_picks: 266,
+    picks_per_border: 266,
   }
 
   // That's 2,586 picks at 18 to the centimeter, and 532 at 50.

@@ -76,7 +76,7 @@ view Settings(plan: Plan, towel: Towel) {
     if towel.is_dobby() {
       <h4>"The two dobby borders"</h4>
       <dl class="figures dobby">
-        <Figure label="Picks in each">{@threads.border_picks.with_commas()}</Figure>
+        <Figure label="Picks in each">{@threads.picks_per_border.with_commas()}</Figure>
         <Figure label="Picks per cm">"{towel.border_density()}"</Figure>
         <YarnFigure towel={towel} mill={plan.job.mill} role={:border_weft}/>
       </dl>

@@ -15,7 +15,7 @@ const order_columns = [
   plain("role", "Use", width: 104),
   figure("needed", "Needed\nkg", width: 74),
   figure("from_stock", "From stock\nkg", width: 90),
-  figure("kilograms", "Order\nkg", width: 74),
+  figure("to_buy", "Order\nkg", width: 74),
   figure("bags", "Bags\n100 lb", width: 56),
   plain("styles", "For", width: 190),
 ]

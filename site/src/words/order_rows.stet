@@ -6,14 +6,14 @@ import ../rules/purchase { Purchase }
 import ../rules/run { Run }
 import ./figures
 
-// The kilograms and the bags are what's left to buy.
+// The three weights are in kilograms, and the bags hold what's left to buy.
 pub data OrderRow {
   yarn: Text,
   role: Text,
   styles: Text,
   needed: Text,
   from_stock: Text,
-  kilograms: Text,
+  to_buy: Text,
   bags: Text,
 }
 
@@ -27,7 +27,7 @@ pub fn order_row(purchase: Purchase, runs: [Run]) -> OrderRow {
     styles: runs.filter(run => line.is_for(run)).map(run => run.name).join(", "),
     needed: figures.fixed(purchase.needed.tenths(), 1),
     from_stock: figures.fixed(purchase.from_stock, 1),
-    kilograms: figures.fixed(line.tenths(), 1),
+    to_buy: figures.fixed(line.tenths(), 1),
     bags: line.bags().with_commas(),
   }
 }
@@ -68,7 +68,7 @@ pub fn order_csv(rows: [OrderRow]) -> Text {
   out.write_row(["Yarn", "Use", "Kilograms", "Bags of 100 lb", "Styles"])
   for row in rows {
     // A spreadsheet would take a bare 20/2 for a date.
-    (kilograms, bags) = (row.kilograms.replace(",", ""), row.bags.replace(",", ""))
+    (kilograms, bags) = (row.to_buy.replace(",", ""), row.bags.replace(",", ""))
     out.write_row(["Ne {row.yarn}", row.role, kilograms, bags, row.styles])
   }
 

@@ -16,7 +16,7 @@ fn tenths_in(text: Str) -> Int {
 
 test "a line is never written as less than is needed, and the total adds up" (a: u32, b: u32) {
   lines = [line_of(a), line_of(b)]
-  written = rows_for(lines).map(row => tenths_in(row.kilograms))
+  written = rows_for(lines).map(row => tenths_in(row.to_buy))
   for i, line in lines { expect 0 <= written[i] * 100 - line.grams < 100 }
   expect tenths_in(total_kilograms(lines)) == written.sum()
 }
@@ -24,9 +24,9 @@ test "a line is never written as less than is needed, and the total adds up" (a:
 test "as they're written, From stock and Order add up to Needed" (a: u32, b: u32, held: Kilograms) {
   lines = [line_of(a), line_of(b)]
   rows = rows_for(lines, held: held)
-  expect rows.map(row => row.needed) == rows_for(lines).map(row => row.kilograms)
+  expect rows.map(row => row.needed) == rows_for(lines).map(row => row.to_buy)
   for row in rows {
-    expect tenths_in(row.from_stock) + tenths_in(row.kilograms) == tenths_in(row.needed)
+    expect tenths_in(row.from_stock) + tenths_in(row.to_buy) == tenths_in(row.needed)
   }
 
   expect rows.sum(row => tenths_in(row.from_stock))
