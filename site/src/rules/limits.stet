@@ -1,7 +1,7 @@
-// What a style can come to when a setting or a border's cell has been typed past its loom's limit.
+// Finds the cells that have been typed past their loom's limits, and brings them back.
 import ./loom { Loom, settings }
 import ./solver { Job }
-import ./towel { Dobby, Measure, Role, Towel, Yarn, have_same_dobby }
+import ./towel { Dobby, Measure, Role, Towel, Yarn }
 
 must not panic
 
@@ -79,83 +79,6 @@ pub fn within_limits(job: Job) -> Towel {
   }
 
   towel
-}
-
-// Whether the loom can weave the towel, and it's the corrected one but for the open cell and this
-// setting. With the weight open there's no target to move the setting for, so it stays at its
-// limit.
-spec fn is_within_reach(job: Job, setting: Measure, towel: Towel) -> Bool {
-  corrected = within_limits(job)
-  job.loom.can_weave(towel, job.mill)
-    and (every role: Role { towel.yarn(role).plies == corrected.yarn(role).plies })
-    and have_same_dobby(towel, corrected)
-    and every measure: Measure {
-      job.open == :measure(measure)
-        or (measure == setting and job.open is not :weight)
-        or towel.get(measure) == corrected.get(measure)
-    }
-}
-
-// The towel that's nearest to the target, with `setting` anywhere within its limits and the open
-// cell solved again. Any other cell that's past a limit is brought back to it.
-pub fn nearest_within_limits(job: Job, setting: Measure) -> Towel? {
-  proved require not job.asks_size_from_gsm()
-
-  // The weight that's shown can be achieved: the loom can weave this very towel.
-  claim if result is some(towel) { is_within_reach(job, setting, towel) }
-
-  // No buyer is told that a weight is the nearest when another value of the setting comes nearer.
-  claim if result is some(towel) {
-    job.open is :weight or every other: Towel {
-      if is_within_reach(job, setting, other) { job.error(towel) <= job.error(other) }
-    }
-  }
-
-  // There's always one to show, unless the loom can weave none of them.
-  claim (result is none) == (every towel: Towel { not is_within_reach(job, setting, towel) })
-
-  // The card offers to solve for this setting too, and mustn't name two values for one weight.
-  if job.open is :nothing and past_limits(job) == [setting] {
-    return Job { ..job, towel: within_dobby_limits(job) }.by_opening(setting)
-  }
-
-  corrected = within_limits(job)
-  limit = corrected.get(setting)
-  (least, most) = if job.open is :weight {
-    (limit, limit)
-  } else {
-    job.loom.limits(setting, corrected)
-  }
-
-  var found = List<Towel>()
-  for steps in max(least, setting.low)..=min(most, setting.high) {
-    invariant every towel in found { is_within_reach(job, setting, towel) }
-    invariant every other: Towel {
-      if is_within_reach(job, setting, other) and other.get(setting) < steps {
-        any towel in found { job.open is :weight or job.error(towel) <= job.error(other) }
-      }
-    }
-
-    tried = Job { ..job, towel: corrected.having(setting, steps) }
-    prove every other: Towel {
-      if tried.permits(other) { is_within_reach(job, setting, other) }
-    }
-
-    prove every other: Towel {
-      if is_within_reach(job, setting, other) and other.get(setting) == steps {
-        tried.permits(other)
-      }
-    }
-
-    if tried.solve() is :made(towel) | :missed(_, towel) { found.push(towel) }
-  }
-
-  // Of those that are equally near, the least change from what was typed.
-  nearest = try found.min_by(towel => (job.error(towel), (towel.get(setting) - limit).abs()))
-
-  // Saying this here keeps the proof steady.
-  prove every towel in found { job.error(nearest) <= job.error(towel) }
-  nearest
 }
 
 // The typed settings that are past a limit.

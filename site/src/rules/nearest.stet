@@ -1,10 +1,10 @@
 // The towel whose weight a refused style's card calls the nearest achievable.
-import ./limits { is_dobby_brought_back, nearest_within_limits, within_dobby_limits }
+import ./limits { is_dobby_brought_back, past_limits, within_dobby_limits, within_limits }
 import ./loom { settings }
 import ./plan { Plan, has_no_size_from_gsm }
 import ./solver { Job }
 import ./style { Style }
-import ./towel { Towel, differ_only_in }
+import ./towel { Measure, Role, Towel, differ_only_in, have_same_dobby }
 
 must not panic
 
@@ -50,8 +50,85 @@ pub fn nearest_achievable(plan: Plan) -> Towel? {
     :blocked(:outside(setting)) => nearest_within_limits(plan.job, setting)
     :blocked(:dobby_outside(_)) => nearest_at_dobby_limits(plan)
     :missed(_, _) if plan.style.open is :nothing => nearest_by_one_setting(plan.style, plan.job)
-    else => plan.nearest()
+    else => plan.result_towel()
   }
+}
+
+// Whether the loom can weave the towel, and it's the corrected one but for the open cell and this
+// setting. With the weight open there's no target to move the setting for, so it stays at its
+// limit.
+spec fn is_within_reach(job: Job, setting: Measure, towel: Towel) -> Bool {
+  corrected = within_limits(job)
+  job.loom.can_weave(towel, job.mill)
+    and (every role: Role { towel.yarn(role).plies == corrected.yarn(role).plies })
+    and have_same_dobby(towel, corrected)
+    and every measure: Measure {
+      job.open == :measure(measure)
+        or (measure == setting and job.open is not :weight)
+        or towel.get(measure) == corrected.get(measure)
+    }
+}
+
+// The towel that's nearest to the target, with `setting` anywhere within its limits and the open
+// cell solved again. Any other cell that's past a limit is brought back to it.
+fn nearest_within_limits(job: Job, setting: Measure) -> Towel? {
+  proved require not job.asks_size_from_gsm()
+
+  // The weight that's shown can be achieved: the loom can weave this very towel.
+  claim if result is some(towel) { is_within_reach(job, setting, towel) }
+
+  // No buyer is told that a weight is the nearest when another value of the setting comes nearer.
+  claim if result is some(towel) {
+    job.open is :weight or every other: Towel {
+      if is_within_reach(job, setting, other) { job.error(towel) <= job.error(other) }
+    }
+  }
+
+  // There's always one to show, unless the loom can weave none of them.
+  claim (result is none) == (every towel: Towel { not is_within_reach(job, setting, towel) })
+
+  // The card offers to solve for this setting too, and mustn't name two values for one weight.
+  if job.open is :nothing and past_limits(job) == [setting] {
+    return Job { ..job, towel: within_dobby_limits(job) }.by_opening(setting)
+  }
+
+  corrected = within_limits(job)
+  limit = corrected.get(setting)
+  (least, most) = if job.open is :weight {
+    (limit, limit)
+  } else {
+    job.loom.limits(setting, corrected)
+  }
+
+  var found = List<Towel>()
+  for steps in max(least, setting.low)..=min(most, setting.high) {
+    invariant every towel in found { is_within_reach(job, setting, towel) }
+    invariant every other: Towel {
+      if is_within_reach(job, setting, other) and other.get(setting) < steps {
+        any towel in found { job.open is :weight or job.error(towel) <= job.error(other) }
+      }
+    }
+
+    tried = Job { ..job, towel: corrected.having(setting, steps) }
+    prove every other: Towel {
+      if tried.permits(other) { is_within_reach(job, setting, other) }
+    }
+
+    prove every other: Towel {
+      if is_within_reach(job, setting, other) and other.get(setting) == steps {
+        tried.permits(other)
+      }
+    }
+
+    if tried.solve().towel() is some(towel) { found.push(towel) }
+  }
+
+  // Of those that are equally near, the least change from what was typed.
+  nearest = try found.min_by(towel => (job.error(towel), (towel.get(setting) - limit).abs()))
+
+  // Saying this here keeps the proof steady.
+  prove every towel in found { job.error(nearest) <= job.error(towel) }
+  nearest
 }
 
 // What the row comes to with each border cell at the limit that it passed.
@@ -78,7 +155,7 @@ fn nearest_at_dobby_limits(plan: Plan) -> Towel? {
   }
 
   job = Job { ..plan.job, towel: within_dobby_limits(plan.job) }
-  (:made(towel) | :missed(_, towel)) = job.solve() else return none
+  towel = try job.solve().towel()
   if job.open is :nothing { nearest_by_one_setting(plan.style, job) } else { towel }
 }
 

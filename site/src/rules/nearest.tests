@@ -1,7 +1,8 @@
 import ./cell { entry_in }
-import ./helpers { with_one_style }
+import ./helpers { asking, test_loom, with_one_style }
+import ./loom { Loom }
 import ./sheet { Sheet }
-import ./towel { LoopHeight, Measure, bath_towel }
+import ./towel { LoopHeight, Yarn, bath_towel }
 import ./weight { Weight }
 
 type Gsm = Int where 200 <= it <= 1600
@@ -18,7 +19,7 @@ fn typed_in(towel: Towel, gsm: Gsm) -> Sheet {
 // What the planner would get by clearing that cell, which is none if it's locked.
 fn by_clearing(sheet: Sheet, setting: Measure) -> Towel? {
   opened = sheet.preview(sheet.styles[0], [:open(:measure(setting))]) catch _ { return none }
-  sheet.plan(opened).nearest()
+  sheet.plan(opened).result_towel()
 }
 
 test "the nearest is the first of the best that clearing a cell gives, or else the towel as typed" (
@@ -48,4 +49,20 @@ test "for a setting that's past a limit, the nearest is what clearing its cell g
   plan = sheet.plans()[0]
   expect plan.outcome == :blocked(:outside(setting))
   expect nearest_achievable(plan) is some(towel) and by_clearing(sheet, setting) == towel
+}
+
+test "the open cell is solved again, and stops at its own limit" {
+  typed = Towel { ..bath_towel, picks: 30 }
+  expect nearest_within_limits(asking(typed, 900), :picks)
+    == Towel { ..bath_towel, picks: 22, loop_height: 7 }
+  expect nearest_within_limits(asking(typed, 900, open: :nothing), :picks)
+    == Towel { ..bath_towel, picks: 22 }
+}
+
+test "there's no nearest towel if it's too wide as well, or if no count suits its plies" {
+  expect nearest_within_limits(asking(Towel { ..bath_towel, picks: 30, width: 250 }, 500), :picks)
+    is none
+  fine_only = Loom { ..test_loom, coarsest: 30, finest: 40 }
+  four_ply = asking(Towel { ..bath_towel, pile: Yarn { count: 100, plies: 4 } }, 500)
+  expect nearest_within_limits(Job { ..four_ply, loom: fine_only }, :pile) is none
 }

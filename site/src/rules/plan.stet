@@ -36,9 +36,9 @@ pub fn Plan.made(self) -> Towel? {
   if @outcome is :made(towel) { towel } else { none }
 }
 
-// The towel that will be woven, or else the nearest that the open cell gives. With no cell open,
-// that's just the towel as typed, so see `nearest_achievable`.
-pub fn Plan.nearest(self) -> Towel? {
+// The towel whose weight is in the row's Result, accepted or not. It's the one as typed, with the
+// solver's answer in any open cell.
+pub fn Plan.result_towel(self) -> Towel? {
   // What goes to the loom has every locked value just as it was typed.
   claim if result is some(towel) {
     every cell in @style.locked {
@@ -49,11 +49,11 @@ pub fn Plan.nearest(self) -> Towel? {
   // Nothing varies a border's weft or picks to reach a weight, whether or not they're locked.
   claim if result is some(towel) { have_same_dobby(towel, @style.towel) }
 
-  if @outcome is :made(towel) | :missed(_, towel) { towel } else { none }
+  @outcome.towel()
 }
 
-pub fn Plan.nearest_weight(self) -> Weight? {
-  steps = @job.weight_of(try @nearest())
+pub fn Plan.result_weight(self) -> Weight? {
+  steps = @job.weight_of(try @result_towel())
   Weight { steps: try Steps.of(steps), unit: @style.target.unit }
 }
 
@@ -83,6 +83,6 @@ pub fn Plan.shown(self, cell: Cell) -> Entry? {
   }
 
   if not @style.is_open(cell) { return @style.entry(cell) }
-  if cell is :measure(measure) { return entry_in(try @nearest(), measure) }
-  Entry.weight(try @nearest_weight())
+  if cell is :measure(measure) { return entry_in(try @result_towel(), measure) }
+  Entry.weight(try @result_weight())
 }

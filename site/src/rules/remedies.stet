@@ -53,7 +53,7 @@ fn ideas(sheet: Sheet, refused: Plan) -> List<(Idea, List<Change>)> {
   }
 
   for loom in sheet.looms { found.push((:move_loom, [:enter(:loom(loom.id))])) }
-  if refused.nearest_weight() is some(weight) {
+  if refused.result_weight() is some(weight) {
     idea: Idea = if refused.style.open is :nothing { :accept_as_typed } else { :accept_nearest }
     found.push((idea, [:enter(:weight(weight))]))
   }

@@ -22,5 +22,5 @@ test "a missed target can always be changed to the weight shown, whichever cell 
   offers = remedies(sheet, plan).filter(remedy => remedy.idea == idea)
   has_no_weight = open is some(:width | :length) and unit == :gsm
   expect offers.map(remedy => some(remedy.plan.style.target))
-    == if plan.made() is none and not has_no_weight { [plan.nearest_weight()] } else { [] }
+    == if plan.made() is none and not has_no_weight { [plan.result_weight()] } else { [] }
 }

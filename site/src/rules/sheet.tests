@@ -15,7 +15,7 @@ test "a value that's entered in the open cell wins over its answer" {
   var (sheet, id) = with_one_style()
   loop_height = Entry.number(Number { measure: :loop_height, steps: 500 })
   sheet.change_style(id, [:enter(loop_height), :open(:weight)])
-  expect sheet.plans()[0].nearest_weight()?.steps == 513
+  expect sheet.plans()[0].result_weight()?.steps == 513
 }
 
 const thirty_picks = Change.enter(:number(Number { measure: :picks, steps: 30 }))

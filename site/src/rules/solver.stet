@@ -20,7 +20,12 @@ pub data Job { towel: Towel, target: Weight, open: Open, loom: Loom, mill: Allow
 // the tolerance of it.
 pub type Miss = too_heavy | too_light | off_target
 
-pub type Outcome = made(Towel) | missed(miss: Miss, nearest: Towel) | blocked(Fault) | size_from_gsm
+pub type Outcome = made(Towel) | missed(Miss, Towel) | blocked(Fault) | size_from_gsm
+
+// The towel that the solver chose, whether or not it meets the target.
+pub fn Outcome.towel(self) -> Towel? {
+  if self is :made(towel) | :missed(_, towel) { towel } else { none }
+}
 
 // Gsm hardly depends on a towel's size, so any width or length that it gave would be made up.
 pub fn Job.asks_size_from_gsm(self) -> Bool {
@@ -214,8 +219,7 @@ pub fn Job.by_opening(self, measure: Measure) -> Towel? {
     if opened.permits(other) { result is some(towel) and @error(towel) <= @error(other) }
   }
 
-  outcome = Job { ..self, open: :measure(measure) }.solve()
-  if outcome is :made(towel) | :missed(_, towel) { towel } else { none }
+  Job { ..self, open: :measure(measure) }.solve().towel()
 }
 
 // The open cell is given its easiest value first, so that the fault is one of the typed cells'.

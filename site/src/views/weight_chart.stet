@@ -72,7 +72,7 @@ pub view WeightChart(plan: Plan) {
         }
       }
       if plan.style.open is not :weight { <Target plot={plot}/> }
-      if plan.nearest() is some(towel) {
+      if plan.result_towel() is some(towel) {
         <circle
           class="answer"
           class.refused={plan.made() is none}
