@@ -2,7 +2,7 @@
 import json { Json }
 import ./loom { Name }
 import ./solver { Open }
-import ./towel { BorderDensity, Dobby, Measure, Towel, Yarn }
+import ./towel { BorderDensity, Dobby, Measure, Towel, TowelCell, Yarn }
 import ./weight { Weight }
 
 must not panic
@@ -47,23 +47,23 @@ pub fn Entry.cell(self) -> Cell {
   }
 }
 
-pub fn entry_in(towel: Towel, measure: Measure) -> Entry {
-  claim result.cell() == :measure(measure)
-
-  match measure {
-    :pile => :yarn(:pile, towel.pile)
-    :ground => :yarn(:ground, towel.ground)
-    :weft => :yarn(:weft, towel.weft)
-    else => :number(Number { measure, steps: towel.get(measure) })
+pub fn cell_in_row(cell: TowelCell) -> Cell {
+  match cell {
+    :measure(measure) => :measure(measure)
+    :dobby(dobby) => :dobby(dobby)
   }
 }
 
-pub fn dobby_entry_in(towel: Towel, dobby: Dobby) -> Entry {
-  claim result.cell() == :dobby(dobby)
+pub fn entry_in(towel: Towel, cell: TowelCell) -> Entry {
+  claim result.cell() == cell_in_row(cell)
 
-  match dobby {
-    :border_weft => :border_weft(towel.border_weft)
-    :border_picks => :border_picks(towel.border_picks)
+  match cell {
+    :measure(:pile) => :yarn(:pile, towel.pile)
+    :measure(:ground) => :yarn(:ground, towel.ground)
+    :measure(:weft) => :yarn(:weft, towel.weft)
+    :measure(measure) => :number(Number { measure, steps: towel.get(measure) })
+    :dobby(:border_weft) => :border_weft(towel.border_weft)
+    :dobby(:border_picks) => :border_picks(towel.border_picks)
   }
 }
 

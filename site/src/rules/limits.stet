@@ -1,7 +1,7 @@
 // Finds the cells that have been typed past their loom's limits, and brings them back.
-import ./loom { Loom, settings }
+import ./loom { Loom, limited_cells }
 import ./solver { Job }
-import ./towel { Dobby, Measure, Role, Towel, Yarn }
+import ./towel { Measure, Role, Towel, TowelCell, Yarn }
 
 must not panic
 
@@ -47,56 +47,33 @@ spec fn is_brought_back(loom: Loom, typed: Towel, towel: Towel) -> Bool {
     }
 }
 
-// The towel with each border cell that's past a limit brought back to that limit.
-pub fn within_dobby_limits(job: Job) -> Towel {
-  claim is_dobby_brought_back(job.loom, job.towel, result)
-  claim result
-    == Towel { ..job.towel, border_weft: result.border_weft, border_picks: result.border_picks }
+// The typed cells that are past a limit.
+pub fn past_limits(job: Job) -> List<TowelCell> {
+  claim every cell: TowelCell { result.has(cell) == job.is_typed_past_limit(cell) }
 
-  var towel = job.towel
-  if edit towel.border_picks is some(picks) {
-    (least, most) = job.loom.dobby_limits(:border_picks, job.towel)
-    picks = min(max(picks, least), most)
-  }
-
-  if edit towel.border_weft is some(yarn) {
-    (least, most) = job.loom.dobby_limits(:border_weft, job.towel)
-    yarn.count = min(min(max(yarn.count, least), most), Measure.weft.high)
-  }
-
-  towel
+  limited_cells.filter(cell => not job.solves_for(cell) and not job.loom.allows(cell, job.towel))
 }
 
-// The same, with each setting brought back too.
+// The towel with each cell that's past a limit brought back to that limit.
 pub fn within_limits(job: Job) -> Towel {
   claim is_brought_back(job.loom, job.towel, result)
 
-  var towel = within_dobby_limits(job)
-  for measure in settings {
-    (least, most) = job.loom.limits(measure, towel)
-    steps = min(max(towel.get(measure), least), most)
-    towel = towel.having(measure, steps.clamp(measure.low, measure.high))
-  }
+  var towel = job.towel
+  for cell in limited_cells { towel = brought_back(job.loom, towel, cell) }
 
   towel
 }
 
-// The typed settings that are past a limit.
-pub fn past_limits(job: Job) -> List<Measure> {
-  claim every measure: Measure {
-    result.has(measure)
-      == (job.loom.is_past_limit(measure, job.towel) and job.open != :measure(measure))
+fn brought_back(loom: Loom, towel: Towel, cell: TowelCell) -> Towel {
+  typed = towel.steps_in(cell) else return towel
+  (least, most) = loom.limits(cell, towel)
+  steps = min(max(typed, least), most)
+  match cell {
+    :measure(measure) => towel.having(measure, steps.clamp(measure.low, measure.high))
+    :dobby(:border_picks) => Towel { ..towel, border_picks: steps }
+    :dobby(:border_weft) => {
+      yarn = Yarn { ..towel.yarn(:border_weft), count: min(steps, Measure.weft.high) }
+      Towel { ..towel, border_weft: yarn }
+    }
   }
-
-  settings.filter(
-    measure => job.open != :measure(measure) and not job.loom.allows(measure, job.towel)
-  )
-}
-
-pub fn past_dobby_limits(job: Job) -> List<Dobby> {
-  claim every dobby: Dobby {
-    result.has(dobby) == job.loom.is_past_dobby_limit(dobby, job.towel)
-  }
-
-  Dobby.all.filter(dobby => not job.loom.allows_dobby(dobby, job.towel))
 }

@@ -2,7 +2,7 @@
 import fields
 import json { Json }
 import ./allowances { Allowances }
-import ./towel { BorderDensity, Count, Density, Dobby, LoopHeight, Measure, Strip, Towel, Yarn }
+import ./towel { BorderDensity, Count, Density, LoopHeight, Measure, Strip, Towel, TowelCell, Yarn }
 import ./weave { reed_width, terry_length }
 
 must not panic
@@ -37,28 +37,25 @@ pub data Loom {
 pub Loom is Json
 pub Loom is fields.Fields
 
-// The measures that a loom has limits for. They're the planner's to choose, unlike the buyer's size
-// or the wash's shrinkage.
+// The measures that are the planner's to choose, unlike the buyer's size or the wash's shrinkage.
 pub const settings: List<Measure> = [:loop_height, :picks, :ends, :pile, :ground, :weft]
 
-// The least and the most that the loom allows of one measure, in that measure's steps.
-pub fn Loom.limits(self, measure: Measure, towel: Towel) -> (Int, Int) {
-  match measure {
-    :loop_height => (@lowest_loop.units, @highest_loop.units)
-    :picks => (@fewest_picks, @most_picks)
-    :ends => (@fewest_ends, @most_ends)
-    :pile => @counts_for(towel.pile)
-    :ground => @counts_for(towel.ground)
-    :weft => @counts_for(towel.weft)
-    else => (measure.low, measure.high)
-  }
-}
+// The cells that a loom has limits for, in the order that a refusal names them.
+pub const limited_cells: List<TowelCell> = settings.map(setting => TowelCell.measure(setting))
+  + [:dobby(:border_picks), :dobby(:border_weft)]
 
-// The same for one of a dobby border's cells.
-pub fn Loom.dobby_limits(self, dobby: Dobby, towel: Towel) -> (Int, Int) {
-  match dobby {
-    :border_picks => (@fewest_picks, @most_border_picks)
-    :border_weft => @counts_for(towel.yarn(:border_weft))
+// The least and the most that the loom allows in one cell, in that cell's steps.
+pub fn Loom.limits(self, cell: TowelCell, towel: Towel) -> (Int, Int) {
+  match cell {
+    :measure(:loop_height) => (@lowest_loop.units, @highest_loop.units)
+    :measure(:picks) => (@fewest_picks, @most_picks)
+    :measure(:ends) => (@fewest_ends, @most_ends)
+    :measure(:pile) => @counts_for(towel.pile)
+    :measure(:ground) => @counts_for(towel.ground)
+    :measure(:weft) => @counts_for(towel.weft)
+    :measure(measure) => (measure.low, measure.high)
+    :dobby(:border_picks) => (@fewest_picks, @most_border_picks)
+    :dobby(:border_weft) => @counts_for(towel.yarn(:border_weft))
   }
 }
 
@@ -124,27 +121,22 @@ pub fn Loom.lay_out(self, towel: Towel, mill: Allowances) -> Layout? {
 }
 
 // Why a towel can't be woven, whatever it would weigh.
-pub type Fault = outside(Measure) | dobby_outside(Dobby) | no_terry | too_wide
+pub type Fault = outside(TowelCell) | no_terry | too_wide
 
-// The machine limits, spelled out apart from the code that tests them.
-pub spec fn Loom.is_past_limit(self, measure: Measure, towel: Towel) -> Bool {
-  match measure {
-    :loop_height => not (@lowest_loop <= towel.loop_height <= @highest_loop)
-    :picks => not (@fewest_picks <= towel.picks <= @most_picks)
-    :ends => not (@fewest_ends <= towel.ends <= @most_ends)
-    :pile => not @takes(towel.pile)
-    :ground => not @takes(towel.ground)
-    :weft => not @takes(towel.weft)
-    else => false
-  }
-}
-
-// "same" adds no limit, and a typed value has one even if the border is 0 cm.
-pub spec fn Loom.is_past_dobby_limit(self, dobby: Dobby, towel: Towel) -> Bool {
-  match dobby {
-    :border_picks =>
+// The machine limits, spelled out apart from the code that tests them. In a border's cell, "same"
+// adds no limit, and a typed value has one even if the border is 0 cm.
+pub spec fn Loom.is_past_limit(self, cell: TowelCell, towel: Towel) -> Bool {
+  match cell {
+    :measure(:loop_height) => not (@lowest_loop <= towel.loop_height <= @highest_loop)
+    :measure(:picks) => not (@fewest_picks <= towel.picks <= @most_picks)
+    :measure(:ends) => not (@fewest_ends <= towel.ends <= @most_ends)
+    :measure(:pile) => not @takes(towel.pile)
+    :measure(:ground) => not @takes(towel.ground)
+    :measure(:weft) => not @takes(towel.weft)
+    :measure(_) => false
+    :dobby(:border_picks) =>
       towel.border_picks is some(picks) and not (@fewest_picks <= picks <= @most_border_picks)
-    :border_weft => towel.border_weft is some(yarn) and not @takes(yarn)
+    :dobby(:border_weft) => towel.border_weft is some(yarn) and not @takes(yarn)
   }
 }
 
@@ -159,21 +151,16 @@ pub spec fn Loom.can_weave(self, towel: Towel, mill: Allowances) -> Bool {
     and @takes(towel.pile)
     and @takes(towel.ground)
     and @takes(towel.weft)
-    and not @is_past_dobby_limit(:border_picks, towel)
-    and not @is_past_dobby_limit(:border_weft, towel)
+    and not @is_past_limit(:dobby(:border_picks), towel)
+    and not @is_past_limit(:dobby(:border_weft), towel)
     and 2 * towel.border.units < towel.length.units
     and @has_room_for(1, reed_width(towel, mill))
 }
 
-pub fn Loom.allows(self, measure: Measure, towel: Towel) -> Bool {
-  (least, most) = @limits(measure, towel)
-  least <= towel.get(measure) <= most
-}
-
-pub fn Loom.allows_dobby(self, dobby: Dobby, towel: Towel) -> Bool {
-  typed = towel.get_dobby(dobby) else return true
-  (least, most) = @dobby_limits(dobby, towel)
-  least <= typed <= most
+pub fn Loom.allows(self, cell: TowelCell, towel: Towel) -> Bool {
+  steps = towel.steps_in(cell) else return true
+  (least, most) = @limits(cell, towel)
+  least <= steps <= most
 }
 
 pub fn Loom.fault(self, towel: Towel, mill: Allowances) -> Fault? {
@@ -181,32 +168,27 @@ pub fn Loom.fault(self, towel: Towel, mill: Allowances) -> Fault? {
 
   // The fault that's named is a real one, and a setting that's past a limit comes first.
   claim match result {
-    some(:outside(measure)) => @is_past_limit(measure, towel)
-    some(:dobby_outside(dobby)) => @is_past_dobby_limit(dobby, towel)
+    some(:outside(cell)) => @is_past_limit(cell, towel)
     some(:no_terry) => 2 * towel.border.units >= towel.length.units
     some(:too_wide) => not @has_room_for(1, reed_width(towel, mill))
     none => true
   }
 
   claim every measure: Measure {
-    if @is_past_limit(measure, towel) { result is some(:outside(_)) }
+    if @is_past_limit(:measure(measure), towel) { result is some(:outside(:measure(_))) }
   }
 
   // After the settings come the border's picks, and then its weft.
-  claim if result is not some(:outside(_)) {
-    if @is_past_dobby_limit(:border_picks, towel) {
-      result == :dobby_outside(:border_picks)
-    } else if @is_past_dobby_limit(:border_weft, towel) {
-      result == :dobby_outside(:border_weft)
+  claim if result is not some(:outside(:measure(_))) {
+    if @is_past_limit(:dobby(:border_picks), towel) {
+      result == :outside(:dobby(:border_picks))
+    } else if @is_past_limit(:dobby(:border_weft), towel) {
+      result == :outside(:dobby(:border_weft))
     }
   }
 
-  if settings.first_where(measure => not @allows(measure, towel)) is some(measure) {
-    return :outside(measure)
-  }
-
-  if Dobby.all.first_where(dobby => not @allows_dobby(dobby, towel)) is some(dobby) {
-    return :dobby_outside(dobby)
+  if limited_cells.first_where(cell => not @allows(cell, towel)) is some(cell) {
+    return :outside(cell)
   }
 
   if terry_length(towel) == 0 { return :no_terry }

@@ -20,9 +20,10 @@ test "the towels are in the middle of the reed, a lane apart" {
 test "a fault names what's wrong" {
   mill = Allowances {}
   expect test_loom.fault(bath_towel, mill) is none
-  expect test_loom.fault(Towel { ..bath_towel, picks: 23 }, mill) == :outside(:picks)
+  expect test_loom.fault(Towel { ..bath_towel, picks: 23 }, mill) == :outside(:measure(:picks))
   expect test_loom.fault(Towel { ..bath_towel, length: 60, border: 30 }, mill) == :no_terry
   expect test_loom.fault(Towel { ..bath_towel, width: 250 }, mill) == :too_wide
-  expect test_loom.fault(Towel { ..bath_towel, pile: Yarn { count: 30 } }, mill) == :outside(:pile)
+  expect test_loom.fault(Towel { ..bath_towel, pile: Yarn { count: 30 } }, mill)
+    == :outside(:measure(:pile))
   expect test_loom.fault(Towel { ..bath_towel, pile: Yarn { count: 30, plies: 2 } }, mill) is none
 }

@@ -1,5 +1,5 @@
 // The towel whose weight a refused style's card calls the nearest achievable.
-import ./limits { is_dobby_brought_back, past_limits, within_dobby_limits, within_limits }
+import ./limits { is_dobby_brought_back, past_limits, within_limits }
 import ./loom { settings }
 import ./plan { Plan, has_no_size_from_gsm }
 import ./solver { Job }
@@ -19,14 +19,14 @@ pub fn nearest_achievable(plan: Plan) -> Towel? {
   claim if result is some(towel) { plan.job.loom.can_weave(towel, plan.job.mill) }
   claim if result is some(towel) { has_no_size_from_gsm(plan.style, towel) }
   claim if plan.outcome is :size_from_gsm { result is none }
-  claim if plan.outcome is :blocked(:outside(setting)) {
+  claim if plan.outcome is :blocked(:outside(:measure(setting))) {
     result == nearest_within_limits(plan.job, setting)
   }
 
   // A border's cell is never varied to reach a weight. It's as typed, or at the limit that it
   // passed.
   claim if result is some(towel) { is_dobby_brought_back(plan.job.loom, plan.job.towel, towel) }
-  claim if plan.outcome is :blocked(:dobby_outside(_)) { result == nearest_at_dobby_limits(plan) }
+  claim if plan.outcome is :blocked(:outside(:dobby(_))) { result == nearest_at_dobby_limits(plan) }
 
   // A row that misses its target with no cell open always has one. It's the towel as typed, unless
   // an unlocked setting comes nearer.
@@ -47,8 +47,8 @@ pub fn nearest_achievable(plan: Plan) -> Towel? {
   }
 
   match plan.outcome {
-    :blocked(:outside(setting)) => nearest_within_limits(plan.job, setting)
-    :blocked(:dobby_outside(_)) => nearest_at_dobby_limits(plan)
+    :blocked(:outside(:measure(setting))) => nearest_within_limits(plan.job, setting)
+    :blocked(:outside(:dobby(_))) => nearest_at_dobby_limits(plan)
     :missed(_, _) if plan.style.open is :nothing => nearest_by_one_setting(plan.style, plan.job)
     else => plan.result_towel()
   }
@@ -87,17 +87,19 @@ fn nearest_within_limits(job: Job, setting: Measure) -> Towel? {
   // There's always one to show, unless the loom can weave none of them.
   claim (result is none) == (every towel: Towel { not is_within_reach(job, setting, towel) })
 
+  corrected = within_limits(job)
+
   // The card offers to solve for this setting too, and mustn't name two values for one weight.
-  if job.open is :nothing and past_limits(job) == [setting] {
-    return Job { ..job, towel: within_dobby_limits(job) }.by_opening(setting)
+  if job.open is :nothing
+      and past_limits(job).filter(cell => cell is :measure(_)) == [:measure(setting)] {
+    return Job { ..job, towel: corrected }.by_opening(setting)
   }
 
-  corrected = within_limits(job)
   limit = corrected.get(setting)
   (least, most) = if job.open is :weight {
     (limit, limit)
   } else {
-    job.loom.limits(setting, corrected)
+    job.loom.limits(:measure(setting), corrected)
   }
 
   var found = List<Towel>()
@@ -131,9 +133,10 @@ fn nearest_within_limits(job: Job, setting: Measure) -> Towel? {
   nearest
 }
 
-// What the row comes to with each border cell at the limit that it passed.
+// What the row comes to when only its border is past a limit. Unlike a setting, a border's cell is
+// the buyer's design, so it's taken at that limit and no other value is tried.
 fn nearest_at_dobby_limits(plan: Plan) -> Towel? {
-  spec corrected = Job { ..plan.job, towel: within_dobby_limits(plan.job) }
+  spec corrected = Job { ..plan.job, towel: within_limits(plan.job) }
   claim (result is none) == (every towel: Towel { not corrected.permits(towel) })
 
   // Only the open cell changes besides, and nothing in it comes nearer.
@@ -154,7 +157,7 @@ fn nearest_at_dobby_limits(plan: Plan) -> Towel? {
       }
   }
 
-  job = Job { ..plan.job, towel: within_dobby_limits(plan.job) }
+  job = Job { ..plan.job, towel: within_limits(plan.job) }
   towel = try job.solve().towel()
   if job.open is :nothing { nearest_by_one_setting(plan.style, job) } else { towel }
 }

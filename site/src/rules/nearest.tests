@@ -11,7 +11,7 @@ type Loop = LoopHeight where 3 <= it <= 7
 // A sheet with one style, which has no open cell.
 fn typed_in(towel: Towel, gsm: Gsm) -> Sheet {
   var (sheet, id) = with_one_style()
-  sheet.change_style(id, settings.map(setting => :enter(entry_in(towel, setting))))
+  sheet.change_style(id, settings.map(setting => :enter(entry_in(towel, :measure(setting)))))
   sheet.change_style(id, [:enter(:weight(Weight { steps: gsm, unit: :gsm }))])
   sheet
 }
@@ -47,7 +47,7 @@ test "for a setting that's past a limit, the nearest is what clearing its cell g
   setting = each(settings)
   sheet = typed_in(bath_towel.having(setting, each(setting.low, setting.high)), gsm)
   plan = sheet.plans()[0]
-  expect plan.outcome == :blocked(:outside(setting))
+  expect plan.outcome == :blocked(:outside(:measure(setting)))
   expect nearest_achievable(plan) is some(towel) and by_clearing(sheet, setting) == towel
 }
 

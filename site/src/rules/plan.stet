@@ -42,7 +42,7 @@ pub fn Plan.result_towel(self) -> Towel? {
   // What goes to the loom has every locked value just as it was typed.
   claim if result is some(towel) {
     every cell in @style.locked {
-      if cell is :measure(measure) { entry_in(towel, measure) == @style.entry(cell) }
+      if cell is :measure(measure) { entry_in(towel, :measure(measure)) == @style.entry(cell) }
     }
   }
 
@@ -75,7 +75,8 @@ pub fn Plan.shown(self, cell: Cell) -> Entry? {
   claim if result is some(entry) { entry.cell() == cell }
   claim if @style.is_open(cell) {
     result == match (@outcome, cell) {
-      (:made(towel) | :missed(_, towel), :measure(measure)) => some(entry_in(towel, measure))
+      (:made(towel) | :missed(_, towel), :measure(measure)) =>
+        some(entry_in(towel, :measure(measure)))
       (:made(towel), :weight) => Steps.of(@job.weight_of(towel))
         .map(steps => Entry.weight(Weight { steps, unit: @style.target.unit }))
       else => none
@@ -83,6 +84,6 @@ pub fn Plan.shown(self, cell: Cell) -> Entry? {
   }
 
   if not @style.is_open(cell) { return @style.entry(cell) }
-  if cell is :measure(measure) { return entry_in(try @result_towel(), measure) }
+  if cell is :measure(measure) { return entry_in(try @result_towel(), :measure(measure)) }
   Entry.weight(try @result_weight())
 }

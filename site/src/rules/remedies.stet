@@ -1,6 +1,6 @@
 // Ways out of a refusal. Each is tried on a copy of the style before it's offered.
-import ./cell { dobby_entry_in, entry_in }
-import ./limits { past_dobby_limits, past_limits, within_limits }
+import ./cell { entry_in }
+import ./limits { past_limits, within_limits }
 import ./loom { settings }
 import ./plan { Plan }
 import ./sheet { Sheet }
@@ -42,7 +42,7 @@ pub fn remedies(sheet: Sheet, refused: Plan) -> List<Remedy> {
 
 fn ideas(sheet: Sheet, refused: Plan) -> List<(Idea, List<Change>)> {
   var found = List<(Idea, List<Change>)>()
-  if refused.outcome is :blocked(:outside(_) | :dobby_outside(_)) {
+  if refused.outcome is :blocked(:outside(_)) {
     found.push((:bring_within_limits, corrections(refused.job)))
   }
 
@@ -63,6 +63,5 @@ fn ideas(sheet: Sheet, refused: Plan) -> List<(Idea, List<Change>)> {
 
 fn corrections(job: Job) -> List<Change> {
   towel = within_limits(job)
-  past_limits(job).map(measure => Change.enter(entry_in(towel, measure)))
-    + past_dobby_limits(job).map(dobby => Change.enter(dobby_entry_in(towel, dobby)))
+  past_limits(job).map(cell => Change.enter(entry_in(towel, cell)))
 }

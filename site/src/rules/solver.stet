@@ -5,7 +5,7 @@
 import json { Json }
 import ./allowances { Allowances, whole }
 import ./loom { Fault, Loom, settings }
-import ./towel { Dobby, Measure, Towel, differ_only_in }
+import ./towel { Measure, Towel, TowelCell, differ_only_in }
 import ./weight { Weight, fine_weight, parts, shown_weight }
 
 must not panic
@@ -27,9 +27,22 @@ pub fn Outcome.towel(self) -> Towel? {
   if self is :made(towel) | :missed(_, towel) { towel } else { none }
 }
 
+// Whether the solver chooses this cell's value, which it never does for a border's.
+pub fn Job.solves_for(self, cell: TowelCell) -> Bool {
+  cell is :measure(measure) and @open == :measure(measure)
+}
+
 // Gsm hardly depends on a towel's size, so any width or length that it gave would be made up.
 pub fn Job.asks_size_from_gsm(self) -> Bool {
   @open is :measure(:width | :length) and @target.unit == :gsm
+}
+
+// The value that's behind the open cell isn't typed, so it's never to blame.
+pub spec fn Job.is_typed_past_limit(self, cell: TowelCell) -> Bool {
+  @loom.is_past_limit(cell, @towel) and match cell {
+    :measure(measure) => @open != :measure(measure)
+    :dobby(_) => true
+  }
 }
 
 // Whether a towel is one that the solver may choose: the loom can weave it, and only the open cell
@@ -90,7 +103,7 @@ pub fn Job.choices(self) -> List<Towel> {
     return if @loom.fault(@towel, @mill) is none { [@towel] } else { [] }
   }
 
-  (least, most) = @loom.limits(measure, @towel)
+  (least, most) = @loom.limits(:measure(measure), @towel)
   var found = List<Towel>()
   for steps in max(least, measure.low)..=min(most, measure.high) {
     invariant every other: Towel {
@@ -143,22 +156,20 @@ pub fn Job.solve(self) -> Outcome {
   // A target is refused for the reason that's given.
   claim (result is :size_from_gsm) == (@open is :measure(:width | :length) and @target.unit == :gsm)
   claim (result is :blocked(_) | :size_from_gsm) == (every towel: Towel { not @permits(towel) })
-  claim if result is :blocked(:outside(measure)) { @loom.is_past_limit(measure, @towel) }
-  claim every measure: Measure {
-    if @loom.is_past_limit(measure, @towel) and @open != :measure(measure) {
-      result is :blocked(:outside(_)) | :size_from_gsm
-    }
+  claim if result is :blocked(:outside(cell)) { @loom.is_past_limit(cell, @towel) }
+
+  // A cell that's typed past a limit is refused. A setting is named first, then the border's picks,
+  // and then its weft.
+  claim every cell: TowelCell {
+    if @is_typed_past_limit(cell) { result is :blocked(:outside(_)) | :size_from_gsm }
   }
 
-  claim if result is :blocked(:dobby_outside(dobby)) { @loom.is_past_dobby_limit(dobby, @towel) }
-  claim if result is :blocked(:dobby_outside(:border_weft)) {
-    not @loom.is_past_dobby_limit(:border_picks, @towel)
+  claim if result is :blocked(:outside(:dobby(_))) {
+    every measure: Measure { not @is_typed_past_limit(:measure(measure)) }
   }
 
-  claim every dobby: Dobby {
-    if @loom.is_past_dobby_limit(dobby, @towel) {
-      result is :blocked(:outside(_) | :dobby_outside(_)) | :size_from_gsm
-    }
+  claim if result is :blocked(:outside(:dobby(:border_weft))) {
+    not @is_typed_past_limit(:dobby(:border_picks))
   }
 
   claim if result is :missed(_, _) { @open is not :weight }
@@ -191,10 +202,10 @@ pub fn Job.solve(self) -> Outcome {
   choices = @choices()
 
   // Solving for one cell can't mend another. Saying so here keeps the proof quick.
-  prove every measure: Measure {
-    if @loom.is_past_limit(measure, @towel) and @open != :measure(measure) { choices.is_empty() }
+  prove every cell: TowelCell {
+    if @is_typed_past_limit(cell) { choices.is_empty() }
   } by {
-    if choices.first() is some(towel) { past_limit_stays(self, towel, measure) }
+    if choices.first() is some(towel) { past_limit_stays(self, towel, cell) }
   }
 
   nearest = choices.min_by(towel => @distance(towel)) else return :blocked(@fault())
@@ -228,7 +239,7 @@ fn Job.fault(self) -> Fault {
 
   var easiest = @towel
   if @open is :measure(measure) {
-    (least, most) = @loom.limits(measure, @towel)
+    (least, most) = @loom.limits(:measure(measure), @towel)
     steps = if measure == :length { most } else { least }
     easiest = @towel.having(measure, steps.clamp(measure.low, measure.high))
   }
@@ -236,9 +247,9 @@ fn Job.fault(self) -> Fault {
   @loom.fault(easiest, @mill) else panic("the loom can weave none of the choices")
 }
 
-proof fn past_limit_stays(job: Job, towel: Towel, measure: Measure) {
-  require job.loom.is_past_limit(measure, job.towel), job.open != :measure(measure)
+proof fn past_limit_stays(job: Job, towel: Towel, cell: TowelCell) {
+  require job.is_typed_past_limit(cell)
   claim not job.permits(towel)
 
-  prove if job.permits(towel) { job.loom.is_past_limit(measure, towel) }
+  prove if job.permits(towel) { job.loom.is_past_limit(cell, towel) }
 }

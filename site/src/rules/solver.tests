@@ -54,7 +54,8 @@ test "with the weight open any target will do, and with nothing open the row is 
 
 test "the open cell's old value is never blamed" {
   towel = Towel { ..bath_towel, loop_height: 14, picks: 30 }
-  expect Job { ..job(:measure(:loop_height), 500), towel }.solve() == :blocked(:outside(:picks))
+  expect Job { ..job(:measure(:loop_height), 500), towel }.solve()
+    == :blocked(:outside(:measure(:picks)))
 }
 
 test "a towel's own weight leads back to it" (measure: Measure, unit: Unit) {

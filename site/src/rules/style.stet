@@ -1,6 +1,6 @@
 // One row of the worksheet. Only this file can change a style, so its locks hold everywhere.
 import json { Json }
-import ./cell { Cell, Entry, Quantity, cell_of, dobby_entry_in, entry_in }
+import ./cell { Cell, Entry, Quantity, cell_of, entry_in }
 import ./loom { Name }
 import ./solver { Open }
 import ./towel { Towel, bath_towel }
@@ -46,8 +46,8 @@ pub fn Style.entry(self, cell: Cell) -> Entry {
     :weight => :weight(@target)
     :quantity => :quantity(@quantity)
     :loom => :loom(@loom)
-    :measure(measure) => entry_in(@towel, measure)
-    :dobby(dobby) => dobby_entry_in(@towel, dobby)
+    :measure(measure) => entry_in(@towel, :measure(measure))
+    :dobby(dobby) => entry_in(@towel, :dobby(dobby))
   }
 }
 

@@ -84,6 +84,28 @@ pub table Dobby | label: Str     | unit: Str {
 
 pub Dobby is Json
 
+// Any of the cells that describe a towel. A border's cell differs from a measure in two ways: it's
+// never open, and it may be at "same".
+pub type TowelCell = measure(Measure) | dobby(Dobby)
+
+pub fn TowelCell.label(self) -> Str {
+  match self {
+    :measure(measure) => measure.label
+    :dobby(dobby) => dobby.label
+  }
+}
+
+pub fn TowelCell.unit(self) -> Str {
+  match self {
+    :measure(measure) => measure.unit
+    :dobby(dobby) => dobby.unit
+  }
+}
+
+pub fn TowelCell.places(self) -> Int {
+  if self is :measure(measure) { measure.places } else { 0 }
+}
+
 pub fn Towel.yarn(self, role: Role) -> Yarn {
   match role {
     :pile => @pile
@@ -126,11 +148,12 @@ pub fn Towel.get(self, measure: Measure) -> Int {
   }
 }
 
-// The number in one of the border's cells, which is none for "same". A yarn's is its count.
-pub fn Towel.get_dobby(self, dobby: Dobby) -> Int? {
-  match dobby {
-    :border_picks => try @border_picks
-    :border_weft => (try @border_weft).count
+// The number in a cell, which is none for "same". A yarn's is its count.
+pub fn Towel.steps_in(self, cell: TowelCell) -> Int? {
+  match cell {
+    :measure(measure) => @get(measure)
+    :dobby(:border_picks) => try @border_picks
+    :dobby(:border_weft) => (try @border_weft).count
   }
 }
 

@@ -55,7 +55,7 @@ view Settings(plan: Plan, towel: Towel) {
   <section class="panel settings">
     <h3>"Loom settings"</h3>
     <dl class="figures large">
-      <Figure label="Loop height">{verdict.value_of(towel, :loop_height)}</Figure>
+      <Figure label="Loop height">{verdict.value_of(towel, :measure(:loop_height))}</Figure>
       <Figure label="Pile ratio">"{figures.fixed(pile_ratio(towel), 2)} : 1"</Figure>
       <Figure label="Ends × picks/cm">"{towel.ends} × {towel.picks}"</Figure>
     </dl>

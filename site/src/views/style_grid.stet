@@ -3,7 +3,7 @@ import icons { Icon }
 import extra/data_table { Column }
 import extra/data_table/grid
 import widgets/shortcuts
-import ../rules/cell { Cell }
+import ../rules/cell { Cell, cell_in_row }
 import ../rules/plan { Plan }
 import ../words/cell_text
 import ../words/hints
@@ -112,9 +112,5 @@ view StyleEditor(editing: grid.Editing<StyleRow>) {
 }
 
 fn is_at_fault(plan: Plan, cell: Cell) -> Bool {
-  match plan.outcome {
-    :blocked(:outside(measure)) => cell == :measure(measure)
-    :blocked(:dobby_outside(dobby)) => cell == :dobby(dobby)
-    else => false
-  }
+  plan.outcome is :blocked(:outside(named)) and cell_in_row(named) == cell
 }

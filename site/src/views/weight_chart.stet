@@ -89,7 +89,7 @@ pub view WeightChart(plan: Plan) {
 }
 
 view End(plan: Plan, plot: Plot, towel: Towel, x: F64, anchor: Literal) {
-  <text x={x} y="255" text-anchor={anchor}>{verdict.value_of(towel, plot.measure)}</text>
+  <text x={x} y="255" text-anchor={anchor}>{verdict.value_of(towel, :measure(plot.measure))}</text>
   <text class="end-weight" x={x} y="273" text-anchor={anchor}>
     {verdict.weight_of(plan, towel)}
   </text>
@@ -114,7 +114,7 @@ view Target(plot: Plot) {
 
 fn description(plan: Plan, plot: Plot) -> Text {
   ends = [plot.first(), plot.last()].map(towel => {
-    "{verdict.setting(towel, plot.measure)} gives {verdict.weight_of(plan, towel)}."
+    "{verdict.phrase(towel, :measure(plot.measure))} gives {verdict.weight_of(plan, towel)}."
   })
 
   ends.join(" ")

@@ -33,7 +33,7 @@ pub fn write(entry: Entry, looms: [Loom]) -> Text {
     :quantity(quantity) => quantity.with_commas()
     :loom(id) => looms.first_where(loom => loom.id == id)?.name else ""
     :yarn(_, yarn) => figures.yarn_text(yarn)
-    :number(number) => figures.number(number.measure, number.steps)
+    :number(number) => figures.number(:measure(number.measure), number.steps)
     :border_weft(yarn) => yarn.map(figures.yarn_text) else same
     :border_picks(picks) => picks.map(it => "{it}") else same
   }

@@ -1,4 +1,4 @@
-import ../rules/cell { dobby_entry_in, entry_in }
+import ../rules/cell { entry_in }
 import ../rules/towel { Dobby, Towel }
 
 fn retyped(cell: Cell, typed: Str) -> Text? {
@@ -95,7 +95,11 @@ test "what a cell shows reads back as the same value" (
   dobby: Dobby,
   weight: Weight,
 ) {
-  for entry in [entry_in(towel, measure), dobby_entry_in(towel, dobby), Entry.weight(weight)] {
+  for entry in [
+    entry_in(towel, :measure(measure)),
+    entry_in(towel, :dobby(dobby)),
+    Entry.weight(weight),
+  ] {
     expect read(entry.cell(), write(entry, []), :gsm, []) == :enter(entry)
   }
 }

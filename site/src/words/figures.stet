@@ -1,5 +1,5 @@
 // Numbers as the page writes them.
-import ../rules/towel { Measure, Percent, Yarn }
+import ../rules/towel { Percent, TowelCell, Yarn }
 import ../rules/weight { Unit, Weight }
 
 // Writes a count of tenths, hundredths or the like, with all of its decimal places.
@@ -19,12 +19,12 @@ pub fn tenths(steps: Int) -> Text {
   if steps % 10 == 0 { fixed(steps / 10, 0) } else { fixed(steps, 1) }
 }
 
-pub fn number(measure: Measure, steps: Int) -> Text {
-  if measure.places == 1 { tenths(steps) } else { fixed(steps, measure.places) }
+pub fn number(cell: TowelCell, steps: Int) -> Text {
+  if cell.places() == 1 { tenths(steps) } else { fixed(steps, cell.places()) }
 }
 
-pub fn number_with_unit(measure: Measure, steps: Int) -> Text {
-  "{number(measure, steps)}{if measure.unit == "%" { "" } else { " " }}{measure.unit}"
+pub fn number_with_unit(cell: TowelCell, steps: Int) -> Text {
+  "{number(cell, steps)}{if cell.unit() == "%" { "" } else { " " }}{cell.unit()}"
 }
 
 pub fn yarn_text(yarn: Yarn) -> Text { "{yarn.count}/{yarn.plies}" }

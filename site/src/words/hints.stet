@@ -1,8 +1,8 @@
 // What each cell means, for the line under the grid.
 import ../rules/cell { Cell }
-import ../rules/loom { settings }
+import ../rules/loom { limited_cells }
 import ../rules/plan { Plan }
-import ../rules/towel { Dobby, Measure }
+import ../rules/towel { Dobby, Measure, TowelCell }
 import ./figures
 
 pub fn hint(plan: Plan, cell: Cell) -> Text {
@@ -11,22 +11,19 @@ pub fn hint(plan: Plan, cell: Cell) -> Text {
     :weight => "The finished weight, as 500 gsm, 490 g a towel or 13 lb/doz."
     :quantity => "How many finished towels the buyer wants."
     :loom => "The loom that weaves this style. Its limits are under Looms and allowances."
-    :measure(measure) if settings.has(measure) =>
-      "{meaning(measure)} {plan.job.loom.name} allows {limits(plan, measure)}."
-    :measure(measure) => meaning(measure)
-    :dobby(dobby) =>
-      "{dobby_meaning(dobby)} {plan.job.loom.name} allows {dobby_limits(plan, dobby)}."
+    :measure(measure) => with_limits(meaning(measure), plan, :measure(measure))
+    :dobby(dobby) => with_limits(dobby_meaning(dobby), plan, :dobby(dobby))
   }
 }
 
-pub fn limits(plan: Plan, measure: Measure) -> Text {
-  (least, most) = plan.job.loom.limits(measure, plan.style.towel)
-  "{figures.number(measure, least)} to {figures.number_with_unit(measure, most)}"
+fn with_limits(text: Str, plan: Plan, cell: TowelCell) -> Text {
+  if not limited_cells.has(cell) { return text }
+  "{text} {plan.job.loom.name} allows {limits(plan, cell)}."
 }
 
-pub fn dobby_limits(plan: Plan, dobby: Dobby) -> Text {
-  (least, most) = plan.job.loom.dobby_limits(dobby, plan.style.towel)
-  "{least} to {most} {dobby.unit}"
+pub fn limits(plan: Plan, cell: TowelCell) -> Text {
+  (least, most) = plan.job.loom.limits(cell, plan.style.towel)
+  "{figures.number(cell, least)} to {figures.number_with_unit(cell, most)}"
 }
 
 table meaning(measure: Measure) -> Str {

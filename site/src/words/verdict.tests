@@ -2,6 +2,7 @@ import ../rules/allowances { Allowances }
 import ../rules/cell { Cell }
 import ../rules/helpers { test_loom }
 import ../rules/style { Style }
+import ../rules/towel { Measure }
 import ./cell_text
 
 // A bath towel on an ordinary loom, with these cells typed in.
@@ -37,7 +38,7 @@ test "a setting past either limit is refused, with the weight at the limit neare
   at_limit = plan_with([(:weight, target), (:measure(measure), limit)])
   start = if measure == :loop_height { "Refused: weighs " } else { "Refused: nearest " }
   nearest = brief(at_limit).strip_prefix(start) else panic("it's within the limits")
-  moved = "{measure.label.lower_ascii()} {value_of(at_limit.style.towel, measure)}"
+  moved = "{measure.label.lower_ascii()} {value_of(at_limit.style.towel, :measure(measure))}"
   expect brief(refused) == "Refused: {measure.label.lower_ascii()} past limit"
   expect reason(refused).starts_with("{measure.label} {past}")
   expect reason(refused)
