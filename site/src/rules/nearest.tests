@@ -18,7 +18,7 @@ fn typed_in(towel: Towel, gsm: Gsm) -> Sheet {
 
 // What the planner would get by clearing that cell, which is none if it's locked.
 fn by_clearing(sheet: Sheet, setting: Measure) -> Towel? {
-  opened = sheet.preview(sheet.styles[0], [:open(:measure(setting))]) catch _ { return none }
+  opened = sheet.edited(sheet.styles[0], [:open(:measure(setting))]) catch _ { return none }
   sheet.plan(opened).result_towel()
 }
 

@@ -26,13 +26,13 @@ pub fn remedies(sheet: Sheet, refused: Plan) -> List<Remedy> {
 
   // What an offer promises is what its changes come to.
   claim every remedy in result {
-    sheet.is_plan_for(sheet.preview(refused.style, remedy.changes), remedy.plan)
+    sheet.is_plan_for(sheet.edited(refused.style, remedy.changes), remedy.plan)
   }
 
   var found = List<Remedy>()
   if refused.made() is not none { return found }
   for (idea, changes) in ideas(sheet, refused) {
-    style = sheet.preview(refused.style, changes) catch _ { continue }
+    style = sheet.edited(refused.style, changes) catch _ { continue }
     plan = sheet.plan(style)
     if plan.outcome is :made(_) { found.push(Remedy { idea, changes, plan }) }
   }

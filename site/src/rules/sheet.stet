@@ -7,7 +7,9 @@ import ./loom { Loom, Name, settings }
 import ./loom_names { name_key }
 import ./plan { Plan }
 import ./stock { Kilograms, Stock }
-import ./style { Change, Refusal, Style, enters, keeps_locks, sets_lock }
+import ./style {
+  Change, Refusal, Style, enters, keeps_locks, opens_a_cell, opens_other_than, sets_lock,
+}
 import ./towel { Measure, Yarn }
 
 part sheet/styles, sheet/editing, sheet/looms, sheet/stock, sheet/file

@@ -29,6 +29,26 @@ pub Style is Json
 pub type Change = enter(Entry) | open(Cell)
 pub type Refusal = locked(Cell) | cannot_open(Cell) | two_open | needs_weight | no_such_loom
 
+// Whether any of the changes enters a value in this cell.
+pub spec fn enters(changes: [Change], cell: Cell) -> Bool {
+  any change in changes { change is :enter(entry) and entry.cell() == cell }
+}
+
+pub spec fn opens_a_cell(changes: [Change]) -> Bool {
+  any change in changes { change is :open(_) }
+}
+
+pub spec fn opens_other_than(changes: [Change], cell: Cell) -> Bool {
+  any change in changes { change is :open(opened) and opened != cell }
+}
+
+// The code has these two, so that a slip in one can't change the claims as well.
+pub fn Change.is_opening(self) -> Bool { self is :open(_) }
+
+pub fn Change.is_entry_in(self, cell: Cell) -> Bool {
+  self is :enter(entry) and entry.cell() == cell
+}
+
 pub fn Style.new(id: Int, take name: Name, loom: Int) -> Style {
   target = Weight { steps: 500, unit: :gsm }
   Style { id, name, target, quantity: 1000, loom, towel: bath_towel, open: :measure(:loop_height) }
@@ -71,6 +91,20 @@ pub fn Style.enter(edit self, entry: Entry) {
 
   claim @open == if succeeds and (old self).is_open(entry.cell()) { :nothing } else { old @open }
 
+  @set(entry)
+  if @is_open(entry.cell()) { @open = :nothing }
+}
+
+// Gives a cell a value, and leaves it open if it was.
+pub fn Style.set(edit self, entry: Entry) {
+  claim fails == (old self).is_locked(entry.cell())
+  claim if fails { identical(self, old self) } else { @entry(entry.cell()) == entry }
+  claim every cell: Cell {
+    cell == entry.cell() or @entry(cell) == (old self).entry(cell)
+  }
+
+  claim @open == old @open
+
   if @is_locked(entry.cell()) { fail Refusal.locked(entry.cell()) }
   match entry {
     :name(name) => @name = name
@@ -84,8 +118,6 @@ pub fn Style.enter(edit self, entry: Entry) {
     :border_weft(yarn) => @towel.border_weft = yarn
     :border_picks(picks) => @towel.border_picks = picks
   }
-
-  if @is_open(entry.cell()) { @open = :nothing }
 }
 
 pub fn Style.leave_open(edit self, cell: Cell) {
@@ -129,11 +161,6 @@ pub spec fn Style.accepts(self, changes: [Change]) -> Bool {
   }
 }
 
-// Whether any of the changes enters a value in this cell.
-pub spec fn enters(changes: [Change], cell: Cell) -> Bool {
-  any change in changes { change is :enter(entry) and entry.cell() == cell }
-}
-
 // Whether each change took effect, unless a later one entered something in the same cell.
 pub spec fn Style.shows(self, changes: [Change]) -> Bool {
   every i, change in changes {
@@ -155,18 +182,18 @@ pub fn Style.changed(self, changes: [Change]) -> Style {
   }
 
   // If no cell is opened, the open one stays open until it's typed in.
-  claim if succeeds and not changes.any(change => change is :open(_)) {
+  claim if succeeds and not opens_a_cell(changes) {
     every cell: Cell {
       result.is_open(cell) == (@is_open(cell) and not enters(changes, cell))
     }
   }
 
   // If one is opened, no other is left open.
-  claim if succeeds and changes.any(change => change is :open(_)) {
+  claim if succeeds and opens_a_cell(changes) {
     every cell: Cell { not result.is_open(cell) or changes.has(:open(cell)) }
   }
 
-  if changes.count(change => change is :open(_)) > 1 { fail Refusal.two_open }
+  if changes.count(change => change.is_opening()) > 1 { fail Refusal.two_open }
   var style = self
   for change in changes {
     match change {

@@ -30,6 +30,20 @@ test "while the open weight shows ?, another cell opens only along with a weight
   expect sheet.plans()[0].style.target.steps == 534 and sheet.styles[0].open == :measure(:picks)
 }
 
+test "a change that touches a locked cell is refused for that, before it needs a weight" {
+  var (sheet, id) = with_one_style()
+  sheet.change_style(id, [:open(:weight), thirty_picks])
+  sheet.set_locked(id, :measure(:picks), true)
+  expect sheet.change_style(id, [:open(:measure(:picks))]) fails Refusal.locked(_)
+}
+
+test "a setting that's cleared again stays open, with its answer as the value to go back to" {
+  var (sheet, id) = with_one_style()
+  sheet.change_style(id, [:open(:measure(:loop_height))])
+  expect sheet.styles[0].open == :measure(:loop_height)
+    and sheet.styles[0].towel.loop_height == 4.76
+}
+
 test "any other open cell that shows ? goes back to its old value" {
   var (sheet, id) = with_one_style()
   sheet.change_style(id, [thirty_picks])
