@@ -27,7 +27,14 @@ pub type Style {
 pub Style is Json
 
 pub type Change = enter(Entry) | open(Cell)
-pub type Refusal = locked(Cell) | cannot_open(Cell) | two_open | needs_weight | no_such_loom
+
+pub type Refusal =
+  | locked(Cell)
+  | cannot_open(Cell)
+  | two_open
+  | needs_weight
+  | no_such_loom
+  | no_loom_called(Text)
 
 // Whether any of the changes enters a value in this cell.
 pub spec fn enters(changes: [Change], cell: Cell) -> Bool {

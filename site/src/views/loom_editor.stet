@@ -2,13 +2,14 @@
 // grid's own select would search for the keys as they come, and stop at a loom that wasn't named.
 import widgets/combobox
 import ../rules/loom_names { name_key }
+import ../words/loom_text
 import ../worksheet
 import ./style_cursor
 
-// An edit begins with the key that was typed, or else with the cell's own text. Then the field
-// starts empty, so that typing replaces the loom, which stays if nothing is typed or picked.
+// The field starts without the cell's `current` text, so that typing replaces the loom, which stays
+// if nothing is typed or picked.
 pub view LoomEditor(current: Text, first_text: Text) {
-  var typed = if first_text == current { "" } else { first_text }
+  var typed = loom_text.typed_so_far(first_text, current)
   live offered = worksheet.sheet.looms
     .filter(loom => name_key(loom.name).starts_with(name_key(@typed)))
     .map(loom => loom.name)

@@ -70,8 +70,7 @@ fn enter(typed: [grid.Edit<StyleRow>]) {
   for row in typed {
     edits.enter_row(edit sheet, row.after, row.fields) catch e {
       @was_turned_down = true
-      why = if e is :no_such_loom { "No loom is called {row.after.loom}." } else { edits.why(e) }
-      return toasts.show("{why} Nothing was changed.", kind: :error)
+      return toasts.show("{edits.why(e)} Nothing was changed.", kind: :error)
     }
   }
 

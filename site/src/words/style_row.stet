@@ -10,6 +10,7 @@ import ../rules/warps { Warp, mark }
 import ../rules/weight { Unit }
 import ./cell_text
 import ./figures
+import ./loom_text
 import ./verdict
 
 type PiecesText = Text where reads(:quantity, it), "must be a whole number, up to 10,000,000"
@@ -100,7 +101,7 @@ pub fn row_for(plan: Plan, shared: [Warp]) -> StyleRow {
     name: plan.style.name,
     weight: shown(plan, :weight),
     quantity: shown(plan, :quantity),
-    loom: shown(plan, :loom),
+    loom: loom_text.in_cell(shown(plan, :loom)),
     width: shown(plan, :measure(:width)),
     length: shown(plan, :measure(:length)),
     pile: shown(plan, :measure(:pile)),
@@ -129,12 +130,10 @@ pub fn row_for(plan: Plan, shared: [Warp]) -> StyleRow {
 pub fn warp_mark(plan: Plan, shared: [Warp]) -> Size? { mark(try run_of(plan), shared) }
 
 // The grid only reports a cell whose text has changed. An answer has a space in front, so that to
-// type or paste that very number is a change too, and closes the cell. So has a loom's name of one
-// character, so that its editor can tell it from the first key of another name.
+// type or paste that very number is a change too, and closes the cell.
 fn shown(plan: Plan, cell: Cell) -> Text {
   text = cell_text.write(plan.shown(cell) else return cell_text.unknown, [plan.job.loom])
-  is_one_key = cell == :loom and text.char_count() == 1
-  if plan.style.is_open(cell) or is_one_key { " {text}" } else { text }
+  if plan.style.is_open(cell) { " {text}" } else { text }
 }
 
 fn field_for(cell: Cell) -> Text {
