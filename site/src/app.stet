@@ -5,13 +5,13 @@ import ./sample
 import ./views/in_stock
 import ./views/masthead { Masthead }
 import ./views/reports { Reports }
-import ./views/style_cursor
 import ./views/style_grid { StyleGrid }
+import ./views/style_toolbar
 import ./views/undo_keys
 import ./worksheet
 
 // Only Lock and F4 set or clear a lock, so no other handler can unlock a cell to change it.
-claim never uses Sheet.set_locked except [style_cursor.toggle_locks, sample.sample_sheet]
+claim never uses Sheet.set_locked except [style_toolbar.toggle_locks, sample.sample_sheet]
 
 // Only typing in its field sets a yarn's stock, and only New clears it.
 claim never uses Sheet.set_stock except [in_stock.enter_stock]

@@ -21,7 +21,7 @@ pub view LoomEditor(current: Text, first_text: Text) {
 
   fn pick(name: Str) {
     set_text(name)
-    if style_cursor.cursor.keep() { Window.focus(style_cursor.cursor.id) }
+    if style_cursor.cursor.keep() { style_cursor.focus() }
   }
 
   // The list gets only the arrows, so that Enter never takes a loom that the pointer has strayed

@@ -5,7 +5,7 @@ import ../rules/weave { weave }
 import ../words/figures
 import ../words/verdict
 import ../worksheet
-import ./style_cursor
+import ./style_commands
 
 pub view LoomFits(plan: Plan) {
   live looms = worksheet.sheet.looms
@@ -35,7 +35,7 @@ view Fit(plan: Plan, widest: Int) {
           class="small"
           aria-label="Use {@loom.name}"
           disabled={plan.style.is_locked(:loom)}
-          on.click={style_cursor.change_style(plan.style.id, [:enter(:loom(@loom.id))])}
+          on.click={style_commands.change(plan.style.id, [:enter(:loom(@loom.id))])}
         >
           "Use"
         </button>

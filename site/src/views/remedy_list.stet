@@ -3,7 +3,7 @@ import ../rules/plan { Plan }
 import ../rules/remedies { Remedy, remedies }
 import ../words/verdict
 import ../worksheet
-import ./style_cursor
+import ./style_commands
 
 pub view RemedyList(plan: Plan) {
   live offered = remedies(worksheet.sheet, plan)
@@ -11,7 +11,7 @@ pub view RemedyList(plan: Plan) {
   if @offered.is_empty() { return }
   <div class="remedies" role="group" aria-label="Ways to make it">
     for remedy in @offered key title(remedy) {
-      <button on.click={style_cursor.change_style(plan.style.id, remedy.changes)}>
+      <button on.click={style_commands.change(plan.style.id, remedy.changes)}>
         <strong>{title(remedy)}</strong>" "<small>{promise(remedy)}</small>
       </button>
     }

@@ -4,12 +4,12 @@ import extra/data_table/cells
 import extra/data_table/grid
 import widgets/toasts
 import ../rules/cell { Cell }
-import ../rules/style { Change, Style }
+import ../rules/style { Style }
 import ../words/cell_text
-import ../words/edits
-import ../words/style_row { StyleRow, cell_for, row_for }
+import ../words/style_row { cell_for, row_for }
 import ../worksheet
 import ./style_columns { ColumnSet, columns_for }
+import ./style_commands
 
 pub var column_set = ColumnSet.construction
 
@@ -26,7 +26,7 @@ pub live table = data_table.table(@rows, row => "{row.id}", @shown_columns, is_p
 pub live cursor = grid.cursor(
   @table,
   can_edit: (row, field) => cell_for(field) is not none and not row.locked.has(field),
-  on.edit: enter(value),
+  on.edit: @was_turned_down = not style_commands.enter(value),
   on.open: explain_lock(),
 )
 
@@ -34,7 +34,7 @@ pub live cursor = grid.cursor(
 pub live plan = if @cursor.cell is some(at) { worksheet.plans.get(at.line) } else { none }
 
 // The styles in the rows that are selected.
-live selected = if @cursor.block is some(block) {
+pub live selected = if @cursor.block is some(block) {
   worksheet.sheet.styles[block.top..=block.bottom].map(style => style.id)
 } else {
   []
@@ -44,10 +44,16 @@ live selected = if @cursor.block is some(block) {
 pub live cell = if @cursor.cell is some(at) { cell_in(at.column) } else { none }
 
 // Every selected cell that can have a lock, with its style.
-live lockable = if @cursor.block is some(block) { lockable_in(block) } else { [] }
+pub live lockable = if @cursor.block is some(block) { lockable_in(block) } else { [] }
 
 pub live can_lock = not @lockable.is_empty()
 pub live is_all_locked = @can_lock and @lockable.all(((style, cell)) => style.is_locked(cell))
+
+pub live can_open = @plan is some(current)
+  and @cell is some(it)
+  and it.as_open() is not none
+  and not current.style.is_open(it)
+  and not current.style.is_locked(it)
 
 fn cell_in(column: Int) -> Cell? { cell_for((try @table.visible_columns.get(column)).field) }
 
@@ -64,20 +70,6 @@ fn lockable_in(block: cells.Block) -> List<(Style, Cell)> {
 
 pub fn show_columns(set: ColumnSet) { @column_set = set }
 
-// A paste is taken whole or not at all.
-fn enter(typed: [grid.Edit<StyleRow>]) {
-  var sheet = worksheet.draft()
-  for row in typed {
-    edits.enter_row(edit sheet, row.after, row.fields) catch e {
-      @was_turned_down = true
-      return toasts.show("{edits.why(e)} Nothing was changed.", kind: :error)
-    }
-  }
-
-  @was_turned_down = false
-  worksheet.save(sheet)
-}
-
 // Some spreadsheets copy one empty cell as no text at all, which the grid ignores. On a border's
 // cells it means "same".
 pub fn paste_empty_cell(event: TextEvent) {
@@ -90,67 +82,21 @@ pub fn paste_empty_cell(event: TextEvent) {
   @cursor.paste(TextEvent { ..event, text: "\n" })
 }
 
-pub fn add_style() {
-  var sheet = worksheet.draft()
-  id = sheet.add_style()
-  worksheet.save(sheet)
-  go_to_style(id)
-}
-
-pub fn duplicate_style() {
-  original = @plan?.style.id else return
-  var sheet = worksheet.draft()
-  id = sheet.duplicate_style(original) else return
-  worksheet.save(sheet)
-  go_to_style(id)
-}
-
-pub fn remove_styles() {
-  ids = @selected
-  var sheet = worksheet.draft()
-  for id in ids { sheet.remove_style(id) }
-  worksheet.save(sheet)
-  toasts.show("Removed {ids.size.with_noun("style", "styles")}. Undo will put that back.")
-
-  // What was selected has gone, and the selection mustn't slide onto the rows below.
-  if @cursor.cell is some(at) { @cursor.go_to(at) }
-}
-
 pub fn go_to_style(id: Int) {
   line = worksheet.sheet.styles.find_where(style => style.id == id) else return
   @cursor.go_to(cells.Cell { line, column: 0 })
-  Window.focus(@cursor.id)
+  focus()
 }
 
-// Locks all of the selected cells, or unlocks them if they're all locked already.
-pub fn toggle_locks() {
-  (chosen, is_locking) = (@lockable, not @is_all_locked)
-  var sheet = worksheet.draft()
-  for (style, it) in chosen { sheet.set_locked(style.id, it, is_locking) }
-  worksheet.save(sheet)
-  Window.focus(@cursor.id)
+pub fn focus() { Window.focus(@cursor.id) }
+
+// Leaves only the cursor's own cell selected.
+pub fn drop_selection() {
+  if @cursor.cell is some(at) { @cursor.go_to(at) }
 }
 
 fn explain_lock() {
   if @plan is some(current) and @cell is some(it) and current.style.is_locked(it) {
     toasts.show("{cell_text.label(it)} is locked. Unlock it to change it.")
   }
-}
-
-pub live can_open = @plan is some(current)
-  and @cell is some(it)
-  and it.as_open() is not none
-  and not current.style.is_open(it)
-  and not current.style.is_locked(it)
-
-pub fn leave_open() {
-  (id, it) = (@plan?.style.id else return, @cell else return)
-  change_style(id, [:open(it)])
-  Window.focus(@cursor.id)
-}
-
-pub fn change_style(id: Int, changes: [Change]) {
-  var sheet = worksheet.draft()
-  sheet.change_style(id, changes) catch e { return toasts.show(edits.why(e), kind: :error) }
-  worksheet.save(sheet)
 }

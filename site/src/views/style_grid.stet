@@ -13,7 +13,7 @@ import ./loom_editor { LoomEditor }
 import ./shared_warps { WarpMark }
 import ./style_columns { first_on_paper, second_on_paper }
 import ./style_cursor
-import ./style_toolbar { StyleToolbar }
+import ./style_toolbar { StyleToolbar, toggle_locks }
 
 pub view StyleGrid() {
   live is_split_on_paper = style_cursor.column_set == :everything and not worksheet.plans.is_empty()
@@ -48,7 +48,7 @@ pub view StyleGrid() {
 fn lock_on_f4(event: KeyEvent) {
   if shortcuts.keys_of(event) != "f4" or style_cursor.cursor.editing is not none { return }
   event.prevent_default()
-  style_cursor.toggle_locks()
+  toggle_locks()
 }
 
 view PrintedTable(label: Str, columns: [Column]) {

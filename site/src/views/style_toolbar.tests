@@ -21,6 +21,7 @@ test "a copy goes below its style, and Remove takes every row that's selected" {
   tab.click("Remove")
   expect column(tab, "name")
     == ["Harbor bath", "Harbor hand", "Hotel bath", "Hotel pool", "Spa sheet"]
+  expect tab.has_text(css(".toasts"), "Removed 2 styles.")
 }
 
 test "an empty sheet says what to do" {
