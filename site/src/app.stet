@@ -4,6 +4,7 @@ import ./rules/sheet { Sheet }
 import ./sample
 import ./views/in_stock
 import ./views/masthead { Masthead }
+import ./views/replacing
 import ./views/reports { Reports }
 import ./views/style_grid { StyleGrid }
 import ./views/style_toolbar
@@ -15,7 +16,7 @@ claim never uses Sheet.set_locked except [style_toolbar.toggle_locks, sample.sam
 
 // Only typing in its field sets a yarn's stock, and only New clears it.
 claim never uses Sheet.set_stock except [in_stock.enter_stock]
-claim never uses Sheet.clear_stock except [masthead.emptied]
+claim never uses Sheet.clear_stock except [replacing.emptied]
 
 view Page() {
   <div class="page" on.keydown={undo_keys.press(event)}>

@@ -8,3 +8,5 @@ pub fn read_file(text: Str) -> Sheet? {
   sheet = try json.try_decode<Sheet>(text)
   if sheet.next_id <= most_ids { sheet } else { none }
 }
+
+pub fn write_file(sheet: Sheet) -> Text { json.pretty(json.encode(sheet)) }

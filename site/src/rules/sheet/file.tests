@@ -49,7 +49,7 @@ test "a file isn't read if its stock is out of range, or has a yarn twice" {
 test "whatever number is put in a file, it's either refused or can be worked on" {
   var (saved, _) = with_one_style()
   saved.set_stock(Yarn { count: 16 }, 100.5)
-  lines = json.pretty(json.encode(saved)).lines()
+  lines = write_file(saved).lines()
   at = each(0..lines.size)
   (label, some(value)) = lines[at].cut(':') else return
   number = each(Int.min_value(), -1, 0, 1, 30, 10_000_000, Int.max_value() - 1, Int.max_value())
