@@ -187,8 +187,9 @@ pub fn Loom.fault(self, towel: Towel, mill: Allowances) -> Fault? {
     }
   }
 
-  if limited_cells.first_where(cell => not @allows(cell, towel)) is some(cell) {
-    return :outside(cell)
+  // The solver asks this of every value that it weighs, and a loop is quicker than `first_where`.
+  for cell in limited_cells {
+    if not @allows(cell, towel) { return :outside(cell) }
   }
 
   if terry_length(towel) == 0 { return :no_terry }
