@@ -8,6 +8,7 @@ const length = 15.0
 
 pub view LoopSection(towel: Towel) {
   live height = F64(towel.loop_height.units) / 100.0
+  live height_text = verdict.value_of(towel, :measure(:loop_height))
   live spacing = 10.0 / F64(towel.picks)
   live picks = towel.picks * 3 / 2
 
@@ -19,7 +20,7 @@ pub view LoopSection(towel: Towel) {
     <svg
       viewBox="-0.5 {-@reach} 20 {2.0 * @reach}"
       role="img"
-      aria-label="Loops of {verdict.value_of(towel, :measure(:loop_height))} on both faces of the cloth"
+      aria-label="Loops of {@height_text} on both faces of the cloth"
     >
       for face in [1.0, -1.0] key face > 0.0 {
         <path
@@ -43,9 +44,7 @@ pub view LoopSection(towel: Towel) {
         />
       }
       <path class="rule" d="M{length + 0.5} 0 h0.6 m-0.3 0 v{-@height} m-0.3 0 h0.6"/>
-      <text x={length + 1.2} y={-@height / 2.0}>
-        {verdict.value_of(towel, :measure(:loop_height))}
-      </text>
+      <text x={length + 1.2} y={-@height / 2.0}>{@height_text}</text>
     </svg>
     <ul class="legend" aria-label="Threads">
       <li><span class="swatch pile"></span>"Pile"</li>
